@@ -1,0 +1,87 @@
+// All the equipment of one kind: who has it, and who owes it to whom.
+import time { DayNumber }
+import ./loans { Count, Debt }
+
+// What `borrower` owes `lender` is kept under this key.
+pub data Account { borrower: Text, lender: Text }
+
+pub type Pool {
+  // A day's slips come in no order, so a count may be below 0 until they've all been applied.
+  pub readonly stock: Map<Text, Int> = Map(),
+  pub readonly debts: Map<Account, Debt> = Map(),
+  pub readonly purchased: Int = 0,
+  pub readonly lost: Int = 0,
+}
+  // **Conserved.** What everyone has on hand adds up to what was purchased, less what was lost.
+  claim @stock.values().sum() == @purchased - @lost
+
+pub fn Pool.new() -> Pool { Pool {} }
+
+pub fn Pool.on_hand(self, party: Str) -> Int { @stock.get(party) else 0 }
+pub fn Pool.owed(self, account: Account) -> Int { @debts.get(account)?.total else 0 }
+
+// What a party is owed, less what they owe.
+pub spec fn net_credit(debts: Map<Account, Debt>, party: Text) -> Int {
+  debts.entry_list().sum(entry => share_of(entry.key, entry.value.total, party))
+}
+
+pub spec fn share_of(account: Account, owed: Int, party: Text) -> Int {
+  (if account.lender == party { owed } else { 0 })
+    - (if account.borrower == party { owed } else { 0 })
+}
+
+// What a party would have if every debt were returned.
+pub spec fn Pool.net_holding(self, party: Text) -> Int {
+  (@stock.get(party) else 0) + net_credit(@debts, party)
+}
+
+// How much of what's owed on an account was lent on or before `day`.
+pub spec fn Pool.owed_from(self, account: Account, day: Int) -> Int {
+  if @debts.get(account) is some(debt) { loans.lent_by(debt.loans, day) } else { 0 }
+}
+
+pub fn Pool.purchase(edit self, buyer: Text, count: Count) {
+  claim @purchased == old @purchased + count and @lost == old @lost
+  claim @on_hand(buyer) == (old self).on_hand(buyer) + count
+
+  @purchased += count
+  @stock.get_or_insert(buyer, 0) += count
+}
+
+// A loss doesn't lessen what the loser owes.
+pub fn Pool.lose(edit self, loser: Text, count: Count) {
+  claim @lost == old @lost + count and @purchased == old @purchased
+  claim @on_hand(loser) == (old self).on_hand(loser) - count
+  claim identical(@debts, old @debts)
+
+  @lost += count
+  @stock.get_or_insert(loser, 0) -= count
+}
+
+// A handover is a return as far as the giver owes the taker, and a new loan beyond that.
+pub fn Pool.hand_over(edit self, day: DayNumber, from: Text, to: Text, count: Count) {
+  require from != to
+
+  claim @purchased == old @purchased and @lost == old @lost
+  claim @on_hand(from) == (old self).on_hand(from) - count
+  claim @on_hand(to) == (old self).on_hand(to) + count
+
+  // Lending and returning make nobody richer or poorer.
+  claim every party: Text { @net_holding(party) == (old self).net_holding(party) }
+
+  // **Oldest first.** It settles what the giver owed the taker, beginning with the oldest loan.
+  claim every since: Int {
+    @owed_from(Account { borrower: from, lender: to }, since)
+      == max(0, (old self).owed_from(Account { borrower: from, lender: to }, since) - count)
+  }
+
+  owing = Account { borrower: from, lender: to }
+  returned = min(count, @owed(owing))
+  if edit @debts.get(owing) is some(debt) { debt.settle(returned) }
+  if returned < count {
+    @debts.get_or_insert(Account { borrower: to, lender: from }, Debt()).lend(day, count - returned)
+  }
+
+  @stock.get_or_insert(from, 0) -= count
+  @stock.get_or_insert(to, 0) += count
+}

@@ -1,0 +1,48 @@
+fn Pool.loans_to(self, borrower: Str, lender: Str) -> List<(DayNumber, Count)> {
+  debt = @debts.get(Account { borrower, lender }) else return []
+  debt.loans.map(loan => (loan.since, loan.count))
+}
+
+test "a handover beyond what's owed becomes a loan the other way" {
+  var pool = Pool()
+  pool.purchase("A", 10)
+  pool.purchase("B", 10)
+  pool.hand_over(1, "A", "B", 4)
+  pool.hand_over(2, "B", "A", 7)
+  expect pool.loans_to("B", "A") == []
+  expect pool.loans_to("A", "B") == [(2, 3)]
+  expect (pool.on_hand("A"), pool.on_hand("B")) == (13, 7)
+}
+
+test "what's passed along or lost is still owed" {
+  var pool = Pool()
+  pool.purchase("A", 10)
+  pool.hand_over(1, "A", "B", 6)
+  pool.hand_over(2, "B", "C", 4)
+  pool.lose("B", 2)
+  expect pool.loans_to("B", "A") == [(1, 6)]
+  expect pool.loans_to("C", "B") == [(2, 4)]
+  expect (pool.on_hand("B"), pool.purchased, pool.lost) == (0, 10, 2)
+}
+
+type Few = Int where 1 <= it <= 5
+type Trip = out(Few) | back(Few)
+
+fn Pool.make_trips(edit self, day: DayNumber, trips: [Trip]) {
+  for trip in trips {
+    match trip {
+      :out(count) => @hand_over(day, "A", "B", count)
+      :back(count) => @hand_over(day, "B", "A", count)
+    }
+  }
+}
+
+test "the order of a day's slips doesn't matter" (days: List<List<Trip>>) {
+  var forward = Pool(), backward = Pool()
+  for day, trips in days {
+    forward.make_trips(day, trips)
+    backward.make_trips(day, trips.reversed())
+    expect forward.loans_to("A", "B") == backward.loans_to("A", "B")
+    expect forward.loans_to("B", "A") == backward.loans_to("B", "A")
+  }
+}
