@@ -1,0 +1,50 @@
+// The parties and the kinds of equipment that a slip may name. They're registered beforehand so
+// that a misspelled name is refused, and doesn't open a new account.
+import unicode
+import ./refusal { refuse }
+
+pub type Name = Text where is_name(it), "must be one line of text, with no space at either end"
+
+fn is_name(text: Str) -> Bool {
+  not text.is_empty()
+    and text == unicode.trim(text)
+    and not text.chars.any(c => c.is_unsafe_to_print() or c is '\t' | '\n')
+}
+
+pub type Role = grower | hauler | buyer | auction
+pub data Party { name: Name, role: Role }
+
+pub type Euro = Decimal(2)
+pub type Rate = Euro where it >= 0, "can't be negative"
+pub type FreeDays = Int where it >= 0, "can't be negative"
+pub data Kind { name: Name, free_days: FreeDays, daily_rent: Rate }
+
+// Both are keyed by `unicode.name_key`, so a name can be typed in any case.
+pub data Register { parties: Map<Text, Party> = Map(), kinds: Map<Text, Kind> = Map() }
+
+// Adds a party, or changes their role. A name keeps its first spelling, since slips store that.
+pub fn Register.set_party(edit self, name: Name, role: Role) {
+  @parties.get_or_insert(unicode.name_key(name), Party { name, role }).role = role
+}
+
+// Adds a kind, or changes its terms. Its name keeps its first spelling too.
+pub fn Register.set_kind(edit self, kind: Kind) {
+  edit known = @kinds.get_or_insert(unicode.name_key(kind.name), kind)
+  known = Kind { ..kind, name: known.name }
+}
+
+pub fn Register.party_name(self, typed: Str) -> Text {
+  @parties.get(unicode.name_key(typed))?.name else refuse("no party is called \"{typed}\"")
+}
+
+pub fn Register.kind_name(self, typed: Str) -> Text {
+  @kinds.get(unicode.name_key(typed))?.name else refuse("no kind is called \"{typed}\"")
+}
+
+pub fn Register.sorted_parties(self) -> List<Party> {
+  @parties.values().sorted_by(party => party.name[..])
+}
+
+pub fn Register.sorted_kinds(self) -> List<Kind> {
+  @kinds.values().sorted_by(kind => kind.name[..])
+}
