@@ -1,0 +1,36 @@
+import ./journal { Movement }
+import ./refusal { Refusal }
+
+fn march(day: Int) -> Date { Date.of(2026, 3, day) else panic("March has 31 days") }
+
+fn trolleys(day: Int, count: Int, movement: Movement) -> Entry {
+  :slip(Slip { number: "S{day}", date: march(day), kind: "trolley", count, movement })
+}
+
+test "entries are played in order of date, up to the day that's asked for" {
+  entries = [trolleys(3, 4, :handover("A", "B")), trolleys(2, 10, :purchase("A"))]
+  var ledger = Ledger.on(entries, march(2))
+  expect ledger.pools["trolley"].on_hand("B") == 0
+
+  for day in [3, 3, 1, 9] {
+    ledger.advance(entries, march(day))
+    expect ledger.pools["trolley"].on_hand("B") == 4
+  }
+}
+
+test "nobody may end a day with less than nothing" {
+  verify([trolleys(2, 4, :handover("A", "B")), trolleys(2, 4, :purchase("A"))])
+  expect verify([
+    trolleys(2, 4, :handover("A", "B")),
+    trolleys(3, 4, :purchase("A")),
+  ]) fails Refusal { reason: "A would end 2026-03-02 with -4 trolley on hand" }
+  expect verify([trolleys(2, 1, :loss("A"))]) fails Refusal { .. }
+}
+
+test "counts that would overflow are refused" {
+  most = trolleys(2, Int.max_value(), :purchase("A"))
+  verify([most])
+  expect verify([most, trolleys(3, 1, :purchase("B"))]) fails Refusal {
+    reason: "with slip S3, the counts are too large to add up",
+  }
+}
