@@ -4,8 +4,13 @@ import ./loans { Count }
 
 pub type Movement = handover(from: Text, to: Text) | purchase(by: Text) | loss(by: Text)
 
-pub data Slip { number: Text, date: Date, kind: Text, count: Count, movement: Movement }
+pub data Line { kind: Text, count: Count }
+
+pub data Slip { number: Text, date: Date, movement: Movement, lines: List<Line> }
   where not (movement is :handover(from, to) and from == to), "a handover needs two parties"
+
+// A slip's number as it's stored, so that a17 and A17 are one slip.
+pub fn slip_number(typed: Str) -> Text { typed.upper_ascii() }
 
 pub type Entry = slip(Slip)
 

@@ -1,6 +1,6 @@
 // Works out the balances by playing the journal in order of date.
 import time { Date }
-import ./journal { Entry, Slip }
+import ./journal { Entry, Line, Slip }
 import ./pool { Pool }
 import ./refusal { refuse }
 
@@ -37,7 +37,7 @@ pub fn Ledger.advance(edit self, entries: [Entry], through: Date) {
   for date in days.keys().sorted() {
     for at in days[date] {
       match entries[at] {
-        :slip(slip) => @apply_slip(slip)
+        :slip(slip) => for line in slip.lines { @apply_line(slip, line) }
       }
     }
 
@@ -51,27 +51,27 @@ spec fn Ledger.in_circulation(self, kind: Text) -> Int {
   if @pools.get(kind) is some(found) { found.stock.values().sum() } else { 0 }
 }
 
-fn Ledger.apply_slip(edit self, slip: Slip) {
+fn Ledger.apply_line(edit self, slip: Slip, line: Line) {
   // **Conserved.** Only a purchase or a loss changes how many there are, and only of its own kind.
   claim if succeeds {
-    @in_circulation(slip.kind) - (old self).in_circulation(slip.kind) == match slip.movement {
+    @in_circulation(line.kind) - (old self).in_circulation(line.kind) == match slip.movement {
       :handover(_, _) => 0
-      :purchase(_) => slip.count
-      :loss(_) => -slip.count
+      :purchase(_) => line.count
+      :loss(_) => -line.count
     }
   }
 
   claim every kind: Text {
-    kind == slip.kind or @in_circulation(kind) == (old self).in_circulation(kind)
+    kind == line.kind or @in_circulation(kind) == (old self).in_circulation(kind)
   }
 
-  @turnover = @turnover.checked_add(slip.count)
+  @turnover = @turnover.checked_add(line.count)
     else refuse("with slip {slip.number}, the counts are too large to add up")
-  edit equipment = @pools.get_or_insert(slip.kind, Pool())
+  edit equipment = @pools.get_or_insert(line.kind, Pool())
   match slip.movement {
-    :handover(from, to) => equipment.hand_over(slip.date.day_number(), from, to, slip.count)
-    :purchase(buyer) => equipment.purchase(buyer, slip.count)
-    :loss(loser) => equipment.lose(loser, slip.count)
+    :handover(from, to) => equipment.hand_over(slip.date.day_number(), from, to, line.count)
+    :purchase(buyer) => equipment.purchase(buyer, line.count)
+    :loss(loser) => equipment.lose(loser, line.count)
   }
 }
 

@@ -4,7 +4,8 @@ import ./refusal { Refusal }
 fn march(day: Int) -> Date { Date.of(2026, 3, day) else panic("March has 31 days") }
 
 fn trolleys(day: Int, count: Int, movement: Movement) -> Entry {
-  :slip(Slip { number: "S{day}", date: march(day), kind: "trolley", count, movement })
+  lines: List<Line> = [Line { kind: "trolley", count }]
+  :slip(Slip { number: "S{day}", date: march(day), movement, lines })
 }
 
 test "entries are played in order of date, up to the day that's asked for" {

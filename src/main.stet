@@ -2,14 +2,18 @@
 import cli
 import io
 import system
+import time { Date }
+import zone
 import ./refusal { Refusal }
 import ./register { FreeDays, Kind, Name, Rate, Role }
 import ./reports
+import ./slip_file
 import ./store
 
 // Keeps track of who owes returnable trolleys and buckets to whom.
 data Options {
   book: cli.File?,  // where everything is kept (default: trolleys.json)
+  today: Date?,     // act as if it were this day
   command: Command,
 }
 
@@ -18,6 +22,7 @@ type Command =
   | party(role: Role, names: Names)  // add parties, or change their role
   | kind(name: Name, Terms)          // add a kind of equipment, or change its terms
   | register                         // list the parties and the kinds
+  | load(file: cli.File)             // record a CSV file of slips
 
 type Names = List<Name> where it.size > 0
 
@@ -26,11 +31,14 @@ data Terms {
   rent: Rate,           // euros a day for each item after that
 }
 
-Options is cli.Cli { book as "--book FILE", command as "COMMAND" }
+Options is cli.Cli {
+  book as "--book FILE", today as "--today DATE", command as "COMMAND"
+}
+
 Terms is cli.Cli { rent as "--rent EUROS" }
 
 // Returns what to print.
-fn run(command: Command, path: Path) -> Text {
+fn run(command: Command, path: Path, today: Date) -> Text {
   match command {
     :init => {
       store.create(path)
@@ -45,8 +53,16 @@ fn run(command: Command, path: Path) -> Text {
       "{name}: {terms.free_days.with_noun("free day", "free days")}, then EUR {terms.rent} a day.\n"
     })
     :register => reports.register(store.load(path))
+    :load(file) => {
+      text = io.read_text(file.path())
+      store.change(path, (edit book) => {
+        reports.loaded(book.load(slip_file.parse(text, book.register), today))
+      })
+    }
   }
 }
+
+fn local_date() -> Date { zone.local(system.time_zone()).to_local(Clock.now()).date }
 
 fn report_error(exit_code: u8, message: Str) -> u8 {
   io.report(exit_code, "trolleys: {system.unquoted_line(message)}")
@@ -55,9 +71,14 @@ fn report_error(exit_code: u8, message: Str) -> u8 {
 fn main() -> u8 {
   options = cli.read<Options>("trolleys") catch e { return cli.report(e) }
   path: Path = options.book?.path() else "trolleys.json"
-  output = run(options.command, path) catch failure {
+  today = options.today else (local_date() catch e { return report_error(2, "{e}") })
+  output = run(options.command, path, today) catch failure {
     return match failure {
       Refusal(refusal) => report_error(1, refusal.reason)
+      slip_file.Mistakes(mistakes) => {
+        for message in mistakes.messages { _ = report_error(1, message) }
+        report_error(1, "nothing was loaded")
+      }
       store.Unreadable(:missing) =>
         report_error(2, "there's no book at {path.display()}: start one with `trolleys init`")
       store.Unreadable(:damaged(why)) => report_error(2, "{path.display()} is damaged: {why}")

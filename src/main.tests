@@ -1,9 +1,13 @@
 // These tests run the real main on a simulated machine.
 import server/scenarios { CommandResult, read_file, run_command, write_file }
 
+const friday = "2026-03-06"
+
+fn run_on(today: Str, command: Str) -> CommandResult { run_command("--today {today} {command}") }
+
 // Runs a command that has to succeed, and returns what it printed, less the last newline.
-fn printed(command: Str) -> Text {
-  outcome = run_command(command)
+fn printed(command: Str, today: Str = friday) -> Text {
+  outcome = run_on(today, command)
   expect (outcome.exit_code, outcome.stderr) == (0, "")
   outcome.stdout.trim_suffix("\n")
 }
@@ -28,6 +32,35 @@ fn with_book(scene: fn()) {
 
     scene()
   })
+}
+
+fn write_slips(rows: Str, name: Str = "slips.csv") {
+  write_file(name, "slip,date,type,from,to,kind,count\n{rows}\n")
+}
+
+// Runs a scene on a book in which trolleys have gone round from Roos to Snel to Bloem to Roos.
+// 2 March is a Monday.
+fn with_slips(scene: fn()) {
+  with_book(() => {
+    write_slips("""
+      P1,2026-03-02,purchase,,Roos,trolley,20
+      P1,2026-03-02,purchase,,Roos,bucket,300
+      H1,2026-03-02,handover,Roos,Snel,trolley,10
+      H1,2026-03-02,handover,Roos,Snel,bucket,200
+      H2,2026-03-03,handover,Snel,Bloem,trolley,8
+      H3,2026-03-05,handover,Roos,Snel,trolley,5
+      H4,2026-03-06,handover,Bloem,Roos,trolley,6
+      L1,2026-03-06,loss,Snel,,bucket,15
+      """)
+    expect printed("load slips.csv") == "Loaded 6 new slips."
+    scene()
+  })
+}
+
+fn expect_refusal(command: Str, reason: Str, today: Str = friday) {
+  before = read_file("trolleys.json")
+  expect run_on(today, command) == failed(1, reason)
+  expect read_file("trolleys.json") == before
 }
 
 test "names match in any case, and keep their first spelling" with scenarios {
@@ -75,5 +108,47 @@ test "a book is never replaced by an empty one" with scenarios {
     outcome = run_command("party buyer Tulp")
     expect outcome.exit_code == 2 and outcome.stderr.contains("trolleys.json is damaged")
     expect read_file("trolleys.json") == `{"register":`
+  })
+}
+
+test "loading a file again changes nothing" with scenarios {
+  with_slips(() => {
+    before = read_file("trolleys.json")
+    expect printed("load slips.csv") == "Loaded 0 new slips. Skipped 6 that the book had already."
+    expect read_file("trolleys.json") == before
+  })
+}
+
+test "one bad slip keeps the whole file out" with scenarios {
+  with_slips(() => {
+    for (row, reason) in [
+      ("H2,2026-03-03,handover,Snel,Bloem,trolley,9", "slip H2 is in the book with other details"),
+      ("L2,2062-03-06,loss,Snel,,bucket,1", "slip L2 is dated 2062-03-06, which is after today"),
+      ("L2,2026-03-04,loss,Bloem,,trolley,3", "Bloem would end 2026-03-06 with -1 trolley on hand"),
+      (
+        "L2,2026-03-06,loss,Snel,,vase,1",
+        "line 3: no kind is called \"vase\"\ntrolleys: nothing was loaded",
+      ),
+    ] {
+      write_slips("P2,2026-03-06,purchase,,Snel,trolley,1\n{row}")
+      expect_refusal("load slips.csv", reason)
+    }
+
+    expect run_command("load absent.csv") == failed(2, `"absent.csv": no such file or folder`)
+  })
+}
+
+test "whatever fails, a file is loaded whole or not at all" with scenarios {
+  with_book(() => {
+    write_slips("P1,2026-03-02,purchase,,Roos,trolley,2\nL1,2026-03-02,loss,Roos,,trolley,1")
+    scenarios.check_all_or_nothing("--today {friday} load slips.csv")
+  })
+}
+
+test "two clerks can't both hand over the last trolleys" with scenarios {
+  with_slips(() => {
+    write_slips("A,2026-03-06,handover,Bloem,Snel,trolley,2", "a.csv")
+    write_slips("B,2026-03-06,handover,Bloem,Roos,trolley,2", "b.csv")
+    scenarios.check_concurrent("--today {friday} load a.csv", "--today {friday} load b.csv")
   })
 }

@@ -1,6 +1,6 @@
 // Lays out what the commands print.
 import unicode { Align }
-import ./book { Book }
+import ./book { Book, Loaded }
 
 // A column whose heading begins with > is aligned to the right.
 fn columns(headings: [Str], rows: [List<Text>]) -> Text {
@@ -17,4 +17,13 @@ pub fn register(book: Book) -> Text {
   }
 
   columns(["Party", "Role"], parties) + "\n" + columns(["Kind", ">Free days", ">EUR a day"], kinds)
+}
+
+pub fn loaded(counts: Loaded) -> Text {
+  var text = "Loaded {counts.added.with_noun("new slip", "new slips")}."
+  if counts.skipped > 0 {
+    text.add(" Skipped {counts.skipped} that the book had already.")
+  }
+
+  text + "\n"
 }

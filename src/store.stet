@@ -2,6 +2,7 @@
 import io
 import json
 import ./book { Book }
+import ./ledger
 import ./refusal { refuse }
 
 pub type Unreadable = missing | damaged(Text)
@@ -16,12 +17,14 @@ pub fn load(path: Path) -> Book {
   decode(io.read(path) catch io.Error { reason: :missing, .. } { fail Unreadable.missing })
 }
 
-// Saves all of a change or none of it. Runs that change the same book take turns.
+// Saves all of a change, or none if the journal would no longer add up. Runs that change the same
+// book take turns.
 pub fn change<E>(path: Path, make_change: readonly fn(edit Book) -> Text fails E) -> Text {
   var message = ""
   io.update(path, saved => {
     var book = decode(saved else fail Unreadable.missing)
     message = make_change(edit book)
+    ledger.verify(book.entries)
     json.encode(book).into_bytes()
   })
 

@@ -1,0 +1,86 @@
+// Reads the CSV file that a clerk loads. A slip has one row for each kind of equipment on it.
+import csv
+import time { Date }
+import ./journal { Line, Movement, Slip }
+import ./loans { Count }
+import ./refusal { Refusal, refuse }
+import ./register { Name, Register }
+
+type SlipType = handover | purchase | loss
+
+data Row {
+  slip: Name,
+  date: Date,
+  slip_type: SlipType,
+  from: Text?,
+  to: Text?,
+  kind: Text,
+  count: Count,
+}
+
+Row is csv.Csv { slip_type as "type" }
+
+// Lists every bad row, so that the clerk can mend them all in one go.
+pub data Mistakes { messages: List<Text> }
+
+pub fn parse(text: Str, known: Register) -> List<Slip> {
+  var slips = Map<Text, Slip>(), messages = List<Text>()
+  read_rows(text, known, edit slips, edit messages) catch e {
+    messages.push("line {e.line}: {e.kind.message()}")
+  }
+
+  if not messages.is_empty() { fail Mistakes { messages } }
+  slips.values()
+}
+
+// Carries on past a row that makes no sense, but fails where the text stops being CSV.
+fn read_rows(text: Str, known: Register, edit slips: Map<Text, Slip>, edit messages: List<Text>) {
+  var reader = csv.named_reader(text, csv.guess_separator(text))
+  reader.rename_columns(name => name.trim().lower_ascii())
+  missing = csv.column_names<Row>().filter(column => not reader.names.has(column))
+  if not missing.is_empty() {
+    return messages.push("the header lacks {missing.join(", ")}")
+  }
+
+  options = csv.RecordOptions { trim_cells: true }
+  while reader.next() {
+    if reader.row.all(cell => cell.is_blank()) { continue }
+    add_row(edit slips, reader.decode<Row>(options), known) catch e {
+      messages.push(match e {
+        Refusal(refusal) => "line {reader.line}: {refusal.reason}"
+        csv.RecordError(misfit) => "line {reader.line}: {misfit.column}: {misfit.message}"
+      })
+    }
+  }
+}
+
+fn add_row(edit slips: Map<Text, Slip>, row: Row, known: Register) {
+  number = journal.slip_number(row.slip)
+  movement = row.movement(known)
+  kind = known.kind_name(row.kind)
+  edit slip = slips.get_or_insert(number, Slip { number, date: row.date, movement, lines: [] })
+  if slip.date != row.date or slip.movement != movement {
+    refuse("slip {number} has another date, type or party on an earlier line")
+  }
+
+  if slip.lines.any(line => line.kind == kind) { refuse("slip {number} lists {kind} twice") }
+  slip.lines.push(Line { kind, count: row.count })
+
+  // A slip that's loaded again has to compare equal, even if its rows were reordered.
+  slip.lines.sort_by(line => line.kind[..])
+}
+
+fn Row.movement(self, known: Register) -> Movement {
+  match (@slip_type, @from, @to) {
+    (:handover, some(from), some(to)) => {
+      (giver, taker) = (known.party_name(from), known.party_name(to))
+      if giver == taker { refuse("{giver} can't hand over to themselves") }
+      :handover(giver, taker)
+    }
+    (:purchase, none, some(buyer)) => :purchase(known.party_name(buyer))
+    (:loss, some(loser), none) => :loss(known.party_name(loser))
+    (:handover, _, _) => refuse("a handover needs both `from` and `to`")
+    (:purchase, _, _) => refuse("a purchase needs `to`, and no `from`")
+    (:loss, _, _) => refuse("a loss needs `from`, and no `to`")
+  }
+}

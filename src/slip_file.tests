@@ -1,0 +1,72 @@
+import ./register { Kind }
+
+const header = "slip,date,type,from,to,kind,count\n"
+
+fn sample_register() -> Register {
+  var known = Register {}
+  for name in ["Roos", "Snel"] { known.set_party(name, :grower) }
+  for name in ["trolley", "bucket"] { known.set_kind(Kind { name, free_days: 0, daily_rent: 1 }) }
+  known
+}
+
+fn mistakes_in(rows: Str) -> List<Text> {
+  _ = parse(header + rows, sample_register()) catch e { return e.messages }
+  []
+}
+
+test "a Dutch spreadsheet's rows are gathered into slips" {
+  text = "\u{feff}Date;Slip;Type;From;To;Kind;Count;Note\r\n"
+    + "2026-03-02;a1;handover; ROOS ;snel;Trolley;4;wet\r\n;;;;;;;\r\n"
+    + "2026-03-02;A1;handover;Roos;Snel;bucket;90;\r\n"
+  [slip] = parse(text, sample_register()) else panic("expected one slip")
+  expect slip.number == "A1" and slip.movement == :handover("Roos", "Snel")
+  expect slip.lines == [Line { kind: "bucket", count: 90 }, Line { kind: "trolley", count: 4 }]
+}
+
+test "every bad row is reported" {
+  rows = """
+    1,2026-03-02,handover,Roos,Snel,trolley,4
+    1,2026-03-02,handover,Roos,Snel,trolley,4
+    1,2026-03-03,handover,Roos,Snel,bucket,4
+    2,2026-03-02,handover,Roos,roos,trolley,4
+    3,2026-03-02,handover,Roos,,trolley,4
+    4,2026-03-02,purchase,Roos,Snel,trolley,4
+    5,2026-03-02,loss,,Snel,trolley,4
+    6,2026-03-02,loss,Rose,,trolley,4
+    7,2026-03-02,loss,Roos,,crate,4
+    8,2026-03-02,loss,Roos,,trolley,0
+    9,2026-02-30,loss,Roos,,trolley,1
+    10,2026-03-02,loss
+    """
+  expect mistakes_in(rows).join("\n") == """
+    line 3: slip 1 lists trolley twice
+    line 4: slip 1 has another date, type or party on an earlier line
+    line 5: Roos can't hand over to themselves
+    line 6: a handover needs both `from` and `to`
+    line 7: a purchase needs `to`, and no `from`
+    line 8: a loss needs `from`, and no `to`
+    line 9: no party is called "Rose"
+    line 10: no kind is called "crate"
+    line 11: count: must be 1 or more
+    line 12: date: must be a date, such as 2026-01-02
+    line 13: a row has a different number of cells than the header
+    """
+}
+
+test "a missing column is reported once" {
+  expect parse("slip,date,type,from,to\n", sample_register()) fails Mistakes {
+    messages: ["the header lacks kind, count"],
+  }
+
+  expect parse("", sample_register()) fails Mistakes { .. }
+}
+
+test "a Dutch thousand isn't read as one" {
+  expect mistakes_in("1,2026-03-02,loss,Roos,,bucket,1.000").size == 1
+}
+
+test "a damaged row never causes a panic" (position: u8, byte: u8) {
+  var row = copy "1,2026-03-02,handover,Roos,Snel,trolley,4\n".bytes
+  row[Int(position) % row.size] = byte
+  _ = mistakes_in(row.utf8_lossy())
+}
