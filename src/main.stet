@@ -4,6 +4,8 @@ import io
 import system
 import time { Date }
 import zone
+import ./book { Book }
+import ./ledger { Ledger }
 import ./refusal { Refusal }
 import ./register { FreeDays, Kind, Name, Rate, Role }
 import ./reports
@@ -23,6 +25,8 @@ type Command =
   | kind(name: Name, Terms)          // add a kind of equipment, or change its terms
   | register                         // list the parties and the kinds
   | load(file: cli.File)             // record a CSV file of slips
+  | debts(Filter)                    // list who owes what to whom, and since when
+  | stock(Filter)                    // list what each party has on hand, and their net holding
 
 type Names = List<Name> where it.size > 0
 
@@ -31,11 +35,18 @@ data Terms {
   rent: Rate,           // euros a day for each item after that
 }
 
+data Filter {
+  party: Text?,  // show only this party
+}
+
+fn Filter.party_in(self, book: Book) -> Text? { book.register.party_name(try @party) }
+
 Options is cli.Cli {
   book as "--book FILE", today as "--today DATE", command as "COMMAND"
 }
 
 Terms is cli.Cli { rent as "--rent EUROS" }
+Filter is cli.Cli { party as "--party NAME" }
 
 // Returns what to print.
 fn run(command: Command, path: Path, today: Date) -> Text {
@@ -58,6 +69,14 @@ fn run(command: Command, path: Path, today: Date) -> Text {
       store.change(path, (edit book) => {
         reports.loaded(book.load(slip_file.parse(text, book.register), today))
       })
+    }
+    :debts(filter) => {
+      book = store.load(path)
+      reports.debts(Ledger.on(book.entries, today), filter.party_in(book))
+    }
+    :stock(filter) => {
+      book = store.load(path)
+      reports.stock(Ledger.on(book.entries, today), filter.party_in(book))
     }
   }
 }

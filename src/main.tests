@@ -152,3 +152,42 @@ test "two clerks can't both hand over the last trolleys" with scenarios {
     scenarios.check_concurrent("--today {friday} load a.csv", "--today {friday} load b.csv")
   })
 }
+
+test "debts shows each open loan with its date" with scenarios {
+  with_slips(() => {
+    write_slips("R1,2026-03-06,handover,Snel,Roos,trolley,3")
+    _ = printed("load slips.csv")
+    expect printed("debts") == """
+      Borrower  Lender  Kind     Since       Count
+      Bloem     Snel    trolley  2026-03-03      8
+      Roos      Bloem   trolley  2026-03-06      6
+      Snel      Roos    bucket   2026-03-02    200
+      Snel      Roos    trolley  2026-03-02      7
+      Snel      Roos    trolley  2026-03-05      5
+      """
+    expect printed("debts --party bloem", today: "2026-03-04") == """
+      Borrower  Lender  Kind     Since       Count
+      Bloem     Snel    trolley  2026-03-03      8
+      """
+    expect printed("debts --party 'De Vaas'") == "Nothing is owed."
+    expect_refusal("debts --party Tulp", `no party is called "Tulp"`)
+  })
+}
+
+test "stock accounts for every purchase and loss" with scenarios {
+  with_slips(() => {
+    expect printed("stock") == """
+      bucket: 300 purchased, 15 lost, 285 in use
+      Party  On hand  Is owed  Owes  Net holding
+      Roos       100      200     0          300
+      Snel       185        0   200          -15
+
+      trolley: 20 purchased, 0 lost, 20 in use
+      Party  On hand  Is owed  Owes  Net holding
+      Bloem        2        6     8            0
+      Roos        11       15     6           20
+      Snel         7        8    15            0
+      """
+    expect printed("stock", today: "2026-03-01") == "There's no equipment yet."
+  })
+}

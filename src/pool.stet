@@ -40,6 +40,21 @@ pub spec fn Pool.owed_from(self, account: Account, day: Int) -> Int {
   if @debts.get(account) is some(debt) { loans.lent_by(debt.loans, day) } else { 0 }
 }
 
+pub data Holding { on_hand: Int = 0, lent: Int = 0, borrowed: Int = 0 }
+
+pub fn Holding.net(self) -> Int { @on_hand - @borrowed + @lent }
+
+pub fn Pool.holdings(self) -> Map<Text, Holding> {
+  var by_party = Map<Text, Holding>()
+  for party, count in @stock { by_party[party] = Holding { on_hand: count } }
+  for account, debt in @debts {
+    by_party.get_or_insert(account.lender, Holding {}).lent += debt.total
+    by_party.get_or_insert(account.borrower, Holding {}).borrowed += debt.total
+  }
+
+  by_party
+}
+
 pub fn Pool.purchase(edit self, buyer: Text, count: Count) {
   claim @purchased == old @purchased + count and @lost == old @lost
   claim @on_hand(buyer) == (old self).on_hand(buyer) + count

@@ -1,6 +1,8 @@
 // Lays out what the commands print.
+import time { Date }
 import unicode { Align }
 import ./book { Book, Loaded }
+import ./ledger { Ledger }
 
 // A column whose heading begins with > is aligned to the right.
 fn columns(headings: [Str], rows: [List<Text>]) -> Text {
@@ -8,6 +10,9 @@ fn columns(headings: [Str], rows: [List<Text>]) -> Text {
   header = headings.map(heading => copy heading.trim_prefix(">"))
   unicode.format_table([header] + rows, alignments)
 }
+
+// Whether a report that may be for `only` one party shows something that concerns these parties.
+fn shows(only: Text?, parties: [Text]) -> Bool { parties.has(only else return true) }
 
 pub fn register(book: Book) -> Text {
   var parties = List<List<Text>>(), kinds = List<List<Text>>()
@@ -26,4 +31,41 @@ pub fn loaded(counts: Loaded) -> Text {
   }
 
   text + "\n"
+}
+
+pub fn debts(balances: Ledger, only: Text?) -> Text {
+  var rows = List<List<Text>>()
+  for kind, equipment in balances.pools {
+    for account, debt in equipment.debts {
+      if not shows(only, [account.borrower, account.lender]) { continue }
+      for loan in debt.loans {
+        since = Date.from_day_number(loan.since)
+        rows.push([account.borrower, account.lender, kind, "{since}", "{loan.count}"])
+      }
+    }
+  }
+
+  if rows.is_empty() { return "Nothing is owed.\n" }
+  rows.sort()
+  columns(["Borrower", "Lender", "Kind", "Since", ">Count"], rows)
+}
+
+pub fn stock(balances: Ledger, only: Text?) -> Text {
+  if balances.pools.is_empty() { return "There's no equipment yet.\n" }
+  var sections = List<Text>()
+  for kind in balances.pools.keys().sorted() {
+    equipment = balances.pools[kind]
+    var rows = List<List<Text>>()
+    for party, held in equipment.holdings() {
+      if not shows(only, [party]) { continue }
+      rows.push([party, "{held.on_hand}", "{held.lent}", "{held.borrowed}", "{held.net()}"])
+    }
+
+    in_use = equipment.stock.values().sum()
+    title = "{kind}: {equipment.purchased} purchased, {equipment.lost} lost, {in_use} in use\n"
+    headings = ["Party", ">On hand", ">Is owed", ">Owes", ">Net holding"]
+    sections.push(title + columns(headings, rows.sorted()))
+  }
+
+  sections.join("\n")
 }
