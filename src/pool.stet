@@ -100,3 +100,78 @@ pub fn Pool.hand_over(edit self, day: DayNumber, from: Text, to: Text, count: Co
   @stock.get_or_insert(from, 0) -= count
   @stock.get_or_insert(to, 0) += count
 }
+
+// Each party owes the next at least `count`, and the last owes the first.
+pub data Circle { parties: List<Text>, count: Count }
+  where parties.size >= 2 and every later in 0..parties.size {
+    every earlier in 0..later { parties[earlier] != parties[later] }
+  }
+
+// The debt of the party at this position to the next one.
+pub fn Circle.leg(self, at: Int) -> Account {
+  require 0 <= at < @parties.size
+
+  Account {
+    borrower: @parties[at],
+    lender: @parties[if at + 1 < @parties.size { at + 1 } else { 0 }],
+  }
+}
+
+// Returns false, and changes nothing, if someone in the circle owes less than its count.
+pub fn Pool.cancel(edit self, circle: Circle) -> Bool {
+  claim result
+    == every at in 0..circle.parties.size { (old self).owed(circle.leg(at)) >= circle.count }
+  claim result or identical(self, old self)
+
+  // Each debt in the circle falls by its count.
+  claim if result {
+    every at in 0..circle.parties.size {
+      @owed(circle.leg(at)) == (old self).owed(circle.leg(at)) - circle.count
+    }
+  }
+
+  // **Net holdings.** Canceling a circle changes nobody's net holding, and moves no equipment.
+  claim every party: Text { @net_holding(party) == (old self).net_holding(party) }
+  claim identical(self, Pool { ..old self, debts: @debts })
+
+  // **Outsiders.** It doesn't touch what anyone outside the circle owes or is owed.
+  claim every account: Account {
+    (circle.parties.has(account.borrower) and circle.parties.has(account.lender))
+      or @debts.get(account) == (old @debts).get(account)
+  }
+
+  for at in 0..circle.parties.size {
+    if @owed(circle.leg(at)) < circle.count { return false }
+  }
+
+  for at in 0..circle.parties.size {
+    invariant every other in 0..circle.parties.size {
+      @owed(circle.leg(other))
+        == (old self).owed(circle.leg(other)) - (if other < at { circle.count } else { 0 })
+    }
+
+    // The legs so far add up to one return, from the first party to the one that's been reached.
+    invariant every party: Text {
+      net_credit(@debts, party)
+        == net_credit(old @debts, party)
+          + (if party == circle.parties[0] { circle.count } else { 0 })
+          - (if party == circle.parties[if at < circle.parties.size { at } else { 0 }] {
+            circle.count
+          } else {
+            0
+          })
+    }
+
+    settle(edit @debts, circle.leg(at), circle.count)
+  }
+
+  true
+}
+
+fn settle(edit debts: Map<Account, Debt>, account: Account, count: Count) {
+  claim every party: Text {
+    net_credit(debts, party) == net_credit(old debts, party) - share_of(account, count, party)
+  }
+
+  debts[account].settle(count)
+}

@@ -46,3 +46,28 @@ test "the order of a day's slips doesn't matter" (days: List<List<Trip>>) {
     expect forward.loans_to("B", "A") == backward.loans_to("B", "A")
   }
 }
+
+fn round_trip() -> Pool {
+  var pool = Pool()
+  pool.purchase("A", 10)
+  pool.hand_over(1, "A", "B", 2)
+  pool.hand_over(2, "A", "B", 5)
+  pool.hand_over(3, "B", "C", 6)
+  pool.hand_over(4, "C", "A", 4)
+  pool
+}
+
+test "canceling a circle settles each party's oldest loans" {
+  var pool = round_trip()
+  expect pool.cancel(Circle { parties: ["A", "C", "B"], count: 4 })
+  expect pool.loans_to("A", "C") == []
+  expect pool.loans_to("C", "B") == [(3, 2)]
+  expect pool.loans_to("B", "A") == [(2, 3)]
+}
+
+test "a circle that's too large or runs the wrong way isn't canceled" {
+  var pool = round_trip()
+  expect not pool.cancel(Circle { parties: ["C", "B", "A"], count: 5 })
+  expect not pool.cancel(Circle { parties: ["A", "B", "C"], count: 1 })
+  expect pool == round_trip()
+}
