@@ -1,0 +1,87 @@
+// Searches for circles of debt. It only proposes them: `Pool.cancel` checks each one.
+import ./pool { Circle, Pool }
+
+// The parties are numbered, and `owes[a][b]` is what a owes b. It's never 0.
+type Web { owes: List<Map<Int, Int>> }
+
+// Returns circles that can all be canceled, after which no circle is left among these parties.
+pub fn find(equipment: Pool, parties: Set<Text>) -> List<Circle> {
+  names = parties.keys().sorted()
+  var web = Web.of(equipment, names), circles = List<Circle>()
+  for start in 0..names.size {
+    while web.shortest_circle(start) is some(members) {
+      count = web.remove_circle(members)
+      circles.push(Circle { parties: members.map(member => names[member]), count })
+    }
+
+    // Canceling never makes a debt, so this party is in no later circle either.
+    web.owes[start].clear()
+  }
+
+  circles
+}
+
+pub data Prospects { ready: List<Circle>, waiting: List<Circle> }
+
+// The circles among those who have agreed, and the further ones if everybody did.
+pub fn prospects(take equipment: Pool, agreed: Set<Text>) -> Prospects {
+  ready = find(equipment, agreed)
+  for circle in ready {
+    if not equipment.cancel(circle) { panic("the search found a circle that isn't owed") }
+  }
+
+  Prospects { ready, waiting: find(equipment, Set.of(equipment.stock.keys())) }
+}
+
+fn Web.of(equipment: Pool, names: [Text]) -> Web {
+  var numbers = Map<Text, Int>(), owes = List.filled(names.size, Map<Int, Int>())
+  for number, name in names { numbers[name] = number }
+  for account, debt in equipment.debts {
+    borrower = numbers.get(account.borrower) else continue
+    lender = numbers.get(account.lender) else continue
+    if debt.total > 0 { owes[borrower][lender] = debt.total }
+  }
+
+  Web { owes }
+}
+
+// Searches breadth first, since a short circle is easier for its parties to check.
+fn Web.shortest_circle(self, start: Int) -> List<Int>? {
+  var reached_from = List.filled(@owes.size, unreached), queue: List<Int> = [start], next = 0
+  while queue.get(next) is some(borrower) {
+    next += 1
+    for lender, _ in @owes[borrower] {
+      if reached_from[lender] != unreached { continue }
+      reached_from[lender] = borrower
+      if @owes[lender].has(start) { return path_between(start, lender, reached_from) }
+      queue.push(lender)
+    }
+  }
+
+  none
+}
+
+const unreached = -1
+
+fn path_between(start: Int, end: Int, reached_from: [Int]) -> List<Int> {
+  var path: List<Int> = [end], at = end
+  while at != start {
+    at = reached_from[at]
+    path.push(at)
+  }
+
+  path.reversed()
+}
+
+// Takes the circle's smallest debt off each of its debts, and returns that count.
+fn Web.remove_circle(edit self, members: [Int]) -> Int {
+  legs = List.filled_by(members.size, at => (members[at], members[(at + 1) % members.size]))
+  count = legs.map(((borrower, lender)) => @owes[borrower][lender]).min()
+    else panic("a circle has members")
+  for (borrower, lender) in legs {
+    @owes[borrower][lender] -= count
+    if @owes[borrower][lender] == 0 { _ = @owes[borrower].swap_remove(lender) }
+  }
+
+  count
+}
