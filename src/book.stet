@@ -1,13 +1,26 @@
 // All that's saved, and the changes that a clerk can make to it.
 import json { Json }
 import time { Date }
-import ./journal { Entry, Slip }
+import ./circles
+import ./journal { Cancellation, Entry, Slip }
+import ./ledger { Ledger }
 import ./refusal { refuse }
 import ./register { Register }
 
 pub type Book {
   pub register: Register,
-  pub readonly entries: List<Entry>,  // in the order that they were recorded
+  pub readonly entries: List<Entry>,       // in the order that they were recorded
+  pub readonly agreed: Set<Text> = Set(),  // the parties whose circles may be canceled
+  last_circle_number: Int = 0,
+}
+  // **Agreed.** No change adds a cancellation unless all of its parties have agreed.
+  claim every method {
+    every entry in @entries { is_agreed(entry, old @agreed) or (old @entries).has(entry) }
+  }
+
+spec fn is_agreed(entry: Entry, agreed: Set<Text>) -> Bool {
+  :cancellation(canceled) = entry else return true
+  every party in canceled.circle.parties { agreed.has(party) }
 }
 
 pub Book is Json { is_saved = true }
@@ -20,9 +33,7 @@ pub data Loaded { added: Int = 0, skipped: Int = 0 }
 pub fn Book.load(edit self, slips: [Slip], today: Date) -> Loaded {
   var positions = Map<Text, Int>(), loaded = Loaded {}
   for at, entry in @entries {
-    match entry {
-      :slip(slip) => positions[slip.number] = at
-    }
+    if entry is :slip(slip) { positions[slip.number] = at }
   }
 
   for slip in slips {
@@ -42,4 +53,37 @@ pub fn Book.load(edit self, slips: [Slip], today: Date) -> Loaded {
   }
 
   loaded
+}
+
+pub fn Book.agree(edit self, party: Text) { _ = @agreed.add(party) }
+
+// The circles that have been canceled already stay so.
+pub fn Book.withdraw(edit self, party: Text) {
+  claim not @agreed.has(party)
+
+  _ = @agreed.swap_remove(party)
+}
+
+// Cancels every circle whose parties have all agreed.
+pub fn Book.cancel_circles(edit self, today: Date) -> List<Cancellation> {
+  if @entries.any(entry => entry.date() > today) {
+    refuse("the book goes on past {today}, and a cancellation can't be backdated")
+  }
+
+  balances = Ledger.on(@entries, today)
+  var made = List<Cancellation>()
+  for kind in balances.pools.keys().sorted() {
+    for circle in circles.find(balances.pools[kind], @agreed) {
+      if not circle.parties.all(party => @agreed.has(party)) {
+        panic("the search involved a party who hasn't agreed")
+      }
+
+      @last_circle_number += 1
+      canceled = Cancellation { number: @last_circle_number, date: today, kind, circle }
+      @entries.push(:cancellation(canceled))
+      made.push(canceled)
+    }
+  }
+
+  made
 }

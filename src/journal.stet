@@ -1,6 +1,7 @@
 // The record of what happened, from which every balance is worked out.
 import time { Date }
 import ./loans { Count }
+import ./pool { Circle }
 
 pub type Movement = handover(from: Text, to: Text) | purchase(by: Text) | loss(by: Text)
 
@@ -12,10 +13,13 @@ pub data Slip { number: Text, date: Date, movement: Movement, lines: List<Line> 
 // A slip's number as it's stored, so that a17 and A17 are one slip.
 pub fn slip_number(typed: Str) -> Text { typed.upper_ascii() }
 
-pub type Entry = slip(Slip)
+pub data Cancellation { number: Int, date: Date, kind: Text, circle: Circle }
+
+pub type Entry = slip(Slip) | cancellation(Cancellation)
 
 pub fn Entry.date(self) -> Date {
   match self {
     :slip(slip) => slip.date
+    :cancellation(canceled) => canceled.date
   }
 }

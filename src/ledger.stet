@@ -1,6 +1,6 @@
 // Works out the balances by playing the journal in order of date.
 import time { Date }
-import ./journal { Entry, Line, Slip }
+import ./journal { Cancellation, Entry, Line, Slip }
 import ./pool { Pool }
 import ./refusal { refuse }
 
@@ -38,6 +38,7 @@ pub fn Ledger.advance(edit self, entries: [Entry], through: Date) {
     for at in days[date] {
       match entries[at] {
         :slip(slip) => for line in slip.lines { @apply_line(slip, line) }
+        :cancellation(canceled) => @apply_cancellation(canceled)
       }
     }
 
@@ -73,6 +74,16 @@ fn Ledger.apply_line(edit self, slip: Slip, line: Line) {
     :purchase(buyer) => equipment.purchase(buyer, line.count)
     :loss(loser) => equipment.lose(loser, line.count)
   }
+}
+
+fn Ledger.apply_cancellation(edit self, canceled: Cancellation) {
+  claim every kind: Text { @in_circulation(kind) == (old self).in_circulation(kind) }
+
+  if edit @pools.get(canceled.kind) is some(equipment) {
+    if equipment.cancel(canceled.circle) { return }
+  }
+
+  refuse("circle {canceled.number}, of {canceled.date}, would cancel more than was owed")
 }
 
 fn Ledger.check_stock(self, date: Date) {

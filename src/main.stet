@@ -27,6 +27,10 @@ type Command =
   | load(file: cli.File)             // record a CSV file of slips
   | debts(Filter)                    // list who owes what to whom, and since when
   | stock(Filter)                    // list what each party has on hand, and their net holding
+  | circles(Filter)                  // list the circles of debt, and who has yet to agree
+  | agree(names: Names)              // record that parties agree to have circles canceled
+  | withdraw(names: Names)           // record that they no longer do
+  | cancel                           // cancel the circles whose parties have all agreed
 
 type Names = List<Name> where it.size > 0
 
@@ -78,6 +82,19 @@ fn run(command: Command, path: Path, today: Date) -> Text {
       book = store.load(path)
       reports.stock(Ledger.on(book.entries, today), filter.party_in(book))
     }
+    :circles(filter) => {
+      book = store.load(path)
+      reports.open_circles(Ledger.on(book.entries, today), book.agreed, filter.party_in(book))
+    }
+    :agree(names) => store.change(path, (edit book) => {
+      for name in names { book.agree(book.register.party_name(name)) }
+      "Agreed to cancel circles: {names.join(", ")}.\n"
+    })
+    :withdraw(names) => store.change(path, (edit book) => {
+      for name in names { book.withdraw(book.register.party_name(name)) }
+      "Withdrew from canceling circles: {names.join(", ")}.\n"
+    })
+    :cancel => store.change(path, (edit book) => reports.cancellations(book.cancel_circles(today)))
   }
 }
 

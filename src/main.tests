@@ -69,11 +69,11 @@ test "names match in any case, and keep their first spelling" with scenarios {
     expect printed("kind Bucket --free-days 1 --rent 0.1")
       == "Bucket: 1 free day, then EUR 0.10 a day."
     expect printed("register") == """
-      Party    Role
-      Bloem    auction
-      De Vaas  buyer
-      Roos     grower
-      Snel     hauler
+      Party    Role     Agrees to cancel
+      Bloem    auction  no
+      De Vaas  buyer    no
+      Roos     grower   no
+      Snel     hauler   no
 
       Kind     Free days  EUR a day
       bucket           1       0.10
@@ -189,5 +189,63 @@ test "stock accounts for every purchase and loss" with scenarios {
       Snel         7        8    15            0
       """
     expect printed("stock", today: "2026-03-01") == "There's no equipment yet."
+  })
+}
+
+const the_circle = "6 trolley: Bloem owes Snel owes Roos owes Bloem"
+const nothing_to_cancel = "There are no circles among the parties who have agreed."
+
+test "a circle is canceled only while all of its parties agree" with scenarios {
+  with_slips(() => {
+    _ = printed("agree roos 'De Vaas'")
+    expect printed("circles") == "{the_circle} (waiting for Bloem, Snel)"
+    expect printed("cancel") == nothing_to_cancel
+
+    _ = printed("agree Bloem Snel")
+    _ = printed("withdraw SNEL")
+    expect printed("cancel") == nothing_to_cancel
+    expect_refusal("agree Snel Tulp", `no party is called "Tulp"`)
+
+    _ = printed("agree Snel")
+    expect printed("circles") == "{the_circle} (ready)"
+    expect printed("circles --party 'De Vaas'") == "There are no circles."
+    expect printed("cancel") == "Canceled circle 1, {the_circle}"
+    expect printed("cancel") == nothing_to_cancel
+
+    _ = printed("withdraw Roos")
+    expect printed("circles") == "There are no circles."
+    expect printed("stock --party Roos").ends_with("Roos        11        9     0           20")
+  })
+}
+
+fn cancel_the_circle() {
+  _ = printed("agree Roos Snel Bloem")
+  expect printed("cancel").ends_with(the_circle)
+}
+
+test "a late slip can't undermine a cancellation, but that day's slips follow it" with scenarios {
+  with_slips(() => {
+    cancel_the_circle()
+    write_slips(
+      "P2,2026-03-04,purchase,,Bloem,trolley,3\nR1,2026-03-04,handover,Bloem,Snel,trolley,3"
+    )
+    expect_refusal("load slips.csv", "circle 1, of 2026-03-06, would cancel more than was owed")
+
+    write_slips("R2,2026-03-06,handover,Roos,Bloem,trolley,1")
+    _ = printed("load slips.csv")
+    expect printed("debts").contains("Bloem     Roos    trolley  2026-03-06      1")
+    expect_refusal(
+      "cancel",
+      "the book goes on past 2026-03-05, and a cancellation can't be backdated",
+      today: "2026-03-05",
+    )
+  })
+}
+
+test "a cancellation takes turns with a withdrawal, or with another" with scenarios {
+  other = each("withdraw Snel", "cancel")
+  with_slips(() => {
+    _ = printed("agree Roos Snel Bloem")
+    scenarios.check_concurrent("--today {friday} cancel", "--today {friday} {other}")
   })
 }

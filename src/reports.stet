@@ -2,7 +2,10 @@
 import time { Date }
 import unicode { Align }
 import ./book { Book, Loaded }
+import ./circles { prospects }
+import ./journal { Cancellation }
 import ./ledger { Ledger }
+import ./pool { Circle }
 
 // A column whose heading begins with > is aligned to the right.
 fn columns(headings: [Str], rows: [List<Text>]) -> Text {
@@ -16,12 +19,18 @@ fn shows(only: Text?, parties: [Text]) -> Bool { parties.has(only else return tr
 
 pub fn register(book: Book) -> Text {
   var parties = List<List<Text>>(), kinds = List<List<Text>>()
-  for party in book.register.sorted_parties() { parties.push([party.name, party.role.name]) }
+  for party in book.register.sorted_parties() {
+    has_agreed = book.agreed.has(party.name)
+    parties.push([party.name, party.role.name, if has_agreed { "yes" } else { "no" }])
+  }
+
   for kind in book.register.sorted_kinds() {
     kinds.push([kind.name, "{kind.free_days}", "{kind.daily_rent}"])
   }
 
-  columns(["Party", "Role"], parties) + "\n" + columns(["Kind", ">Free days", ">EUR a day"], kinds)
+  columns(["Party", "Role", "Agrees to cancel"], parties)
+    + "\n"
+    + columns(["Kind", ">Free days", ">EUR a day"], kinds)
 }
 
 pub fn loaded(counts: Loaded) -> Text {
@@ -68,4 +77,38 @@ pub fn stock(balances: Ledger, only: Text?) -> Text {
   }
 
   sections.join("\n")
+}
+
+fn describe_circle(kind: Str, circle: Circle) -> Text {
+  "{circle.count} {kind}: {circle.parties.join(" owes ")} owes {circle.parties[0]}"
+}
+
+pub fn open_circles(balances: Ledger, agreed: Set<Text>, only: Text?) -> Text {
+  var text = ""
+  for kind in balances.pools.keys().sorted() {
+    found = prospects(balances.pools[kind], agreed)
+    for circle in found.ready + found.waiting {
+      if not shows(only, circle.parties) { continue }
+      holdouts = circle.parties.filter(party => not agreed.has(party))
+      status = if holdouts.is_empty() { "ready" } else { "waiting for {holdouts.join(", ")}" }
+      text.add("{describe_circle(kind, circle)} ({status})\n")
+    }
+  }
+
+  if text.is_empty() { "There are no circles.\n" } else { text }
+}
+
+pub fn cancellations(made: [Cancellation]) -> Text {
+  if made.is_empty() {
+    return "There are no circles among the parties who have agreed.\n"
+  }
+
+  var text = ""
+  for canceled in made {
+    text.add(
+      "Canceled circle {canceled.number}, {describe_circle(canceled.kind, canceled.circle)}\n"
+    )
+  }
+
+  text
 }
