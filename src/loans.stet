@@ -4,6 +4,9 @@ import time { DayNumber }
 pub type Count = Int where it >= 1, "must be 1 or more"
 pub data Loan { since: DayNumber, count: Count }
 
+// Whether the free days are over. The day of the loan is the first of them.
+pub fn Loan.is_due(self, day: DayNumber, free_days: Int) -> Bool { day - @since >= free_days }
+
 pub type Debt { pub readonly loans: List<Loan>, pub readonly total: Int }
   claim @total == @loans.sum(loan => loan.count)
   // The oldest loan comes first, and each day has at most one.

@@ -6,7 +6,7 @@ import time { Date }
 import zone
 import ./book { Book }
 import ./ledger { Ledger }
-import ./refusal { Refusal }
+import ./refusal { Refusal, refuse }
 import ./register { FreeDays, Kind, Name, Rate, Role }
 import ./reports
 import ./slip_file
@@ -31,6 +31,7 @@ type Command =
   | agree(names: Names)              // record that parties agree to have circles canceled
   | withdraw(names: Names)           // record that they no longer do
   | cancel                           // cancel the circles whose parties have all agreed
+  | pickups(date: Date?, Filter)     // list what each lender can fetch (default: tomorrow)
 
 type Names = List<Name> where it.size > 0
 
@@ -95,6 +96,11 @@ fn run(command: Command, path: Path, today: Date) -> Text {
       "Withdrew from canceling circles: {names.join(", ")}.\n"
     })
     :cancel => store.change(path, (edit book) => reports.cancellations(book.cancel_circles(today)))
+    :pickups(chosen, filter) => {
+      date = chosen else today.plus_days(1) else refuse("the calendar ends today")
+      book = store.load(path)
+      reports.pickup_lists(book, date, filter.party_in(book))
+    }
   }
 }
 

@@ -249,3 +249,21 @@ test "a cancellation takes turns with a withdrawal, or with another" with scenar
     scenarios.check_concurrent("--today {friday} cancel", "--today {friday} {other}")
   })
 }
+
+test "pickup lists have what's due, as far as it's on hand" with scenarios {
+  with_slips(() => {
+    expect printed("pickups") == """
+      Pickups for Roos on 2026-03-07
+      From  Kind     Owed since  Due  Collect
+      Snel  bucket   2026-03-02  200      185
+      Snel  trolley  2026-03-02   10        7
+
+      Pickups for Snel on 2026-03-07
+      From   Kind     Owed since  Due  Collect
+      Bloem  trolley  2026-03-03    8        2
+      """
+    expect printed("pickups 2026-03-04") == "Nothing is due on 2026-03-04."
+    expect printed("pickups 2026-03-05").ends_with("Snel  trolley  2026-03-02   10        7")
+    expect printed("pickups --party Snel").starts_with("Pickups for Snel")
+  })
+}

@@ -5,6 +5,7 @@ import ./book { Book, Loaded }
 import ./circles { prospects }
 import ./journal { Cancellation }
 import ./ledger { Ledger }
+import ./pickups
 import ./pool { Circle }
 
 // A column whose heading begins with > is aligned to the right.
@@ -111,4 +112,27 @@ pub fn cancellations(made: [Cancellation]) -> Text {
   }
 
   text
+}
+
+// One list for each lender.
+pub fn pickup_lists(book: Book, date: Date, only: Text?) -> Text {
+  balances = Ledger.on(book.entries, date)
+  var by_lender = Map<Text, List<List<Text>>>()
+  for _, kind in book.register.kinds {
+    equipment = balances.pools.get(kind.name) else continue
+    for account, pickup in pickups.plan(equipment, date.day_number(), kind.free_days) {
+      if not shows(only, [account.lender]) { continue }
+      since = Date.from_day_number(pickup.oldest)
+      edit rows = by_lender.get_or_insert(account.lender, [])
+      rows.push([account.borrower, kind.name, "{since}", "{pickup.due}", "{pickup.collect}"])
+    }
+  }
+
+  if by_lender.is_empty() { return "Nothing is due on {date}.\n" }
+  headings = ["From", "Kind", "Owed since", ">Due", ">Collect"]
+  lists = by_lender.keys().sorted().map(lender => {
+    "Pickups for {lender} on {date}\n" + columns(headings, by_lender[lender].sorted())
+  })
+
+  lists.join("\n")
 }

@@ -1,0 +1,56 @@
+// Decides what each lender can fetch from each borrower.
+import time { DayNumber }
+import ./loans { Loan }
+import ./pool { Account, Pool }
+import ./register { FreeDays }
+
+// `collect` is less than `due` if the borrower doesn't have enough on hand for every lender.
+pub data Pickup { oldest: DayNumber, due: Int = 0, collect: Int = 0 }
+
+data Demand { lender: Text, loan: Loan }
+
+pub fn plan(equipment: Pool, day: DayNumber, free_days: FreeDays) -> Map<Account, Pickup> {
+  var by_borrower = Map<Text, List<Demand>>()
+  for account, debt in equipment.debts {
+    for loan in debt.loans {
+      if not loan.is_due(day, free_days) { continue }
+      by_borrower.get_or_insert(account.borrower, []).push(Demand { lender: account.lender, loan })
+    }
+  }
+
+  var pickups = Map<Account, Pickup>()
+  for borrower, unsorted in by_borrower {
+    demands = unsorted.sorted_by(demand => (demand.loan.since, demand.lender[..]))
+    shares = share_out(equipment.on_hand(borrower), demands)
+    for at, demand in demands {
+      account = Account { borrower, lender: demand.lender }
+      edit pickup = pickups.get_or_insert(account, Pickup { oldest: demand.loan.since })
+      pickup.due += demand.loan.count
+      pickup.collect += shares[at]
+    }
+  }
+
+  pickups
+}
+
+// Serves the demands in order.
+fn share_out(on_hand: Int, demands: [Demand]) -> List<Int> {
+  require on_hand >= 0
+
+  // Two trucks aren't sent for the same trolley, and none that's wanted is left standing.
+  claim result.sum() == min(on_hand, demands.sum(demand => demand.loan.count))
+  claim result.size == demands.size
+  claim every at, share in result { 0 <= share <= demands[at].loan.count }
+
+  var shares = List<Int>(), left = on_hand
+  for at, demand in demands {
+    invariant shares.sum() + left == on_hand
+    invariant left == max(0, on_hand - demands[..at].sum(served => served.loan.count))
+
+    share = min(left, demand.loan.count)
+    shares.push(share)
+    left -= share
+  }
+
+  shares
+}
