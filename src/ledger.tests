@@ -1,12 +1,5 @@
-import ./journal { Movement }
 import ./refusal { Refusal }
-
-fn march(day: Int) -> Date { Date.of(2026, 3, day) else panic("March has 31 days") }
-
-fn trolleys(day: Int, count: Int, movement: Movement) -> Entry {
-  lines: List<Line> = [Line { kind: "trolley", count }]
-  :slip(Slip { number: "S{day}", date: march(day), movement, lines })
-}
+import ./samples { march, trolleys }
 
 test "entries are played in order of date, up to the day that's asked for" {
   entries = [trolleys(3, 4, :handover("A", "B")), trolleys(2, 10, :purchase("A"))]

@@ -79,3 +79,11 @@ pub fn Debt.settle(edit self, count: Int) {
   @loans = open
   @total -= count
 }
+
+// How many of the items are past their free days.
+pub fn Debt.overdue(self, day: DayNumber, free_days: Int) -> Int {
+  claim result == lent_by(@loans, day - free_days)
+  claim 0 <= result <= @total
+
+  @loans.sum(loan => if loan.is_due(day, free_days) { loan.count } else { 0 })
+}

@@ -1,0 +1,11 @@
+// Helpers that the tests share.
+import time { Date }
+import ./journal { Entry, Line, Movement, Slip }
+
+// 2 March is a Monday.
+pub fn march(day: Int) -> Date { Date.of(2026, 3, day) else panic("March has 31 days") }
+
+pub fn trolleys(day: Int, count: Int, movement: Movement) -> Entry {
+  lines: List<Line> = [Line { kind: "trolley", count }]
+  :slip(Slip { number: "S{day}", date: march(day), movement, lines })
+}
