@@ -5,18 +5,34 @@ import ./circles
 import ./journal { Cancellation, Entry, Slip }
 import ./ledger { Ledger }
 import ./refusal { refuse }
-import ./register { Register }
+import ./register { Kind, Register }
+import ./rent { Week }
+
+// The weeks up to `through` are final. `kinds` keeps the terms that they were charged at.
+pub data Closing { through: Date, kinds: List<Kind> }
 
 pub type Book {
   pub register: Register,
   pub readonly entries: List<Entry>,       // in the order that they were recorded
   pub readonly agreed: Set<Text> = Set(),  // the parties whose circles may be canceled
   last_circle_number: Int = 0,
+  closings: List<Closing> = [],
 }
   // **Agreed.** No change adds a cancellation unless all of its parties have agreed.
   claim every method {
     every entry in @entries { is_agreed(entry, old @agreed) or (old @entries).has(entry) }
   }
+  // **Final.** No change touches a closed week's entries or terms, or opens it again.
+  claim every method { (old @closings).is_prefix_of(@closings) }
+  claim every method {
+    if (old @closings).last() is some(closing) {
+      entries_through(@entries, closing.through) == entries_through(old @entries, closing.through)
+    }
+  }
+
+spec fn entries_through(entries: [Entry], last: Date) -> [Entry] {
+  entries.filter(entry => entry.date() <= last)
+}
 
 spec fn is_agreed(entry: Entry, agreed: Set<Text>) -> Bool {
   :cancellation(canceled) = entry else return true
@@ -26,6 +42,30 @@ spec fn is_agreed(entry: Entry, agreed: Set<Text>) -> Bool {
 pub Book is Json { is_saved = true }
 
 pub fn Book.new() -> Book { Book { register: Register {}, entries: [] } }
+
+pub fn Book.is_closed(self, date: Date) -> Bool {
+  @closings.last() is some(closing) and date <= closing.through
+}
+
+fn Book.require_open(self, date: Date, what: Str) {
+  if @is_closed(date) { refuse("{what} is dated {date}, in a week that's closed") }
+}
+
+// Makes the statements of this week, and of all earlier ones, final.
+pub fn Book.close(edit self, week: Week, today: Date) {
+  claim if succeeds { @is_closed(week.sunday) }
+
+  if today <= week.sunday { refuse("the week that ends on {week.sunday} isn't over yet") }
+  if @is_closed(week.sunday) { return }
+  @closings.push(Closing { through: week.sunday, kinds: @register.sorted_kinds() })
+}
+
+// The kinds of equipment, with the terms that apply in this week.
+pub fn Book.kinds_in(self, week: Week) -> List<Kind> {
+  closing = @closings.first_where(closed => week.sunday <= closed.through)
+    else return @register.sorted_kinds()
+  closing.kinds
+}
 
 pub data Loaded { added: Int = 0, skipped: Int = 0 }
 
@@ -43,6 +83,7 @@ pub fn Book.load(edit self, slips: [Slip], today: Date) -> Loaded {
 
     match positions.get(slip.number) {
       none => {
+        @require_open(slip.date, "slip {slip.number}")
         positions[slip.number] = @entries.size
         @entries.push(:slip(slip))
         loaded.added += 1
@@ -70,6 +111,7 @@ pub fn Book.cancel_circles(edit self, today: Date) -> List<Cancellation> {
     refuse("the book goes on past {today}, and a cancellation can't be backdated")
   }
 
+  @require_open(today, "the cancellation")
   balances = Ledger.on(@entries, today)
   var made = List<Cancellation>()
   for kind in balances.pools.keys().sorted() {

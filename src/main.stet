@@ -8,6 +8,7 @@ import ./book { Book }
 import ./ledger { Ledger }
 import ./refusal { Refusal, refuse }
 import ./register { FreeDays, Kind, Name, Rate, Role }
+import ./rent { Week }
 import ./reports
 import ./slip_file
 import ./store
@@ -32,6 +33,8 @@ type Command =
   | withdraw(names: Names)           // record that they no longer do
   | cancel                           // cancel the circles whose parties have all agreed
   | pickups(date: Date?, Filter)     // list what each lender can fetch (default: tomorrow)
+  | statement(date: Date?, Filter)   // print the rent for DATE's week (default: this week)
+  | close(date: Date)                // make DATE's week, and all earlier ones, final
 
 type Names = List<Name> where it.size > 0
 
@@ -101,6 +104,15 @@ fn run(command: Command, path: Path, today: Date) -> Text {
       book = store.load(path)
       reports.pickup_lists(book, date, filter.party_in(book))
     }
+    :statement(date, filter) => {
+      book = store.load(path)
+      reports.statements(book, Week.of(date else today), today, filter.party_in(book))
+    }
+    :close(date) => store.change(path, (edit book) => {
+      week = Week.of(date)
+      book.close(week, today)
+      "The statements through {week.sunday} are final.\n"
+    })
   }
 }
 

@@ -7,6 +7,8 @@ import ./journal { Cancellation }
 import ./ledger { Ledger }
 import ./pickups
 import ./pool { Circle }
+import ./refusal { refuse }
+import ./rent { Charge, Week }
 
 // A column whose heading begins with > is aligned to the right.
 fn columns(headings: [Str], rows: [List<Text>]) -> Text {
@@ -135,4 +137,57 @@ pub fn pickup_lists(book: Book, date: Date, only: Text?) -> Text {
   })
 
   lists.join("\n")
+}
+
+// One statement for each party who pays or receives rent. A draft stops at today.
+pub fn statements(book: Book, week: Week, today: Date, only: Text?) -> Text {
+  is_final = book.is_closed(week.sunday)
+  through = if is_final { week.sunday } else { min(today, week.sunday) }
+  if through < week.monday { refuse("the week of {week.monday} hasn't begun") }
+  status = if is_final { "final" } else { "draft, through {through}" }
+  period = "{week.monday} to {week.sunday} ({status})"
+
+  var by_party = Map<Text, List<Charge>>()
+  for charge in rent.charges(book.entries, book.kinds_in(week), week, through) {
+    for party in [charge.account.borrower, charge.account.lender] {
+      if shows(only, [party]) { by_party.get_or_insert(party, []).push(charge) }
+    }
+  }
+
+  if by_party.is_empty() { return "No rent for {period}.\n" }
+  var pages = List<Text>()
+  for party in by_party.keys().sorted() {
+    pages.push("Rent for {party}, {period}\n" + statement(party, by_party[party]))
+  }
+
+  pages.join("\n")
+}
+
+const statement_headings: [Str] = [
+  "Rent", "Kind", ">Mon", ">Tue", ">Wed", ">Thu", ">Fri", ">Sat", ">Sun", ">Rate", ">EUR",
+]
+
+fn statement(party: Text, charges: [Charge]) -> Text {
+  paid = charges.filter(charge => charge.account.borrower == party)
+  received = charges.filter(charge => charge.account.lender == party)
+  rows = paid.map(charge => charge_row("to {charge.account.lender}", charge)).sorted()
+    + received.map(charge => charge_row("from {charge.account.borrower}", charge)).sorted()
+  (pays, receives) = (rent.total(paid), rent.total(received))
+  balance = if pays >= receives {
+    "pays EUR {pays - receives}"
+  } else {
+    "receives EUR {receives - pays}"
+  }
+
+  columns(statement_headings, rows)
+    + "To pay: EUR {pays}. To receive: EUR {receives}. On balance, {party} {balance}.\n"
+}
+
+fn charge_row(label: Text, charge: Charge) -> List<Text> {
+  var row: List<Text> = [label, charge.kind.name]
+  for count in charge.counts {
+    row.push(if count == 0 { "-" } else { "{count}" })
+  }
+
+  row + ["{charge.kind.daily_rent}", "{charge.amount}"]
 }
