@@ -2,7 +2,7 @@
 import json { Json }
 import time { Date }
 import ./circles
-import ./journal { Cancellation, Entry, Slip }
+import ./journal { Cancellation, Entry, EntryId, Slip }
 import ./ledger { Ledger }
 import ./refusal { refuse }
 import ./register { Kind, Register }
@@ -67,10 +67,11 @@ pub fn Book.kinds_in(self, week: Week) -> List<Kind> {
   closing.kinds
 }
 
-pub data Loaded { added: Int = 0, skipped: Int = 0 }
+pub data Loaded { added: Int = 0, replaced: Int = 0, skipped: Int = 0 }
 
-// Adds the slips that the book doesn't have yet.
-pub fn Book.load(edit self, slips: [Slip], today: Date) -> Loaded {
+// Adds the slips that the book doesn't have yet. One that differs from the book's slip of that
+// number is refused, unless it may replace it.
+pub fn Book.load(edit self, slips: [Slip], today: Date, may_replace: Bool) -> Loaded {
   var positions = Map<Text, Int>(), loaded = Loaded {}
   for at, entry in @entries {
     if entry is :slip(slip) { positions[slip.number] = at }
@@ -89,11 +90,31 @@ pub fn Book.load(edit self, slips: [Slip], today: Date) -> Loaded {
         loaded.added += 1
       }
       some(at) if @entries[at] == :slip(slip) => loaded.skipped += 1
-      some(_) => refuse("slip {slip.number} is in the book with other details")
+      some(at) if may_replace => {
+        @require_open(@entries[at].date(), "the book's slip {slip.number}")
+        @require_open(slip.date, "slip {slip.number}")
+        @entries[at] = :slip(slip)
+        loaded.replaced += 1
+      }
+      some(_) => refuse("slip {slip.number} differs from the book's: see --replace")
     }
   }
 
   loaded
+}
+
+// Takes entries out of the book, as if they had never been recorded.
+pub fn Book.strike(edit self, ids: [EntryId]) {
+  struck = Set.of(ids)
+  var found = Set<EntryId>()
+  for entry in @entries {
+    if not struck.has(entry.id()) { continue }
+    @require_open(entry.date(), "{entry.id()}")
+    _ = found.add(entry.id())
+  }
+
+  if ids.first_where(id => not found.has(id)) is some(absent) { refuse("there's no {absent}") }
+  @entries.retain(entry => not struck.has(entry.id()))
 }
 
 pub fn Book.agree(edit self, party: Text) { _ = @agreed.add(party) }

@@ -23,3 +23,21 @@ pub fn Entry.date(self) -> Date {
     :cancellation(canceled) => canceled.date
   }
 }
+
+pub type EntryId = slip(Text) | circle(Int)
+
+pub EntryId is Shown {
+  fn text(self) -> Text {
+    match self {
+      :slip(number) => "slip {number}"
+      :circle(number) => "circle {number}"
+    }
+  }
+}
+
+pub fn Entry.id(self) -> EntryId {
+  match self {
+    :slip(slip) => :slip(slip.number)
+    :cancellation(canceled) => :circle(canceled.number)
+  }
+}

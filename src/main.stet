@@ -5,6 +5,7 @@ import system
 import time { Date }
 import zone
 import ./book { Book }
+import ./journal { EntryId, slip_number }
 import ./ledger { Ledger }
 import ./refusal { Refusal, refuse }
 import ./register { FreeDays, Kind, Name, Rate, Role }
@@ -25,18 +26,26 @@ type Command =
   | party(role: Role, names: Names)  // add parties, or change their role
   | kind(name: Name, Terms)          // add a kind of equipment, or change its terms
   | register                         // list the parties and the kinds
-  | load(file: cli.File)             // record a CSV file of slips
+  | load(file: cli.File, Load)       // record a CSV file of slips
+  | void(slips: Names)               // strike slips that were loaded by mistake
+  | journal(date: Date?)             // list a day's slips and cancellations (default: today)
   | debts(Filter)                    // list who owes what to whom, and since when
   | stock(Filter)                    // list what each party has on hand, and their net holding
   | circles(Filter)                  // list the circles of debt, and who has yet to agree
   | agree(names: Names)              // record that parties agree to have circles canceled
   | withdraw(names: Names)           // record that they no longer do
   | cancel                           // cancel the circles whose parties have all agreed
+  | uncancel(circles: Numbers)       // undo cancellations, by their numbers
   | pickups(date: Date?, Filter)     // list what each lender can fetch (default: tomorrow)
   | statement(date: Date?, Filter)   // print the rent for DATE's week (default: this week)
   | close(date: Date)                // make DATE's week, and all earlier ones, final
 
 type Names = List<Name> where it.size > 0
+type Numbers = List<Int> where it.size > 0
+
+data Load {
+  replace: Bool,  // correct the slips that the book has with other details
+}
 
 data Terms {
   free_days: FreeDays,  // days without rent, counting the day of the loan
@@ -72,12 +81,14 @@ fn run(command: Command, path: Path, today: Date) -> Text {
       "{name}: {terms.free_days.with_noun("free day", "free days")}, then EUR {terms.rent} a day.\n"
     })
     :register => reports.register(store.load(path))
-    :load(file) => {
+    :load(file, load) => {
       text = io.read_text(file.path())
       store.change(path, (edit book) => {
-        reports.loaded(book.load(slip_file.parse(text, book.register), today))
+        reports.loaded(book.load(slip_file.parse(text, book.register), today, load.replace))
       })
     }
+    :void(numbers) => strike(path, numbers.map(number => EntryId.slip(slip_number(number))))
+    :journal(date) => reports.day_journal(store.load(path).entries, date else today)
     :debts(filter) => {
       book = store.load(path)
       reports.debts(Ledger.on(book.entries, today), filter.party_in(book))
@@ -99,6 +110,7 @@ fn run(command: Command, path: Path, today: Date) -> Text {
       "Withdrew from canceling circles: {names.join(", ")}.\n"
     })
     :cancel => store.change(path, (edit book) => reports.cancellations(book.cancel_circles(today)))
+    :uncancel(numbers) => strike(path, numbers.map(number => EntryId.circle(number)))
     :pickups(chosen, filter) => {
       date = chosen else today.plus_days(1) else refuse("the calendar ends today")
       book = store.load(path)
@@ -114,6 +126,13 @@ fn run(command: Command, path: Path, today: Date) -> Text {
       "The statements through {week.sunday} are final.\n"
     })
   }
+}
+
+fn strike(path: Path, ids: [EntryId]) -> Text {
+  store.change(path, (edit book) => {
+    book.strike(ids)
+    "Struck from the book: {ids.map(id => "{id}").join(", ")}.\n"
+  })
 }
 
 fn local_date() -> Date { zone.local(system.time_zone()).to_local(Clock.now()).date }

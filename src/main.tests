@@ -122,7 +122,10 @@ test "loading a file again changes nothing" with scenarios {
 test "one bad slip keeps the whole file out" with scenarios {
   with_slips(() => {
     for (row, reason) in [
-      ("H2,2026-03-03,handover,Snel,Bloem,trolley,9", "slip H2 is in the book with other details"),
+      (
+        "H2,2026-03-03,handover,Snel,Bloem,trolley,9",
+        "slip H2 differs from the book's: see --replace",
+      ),
       ("L2,2062-03-06,loss,Snel,,bucket,1", "slip L2 is dated 2062-03-06, which is after today"),
       ("L2,2026-03-04,loss,Bloem,,trolley,3", "Bloem would end 2026-03-06 with -1 trolley on hand"),
       (
@@ -317,5 +320,56 @@ test "a closed week's statements never change" with scenarios {
     _ = printed("close {next_monday}", "2026-03-16")
     expect printed("statement {friday}") == sent
     expect printed("statement {next_monday}").contains("  9.00  ")
+  })
+}
+
+test "a mistyped slip is replaced, and a false one is voided" with scenarios {
+  with_slips(() => {
+    write_slips("h2,2026-03-04,handover,Snel,Bloem,trolley,7")
+    expect printed("load --replace slips.csv") == "Loaded 0 new slips. Replaced 1."
+    expect printed("debts").contains("Bloem     Snel    trolley  2026-03-04      7")
+    expect printed("journal 2026-03-03") == "Nothing is recorded for 2026-03-03."
+
+    expect_refusal("void H2", "Bloem would end 2026-03-06 with -6 trolley on hand")
+    expect_refusal("void H4 H9", "there's no slip H9")
+    expect printed("void h2 H4") == "Struck from the book: slip H2, slip H4."
+    expect printed("debts --party Bloem") == "Nothing is owed."
+  })
+}
+
+test "undoing a cancellation brings back the loans with their dates" with scenarios {
+  with_slips(() => {
+    before = printed("debts")
+    cancel_the_circle()
+    expect_refusal("void H4", "circle 1, of 2026-03-06, would cancel more than was owed")
+    expect printed("uncancel 1") == "Struck from the book: circle 1."
+    expect printed("debts") == before
+
+    cancel_the_circle()
+    expect printed("journal") == """
+      slip H4, 6 trolley: from Bloem to Roos
+      slip L1, 15 bucket: lost by Snel
+      circle 2, {the_circle}
+      """
+  })
+}
+
+test "no correction reaches into a closed week, or out of one" with scenarios {
+  with_slips(() => {
+    cancel_the_circle()
+    write_slips("L2,2026-03-09,loss,Snel,,bucket,1")
+    _ = printed("load slips.csv", next_monday)
+    _ = printed("close {friday}", next_monday)
+
+    write_slips("L1,2026-03-09,loss,Snel,,bucket,15", "out.csv")
+    write_slips("L2,2026-03-06,loss,Snel,,bucket,1", "in.csv")
+    for (command, what) in [
+      ("load --replace out.csv", "the book's slip L1"),
+      ("load --replace in.csv", "slip L2"),
+      ("void L1", "slip L1"),
+      ("uncancel 1", "circle 1"),
+    ] {
+      expect_refusal(command, "{what} is dated 2026-03-06, in a week that's closed", next_monday)
+    }
   })
 }

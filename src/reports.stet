@@ -3,7 +3,7 @@ import time { Date }
 import unicode { Align }
 import ./book { Book, Loaded }
 import ./circles { prospects }
-import ./journal { Cancellation }
+import ./journal { Cancellation, Entry, Slip }
 import ./ledger { Ledger }
 import ./pickups
 import ./pool { Circle }
@@ -38,6 +38,7 @@ pub fn register(book: Book) -> Text {
 
 pub fn loaded(counts: Loaded) -> Text {
   var text = "Loaded {counts.added.with_noun("new slip", "new slips")}."
+  if counts.replaced > 0 { text.add(" Replaced {counts.replaced}.") }
   if counts.skipped > 0 {
     text.add(" Skipped {counts.skipped} that the book had already.")
   }
@@ -114,6 +115,31 @@ pub fn cancellations(made: [Cancellation]) -> Text {
   }
 
   text
+}
+
+// What was recorded for a day, in the order that it's applied.
+pub fn day_journal(entries: [Entry], date: Date) -> Text {
+  var text = ""
+  for entry in entries {
+    if entry.date() != date { continue }
+    details = match entry {
+      :slip(slip) => describe_slip(slip)
+      :cancellation(canceled) => describe_circle(canceled.kind, canceled.circle)
+    }
+
+    text.add("{entry.id()}, {details}\n")
+  }
+
+  if text.is_empty() { "Nothing is recorded for {date}.\n" } else { text }
+}
+
+fn describe_slip(slip: Slip) -> Text {
+  items = slip.lines.map(line => "{line.count} {line.kind}").join(", ")
+  match slip.movement {
+    :handover(from, to) => "{items}: from {from} to {to}"
+    :purchase(buyer) => "{items}: purchased by {buyer}"
+    :loss(loser) => "{items}: lost by {loser}"
+  }
 }
 
 // One list for each lender.
