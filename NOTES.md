@@ -3,6 +3,7 @@
 ## Open questions
 - **What is "the same trolley"?** Slips give counts, not serial numbers, so rent is charged once a day for each trolley *owed*. If one trolley goes from A to B to C to A and on to B again, B owes two and is owed one. Until that circle is canceled, B pays rent on two and receives it on one. Waiving that rent would cancel the circle in all but name, without anyone's agreement.
 - **Does a party agree to each circle, or to canceling in general?** In general, until they withdraw. Nobody has agreed to begin with. It matters because a cancellation ends the rent that a party receives as well as the rent that they pay, and the two can differ.
+- **Who bears a loss?** The party who had the equipment. They still owe it, and rent runs on, until they purchase a replacement and hand it over. There's no slip for settling a debt in money.
 
 ## Rules that always hold
 1. No trolley or bucket appears or vanishes. What everyone has on hand adds up to what was purchased, less what was lost.
@@ -12,3 +13,17 @@
 5. I pay no rent for the free days, and never pay twice for a trolley that I owe on one day.
 6. A slip counts once, however often it's loaded.
 7. Once my statement is final, it never changes.
+
+## Other rules
+- A debt is between the two parties on a slip. Passing equipment along doesn't pass the debt along.
+- The borrower pays rent to the lender, in whole cents. Terms go by the kind of equipment, and a party's role is only a label.
+- Free days are calendar days, and the day of the loan is the first. A later day is charged if the item is still owed when it ends, so the day of a return or a cancellation is free.
+- A week runs from Monday to Sunday, and can be closed from the next Monday on. New terms apply to every week that isn't closed, even to loans that are already out.
+- A slip can't be dated after today. One that turns up after its week was closed has to be given a date in an open week.
+- A day's slips may come in any order. Those that are loaded after that day's cancellation count as having followed it.
+- A late or corrected slip is refused if a later cancellation would then cancel more than was owed. Undo that cancellation first.
+- `--replace` replaces a whole slip, so the file needs all of its rows. A replaced or voided slip leaves no trace, and a voided one comes back if it's loaded again.
+- A circle has one kind of equipment, and settles its oldest loans. `cancel` leaves no circle among those who have agreed. Where circles overlap, it doesn't look for the choice that cancels the most.
+- A cancellation can't be dated before the book's latest entry. Withdrawing agreement doesn't undo earlier ones.
+- A loan is on the pickup list from the first day after its free days. A borrower with too few on hand serves the oldest loans first, and on a tie the lender whose name sorts first.
+- Names of parties and kinds match in any case, and keep their first spelling. In slip numbers, a to z are stored as capitals.

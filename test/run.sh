@@ -26,6 +26,14 @@ expect_exit 0 "$PROGRAM" party grower Roos
 expect_exit 0 "$PROGRAM" register
 expect_text out 'Roos   grower'
 
+# Without --today, the date is the local one. These zones are 25 hours apart.
+expect_exit 0 "$PROGRAM" kind trolley --free-days 3 --rent 0.75
+printf 'slip,date,type,from,to,kind,count\n1,%s,purchase,,Roos,trolley,5\n' \
+  "$(TZ=EAST-14 date +%F)" > slips.csv
+expect_exit 1 env TZ=WEST+11 "$PROGRAM" load slips.csv
+expect_text err 'after today'
+expect_exit 0 env TZ=EAST-14 "$PROGRAM" load slips.csv
+
 mkdir elsewhere
 expect_exit 0 "$PROGRAM" --book elsewhere/book.json init
 expect_exit 0 "$PROGRAM" party buyer Tulp --book elsewhere/book.json
