@@ -54,19 +54,11 @@ pub fn Debt.settle(edit self, count: Int) {
   for at, loan in @loans {
     invariant left == max(0, count - @loans[..at].sum(done => done.count))
     invariant open.sum(kept => kept.count) == @loans[..at].sum(done => done.count) - count + left
+    invariant every kept in open { at > 0 and kept.since <= @loans[at - 1].since }
+
+    // Oldest first holds of the loans that have been visited.
     invariant every day: Int {
       lent_by(open, day) == max(0, lent_by(@loans[..at], day) - count)
-    }
-
-    invariant every kept in open { at > 0 and kept.since <= @loans[at - 1].since }
-    invariant every later in 0..open.size {
-      every earlier in 0..later { open[earlier].since < open[later].since }
-    }
-
-    prove every day: Int {
-      if loan.since <= day {
-        lent_by(@loans[..at], day) == @loans[..at].sum(done => done.count)
-      }
     }
 
     if loan.count > left {

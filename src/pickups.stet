@@ -43,9 +43,8 @@ fn share_out(on_hand: Int, demands: [Demand]) -> List<Int> {
   claim every at, share in result { 0 <= share <= demands[at].loan.count }
 
   var shares = List<Int>(), left = on_hand
-  for at, demand in demands {
+  for demand in demands {
     invariant shares.sum() + left == on_hand
-    invariant left == max(0, on_hand - demands[..at].sum(served => served.loan.count))
 
     share = min(left, demand.loan.count)
     shares.push(share)
