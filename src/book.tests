@@ -1,4 +1,5 @@
-// Compares the book with a slow model, which keeps one note for each trolley that's owed.
+// Compares long runs of one kind of equipment with a note for each trolley that's owed. The model
+// in model.tests covers every command, in shorter runs.
 import ./journal { Line, Movement }
 import ./samples { march }
 

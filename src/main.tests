@@ -1,5 +1,6 @@
 // These tests run the real main on a simulated machine.
 import server/scenarios { CommandResult, read_file, run_command, write_file }
+import ./trial { FewDays, Steps, compare_with_model }
 
 const friday = "2026-03-06"
 
@@ -372,4 +373,9 @@ test "no correction reaches into a closed week, or out of one" with scenarios {
       expect_refusal(command, "{what} is dated 2026-03-06, in a week that's closed", next_monday)
     }
   })
+}
+
+test "a month of a clerk's work matches the slow model" (steps: Steps, free_days: FewDays)
+    with scenarios {
+  scenarios.run(main, autostart: false, () => compare_with_model(steps, free_days))
 }

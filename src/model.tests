@@ -1,0 +1,182 @@
+// A slow model of the book, which keeps one note for each item that's owed. It's written from
+// SPEC.md and NOTES.md, and shares no code with the program. Days are those of March 2026, whose
+// 2nd is a Monday.
+
+pub const first_monday = 2
+
+// A slip with no giver is a purchase, and one with no taker is a loss.
+pub data Slip { from: Text?, to: Text?, lines: List<(Text, Int)> }
+pub data Circle { kind: Text, parties: List<Text>, count: Int }
+pub type Deed = slip(Slip) | circle(Circle)
+pub data Record { number: Int, day: Int, deed: Deed }
+
+pub data Terms { free_days: Int, cents: Int }
+
+pub data Model {
+  terms: Map<Text, Terms>,     // by kind
+  records: List<Record> = [],  // in the order that they were made
+  agreed: Set<Text> = Set(),
+}
+
+data Note { kind: Text, borrower: Text, lender: Text, since: Int }
+
+// How things stand at the end of a day. The maps are keyed by kind and party.
+type Evening {
+  notes: List<Note> = [],  // oldest first
+  on_hand: Map<(Text, Text), Int> = Map(),
+  purchased: Map<(Text, Text), Int> = Map(),
+  lost: Map<(Text, Text), Int> = Map(),
+}
+
+fn Evening.tear_up_oldest(edit self, kind: Text, borrower: Text, lender: Text) -> Bool {
+  at = @notes.find_where(note => {
+    note.kind == kind and note.borrower == borrower and note.lender == lender
+  }) else return false
+
+  _ = @notes.remove(at)
+  true
+}
+
+fn Evening.move_one(edit self, day: Int, kind: Text, slip: Slip) {
+  if slip.from is some(from) { @on_hand.get_or_insert((kind, from), 0) -= 1 }
+  if slip.to is some(to) { @on_hand.get_or_insert((kind, to), 0) += 1 }
+  match (slip.from, slip.to) {
+    (some(from), some(to)) => if not @tear_up_oldest(kind, from, to) {
+      @notes.push(Note { kind, borrower: to, lender: from, since: day })
+    }
+    (none, some(buyer)) => @purchased.get_or_insert((kind, buyer), 0) += 1
+    (some(loser), none) => @lost.get_or_insert((kind, loser), 0) += 1
+    (none, none) => panic("a slip names a party")
+  }
+}
+
+// Returns none if the records up to that day can't have happened.
+fn Model.evening(self, last_day: Int) -> Evening? {
+  var evening = Evening {}
+  for day in first_monday..=last_day {
+    for record in @records {
+      if record.day != day { continue }
+      match record.deed {
+        :slip(slip) => for (kind, count) in slip.lines {
+          for _ in 0..count { evening.move_one(day, kind, slip) }
+        }
+        :circle(circle) => for at, party in circle.parties {
+          next = circle.parties[(at + 1) % circle.parties.size]
+          for _ in 0..circle.count {
+            if not evening.tear_up_oldest(circle.kind, party, next) { return none }
+          }
+        }
+      }
+    }
+
+    if evening.on_hand.any((_, count) => count < 0) { return none }
+  }
+
+  evening
+}
+
+pub fn Model.is_possible(self) -> Bool { @evening(31) is not none }
+
+fn Model.on(self, day: Int) -> Evening { @evening(day) else panic("the records are possible") }
+
+// Whether those who have agreed still owe each other in a circle.
+pub fn Model.has_circle(self, day: Int) -> Bool {
+  var left = @on(day).notes.filter(note => @agreed.has(note.borrower) and @agreed.has(note.lender))
+  for _ in 0..@agreed.size {
+    left = left.filter(note => {
+      left.any(next => next.kind == note.kind and next.borrower == note.lender)
+    })
+  }
+
+  not left.is_empty()
+}
+
+// The reports follow, as lines with one space between their words.
+
+pub fn date(day: Int) -> Text { "2026-03-{day.zero_pad(2)}" }
+pub fn euros(cents: Int) -> Text { "{cents / 100}.{(cents % 100).zero_pad(2)}" }
+
+fn each_once(texts: [Text]) -> List<Text> { Set.of(texts).keys().sorted() }
+
+pub fn Model.debts(self, day: Int) -> List<Text> {
+  notes = @on(day).notes
+  if notes.is_empty() { return ["Nothing is owed."] }
+  rows = notes.map(note => {
+    count = notes.count(other => other == note)
+    "{note.borrower} {note.lender} {note.kind} {date(note.since)} {count}"
+  })
+
+  ["Borrower Lender Kind Since Count"] + each_once(rows)
+}
+
+pub fn Model.stock(self, day: Int) -> List<Text> {
+  evening = @on(day)
+  var lines = List<Text>()
+  for kind in each_once(evening.on_hand.keys().map(key => key.0)) {
+    var rows = List<Text>(), purchased = 0, lost = 0
+    for key, on_hand in evening.on_hand {
+      if key.0 != kind { continue }
+      lent = evening.notes.count(note => (note.kind, note.lender) == key)
+      borrowed = evening.notes.count(note => (note.kind, note.borrower) == key)
+      (gains, losses) = (evening.purchased.get(key) else 0, evening.lost.get(key) else 0)
+      rows.push("{key.1} {on_hand} {lent} {borrowed} {gains - losses}")
+      purchased += gains
+      lost += losses
+    }
+
+    lines.push("{kind}: {purchased} purchased, {lost} lost, {purchased - lost} in use")
+    lines.push("Party On hand Is owed Owes Net holding")
+    lines += rows.sorted()
+  }
+
+  if lines.is_empty() { ["There's no equipment yet."] } else { lines }
+}
+
+fn Note.is_overdue(self, day: Int, terms: Map<Text, Terms>) -> Bool {
+  days_out = day - @since + 1
+  days_out > terms[@kind].free_days
+}
+
+// One item's rent for one day.
+data Fee { note: Note, day: Int, cents: Int }
+
+fn fee_rows(fees: [Fee], monday: Int, label: fn(Note) -> Text) -> List<Text> {
+  each_once(fees.map(fee => {
+    same = fees.filter(other => {
+      other.note.kind == fee.note.kind and label(other.note) == label(fee.note)
+    })
+
+    counts = List.filled_by(7, weekday => same.count(other => other.day == monday + weekday))
+    cells = counts.map(count => if count == 0 { "-" } else { "{count}" }).join(" ")
+    "{label(fee.note)} {fee.note.kind} {cells} {euros(fee.cents)} {euros(same.size * fee.cents)}"
+  }))
+}
+
+pub fn Model.statements(self, monday: Int, today: Int) -> List<Text> {
+  through = min(today, monday + 6)
+  period = "{date(monday)} to {date(monday + 6)} (draft, through {date(through)})"
+  terms = @terms
+  var fees = List<Fee>(), lines = List<Text>()
+  for day in monday..=through {
+    for note in @on(day).notes {
+      if note.is_overdue(day, terms) { fees.push(Fee { note, day, cents: terms[note.kind].cents }) }
+    }
+  }
+
+  for party in each_once(fees.flat_map(fee => [fee.note.borrower, fee.note.lender])) {
+    paid = fees.filter(fee => fee.note.borrower == party)
+    received = fees.filter(fee => fee.note.lender == party)
+    (pays, receives) = (paid.sum(fee => fee.cents), received.sum(fee => fee.cents))
+    verb = if pays >= receives { "pays" } else { "receives" }
+    lines.push("Rent for {party}, {period}")
+    lines.push("Rent Kind Mon Tue Wed Thu Fri Sat Sun Rate EUR")
+    lines += fee_rows(paid, monday, note => "to {note.lender}")
+    lines += fee_rows(received, monday, note => "from {note.borrower}")
+    lines.push(
+      "To pay: EUR {euros(pays)}. To receive: EUR {euros(receives)}. "
+        + "On balance, {party} {verb} EUR {euros((pays - receives).abs())}."
+    )
+  }
+
+  if lines.is_empty() { ["No rent for {period}."] } else { lines }
+}
