@@ -1,6 +1,6 @@
 // These tests run the real main on a simulated machine.
 import server/scenarios { CommandResult, read_file, run_command, write_file }
-import ./trial { FewDays, Steps, compare_with_model }
+import ./trial { FewDays, Steps, busy_month, compare_with_model }
 
 const friday = "2026-03-06"
 
@@ -338,6 +338,15 @@ test "a mistyped slip is replaced, and a false one is voided" with scenarios {
   })
 }
 
+test "a replaced slip keeps its place before that day's cancellation" with scenarios {
+  with_slips(() => {
+    cancel_the_circle()
+    write_slips("H4,2026-03-06,handover,Bloem,Roos,trolley,7")
+    expect printed("load --replace slips.csv") == "Loaded 0 new slips. Replaced 1."
+    expect printed("debts").contains("Roos      Bloem   trolley  2026-03-06      1")
+  })
+}
+
 test "undoing a cancellation brings back the loans with their dates" with scenarios {
   with_slips(() => {
     before = printed("debts")
@@ -375,7 +384,10 @@ test "no correction reaches into a closed week, or out of one" with scenarios {
   })
 }
 
-test "a month of a clerk's work matches the slow model" (steps: Steps, free_days: FewDays)
-    with scenarios {
+test "a clerk's work matches the slow model" (steps: Steps, free_days: FewDays) with scenarios {
   scenarios.run(main, autostart: false, () => compare_with_model(steps, free_days))
+}
+
+test "a busy month matches the slow model" (seed: u64, free_days: FewDays) with scenarios {
+  scenarios.run(main, autostart: false, () => compare_with_model(busy_month(seed), free_days))
 }

@@ -16,6 +16,17 @@ pub data Model {
   terms: Map<Text, Terms>,     // by kind
   records: List<Record> = [],  // in the order that they were made
   agreed: Set<Text> = Set(),
+  final_terms: Map<Int, Map<Text, Terms>> = Map(),  // for each closed week, by its Monday
+}
+
+pub fn monday_of(day: Int) -> Int { day - (day - first_monday) % 7 }
+
+pub fn Model.is_closed(self, day: Int) -> Bool { @final_terms.has(monday_of(day)) }
+
+pub fn Model.close(edit self, day: Int) {
+  for monday in first_monday..=day by 7 {
+    if not @final_terms.has(monday) { @final_terms[monday] = @terms }
+  }
 }
 
 data Note { kind: Text, borrower: Text, lender: Text, since: Int }
@@ -137,6 +148,32 @@ fn Note.is_overdue(self, day: Int, terms: Map<Text, Terms>) -> Bool {
   days_out > terms[@kind].free_days
 }
 
+pub fn Model.pickups(self, day: Int) -> List<Text> {
+  var evening = @on(day), fetched = List<Note>(), lines = List<Text>()
+  due = evening.notes.filter(note => note.is_overdue(day, @terms))
+  for note in due.sorted_by(note => (note.since, note.lender[..])) {
+    edit left = evening.on_hand[(note.kind, note.borrower)]
+    if left > 0 {
+      left -= 1
+      fetched.push(note)
+    }
+  }
+
+  for lender in each_once(due.map(note => note.lender)) {
+    lines.push("Pickups for {lender} on {date(day)}")
+    lines.push("From Kind Owed since Due Collect")
+    lines += each_once(due.filter(note => note.lender == lender).map(note => {
+      same = due.filter(other => other.is_like(note))
+      collect = fetched.count(other => other.is_like(note))
+      "{note.borrower} {note.kind} {date(same[0].since)} {same.size} {collect}"
+    }))
+  }
+
+  if lines.is_empty() { ["Nothing is due on {date(day)}."] } else { lines }
+}
+
+fn Note.is_like(self, other: Note) -> Bool { self == Note { ..other, since: @since } }
+
 // One item's rent for one day.
 data Fee { note: Note, day: Int, cents: Int }
 
@@ -154,8 +191,9 @@ fn fee_rows(fees: [Fee], monday: Int, label: fn(Note) -> Text) -> List<Text> {
 
 pub fn Model.statements(self, monday: Int, today: Int) -> List<Text> {
   through = min(today, monday + 6)
-  period = "{date(monday)} to {date(monday + 6)} (draft, through {date(through)})"
-  terms = @terms
+  status = if @is_closed(monday) { "final" } else { "draft, through {date(through)}" }
+  period = "{date(monday)} to {date(monday + 6)} ({status})"
+  terms = @final_terms.get(monday) else @terms
   var fees = List<Fee>(), lines = List<Text>()
   for day in monday..=through {
     for note in @on(day).notes {

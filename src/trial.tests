@@ -1,7 +1,8 @@
 // Takes a clerk's steps on the real command and on the slow model, and compares the two. It runs
 // inside a scene.
+import random
 import server/scenarios { CommandResult, read_file, run_command, write_file }
-import ./model { Circle, Model, Record, Slip, Terms, date, euros, first_monday }
+import ./model { Circle, Model, Record, Slip, Terms, date, euros, first_monday, monday_of }
 
 pub type Who = a | b | c | d
 pub type What = bucket | trolley
@@ -11,18 +12,40 @@ pub type Cargo = only(What, Few) | both(Few, Few)
 
 pub type Movement = purchase(Who) | loss(Who) | handover(Who, Who)
 
+// A u8 picks one of the slips or cancellations so far, counting back from the latest.
 pub type Step =
   | load(Movement, Cargo)
+  | load_late(Movement, Cargo, days_ago: Few)
+  | load_again(u8)
+  | replace(u8, Movement, Cargo, days_ago: FewDays)
+  | void(u8)
   | send_round(Who, Who, Who, Cargo)  // This makes circles far likelier.
   | change_mind(Who)
   | cancel
+  | uncancel(u8)
+  | set_terms(What, free_days: FewDays, cents: u8)
+  | close(days_ago: FewDays)
+  | look
   | wait(Few)
 
 pub type Steps = List<Step> where it.size <= 40
 
 const last_day = 29  // the last Sunday in March
 
-type Trial { model: Model, today: Int = first_monday, last_slip: Int = 0 }
+type Trial {
+  model: Model,
+  today: Int = first_monday,
+  last_slip: Int = 0,
+  last_circle: Int = 0,
+  sent: Map<Int, Text> = Map(),  // the statements as they were when each week was closed
+}
+
+fn Trial.days_ago(self, days: Int) -> Int { max(first_monday, @today - days) }
+
+fn Trial.pick(self, choice: u8, is_wanted: fn(Record) -> Bool) -> Int? {
+  places = List.filled_by(@model.records.size, at => at).filter(at => is_wanted(@model.records[at]))
+  if places.is_empty() { none } else { places.reversed()[Int(choice) % places.size] }
+}
 
 fn Trial.run(self, command: Str) -> CommandResult {
   run_command("--today {date(@today)} {command}")
@@ -36,10 +59,11 @@ fn Trial.lines(self, command: Str) -> List<Text> {
   lines.map(line => line.words().list().join(" "))
 }
 
-// Runs a command that should leave the book with these records, unless they can't have happened.
-fn Trial.attempt(edit self, command: Str, records: List<Record>) {
+// Runs a command that should leave the book with these records. It has to be refused if they can't
+// have happened, or if a day that it touches is closed.
+fn Trial.attempt(edit self, command: Str, records: List<Record>, touched: [Int]) {
   changed = Model { ..@model, records }
-  if changed.is_possible() {
+  if changed.is_possible() and not touched.any(day => @model.is_closed(day)) {
     _ = @lines(command)
     @model = changed
   } else {
@@ -81,24 +105,48 @@ fn Trial.load(edit self, slip: Slip, day: Int) {
   write_slip(@last_slip, day, slip)
   if slip.from == slip.to { return @expect_refusal("load slips.csv") }
   record = Record { number: @last_slip, day, deed: :slip(slip) }
-  @attempt("load slips.csv", @model.records + [record])
+  @attempt("load slips.csv", @model.records + [record], [day])
+}
+
+fn Trial.load_again(self, record: Record) {
+  :slip(slip) = record.deed else panic("only a slip is loaded")
+  write_slip(record.number, record.day, Slip { ..slip, lines: slip.lines.reversed() })
+  expect @lines("load slips.csv") == ["Loaded 0 new slips. Skipped 1 that the book had already."]
+}
+
+fn Trial.replace(edit self, at: Int, slip: Slip, day: Int) {
+  was = @model.records[at]
+  record = Record { ..was, day, deed: :slip(slip) }
+  if record == was { return @load_again(record) }
+  write_slip(record.number, day, slip)
+  @expect_refusal("load slips.csv")
+  if slip.from == slip.to { return @expect_refusal("load --replace slips.csv") }
+
+  var records = copy @model.records
+  records[at] = record
+  @attempt("load --replace slips.csv", records, [was.day, day])
+}
+
+fn Trial.strike(edit self, at: Int) {
+  var records = copy @model.records
+  was = records.remove(at)
+  command = if was.deed is :slip(_) { "void s{was.number}" } else { "uncancel {was.number}" }
+  @attempt(command, records, [was.day])
 }
 
 // The model doesn't choose the circles. It takes those that are printed, and checks them.
 fn Trial.cancel(edit self) {
   for line in @lines("cancel") {
     report = line.strip_prefix("Canceled circle ") else continue
-    words = report.replace(",", "").replace(":", "").replace(" owes", "")
-    [number, count, kind, ..] = words.words().list() else panic("a circle has a count and a kind")
-    parties = words.words().list()[4..].map(party => copy party)
+    words = report.replace(":", "").replace(" owes", "").words().map(word => copy word)
+    [number, count, kind, ..] = words else panic("a circle has a count and a kind")
+    parties = copy words[4..]
+    @last_circle += 1
+    expect number == "{@last_circle},"
     expect parties.all(party => @model.agreed.has(party))
 
     circle = Circle { kind, parties, count: count.to_int() else panic("a count is a number") }
-    @model.records.push(Record {
-      number: number.to_int() else panic("a circle has a number"),
-      day: @today,
-      deed: :circle(circle),
-    })
+    @model.records.push(Record { number: @last_circle, day: @today, deed: :circle(circle) })
   }
 
   expect @model.is_possible() and not @model.has_circle(@today)
@@ -107,6 +155,15 @@ fn Trial.cancel(edit self) {
 fn Trial.set_terms(edit self, kind: Text, terms: Terms) {
   _ = @lines("kind {kind} --free-days {terms.free_days} --rent {euros(terms.cents)}")
   @model.terms[kind] = terms
+}
+
+fn Trial.close(edit self, day: Int) {
+  if monday_of(day) == monday_of(@today) { return @expect_refusal("close {date(day)}") }
+  _ = @lines("close {date(day)}")
+  @model.close(day)
+  for monday in first_monday..=day by 7 {
+    if not @sent.has(monday) { @sent[monday] = @run("statement {date(monday)}").stdout }
+  }
 }
 
 fn Trial.change_mind(edit self, party: Text) {
@@ -121,6 +178,15 @@ fn Trial.change_mind(edit self, party: Text) {
 fn Trial.take_step(edit self, step: Step) {
   match step {
     :load(movement, cargo) => @load(slip_of(movement, cargo), @today)
+    :load_late(movement, cargo, days) => @load(slip_of(movement, cargo), @days_ago(days))
+    :load_again(choice) => if @pick(choice, record => record.deed is :slip(_)) is some(at) {
+      @load_again(@model.records[at])
+    }
+    :replace(choice, movement, cargo, days) => {
+      at = @pick(choice, record => record.deed is :slip(_)) else return
+      @replace(at, slip_of(movement, cargo), @days_ago(days))
+    }
+    :void(choice) => @strike(@pick(choice, record => record.deed is :slip(_)) else return)
     :send_round(first, second, third, cargo) => {
       for (from, to) in [(first, second), (second, third), (third, first)] {
         @load(slip_of(:handover(from, to), cargo), @today)
@@ -128,6 +194,10 @@ fn Trial.take_step(edit self, step: Step) {
     }
     :change_mind(who) => @change_mind(who.name)
     :cancel => @cancel()
+    :uncancel(choice) => @strike(@pick(choice, record => record.deed is :circle(_)) else return)
+    :set_terms(what, free_days, cents) => @set_terms(what.name, Terms { free_days, cents })
+    :close(days) => @close(@days_ago(3 * days))
+    :look => @compare_reports()
     :wait(days) => @today = min(@today + days, last_day)
   }
 }
@@ -138,6 +208,9 @@ fn Trial.compare_reports(self) {
   for monday in first_monday..=@today by 7 {
     expect @lines("statement {date(monday)}") == @model.statements(monday, @today)
   }
+
+  expect @lines("pickups") == @model.pickups(@today + 1)
+  for monday, statements in @sent { expect @run("statement {date(monday)}").stdout == statements }
 }
 
 pub fn compare_with_model(steps: [Step], free_days: FewDays) {
@@ -155,4 +228,37 @@ pub fn compare_with_model(steps: [Step], free_days: FewDays) {
   trial.compare_reports()
   trial.today = last_day
   trial.compare_reports()
+}
+
+// Generated lists are mostly short, or repeat one step. This is a month with every kind of step.
+pub fn busy_month(seed: u64) -> List<Step> {
+  var rng = random.new(seed), steps = List<Step>()
+  for _ in 0..80 {
+    (first, second, third) = (Who.all[rng.below(4)], Who.all[rng.below(4)], Who.all[rng.below(4)])
+    (what, few, days) = (What.all[rng.below(2)], 1 + rng.below(4), rng.below(4))
+    choice = u8(rng.below(6))
+    cargo: Cargo = if rng.below(2) == 0 { :only(what, few) } else { :both(few, 1 + rng.below(4)) }
+    movement: Movement = match rng.below(6) {
+      0 => :purchase(first)
+      1 => :loss(first)
+      else => :handover(first, second)
+    }
+
+    steps.push(match rng.below(20) {
+      0 | 1 => :load(movement, cargo)
+      2 | 3 => :load_late(movement, cargo, 1 + days)
+      4 => :load_again(choice)
+      5 | 6 => :replace(choice, movement, cargo, days)
+      7 => :void(choice)
+      8..=10 => :send_round(first, second, third, cargo)
+      11 => if days == 0 { :change_mind(first) } else { :look }
+      12 | 13 => :cancel
+      14 => :uncancel(choice)
+      15 => :set_terms(what, days, u8(rng.below(200)))
+      16 => :close(days)
+      else => :wait(few)
+    })
+  }
+
+  steps
 }
