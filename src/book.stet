@@ -5,19 +5,26 @@ import ./circles
 import ./journal { Cancellation, Entry, EntryId, Slip }
 import ./ledger { Ledger }
 import ./refusal { refuse }
-import ./register { Kind, Register }
+import ./register { Kind, Name, Register, Role }
 import ./rent { Week }
 
 // The weeks up to `through` are final. `kinds` keeps the terms that they were charged at.
 pub data Closing { through: Date, kinds: List<Kind> }
 
 pub type Book {
-  pub register: Register,
+  pub readonly register: Register,
   pub readonly entries: List<Entry>,       // in the order that they were recorded
   pub readonly agreed: Set<Text> = Set(),  // the parties whose circles may be canceled
   last_circle_number: Int = 0,
   closings: List<Closing> = [],
 }
+  // **Registered once.** No party or kind is listed twice, now or in a closed week's terms.
+  claim @register.is_keyed_by_name()
+  claim every closing in @closings { closing.kinds.all_distinct(kind => kind.name) }
+  // The closings are in order, so the last of them says which weeks are closed.
+  claim every later in 0..@closings.size {
+    every earlier in 0..later { @closings[earlier].through < @closings[later].through }
+  }
   // **Agreed.** No change adds a cancellation unless all of its parties have agreed.
   claim every method {
     every entry in @entries { is_agreed(entry, old @agreed) or (old @entries).has(entry) }
@@ -39,9 +46,59 @@ spec fn is_agreed(entry: Entry, agreed: Set<Text>) -> Bool {
   every party in canceled.circle.parties { agreed.has(party) }
 }
 
-pub Book is Json { is_saved = true }
-
 pub fn Book.new() -> Book { Book { register: Register {}, entries: [] } }
+
+// A book as a file has it. Someone may have edited that, so it needn't keep the rules above.
+pub data Saved {
+  register: Register,
+  entries: List<Entry>,
+  agreed: Set<Text> = Set(),
+  last_circle_number: Int = 0,
+  closings: List<Closing> = [],
+}
+
+pub Saved is Json { is_saved = true }
+
+pub fn Book.into_saved(take self) -> Saved {
+  Book { register, entries, agreed, last_circle_number, closings } = take self
+  Saved { register, entries, agreed, last_circle_number, closings }
+}
+
+// Refuses what no series of commands could have saved, if it would break a rule.
+pub fn Book.of(take saved: Saved) -> Book {
+  claim if succeeds { identical(result.into_saved(), old saved) }
+
+  Saved { register, entries, agreed, last_circle_number, closings } = take saved
+  register.check_keys()
+  check_closings(closings)
+  Book { register, entries, agreed, last_circle_number, closings }
+}
+
+fn check_closings(closings: [Closing]) {
+  for at, closing in closings {
+    if closings[..at].any(earlier => earlier.through >= closing.through) {
+      refuse("the closing of {closing.through} is out of order")
+    }
+
+    if first_repeat(closing.kinds, kind => kind.name) is some(name) {
+      refuse("the closing of {closing.through} lists {name} twice")
+    }
+  }
+}
+
+fn first_repeat<T, K: Key + Copy>(items: [T], key: fn(T) -> K) -> K? {
+  claim (result is none) == items.all_distinct(key)
+
+  var seen = Set<K>()
+  for item in items {
+    if not seen.add(key(item)) { return key(item) }
+  }
+
+  none
+}
+
+pub fn Book.set_party(edit self, name: Name, role: Role) { @register.set_party(name, role) }
+pub fn Book.set_kind(edit self, kind: Kind) { @register.set_kind(kind) }
 
 pub fn Book.is_closed(self, date: Date) -> Bool {
   @closings.last() is some(closing) and date <= closing.through
@@ -62,6 +119,8 @@ pub fn Book.close(edit self, week: Week, today: Date) {
 
 // The kinds of equipment, with the terms that apply in this week.
 pub fn Book.kinds_in(self, week: Week) -> List<Kind> {
+  claim result.all_distinct(kind => kind.name)
+
   closing = @closings.first_where(closed => week.sunday <= closed.through)
     else return @register.sorted_kinds()
   closing.kinds

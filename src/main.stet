@@ -73,11 +73,11 @@ fn run(command: Command, path: Path, today: Date) -> Text {
       "Started an empty book.\n"
     }
     :party(role, names) => store.change(path, (edit book) => {
-      for name in names { book.register.set_party(name, role) }
+      for name in names { book.set_party(name, role) }
       "Registered as {role.name}: {names.join(", ")}.\n"
     })
     :kind(name, terms) => store.change(path, (edit book) => {
-      book.register.set_kind(Kind { name, free_days: terms.free_days, daily_rent: terms.rent })
+      book.set_kind(Kind { name, free_days: terms.free_days, daily_rent: terms.rent })
       "{name}: {terms.free_days.with_noun("free day", "free days")}, then EUR {terms.rent} a day.\n"
     })
     :register => reports.register(store.load(path))

@@ -384,6 +384,42 @@ test "no correction reaches into a closed week, or out of one" with scenarios {
   })
 }
 
+// Edits the saved book, and expects every command to turn it down and leave it as it is.
+fn expect_damage(find: Str, replacement: Str, reason: Str) {
+  sound = read_file("trolleys.json") else panic("there's a book")
+  damaged = sound.replace(find, replacement)
+  write_file("trolleys.json", damaged)
+  for command in ["stock", "statement {friday}", "load slips.csv"] {
+    expect run_on(next_monday, command) == failed(2, "trolleys.json is damaged: {reason}")
+  }
+
+  expect read_file("trolleys.json") == damaged
+  write_file("trolleys.json", sound)
+}
+
+test "a book that was edited to charge twice, or to reopen a week, is refused" with scenarios {
+  with_slips(() => {
+    _ = printed("close {friday}", next_monday)
+    trolley = `{"name":"trolley","free_days":3,"daily_rent":0.75}`
+    expect_damage(
+      `"kinds":{`,
+      `"kinds":{"cart":` + trolley + ",",
+      `trolley is registered under "cart"`,
+    )
+    expect_damage(`"snel":`, `"Snel":`, `Snel is registered under "Snel"`)
+    expect_damage(
+      `"kinds":[`,
+      `"kinds":[` + trolley + ",",
+      "the closing of 2026-03-08 lists trolley twice",
+    )
+    expect_damage(
+      `0.75}]}`,
+      `0.75}]},{"through":"2026-03-01","kinds":[]}`,
+      "the closing of 2026-03-01 is out of order",
+    )
+  })
+}
+
 test "a clerk's work matches the slow model" (steps: Steps, free_days: FewDays) with scenarios {
   scenarios.run(main, autostart: false, () => compare_with_model(steps, free_days))
 }

@@ -22,6 +22,23 @@ pub data Kind { name: Name, free_days: FreeDays, daily_rent: Rate }
 // Both are keyed by `unicode.name_key`, so a name can be typed in any case.
 pub data Register { parties: Map<Text, Party> = Map(), kinds: Map<Text, Kind> = Map() }
 
+// A name has only one key, so a register that keeps to this lists nothing twice.
+pub spec fn Register.is_keyed_by_name(self) -> Bool {
+  (every key, party in @parties { key == unicode.name_key(party.name) })
+    and every key, kind in @kinds { key == unicode.name_key(kind.name) }
+}
+
+pub fn Register.check_keys(self) {
+  claim succeeds == @is_keyed_by_name()
+
+  for key, party in @parties { check_key(key, party.name) }
+  for key, kind in @kinds { check_key(key, kind.name) }
+}
+
+fn check_key(key: Text, name: Str) {
+  if key != unicode.name_key(name) { refuse("{name} is registered under \"{key}\"") }
+}
+
 // Adds a party, or changes their role. A name keeps its first spelling, since slips store that.
 pub fn Register.set_party(edit self, name: Name, role: Role) {
   @parties.get_or_insert(unicode.name_key(name), Party { name, role }).role = role
@@ -46,5 +63,8 @@ pub fn Register.sorted_parties(self) -> List<Party> {
 }
 
 pub fn Register.sorted_kinds(self) -> List<Kind> {
+  claim if @is_keyed_by_name() { result.all_distinct(kind => kind.name) }
+  claim is_permutation(result, @kinds.values())
+
   @kinds.values().sorted_by(kind => kind.name[..])
 }

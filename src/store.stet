@@ -1,14 +1,14 @@
 // Keeps the book in one JSON file.
 import io
 import json
-import ./book { Book }
+import ./book { Book, Saved }
 import ./ledger
-import ./refusal { refuse }
+import ./refusal { Refusal, refuse }
 
 pub type Unreadable = missing | damaged(Text)
 
 pub fn create(path: Path) {
-  io.save_new(path, json.encode(Book())) catch io.Error { reason: :exists, .. } {
+  io.save_new(path, encode(Book())) catch io.Error { reason: :exists, .. } {
     refuse("{path.display()} exists already")
   }
 }
@@ -25,12 +25,15 @@ pub fn change<E>(path: Path, make_change: readonly fn(edit Book) -> Text fails E
     var book = decode(saved else fail Unreadable.missing)
     message = make_change(edit book)
     ledger.verify(book.entries)
-    json.encode(book).into_bytes()
+    encode(book)
   })
 
   message
 }
 
-fn decode(saved: [u8]) -> Book {
-  json.decode_saved<Book>(saved) catch e { fail Unreadable.damaged("{e}") }
+fn encode(take book: Book) -> List<u8> { json.encode(book.into_saved()).into_bytes() }
+
+fn decode(contents: [u8]) -> Book {
+  saved = json.decode_saved<Saved>(contents) catch e { fail Unreadable.damaged("{e}") }
+  Book.of(saved) catch Refusal(refusal) { fail Unreadable.damaged(refusal.reason) }
 }
