@@ -18,6 +18,9 @@ pub type Book {
   last_circle_number: Int = 0,
   closings: List<Closing> = [],
 }
+  // **Counted once.** No two slips have the same number, and nor do two cancellations.
+  claim @entries.all_distinct(entry => entry.id())
+  claim every entry in @entries { is_sound(entry, @last_circle_number) }
   // **Registered once.** No party or kind is listed twice, now or in a closed week's terms.
   claim @register.is_keyed_by_name()
   claim every closing in @closings { closing.kinds.all_distinct(kind => kind.name) }
@@ -36,6 +39,13 @@ pub type Book {
       entries_through(@entries, closing.through) == entries_through(old @entries, closing.through)
     }
   }
+
+spec fn is_sound(entry: Entry, last_circle_number: Int) -> Bool {
+  match entry {
+    :slip(slip) => slip.is_unambiguous()
+    :cancellation(canceled) => canceled.number <= last_circle_number
+  }
+}
 
 spec fn entries_through(entries: [Entry], last: Date) -> [Entry] {
   entries.filter(entry => entry.date() <= last)
@@ -70,8 +80,22 @@ pub fn Book.of(take saved: Saved) -> Book {
 
   Saved { register, entries, agreed, last_circle_number, closings } = take saved
   register.check_keys()
+  check_entries(entries, last_circle_number)
   check_closings(closings)
   Book { register, entries, agreed, last_circle_number, closings }
+}
+
+fn check_entries(entries: [Entry], last_circle_number: Int) {
+  for entry in entries {
+    match entry {
+      :slip(slip) => slip.check()
+      :cancellation(canceled) => if canceled.number > last_circle_number {
+        refuse("circle {canceled.number} is past the last circle number")
+      }
+    }
+  }
+
+  if first_repeat(entries, entry => entry.id()) is some(id) { refuse("it has {id} twice") }
 }
 
 fn check_closings(closings: [Closing]) {
@@ -131,12 +155,41 @@ pub data Loaded { added: Int = 0, replaced: Int = 0, skipped: Int = 0 }
 // Adds the slips that the book doesn't have yet. One that differs from the book's slip of that
 // number is refused, unless it may replace it.
 pub fn Book.load(edit self, slips: [Slip], today: Date, may_replace: Bool) -> Loaded {
-  var positions = Map<Text, Int>(), loaded = Loaded {}
-  for at, entry in @entries {
-    if entry is :slip(slip) { positions[slip.number] = at }
+  // Each slip ends up in the book, and loading what's there already changes nothing.
+  claim if succeeds and slips.all_distinct(slip => slip.number) {
+    every slip in slips { @entries.has(:slip(slip)) }
   }
 
-  for slip in slips {
+  claim if every slip in slips { (old @entries).has(:slip(slip)) } { @entries == old @entries }
+
+  // Nothing else comes in, and only a slip that's replaced goes out.
+  claim every entry in @entries {
+    (old @entries).has(entry) or (entry is :slip(slip) and slips.has(slip))
+  }
+
+  claim every at, entry in old @entries {
+    @entries.get(at) == entry
+      or (may_replace and slips.any(slip => entry.id() == :slip(slip.number)))
+  }
+
+  var positions = slip_positions(@entries), loaded = Loaded {}
+  for done, slip in slips {
+    invariant is_index_of(positions, @entries)
+    invariant @entries.all_distinct(entry => entry.id())
+    invariant if slips.all_distinct(each => each.number) {
+      every each in slips[..done] { @entries.has(:slip(each)) }
+    }
+
+    invariant if every each in slips { (old @entries).has(:slip(each)) } {
+      @entries == old @entries
+    }
+
+    invariant every at, entry in old @entries {
+      @entries.get(at) == entry
+        or (may_replace and slips.any(each => entry.id() == :slip(each.number)))
+    }
+
+    slip.check()
     if slip.date > today {
       refuse("slip {slip.number} is dated {slip.date}, which is after today")
     }
@@ -162,8 +215,30 @@ pub fn Book.load(edit self, slips: [Slip], today: Date, may_replace: Bool) -> Lo
   loaded
 }
 
+spec fn is_index_of(positions: Map<Text, Int>, entries: [Entry]) -> Bool {
+  (every number, at in positions { 0 <= at < entries.size and entries[at].id() == :slip(number) })
+    and every entry in entries {
+      if entry is :slip(slip) { positions.has(slip.number) }
+    }
+}
+
+fn slip_positions(entries: [Entry]) -> Map<Text, Int> {
+  claim is_index_of(result, entries)
+
+  var positions = Map<Text, Int>()
+  for at, entry in entries {
+    if entry is :slip(slip) { positions[slip.number] = at }
+  }
+
+  positions
+}
+
 // Takes entries out of the book, as if they had never been recorded.
 pub fn Book.strike(edit self, ids: [EntryId]) {
+  claim if succeeds {
+    @entries == (old @entries).filter(entry => not ids.has(entry.id()))
+  }
+
   struck = Set.of(ids)
   var found = Set<EntryId>()
   for entry in @entries {
@@ -187,6 +262,10 @@ pub fn Book.withdraw(edit self, party: Text) {
 
 // Cancels every circle whose parties have all agreed.
 pub fn Book.cancel_circles(edit self, today: Date) -> List<Cancellation> {
+  claim if succeeds {
+    @entries == old @entries + result.map(canceled => Entry.cancellation(canceled))
+  }
+
   if @entries.any(entry => entry.date() > today) {
     refuse("the book goes on past {today}, and a cancellation can't be backdated")
   }

@@ -2,6 +2,7 @@
 import time { Date }
 import ./loans { Count }
 import ./pool { Circle }
+import ./refusal { refuse }
 
 pub type Movement = handover(from: Text, to: Text) | purchase(by: Text) | loss(by: Text)
 
@@ -12,6 +13,22 @@ pub data Slip { number: Text, date: Date, movement: Movement, lines: List<Line> 
 
 // A slip's number as it's stored, so that a17 and A17 are one slip.
 pub fn slip_number(typed: Str) -> Text { typed.upper_ascii() }
+
+// Whether the slip can only be counted once: it has one spelling, and one line for each kind.
+pub spec fn Slip.is_unambiguous(self) -> Bool {
+  @number == slip_number(@number) and @lines.all_distinct(line => line.kind)
+}
+
+pub fn Slip.check(self) {
+  claim succeeds == @is_unambiguous()
+
+  if @number != slip_number(@number) { refuse("slip {@number} isn't in capitals") }
+  for at, line in @lines {
+    if @lines[..at].any(earlier => earlier.kind == line.kind) {
+      refuse("slip {@number} lists {line.kind} twice")
+    }
+  }
+}
 
 pub data Cancellation { number: Int, date: Date, kind: Text, circle: Circle }
 

@@ -420,6 +420,29 @@ test "a book that was edited to charge twice, or to reopen a week, is refused" w
   })
 }
 
+test "a book that was edited to count an entry twice is refused" with scenarios {
+  with_slips(() => {
+    cancel_the_circle()
+    loss = `{"slip":{"number":"L1","date":"2026-03-06","movement":{"loss":"Snel"},`
+      + `"lines":[{"kind":"bucket","count":15}]}},`
+    expect_damage(loss, loss + loss, "it has slip L1 twice")
+    expect_damage(`"H2"`, `"H3"`, "it has slip H3 twice")
+
+    // Loading the file again would add H2 beside h2.
+    expect_damage(`"H2"`, `"h2"`, "slip h2 isn't in capitals")
+
+    line = `{"kind":"bucket","count":15}`
+    expect_damage(line, line + "," + line, "slip L1 lists bucket twice")
+
+    // The next circle would be number 1 too, and `uncancel 1` would strike both.
+    expect_damage(
+      `"last_circle_number":1`,
+      `"last_circle_number":0`,
+      "circle 1 is past the last circle number",
+    )
+  })
+}
+
 test "a clerk's work matches the slow model" (steps: Steps, free_days: FewDays) with scenarios {
   scenarios.run(main, autostart: false, () => compare_with_model(steps, free_days))
 }
