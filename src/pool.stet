@@ -45,9 +45,30 @@ pub data Holding { on_hand: Int = 0, lent: Int = 0, borrowed: Int = 0 }
 pub fn Holding.net(self) -> Int { @on_hand - @borrowed + @lent }
 
 pub fn Pool.holdings(self) -> Map<Text, Holding> {
+  claim every party: Text {
+    held = result.get(party) else Holding {}
+    held.on_hand == @on_hand(party) and held.lent - held.borrowed == net_credit(@debts, party)
+  }
+
   var by_party = Map<Text, Holding>()
-  for party, count in @stock { by_party[party] = Holding { on_hand: count } }
+  for party, count in @stock {
+    invariant every other: Text {
+      held = by_party.get(other) else Holding {}
+      held == Holding { on_hand: if _rest.has(other) { 0 } else { @on_hand(other) } }
+    }
+
+    by_party[party] = Holding { on_hand: count }
+  }
+
   for account, debt in @debts {
+    invariant every party: Text {
+      held = by_party.get(party) else Holding {}
+      held.on_hand == @on_hand(party)
+        and held.lent - held.borrowed
+          == net_credit(@debts, party)
+            - _rest.entry_list().sum(entry => share_of(entry.key, entry.value.total, party))
+    }
+
     by_party.get_or_insert(account.lender, Holding {}).lent += debt.total
     by_party.get_or_insert(account.borrower, Holding {}).borrowed += debt.total
   }
@@ -57,7 +78,11 @@ pub fn Pool.holdings(self) -> Map<Text, Holding> {
 
 pub fn Pool.purchase(edit self, buyer: Text, count: Count) {
   claim @purchased == old @purchased + count and @lost == old @lost
-  claim @on_hand(buyer) == (old self).on_hand(buyer) + count
+  claim every party: Text {
+    @on_hand(party) == (old self).on_hand(party) + (if party == buyer { count } else { 0 })
+  }
+
+  claim identical(@debts, old @debts)
 
   @purchased += count
   @stock.get_or_insert(buyer, 0) += count
@@ -66,7 +91,10 @@ pub fn Pool.purchase(edit self, buyer: Text, count: Count) {
 // A loss doesn't lessen what the loser owes.
 pub fn Pool.lose(edit self, loser: Text, count: Count) {
   claim @lost == old @lost + count and @purchased == old @purchased
-  claim @on_hand(loser) == (old self).on_hand(loser) - count
+  claim every party: Text {
+    @on_hand(party) == (old self).on_hand(party) - (if party == loser { count } else { 0 })
+  }
+
   claim identical(@debts, old @debts)
 
   @lost += count
@@ -90,6 +118,25 @@ pub fn Pool.hand_over(edit self, day: DayNumber, from: Text, to: Text, count: Co
       == max(0, (old self).owed_from(Account { borrower: from, lender: to }, since) - count)
   }
 
+  // **Since when.** The rest is a loan that dates from this day, and earlier ones keep their dates.
+  claim every since: Int {
+    lent = max(0, count - (old self).owed(Account { borrower: from, lender: to }))
+    @owed_from(Account { borrower: to, lender: from }, since)
+      == (old self).owed_from(Account { borrower: to, lender: from }, since)
+        + (if day <= since { lent } else { 0 })
+  }
+
+  // Nobody else's stock or debts change.
+  claim every party: Text {
+    party == from or party == to or @on_hand(party) == (old self).on_hand(party)
+  }
+
+  claim every account: Account {
+    account == Account { borrower: from, lender: to }
+      or account == Account { borrower: to, lender: from }
+      or @debts.get(account) == (old @debts).get(account)
+  }
+
   owing = Account { borrower: from, lender: to }
   returned = min(count, @owed(owing))
   if edit @debts.get(owing) is some(debt) { debt.settle(returned) }
@@ -111,10 +158,17 @@ pub data Circle { parties: List<Text>, count: Count }
 pub fn Circle.leg(self, at: Int) -> Account {
   require 0 <= at < @parties.size
 
+  claim result.borrower == @parties[at] and result.lender == @parties[(at + 1) % @parties.size]
+
   Account {
     borrower: @parties[at],
     lender: @parties[if at + 1 < @parties.size { at + 1 } else { 0 }],
   }
+}
+
+// Whether this is one of the debts that make up the circle.
+pub spec fn Circle.includes(self, account: Account) -> Bool {
+  any at in 0..@parties.size { @leg(at) == account }
 }
 
 // Returns false, and changes nothing, if someone in the circle owes less than its count.
@@ -127,6 +181,17 @@ pub fn Pool.cancel(edit self, circle: Circle) -> Bool {
   claim if result {
     every at in 0..circle.parties.size {
       @owed(circle.leg(at)) == (old self).owed(circle.leg(at)) - circle.count
+    }
+  }
+
+  // **Oldest first.** Those debts lose their oldest loans, and no other debt changes.
+  claim if result {
+    every account: Account {
+      every since: Int {
+        was = (old self).owed_from(account, since)
+        @owed_from(account, since)
+          == if circle.includes(account) { max(0, was - circle.count) } else { was }
+      }
     }
   }
 
@@ -148,6 +213,14 @@ pub fn Pool.cancel(edit self, circle: Circle) -> Bool {
     invariant every other in 0..circle.parties.size {
       @owed(circle.leg(other))
         == (old self).owed(circle.leg(other)) - (if other < at { circle.count } else { 0 })
+    }
+
+    invariant every account: Account {
+      every since: Int {
+        was = (old self).owed_from(account, since)
+        is_settled = any other in 0..at { circle.leg(other) == account }
+        @owed_from(account, since) == if is_settled { max(0, was - circle.count) } else { was }
+      }
     }
 
     // The legs so far add up to one return, from the first party to the one that's been reached.
