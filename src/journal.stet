@@ -1,5 +1,5 @@
 // The record of what happened, from which every balance is worked out.
-import time { Date }
+import time { Date, DayNumber }
 import ./loans { Count }
 import ./pool { Circle }
 import ./refusal { refuse }
@@ -40,6 +40,8 @@ pub fn Entry.date(self) -> Date {
     :cancellation(canceled) => canceled.date
   }
 }
+
+pub fn Entry.day(self) -> DayNumber { @date().day_number() }
 
 pub type EntryId = slip(Text) | circle(Int)
 

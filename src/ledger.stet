@@ -1,22 +1,70 @@
 // Works out the balances by playing the journal in order of date.
-import time { Date }
+import time { Date, DayNumber }
+import ./history { Figure, first_day, in_order }
 import ./journal { Cancellation, Entry, Line, Slip }
 import ./pool { Pool }
 import ./refusal { refuse }
 
 pub type Ledger {
-  pub readonly pools: Map<Text, Pool> = Map(),  // by kind
-  played_through: Date? = none,
+  pub readonly pools: Map<Text, Pool> = Map(),       // by kind
+  pub readonly played_through: Int = first_day - 1,  // a day number
   // The sum of all the slips' counts. While it fits in an Int, so does every balance.
   turnover: Int = 0,
 }
 
 pub fn Ledger.new() -> Ledger { Ledger {} }
 
+pub spec fn Ledger.pool(self, kind: Text) -> Pool { @pools.get(kind) else Pool() }
+
+pub spec fn Ledger.figure(self, kind: Text, figure: Figure) -> Int {
+  match figure {
+    :purchased => @pool(kind).purchased
+    :lost => @pool(kind).lost
+    :on_hand(party) => @pool(kind).on_hand(party)
+    :net_holding(party) => @pool(kind).net_holding(party)
+  }
+}
+
+// Whether the balances are what these entries make them, if they're played in this order.
+pub spec fn Ledger.shows(self, played: [Entry]) -> Bool {
+  every kind: Text {
+    every figure: Figure {
+      @figure(kind, figure) == played.sum(entry => history.change(entry, kind, figure))
+    }
+  }
+}
+
 // The balances at the end of a day.
 pub fn Ledger.on(entries: [Entry], date: Date) -> Ledger {
+  // **Conserved.** What everyone has on hand is the journal's purchases less its losses.
+  claim if succeeds {
+    every kind: Text {
+      result.in_circulation(kind)
+        == history.total(entries, date.day_number(), kind, :purchased)
+          - history.total(entries, date.day_number(), kind, :lost)
+    }
+  }
+
+  // **Net holdings.** Each party has what their slips add up to. Their net holding is what they
+  // purchased less what they lost, whatever was lent, returned or canceled.
+  claim if succeeds {
+    every kind: Text {
+      every figure: Figure {
+        result.figure(kind, figure) == history.total(entries, date.day_number(), kind, figure)
+      }
+    }
+  }
+
   var ledger = Ledger()
   ledger.advance(entries, date)
+  prove every kind: Text {
+    every figure: Figure {
+      ledger.figure(kind, figure) == history.total(entries, date.day_number(), kind, figure)
+    }
+  } by {
+    history.order_keeps_total(entries, date.day_number(), kind, figure)
+  }
+
   ledger
 }
 
@@ -27,28 +75,113 @@ pub fn verify(entries: [Entry]) {
 
 // Plays the days up to `through` that haven't been played yet.
 pub fn Ledger.advance(edit self, entries: [Entry], through: Date) {
-  var days = Map<Date, List<Int>>()
-  for at, entry in entries {
-    date = entry.date()
-    if @played_through is some(played) and date <= played { continue }
-    if date <= through { days.get_or_insert(date, []).push(at) }
+  proved require @shows(in_order(entries, @played_through))
+
+  // **Played once.** No entry is skipped or played twice.
+  claim if succeeds { @shows(in_order(entries, @played_through)) }
+  claim if succeeds {
+    @played_through == max(old @played_through, through.day_number())
   }
 
-  for date in days.keys().sorted() {
-    for at in days[date] {
-      match entries[at] {
-        :slip(slip) => for line in slip.lines { @apply_line(slip, line) }
-        :cancellation(canceled) => @apply_cancellation(canceled)
+  last = through.day_number()
+  if last <= @played_through { return }
+  positions = positions_by_day(entries, @played_through, last)
+  days = positions.keys().sorted()
+  for done, day in days {
+    invariant @played_through == if done == 0 { old @played_through } else { days[done - 1] }
+    invariant @shows(in_order(entries, @played_through))
+
+    prove @played_through < day
+    prove every other in days { other <= @played_through or other >= day }
+    proof history.quiet_days_add_nothing(entries, @played_through, day - 1)
+    for played, at in positions[day] {
+      invariant @shows(
+        in_order(entries, day - 1) + positions[day][..played].map(each => entries[each])
+      )
+
+      @apply(
+        entries[at],
+        proof_only(
+          in_order(entries, day - 1) + positions[day][..played].map(each => entries[each])
+        ),
+      )
+    }
+
+    @check_stock(Date.from_day_number(day))
+    @played_through = day
+  }
+
+  prove every other in days { other <= @played_through }
+  proof history.quiet_days_add_nothing(entries, @played_through, last)
+  @played_through = last
+}
+
+// Where the entries are for each day that's later than `after`, up to `last`.
+fn positions_by_day(entries: [Entry], after: Int, last: Int) -> Map<DayNumber, List<Int>> {
+  claim every entry in entries {
+    if after < entry.day() <= last { result.has(entry.day()) }
+  }
+
+  claim every day, positions in result {
+    after < day <= last
+      and (every at in positions { 0 <= at < entries.size })
+      and positions.map(at => entries[at]) == entries.filter(entry => entry.day() == day)
+  }
+
+  var days = Map<DayNumber, List<Int>>()
+  for at, entry in entries {
+    invariant every done in entries[..at] {
+      if after < done.day() <= last { days.has(done.day()) }
+    }
+
+    invariant every day, positions in days {
+      after < day <= last
+        and (every each in positions { 0 <= each < entries.size })
+        and positions.map(each => entries[each]) == entries[..at].filter(done => done.day() == day)
+    }
+
+    if after < entry.day() <= last { days.get_or_insert(entry.day(), []).push(at) }
+  }
+
+  days
+}
+
+fn Ledger.apply(edit self, entry: Entry, played: ProofOnly<List<Entry>>) {
+  proved require @shows(played)
+
+  claim if succeeds { @shows(played + [entry]) }
+  claim @played_through == old @played_through
+
+  match entry {
+    :slip(slip) => @apply_slip(slip)
+    :cancellation(canceled) => @apply_cancellation(canceled)
+  }
+}
+
+fn Ledger.apply_slip(edit self, slip: Slip) {
+  claim if succeeds {
+    every kind: Text {
+      every figure: Figure {
+        @figure(kind, figure) - (old self).figure(kind, figure)
+          == history.effect(slip.movement, figure, history.count_in(slip.lines, kind))
+      }
+    }
+  }
+
+  for done, line in slip.lines {
+    invariant every kind: Text {
+      every figure: Figure {
+        @figure(kind, figure) - (old self).figure(kind, figure)
+          == history.effect(slip.movement, figure, history.count_in(slip.lines[..done], kind))
       }
     }
 
-    @check_stock(date)
-    @played_through = date
+    @apply_line(slip, line)
   }
 }
 
 // How many items of a kind all the parties have on hand.
-spec fn Ledger.in_circulation(self, kind: Text) -> Int {
+pub spec fn Ledger.in_circulation(self, kind: Text) -> Int {
   if @pools.get(kind) is some(found) { found.stock.values().sum() } else { 0 }
 }
 
@@ -66,6 +199,15 @@ fn Ledger.apply_line(edit self, slip: Slip, line: Line) {
     kind == line.kind or @in_circulation(kind) == (old self).in_circulation(kind)
   }
 
+  claim if succeeds {
+    every kind: Text {
+      every figure: Figure {
+        @figure(kind, figure) - (old self).figure(kind, figure)
+          == if kind == line.kind { history.effect(slip.movement, figure, line.count) } else { 0 }
+      }
+    }
+  }
+
   @turnover = @turnover.checked_add(line.count)
     else refuse("with slip {slip.number}, the counts are too large to add up")
   edit equipment = @pools.get_or_insert(line.kind, Pool())
@@ -78,6 +220,9 @@ fn Ledger.apply_line(edit self, slip: Slip, line: Line) {
 
 fn Ledger.apply_cancellation(edit self, canceled: Cancellation) {
   claim every kind: Text { @in_circulation(kind) == (old self).in_circulation(kind) }
+  claim every kind: Text {
+    every figure: Figure { @figure(kind, figure) == (old self).figure(kind, figure) }
+  }
 
   if edit @pools.get(canceled.kind) is some(equipment) {
     if equipment.cancel(canceled.circle) { return }

@@ -1,0 +1,65 @@
+// What a journal says the balances are. Only claims use this, so it's written to be plainly right
+// however slow that would be, and the ledger is proved to agree with it.
+import ./journal { Entry, Line, Movement }
+
+pub const first_day = -719_528  // the least DayNumber
+
+// The entries up to the end of a day, in the order that they take effect: by date, and within a day
+// as they were recorded.
+pub spec fn in_order(entries: [Entry], day: Int) -> [Entry] {
+  decreases day + 1 - first_day
+
+  if day < first_day { return [] }
+  in_order(entries, day - 1) + entries.filter(entry => entry.day() == day)
+}
+
+pub spec fn count_in(lines: [Line], kind: Text) -> Int {
+  claim result >= 0
+
+  lines.sum(line => if line.kind == kind { line.count } else { 0 })
+}
+
+// One of the numbers that are kept for each kind of equipment.
+pub type Figure = purchased | lost | on_hand(Text) | net_holding(Text)
+
+// What a movement of `count` items adds to a figure.
+pub spec fn effect(movement: Movement, figure: Figure, count: Int) -> Int {
+  match (movement, figure) {
+    (:purchase(_), :purchased) | (:loss(_), :lost) => count
+    (:purchase(buyer), :on_hand(party) | :net_holding(party)) if party == buyer => count
+    (:loss(loser), :on_hand(party) | :net_holding(party)) if party == loser => -count
+    (:handover(from, _), :on_hand(party)) if party == from => -count
+    (:handover(_, to), :on_hand(party)) if party == to => count
+    else => 0
+  }
+}
+
+// A cancellation adds nothing to any figure.
+pub spec fn change(entry: Entry, kind: Text, figure: Figure) -> Int {
+  :slip(slip) = entry else return 0
+  effect(slip.movement, figure, count_in(slip.lines, kind))
+}
+
+// A figure at the end of a day. Each entry up to that day counts exactly once.
+pub spec fn total(entries: [Entry], day: Int, kind: Text, figure: Figure) -> Int {
+  entries.sum(entry => if entry.day() <= day { change(entry, kind, figure) } else { 0 })
+}
+
+pub proof fn order_keeps_total(entries: [Entry], day: Int, kind: Text, figure: Figure) {
+  claim in_order(entries, day).sum(entry => change(entry, kind, figure))
+    == total(entries, day, kind, figure)
+
+  decreases day + 1 - first_day
+
+  if day >= first_day { order_keeps_total(entries, day - 1, kind, figure) }
+}
+
+pub proof fn quiet_days_add_nothing(entries: [Entry], from: Int, to: Int) {
+  require from <= to, every entry in entries { entry.day() <= from or entry.day() > to }
+
+  claim in_order(entries, to) == in_order(entries, from)
+
+  decreases to - from
+
+  if from < to { quiet_days_add_nothing(entries, from, to - 1) }
+}
