@@ -1,8 +1,11 @@
 // What a journal says the balances are. Only claims use this, so it's written to be plainly right
 // however slow that would be, and the ledger is proved to agree with it.
-import ./journal { Entry, Line, Movement }
+import ./journal { Entry, Line, Movement, Slip }
+import ./pool { Account }
 
-pub const first_day = -719_528  // the least DayNumber
+// The ends of the calendar, as day numbers.
+pub const first_day = -719_528
+pub const last_day = 2_932_896
 
 // The entries up to the end of a day, in the order that they take effect: by date, and within a day
 // as they were recorded.
@@ -43,6 +46,48 @@ pub spec fn change(entry: Entry, kind: Text, figure: Figure) -> Int {
 // A figure at the end of a day. Each entry up to that day counts exactly once.
 pub spec fn total(entries: [Entry], day: Int, kind: Text, figure: Figure) -> Int {
   entries.sum(entry => if entry.day() <= day { change(entry, kind, figure) } else { 0 })
+}
+
+// After these entries, how much is owed on an account that was lent on or before the day `since`.
+pub spec fn owed(played: [Entry], kind: Text, account: Account, since: Int) -> Int {
+  claim result >= 0
+
+  last = played.last() else return 0
+  earlier = played[..played.size - 1]
+  was = owed(earlier, kind, account, since)
+  match last {
+    :slip(slip) => {
+      owed_back = owed(earlier, kind, reversed(account), last_day)
+      owed_after(slip, count_in(slip.lines, kind), account, since, was, owed_back)
+    }
+    :cancellation(canceled) => {
+      is_canceled = canceled.kind == kind and canceled.circle.includes(account)
+      if is_canceled { max(0, was - canceled.circle.count) } else { was }
+    }
+  }
+}
+
+// What the borrower hands to the lender settles the oldest loans. What the lender hands to the
+// borrower is a loan of that day, as far as it's more than the lender owed back.
+pub spec fn owed_after(
+  slip: Slip,
+  count: Int,
+  account: Account,
+  since: Int,
+  was: Int,
+  owed_back: Int,
+) -> Int {
+  :handover(from, to) = slip.movement else return was
+  if account == Account { borrower: from, lender: to } { return max(0, was - count) }
+  if account == Account { borrower: to, lender: from } and slip.date.day_number() <= since {
+    return was + max(0, count - owed_back)
+  }
+
+  was
+}
+
+pub spec fn reversed(account: Account) -> Account {
+  Account { borrower: account.lender, lender: account.borrower }
 }
 
 pub proof fn order_keeps_total(entries: [Entry], day: Int, kind: Text, figure: Figure) {

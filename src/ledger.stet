@@ -1,8 +1,8 @@
 // Works out the balances by playing the journal in order of date.
 import time { Date, DayNumber }
-import ./history { Figure, first_day, in_order }
+import ./history { Figure, first_day, in_order, last_day }
 import ./journal { Cancellation, Entry, Line, Slip }
-import ./pool { Pool }
+import ./pool { Account, Pool }
 import ./refusal { refuse }
 
 pub type Ledger {
@@ -27,6 +27,20 @@ pub spec fn Ledger.figure(self, kind: Text, figure: Figure) -> Int {
 
 // Whether the balances are what these entries make them, if they're played in this order.
 pub spec fn Ledger.shows(self, played: [Entry]) -> Bool {
+  @shows_figures(played) and @shows_debts(played)
+}
+
+pub spec fn Ledger.shows_debts(self, played: [Entry]) -> Bool {
+  every kind: Text {
+    every account: Account {
+      every since: Int {
+        @pool(kind).owed_from(account, since) == history.owed(played, kind, account, since)
+      }
+    }
+  }
+}
+
+spec fn Ledger.shows_figures(self, played: [Entry]) -> Bool {
   every kind: Text {
     every figure: Figure {
       @figure(kind, figure) == played.sum(entry => history.change(entry, kind, figure))
@@ -55,6 +69,9 @@ pub fn Ledger.on(entries: [Entry], date: Date) -> Ledger {
     }
   }
 
+  // **Since when.** The debts, and the dates of their loans, are those that the journal gives.
+  claim if succeeds { result.shows_debts(in_order(entries, date.day_number())) }
+
   var ledger = Ledger()
   ledger.advance(entries, date)
   prove every kind: Text {
@@ -77,7 +94,7 @@ pub fn verify(entries: [Entry]) {
 pub fn Ledger.advance(edit self, entries: [Entry], through: Date) {
   proved require @shows(in_order(entries, @played_through))
 
-  // **Played once.** No entry is skipped or played twice.
+  // **Played once.** No entry is skipped, played twice or played out of turn.
   claim if succeeds { @shows(in_order(entries, @played_through)) }
   claim if succeeds {
     @played_through == max(old @played_through, through.day_number())
@@ -158,23 +175,30 @@ fn Ledger.apply(edit self, entry: Entry, played: ProofOnly<List<Entry>>) {
   }
 }
 
-fn Ledger.apply_slip(edit self, slip: Slip) {
-  claim if succeeds {
-    every kind: Text {
-      every figure: Figure {
-        @figure(kind, figure) - (old self).figure(kind, figure)
-          == history.effect(slip.movement, figure, history.count_in(slip.lines, kind))
+// Whether the balances are those of `was`, after these lines of the slip.
+spec fn Ledger.follows(self, was: Ledger, slip: Slip, lines: [Line]) -> Bool {
+  every kind: Text {
+    count = history.count_in(lines, kind)
+    (every figure: Figure {
+      @figure(kind, figure)
+        == was.figure(kind, figure) + history.effect(slip.movement, figure, count)
+    })
+      and every account: Account {
+        every since: Int {
+          owed = was.pool(kind).owed_from(account, since)
+          owed_back = was.pool(kind).owed_from(history.reversed(account), last_day)
+          @pool(kind).owed_from(account, since)
+            == history.owed_after(slip, count, account, since, owed, owed_back)
+        }
       }
-    }
   }
+}
+
+fn Ledger.apply_slip(edit self, slip: Slip) {
+  claim if succeeds { @follows(old self, slip, slip.lines) }
 
   for done, line in slip.lines {
-    invariant every kind: Text {
-      every figure: Figure {
-        @figure(kind, figure) - (old self).figure(kind, figure)
-          == history.effect(slip.movement, figure, history.count_in(slip.lines[..done], kind))
-      }
-    }
+    invariant @follows(old self, slip, slip.lines[..done])
 
     @apply_line(slip, line)
   }
@@ -199,14 +223,7 @@ fn Ledger.apply_line(edit self, slip: Slip, line: Line) {
     kind == line.kind or @in_circulation(kind) == (old self).in_circulation(kind)
   }
 
-  claim if succeeds {
-    every kind: Text {
-      every figure: Figure {
-        @figure(kind, figure) - (old self).figure(kind, figure)
-          == if kind == line.kind { history.effect(slip.movement, figure, line.count) } else { 0 }
-      }
-    }
-  }
+  claim if succeeds { @follows(old self, slip, [line]) }
 
   @turnover = @turnover.checked_add(line.count)
     else refuse("with slip {slip.number}, the counts are too large to add up")
@@ -222,6 +239,19 @@ fn Ledger.apply_cancellation(edit self, canceled: Cancellation) {
   claim every kind: Text { @in_circulation(kind) == (old self).in_circulation(kind) }
   claim every kind: Text {
     every figure: Figure { @figure(kind, figure) == (old self).figure(kind, figure) }
+  }
+
+  claim if succeeds {
+    every kind: Text {
+      every account: Account {
+        every since: Int {
+          was = (old self).pool(kind).owed_from(account, since)
+          is_canceled = canceled.kind == kind and canceled.circle.includes(account)
+          @pool(kind).owed_from(account, since)
+            == if is_canceled { max(0, was - canceled.circle.count) } else { was }
+        }
+      }
+    }
   }
 
   if edit @pools.get(canceled.kind) is some(equipment) {

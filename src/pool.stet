@@ -37,6 +37,8 @@ pub spec fn Pool.net_holding(self, party: Text) -> Int {
 
 // How much of what's owed on an account was lent on or before `day`.
 pub spec fn Pool.owed_from(self, account: Account, day: Int) -> Int {
+  claim 0 <= result <= @owed(account)
+
   if @debts.get(account) is some(debt) { loans.lent_by(debt.loans, day) } else { 0 }
 }
 
