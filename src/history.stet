@@ -51,6 +51,7 @@ pub spec fn total(entries: [Entry], day: Int, kind: Text, figure: Figure) -> Int
 // After these entries, how much is owed on an account that was lent on or before the day `since`.
 pub spec fn owed(played: [Entry], kind: Text, account: Account, since: Int) -> Int {
   claim result >= 0
+  claim since >= first_day or result == 0
 
   last = played.last() else return 0
   earlier = played[..played.size - 1]
@@ -107,4 +108,12 @@ pub proof fn quiet_days_add_nothing(entries: [Entry], from: Int, to: Int) {
   decreases to - from
 
   if from < to { quiet_days_add_nothing(entries, from, to - 1) }
+}
+
+pub proof fn part_is_within_whole(played: [Entry], kind: Text, account: Account, since: Int) {
+  claim owed(played, kind, account, since) <= owed(played, kind, account, last_day)
+
+  if played.size > 0 {
+    part_is_within_whole(played[..played.size - 1], kind, account, since)
+  }
 }
