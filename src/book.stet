@@ -2,11 +2,12 @@
 import json { Json }
 import time { Date }
 import ./circles
+import ./history { entries_through, in_order }
 import ./journal { Cancellation, Entry, EntryId, Slip }
 import ./ledger { Ledger }
 import ./refusal { refuse }
 import ./register { Kind, Name, Register, Role }
-import ./rent { Week }
+import ./rent { Charge, Week }
 
 // The weeks up to `through` are final. `kinds` keeps the terms that they were charged at.
 pub data Closing { through: Date, kinds: List<Kind> }
@@ -33,22 +34,20 @@ pub type Book {
     every entry in @entries { is_agreed(entry, old @agreed) or (old @entries).has(entry) }
   }
   // **Final.** No change touches a closed week's entries or terms, or opens it again.
-  claim every method { (old @closings).is_prefix_of(@closings) }
-  claim every method {
-    if (old @closings).last() is some(closing) {
-      entries_through(@entries, closing.through) == entries_through(old @entries, closing.through)
+  claim every method { @keeps_closed_weeks_of(old self) }
+
+pub spec fn Book.keeps_closed_weeks_of(self, was: Book) -> Bool {
+  was.closings.is_prefix_of(@closings)
+    and if was.closings.last() is some(closing) {
+      entries_through(@entries, closing.through) == entries_through(was.entries, closing.through)
     }
-  }
+}
 
 spec fn is_sound(entry: Entry, last_circle_number: Int) -> Bool {
   match entry {
     :slip(slip) => slip.is_unambiguous()
     :cancellation(canceled) => canceled.number <= last_circle_number
   }
-}
-
-spec fn entries_through(entries: [Entry], last: Date) -> [Entry] {
-  entries.filter(entry => entry.date() <= last)
 }
 
 spec fn is_agreed(entry: Entry, agreed: Set<Text>) -> Bool {
@@ -134,7 +133,11 @@ fn Book.require_open(self, date: Date, what: Str) {
 
 // Makes the statements of this week, and of all earlier ones, final.
 pub fn Book.close(edit self, week: Week, today: Date) {
+  claim succeeds == (today > week.sunday)
   claim if succeeds { @is_closed(week.sunday) }
+
+  // Each week keeps the terms that its draft had.
+  claim every each: Week { @kinds_in(each) == (old self).kinds_in(each) }
 
   if today <= week.sunday { refuse("the week that ends on {week.sunday} isn't over yet") }
   if @is_closed(week.sunday) { return }
@@ -145,9 +148,85 @@ pub fn Book.close(edit self, week: Week, today: Date) {
 pub fn Book.kinds_in(self, week: Week) -> List<Kind> {
   claim result.all_distinct(kind => kind.name)
 
+  // An open week has today's terms, and a closed one has those that were saved as it was closed.
+  claim @is_closed(week.sunday) or result == @register.sorted_kinds()
+  claim every at, closing in @closings {
+    if week.sunday <= closing.through and (at == 0 or @closings[at - 1].through < week.sunday) {
+      result == closing.kinds
+    }
+  }
+
   closing = @closings.first_where(closed => week.sunday <= closed.through)
     else return @register.sorted_kinds()
   closing.kinds
+}
+
+// The last day that a week's statements cover. A draft stops at today.
+pub fn Book.charged_through(self, week: Week, today: Date) -> Date {
+  claim if @is_closed(week.sunday) or today >= week.sunday {
+    result == week.sunday
+  } else {
+    result == today
+  }
+
+  if @is_closed(week.sunday) { week.sunday } else { min(today, week.sunday) }
+}
+
+pub fn Book.charges(self, week: Week, today: Date) -> List<Charge> {
+  claim if succeeds {
+    every charge: Charge {
+      result.has(charge)
+        == charge.is_due(@entries, @kinds_in(week), week, @charged_through(week, today))
+    }
+  }
+
+  claim if succeeds {
+    result.all_distinct(charge => (charge.account, charge.kind.name))
+  }
+
+  rent.charges(@entries, @kinds_in(week), week, @charged_through(week, today))
+}
+
+// **Final.** A closed week has the same charges after any change, whichever day they're asked for.
+pub proof fn final_charges_never_change(was: Book, now: Book, week: Week, then: Date, today: Date) {
+  require was.is_closed(week.sunday), now.keeps_closed_weeks_of(was)
+
+  claim now.is_closed(week.sunday) and now.kinds_in(week) == was.kinds_in(week)
+  claim if was.charges(week, then) returns sent {
+    if now.charges(week, today) returns again {
+      every charge: Charge { again.has(charge) == sent.has(charge) }
+    }
+  }
+
+  last = was.closings[was.closings.size - 1].through
+  prove every day in history.first_day..=week.sunday.day_number() {
+    in_order(now.entries, day) == in_order(was.entries, day)
+  } by {
+    history.later_entries_are_ignored(was.entries, last, day)
+    history.later_entries_are_ignored(now.entries, last, day)
+  }
+}
+
+// So it has after any number of changes.
+pub proof fn closed_weeks_stay_kept(first: Book, second: Book, third: Book) {
+  require second.keeps_closed_weeks_of(first), third.keeps_closed_weeks_of(second)
+
+  claim third.keeps_closed_weeks_of(first)
+
+  if first.closings.last() is some(closing) {
+    (early, late) = (closing.through, second.closings[second.closings.size - 1].through)
+    prove early <= late
+    history.filter_twice(
+      second.entries,
+      entry => entry.date() <= late,
+      entry => entry.date() <= early,
+    )
+    history.filter_twice(
+      third.entries,
+      entry => entry.date() <= late,
+      entry => entry.date() <= early,
+    )
+  }
 }
 
 pub data Loaded { added: Int = 0, replaced: Int = 0, skipped: Int = 0 }

@@ -1,5 +1,6 @@
 // What a journal says the balances are. Only claims use this, so it's written to be plainly right
 // however slow that would be, and the ledger is proved to agree with it.
+import time { Date }
 import ./journal { Entry, Line, Movement, Slip }
 import ./pool { Account }
 
@@ -14,6 +15,10 @@ pub spec fn in_order(entries: [Entry], day: Int) -> [Entry] {
 
   if day < first_day { return [] }
   in_order(entries, day - 1) + entries.filter(entry => entry.day() == day)
+}
+
+pub spec fn entries_through(entries: [Entry], last: Date) -> [Entry] {
+  entries.filter(entry => entry.date() <= last)
 }
 
 pub spec fn count_in(lines: [Line], kind: Text) -> Int {
@@ -116,4 +121,25 @@ pub proof fn part_is_within_whole(played: [Entry], kind: Text, account: Account,
   if played.size > 0 {
     part_is_within_whole(played[..played.size - 1], kind, account, since)
   }
+}
+
+pub proof fn later_entries_are_ignored(entries: [Entry], last: Date, day: Int) {
+  require day <= last.day_number()
+
+  claim in_order(entries_through(entries, last), day) == in_order(entries, day)
+
+  decreases day + 1 - first_day
+
+  if day >= first_day {
+    later_entries_are_ignored(entries, last, day - 1)
+    filter_twice(entries, entry => entry.date() <= last, entry => entry.day() == day)
+  }
+}
+
+pub proof fn filter_twice(entries: [Entry], wide: fn(Entry) -> Bool, narrow: fn(Entry) -> Bool) {
+  require every entry in entries { wide(entry) or not narrow(entry) }
+
+  claim entries.filter(wide).filter(narrow) == entries.filter(narrow)
+
+  if entries.size > 0 { filter_twice(entries[..entries.size - 1], wide, narrow) }
 }

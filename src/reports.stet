@@ -165,16 +165,15 @@ pub fn pickup_lists(book: Book, date: Date, only: Text?) -> Text {
   lists.join("\n")
 }
 
-// One statement for each party who pays or receives rent. A draft stops at today.
+// One statement for each party who pays or receives rent.
 pub fn statements(book: Book, week: Week, today: Date, only: Text?) -> Text {
-  is_final = book.is_closed(week.sunday)
-  through = if is_final { week.sunday } else { min(today, week.sunday) }
+  through = book.charged_through(week, today)
   if through < week.monday { refuse("the week of {week.monday} hasn't begun") }
-  status = if is_final { "final" } else { "draft, through {through}" }
+  status = if book.is_closed(week.sunday) { "final" } else { "draft, through {through}" }
   period = "{week.monday} to {week.sunday} ({status})"
 
   var by_party = Map<Text, List<Charge>>()
-  for charge in rent.charges(book.entries, book.kinds_in(week), week, through) {
+  for charge in book.charges(week, today) {
     for party in [charge.account.borrower, charge.account.lender] {
       if shows(only, [party]) { by_party.get_or_insert(party, []).push(charge) }
     }
