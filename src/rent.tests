@@ -48,6 +48,15 @@ test "rent that would overflow is refused" {
   }
 }
 
+test "a week's count, or a party's total, that would overflow is refused" {
+  expect price([1 << 62; 7], 0) fails Refusal { reason: "the rent is too large to add up" }
+
+  entries = [trolleys(8, 1 << 56, :purchase("A")), trolleys(8, 1 << 56, :handover("A", "B"))]
+  large = first_week(entries, free_days: 0)
+  expect total(large).units == 75 << 56
+  expect total(large + large) fails Refusal { reason: "the rent is too large to add up" }
+}
+
 test "a week runs from Monday to Sunday" {
   week = Week.of(march(each(2..=8)))
   expect (week.monday, week.sunday) == (march(2), march(8))

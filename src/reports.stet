@@ -6,7 +6,7 @@ import ./circles { prospects }
 import ./journal { Cancellation, Entry, Slip }
 import ./ledger { Ledger }
 import ./pickups
-import ./pool { Circle }
+import ./pool { Account, Circle }
 import ./refusal { refuse }
 import ./rent { Charge, Week }
 
@@ -167,18 +167,22 @@ pub fn pickup_lists(book: Book, date: Date, only: Text?) -> Text {
 
 // One statement for each party who pays or receives rent.
 pub fn statements(book: Book, week: Week, today: Date, only: Text?) -> Text {
+  // Each page is laid out from the book's charges for that week and that party.
+  claim before statement(party, listed) {
+    last Book.charges(source, asked, as_of) returned charges
+      and identical(source, book)
+      and asked == week
+      and as_of == today
+      and listed.paid == charges.filter(charge => charge.account.borrower == party)
+      and listed.received == charges.filter(charge => charge.account.lender == party)
+  }
+
   through = book.charged_through(week, today)
   if through < week.monday { refuse("the week of {week.monday} hasn't begun") }
   status = if book.is_closed(week.sunday) { "final" } else { "draft, through {through}" }
   period = "{week.monday} to {week.sunday} ({status})"
 
-  var by_party = Map<Text, List<Charge>>()
-  for charge in book.charges(week, today) {
-    for party in [charge.account.borrower, charge.account.lender] {
-      if shows(only, [party]) { by_party.get_or_insert(party, []).push(charge) }
-    }
-  }
-
+  by_party = gather(book.charges(week, today), only)
   if by_party.is_empty() { return "No rent for {period}.\n" }
   var pages = List<Text>()
   for party in by_party.keys().sorted() {
@@ -188,13 +192,51 @@ pub fn statements(book: Book, week: Week, today: Date, only: Text?) -> Text {
   pages.join("\n")
 }
 
+data Statement { paid: List<Charge> = [], received: List<Charge> = [] }
+
+fn gather(charges: [Charge], only: Text?) -> Map<Text, Statement> {
+  // **Never twice.** A charge is on its borrower's statement once, and on its lender's once.
+  claim every party: Text {
+    listed = result.get(party) else Statement {}
+    if only is none or only == party {
+      listed.paid == charges.filter(charge => charge.account.borrower == party)
+        and listed.received == charges.filter(charge => charge.account.lender == party)
+    } else {
+      not result.has(party)
+    }
+  }
+
+  var by_party = Map<Text, Statement>()
+  for done, charge in charges {
+    invariant every party: Text {
+      listed = by_party.get(party) else Statement {}
+      if only is none or only == party {
+        listed.paid == charges[..done].filter(each => each.account.borrower == party)
+          and listed.received == charges[..done].filter(each => each.account.lender == party)
+      } else {
+        not by_party.has(party)
+      }
+    }
+
+    Account { borrower, lender } = charge.account
+    if shows(only, [borrower]) {
+      by_party.get_or_insert(borrower, Statement {}).paid.push(charge)
+    }
+
+    if shows(only, [lender]) {
+      by_party.get_or_insert(lender, Statement {}).received.push(charge)
+    }
+  }
+
+  by_party
+}
+
 const statement_headings: [Str] = [
   "Rent", "Kind", ">Mon", ">Tue", ">Wed", ">Thu", ">Fri", ">Sat", ">Sun", ">Rate", ">EUR",
 ]
 
-fn statement(party: Text, charges: [Charge]) -> Text {
-  paid = charges.filter(charge => charge.account.borrower == party)
-  received = charges.filter(charge => charge.account.lender == party)
+fn statement(party: Text, listed: Statement) -> Text {
+  Statement { paid, received } = listed
   rows = paid.map(charge => charge_row("to {charge.account.lender}", charge)).sorted()
     + received.map(charge => charge_row("from {charge.account.borrower}", charge)).sorted()
   (pays, receives) = (rent.total(paid), rent.total(received))
