@@ -30,11 +30,17 @@ pub type Book {
     every earlier in 0..later { @closings[earlier].through < @closings[later].through }
   }
   // **Agreed.** No change adds a cancellation unless all of its parties have agreed.
-  claim every method {
-    every entry in @entries { is_agreed(entry, old @agreed) or (old @entries).has(entry) }
+  claim every method { @keeps_agreement_of(old self) }
+  // Only `agree` counts a party as having agreed.
+  claim every method except [agree] {
+    every party in @agreed { (old @agreed).has(party) }
   }
   // **Final.** No change touches a closed week's entries or terms, or opens it again.
   claim every method { @keeps_closed_weeks_of(old self) }
+
+pub spec fn Book.keeps_agreement_of(self, was: Book) -> Bool {
+  every entry in @entries { is_agreed(entry, was.agreed) or was.entries.has(entry) }
+}
 
 pub spec fn Book.keeps_closed_weeks_of(self, was: Book) -> Bool {
   was.closings.is_prefix_of(@closings)
@@ -330,7 +336,13 @@ pub fn Book.strike(edit self, ids: [EntryId]) {
   @entries.retain(entry => not struck.has(entry.id()))
 }
 
-pub fn Book.agree(edit self, party: Text) { _ = @agreed.add(party) }
+pub fn Book.agree(edit self, party: Text) {
+  claim every each: Text {
+    @agreed.has(each) == (each == party or (old @agreed).has(each))
+  }
+
+  _ = @agreed.add(party)
+}
 
 // The circles that have been canceled already stay so.
 pub fn Book.withdraw(edit self, party: Text) {

@@ -14,6 +14,13 @@ import ./reports
 import ./slip_file
 import ./store
 
+// Whatever a command does, the book that it saves keeps the rules against the one that it read.
+claim before store.encode_changed(now) {
+  last store.decode returned was and now.keeps_closed_weeks_of(was) and now.keeps_agreement_of(was)
+}
+
+claim never uses files except [files.read, store.create, store.change]
+
 // Keeps track of who owes returnable trolleys and buckets to whom.
 data Options {
   book: cli.File?,  // where everything is kept (default: trolleys.json)

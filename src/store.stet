@@ -24,11 +24,15 @@ pub fn change<E>(path: Path, make_change: readonly fn(edit Book) -> Text fails E
   io.update(path, saved => {
     var book = decode(saved else fail Unreadable.missing)
     message = make_change(edit book)
-    ledger.verify(book.entries)
-    encode(book)
+    encode_changed(book)
   })
 
   message
+}
+
+fn encode_changed(take book: Book) -> List<u8> {
+  ledger.verify(book.entries)
+  encode(book)
 }
 
 fn encode(take book: Book) -> List<u8> { json.encode(book.into_saved()).into_bytes() }
