@@ -119,6 +119,7 @@ fn first_repeat<T, K: Key + Copy>(items: [T], key: fn(T) -> K) -> K? {
   claim (result is none) == items.all_distinct(key)
 
   var seen = Set<K>()
+  seen.reserve(items.size)
   for item in items {
     if not seen.add(key(item)) { return key(item) }
   }

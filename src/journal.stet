@@ -22,7 +22,7 @@ pub spec fn Slip.is_unambiguous(self) -> Bool {
 pub fn Slip.check(self) {
   claim succeeds == @is_unambiguous()
 
-  if @number != slip_number(@number) { refuse("slip {@number} isn't in capitals") }
+  if @number.bytes.any(byte => byte is 'a'..='z') { refuse("slip {@number} isn't in capitals") }
   for at, line in @lines {
     if @lines[..at].any(earlier => earlier.kind == line.kind) {
       refuse("slip {@number} lists {line.kind} twice")
