@@ -214,7 +214,7 @@ pub proof fn final_charges_never_change(was: Book, now: Book, week: Week, then: 
   }
 }
 
-// So it has after any number of changes.
+// What holds for each change holds for any number of them.
 pub proof fn closed_weeks_stay_kept(first: Book, second: Book, third: Book) {
   require second.keeps_closed_weeks_of(first), third.keeps_closed_weeks_of(second)
 
@@ -222,7 +222,6 @@ pub proof fn closed_weeks_stay_kept(first: Book, second: Book, third: Book) {
 
   if first.closings.last() is some(closing) {
     (early, late) = (closing.through, second.closings[second.closings.size - 1].through)
-    prove early <= late
     history.filter_twice(
       second.entries,
       entry => entry.date() <= late,

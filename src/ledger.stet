@@ -111,17 +111,14 @@ pub fn Ledger.advance(edit self, entries: [Entry], through: Date) {
     prove @played_through < day
     prove every other in days { other <= @played_through or other >= day }
     proof history.quiet_days_add_nothing(entries, @played_through, day - 1)
-    for played, at in positions[day] {
-      invariant @shows(
-        in_order(entries, day - 1) + positions[day][..played].map(each => entries[each])
-      )
+    spec var played = in_order(entries, day - 1)
+    for step, at in positions[day] {
+      invariant played
+        == in_order(entries, day - 1) + positions[day][..step].map(each => entries[each])
+      invariant @shows(played)
 
-      @apply(
-        entries[at],
-        proof_only(
-          in_order(entries, day - 1) + positions[day][..played].map(each => entries[each])
-        ),
-      )
+      @apply(entries[at], proof_only(played))
+      spec played = played + [entries[at]]
     }
 
     @check_stock(Date.from_day_number(day))

@@ -177,6 +177,7 @@ fn price_all(kinds: [Kind], tallies: [Tally]) -> List<Charge> {
 
   var all = List<Charge>()
   for at, kind in kinds {
+    // No debt has been listed twice, and the kinds so far are complete.
     invariant all.all_distinct(charge => (charge.account, charge.kind.name))
     invariant every charge: Charge {
       all.has(charge) == any done in 0..at { charge.is_from(kinds[done], tallies[done]) }
@@ -231,11 +232,17 @@ fn tally_day(
     }
   }
 
+  // An account only enters the tally when it has something to pay.
   claim every account: Account {
     tally.has(account) == ((old tally).has(account) or charged(tally, account, weekday) > 0)
   }
 
   for account, debt in equipment.debts {
+    // The accounts that are still to come are as they were.
+    invariant every other: Account {
+      not _rest.has(other) or tally.get(other) == (old tally).get(other)
+    }
+
     invariant every other: Account {
       tally.has(other) == ((old tally).has(other) or charged(tally, other, weekday) > 0)
     }
