@@ -384,7 +384,27 @@ test "no correction reaches into a closed week, or out of one" with scenarios {
   })
 }
 
-// Edits the saved book, and expects every command to turn it down and leave it as it is.
+test "the register shows who has agreed, and the journal shows purchases" with scenarios {
+  with_slips(() => {
+    _ = printed("agree snel")
+    expect printed("register").contains("Roos     grower  no\nSnel     hauler  yes\n")
+    expect printed("journal 2026-03-02") == """
+      slip P1, 300 bucket, 20 trolley: purchased by Roos
+      slip H1, 200 bucket, 10 trolley: from Roos to Snel
+      """
+  })
+}
+
+test "a kind that's added later leaves a final statement and the pickups alone" with scenarios {
+  with_slips(() => {
+    _ = printed("close {friday}", next_monday)
+    before = (printed("statement {friday}"), printed("pickups"))
+    _ = printed("kind basket --free-days 0 --rent 1", next_monday)
+    expect (printed("statement {friday}"), printed("pickups")) == before
+  })
+}
+
+// Edits the saved book, and expects the commands to turn it down and leave it as it is.
 fn expect_damage(find: Str, replacement: Str, reason: Str) {
   sound = read_file("trolleys.json") else panic("there's a book")
   damaged = sound.replace(find, replacement)
