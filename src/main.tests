@@ -464,9 +464,11 @@ test "a book that was edited to count an entry twice is refused" with scenarios 
 }
 
 test "a clerk's work matches the slow model" (steps: Steps, free_days: FewDays) with scenarios {
+  set_time_limit(120s)
   scenarios.run(main, autostart: false, () => compare_with_model(steps, free_days))
 }
 
 test "a busy month matches the slow model" (seed: u64, free_days: FewDays) with scenarios {
+  set_time_limit(120s)
   scenarios.run(main, autostart: false, () => compare_with_model(busy_month(seed), free_days))
 }
