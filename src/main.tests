@@ -120,6 +120,17 @@ test "loading a file again changes nothing" with scenarios {
   })
 }
 
+test "a slip counts once, though its number was typed another way" with scenarios {
+  again = each("E\u{308} 7", "ë 7", "Ë\u{a0}7", "Ë 7\u{200b}", "\u{feff}Ë 7")
+  with_book(() => {
+    write_slips("Ë 7,2026-03-02,purchase,,Roos,trolley,20")
+    _ = printed("load slips.csv")
+    write_slips("{again},2026-03-02,purchase,,Roos,trolley,20")
+    expect printed("load slips.csv") == "Loaded 0 new slips. Skipped 1 that the book had already."
+    expect printed("void '{again}'") == "Struck from the book: slip Ë 7."
+  })
+}
+
 test "one bad slip keeps the whole file out" with scenarios {
   with_slips(() => {
     for (row, reason) in [
