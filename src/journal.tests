@@ -1,0 +1,51 @@
+import unicode
+
+// The ways that a keyboard, a paste or an export changes a number that still reads the same.
+type Retyping = lower | upper | split_accents | join_accents | no_break_spaces | insert(Unseen, u8)
+
+table Unseen         | text: Str {
+  soft_hyphen        | "\u{ad}"
+  zero_width_space   | "\u{200b}"
+  word_joiner        | "\u{2060}"
+  variation_selector | "\u{fe0f}"
+  byte_order_mark    | "\u{feff}"
+}
+
+fn retyped(number: Str, retyping: Retyping) -> Text {
+  match retyping {
+    :lower => unicode.lower(number)
+    :upper => unicode.upper(number)
+    :split_accents => unicode.nfd(number)
+    :join_accents => unicode.nfc(number)
+    :no_break_spaces => number.replace(" ", "\u{a0}")
+    :insert(unseen, at) => {
+      start = number.first_bytes(Int(at) % (number.size + 1))
+      "{start}{unseen.text}{number[start.size..]}"
+    }
+  }
+}
+
+// A character up to the end of the Cyrillic ones, which takes in Latin, Greek and the accents.
+type European = u32 where it < 0x500
+
+test "numbers that read the same are one slip" (codes: List<European>, retypings: List<Retyping>) {
+  var number = ""
+  for code in codes {
+    number.push_char(Char.of(code) else panic("these are all characters"))
+  }
+
+  stored = slip_number(number)
+  for retyping in retypings {
+    number = retyped(unicode.nfd(number), retyping)
+    expect slip_number(number) == stored
+  }
+}
+
+test "a stored number stands for itself" (typed: Text) {
+  expect slip_number(slip_number(typed)) == slip_number(typed)
+}
+
+test "numbers that read differently are different slips" {
+  numbers: [Str] = ["E7", "Ë7", "É7", "E 7", "E-7", "E07", "7", "07"]
+  expect Set.of(numbers.map(number => slip_number(number))).size == numbers.size
+}
