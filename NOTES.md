@@ -26,5 +26,5 @@
 - A circle has one kind of equipment, and settles its oldest loans. `cancel` leaves no circle among those who have agreed. Where circles overlap, it doesn't look for the choice that cancels the most.
 - A cancellation can't be dated before the book's latest entry. Withdrawing agreement doesn't undo earlier ones.
 - A loan is on the pickup list from the first day after its free days. A borrower with too few on hand serves the oldest loans first, and on a tie the lender whose name sorts first.
-- Names of parties and kinds match in any case, and keep their first spelling. In slip numbers, a to z are stored as capitals.
+- Names of parties and kinds match in any case, and keep their first spelling. Slip numbers are stored in capitals, with plain spaces and without invisible characters, so two that read the same are one slip.
 - A book that was edited by hand so that something could count twice, or a week reopen, is refused by every command that reads it. The message names what's at fault, and the file has to be mended or restored. Nothing is repaired automatically, since either copy could be the right one.

@@ -1,5 +1,6 @@
 // The record of what happened, from which every balance is worked out.
 import time { Date, DayNumber }
+import unicode
 import ./loans { Count }
 import ./pool { Circle }
 import ./refusal { refuse }
@@ -11,8 +12,17 @@ pub data Line { kind: Text, count: Count }
 pub data Slip { number: Text, date: Date, movement: Movement, lines: List<Line> }
   where not (movement is :handover(from, to) and from == to), "a handover needs two parties"
 
-// A slip's number as it's stored, so that a17 and A17 are one slip.
-pub fn slip_number(typed: Str) -> Text { typed.upper_ascii() }
+// A slip's number as it's stored. Numbers that read the same, such as a17 and A17, are one slip.
+pub fn slip_number(typed: Str) -> Text {
+  if typed.is_ascii() { return typed.upper_ascii() }
+  var visible = ""
+  for c in unicode.upper(unicode.nfd(typed)).chars {
+    if unicode.is_default_ignorable(c) { continue }
+    visible.push_char(if c.is_space() and not c.is_unsafe_to_print() { ' ' } else { c })
+  }
+
+  unicode.nfc(visible)
+}
 
 // Whether the slip can only be counted once: it has one spelling, and one line for each kind.
 pub spec fn Slip.is_unambiguous(self) -> Bool {
@@ -22,7 +32,7 @@ pub spec fn Slip.is_unambiguous(self) -> Bool {
 pub fn Slip.check(self) {
   claim succeeds == @is_unambiguous()
 
-  if @number.bytes.any(byte => byte is 'a'..='z') { refuse("slip {@number} isn't in capitals") }
+  if @number != slip_number(@number) { refuse("slip {@number} isn't in capitals") }
   for at, line in @lines {
     if @lines[..at].any(earlier => earlier.kind == line.kind) {
       refuse("slip {@number} lists {line.kind} twice")

@@ -474,6 +474,17 @@ test "a book that was edited to count an entry twice is refused" with scenarios 
   })
 }
 
+test "an older book's slip numbers are matched as they read" with scenarios {
+  with_slips(() => {
+    expect_damage(`"H2"`, "\"H3\u{200b}\"", "it has slip H3 twice")
+
+    saved = read_file("trolleys.json") else panic("there's a book")
+    write_file("trolleys.json", saved.replace(`"L1"`, `"ë1"`))
+    write_slips("ë1,2026-03-06,loss,Snel,,bucket,15")
+    expect printed("load slips.csv") == "Loaded 0 new slips. Skipped 1 that the book had already."
+  })
+}
+
 test "a clerk's work matches the slow model" (steps: Steps, free_days: FewDays) with scenarios {
   set_time_limit(120s)
   scenarios.run(main, autostart: false, () => compare_with_model(steps, free_days))

@@ -55,7 +55,8 @@ fn read_rows(text: Str, known: Register, edit slips: Map<Text, Slip>, edit messa
 }
 
 fn add_row(edit slips: Map<Text, Slip>, row: Row, known: Register) {
-  number = journal.slip_number(row.slip)
+  number = Name.of(journal.slip_number(row.slip))
+    else refuse("the slip's number has an invisible character: type it again")
   movement = row.movement(known)
   kind = known.kind_name(row.kind)
   edit slip = slips.get_or_insert(number, Slip { number, date: row.date, movement, lines: [] })

@@ -61,6 +61,12 @@ test "a missing column is reported once" {
   expect parse("", sample_register()) fails Mistakes { .. }
 }
 
+test "an invisible character can't hide a blank number, or a space at its end" {
+  number = each("\u{200b}", "7 \u{200b}")
+  expect mistakes_in("{number},2026-03-02,loss,Roos,,bucket,1")
+    == ["line 2: the slip's number has an invisible character: type it again"]
+}
+
 test "a Dutch thousand isn't read as one" {
   expect mistakes_in("1,2026-03-02,loss,Roos,,bucket,1.000").size == 1
 }

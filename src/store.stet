@@ -2,6 +2,7 @@
 import io
 import json
 import ./book { Book, Saved }
+import ./journal { slip_number }
 import ./ledger
 import ./refusal { Refusal, refuse }
 
@@ -38,6 +39,16 @@ fn encode_changed(take book: Book) -> List<u8> {
 fn encode(take book: Book) -> List<u8> { json.encode(book.into_saved()).into_bytes() }
 
 fn decode(contents: [u8]) -> Book {
-  saved = json.decode_saved<Saved>(contents) catch e { fail Unreadable.damaged("{e}") }
+  var saved = json.decode_saved<Saved>(contents) catch e { fail Unreadable.damaged("{e}") }
+  update_slip_numbers(edit saved)
   Book.of(saved) catch Refusal(refusal) { fail Unreadable.damaged(refusal.reason) }
+}
+
+// An older book has all but the ASCII characters of a slip's number as they were typed.
+fn update_slip_numbers(edit saved: Saved) {
+  for edit entry in saved.entries {
+    if edit entry is :slip(slip) {
+      if not slip.number.is_ascii() { slip.number = slip_number(slip.number) }
+    }
+  }
 }
