@@ -474,6 +474,33 @@ test "a book that was edited to count an entry twice is refused" with scenarios 
   })
 }
 
+test "a book whose register was edited away from its slips is refused" with scenarios {
+  with_slips(() => {
+    _ = printed("agree 'De Vaas'")
+    _ = printed("close {friday}", next_monday)
+
+    // No rent would be charged, and nothing would be picked up.
+    expect_damage(
+      `"name":"trolley"`,
+      `"name":"Trolley"`,
+      "slip P1 names trolley, which isn't in the register",
+    )
+    expect_damage(
+      `"kinds":[{"name":"bucket"`,
+      `"kinds":[{"name":"Bucket"`,
+      "the closing of 2026-03-08 has no terms for bucket",
+    )
+
+    // `statement --party` would show no rent, and `withdraw` would leave the party agreeing.
+    expect_damage(`"name":"Snel"`, `"name":"SNEL"`, "slip H1 names Snel, who isn't in the register")
+    expect_damage(
+      `"name":"De Vaas"`,
+      `"name":"de Vaas"`,
+      "De Vaas has agreed, but isn't in the register",
+    )
+  })
+}
+
 test "an older book's slip numbers are matched as they read" with scenarios {
   with_slips(() => {
     expect_damage(`"H2"`, "\"H3\u{200b}\"", "it has slip H3 twice")
