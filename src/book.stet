@@ -1,6 +1,7 @@
 // All that's saved, and the changes that a clerk can make to it.
 import json { Json }
 import time { Date }
+import unicode
 import ./circles
 import ./history { entries_through, in_order }
 import ./journal { Cancellation, Entry, EntryId, Slip }
@@ -25,6 +26,11 @@ pub type Book {
   // **Registered once.** No party or kind is listed twice, now or in a closed week's terms.
   claim @register.is_keyed_by_name()
   claim every closing in @closings { closing.kinds.all_distinct(kind => kind.name) }
+  // **Known.** Slips and agreements spell each name as the register does, and a closed week has
+  // terms for every kind that was in use.
+  claim every entry in @entries { is_registered(entry, @register) }
+  claim every party in @agreed { @register.has_party(party) }
+  claim every closing in @closings { have_terms(@entries, closing.through, closing.kinds) }
   // The closings are in order, so the last of them says which weeks are closed.
   claim every later in 0..@closings.size {
     every earlier in 0..later { @closings[earlier].through < @closings[later].through }
@@ -53,6 +59,25 @@ spec fn is_sound(entry: Entry, last_circle_number: Int) -> Bool {
   match entry {
     :slip(slip) => slip.is_unambiguous()
     :cancellation(canceled) => canceled.number <= last_circle_number
+  }
+}
+
+spec fn is_registered(entry: Entry, known: Register) -> Bool {
+  :slip(slip) = entry else return true
+  (every line in slip.lines { known.has_kind(line.kind) }) and match slip.movement {
+    :handover(from, to) => known.has_party(from) and known.has_party(to)
+    :purchase(party) | :loss(party) => known.has_party(party)
+  }
+}
+
+// Whether `kinds` has each kind that's on a slip up to that day.
+pub spec fn have_terms(entries: [Entry], through: Date, kinds: [Kind]) -> Bool {
+  every entry in entries {
+    if entry is :slip(slip) and slip.date <= through {
+      every line in slip.lines {
+        any kind in kinds { kind.name == line.kind }
+      }
+    }
   }
 }
 
@@ -154,6 +179,9 @@ pub fn Book.close(edit self, week: Week, today: Date) {
 // The kinds of equipment, with the terms that apply in this week.
 pub fn Book.kinds_in(self, week: Week) -> List<Kind> {
   claim result.all_distinct(kind => kind.name)
+
+  // No kind goes free of rent by being left out.
+  claim have_terms(@entries, week.sunday, result)
 
   // An open week has today's terms, and a closed one has those that were saved as it was closed.
   claim @is_closed(week.sunday) or result == @register.sorted_kinds()
@@ -347,6 +375,11 @@ pub fn Book.agree(edit self, party: Text) {
 // The circles that have been canceled already stay so.
 pub fn Book.withdraw(edit self, party: Text) {
   claim not @agreed.has(party)
+
+  // They don't go on agreeing under another spelling.
+  claim if @register.has_party(party) {
+    every each in @agreed { unicode.name_key(each) != unicode.name_key(party) }
+  }
 
   _ = @agreed.swap_remove(party)
 }

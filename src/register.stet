@@ -39,6 +39,15 @@ fn check_key(key: Text, name: Str) {
   if key != unicode.name_key(name) { refuse("{name} is registered under \"{key}\"") }
 }
 
+// Whether a party is registered with just this spelling.
+pub fn Register.has_party(self, name: Text) -> Bool {
+  @parties.get(unicode.name_key(name)) is some(party) and party.name == name
+}
+
+pub fn Register.has_kind(self, name: Text) -> Bool {
+  @kinds.get(unicode.name_key(name)) is some(kind) and kind.name == name
+}
+
 // Adds a party, or changes their role. A name keeps its first spelling, since slips store that.
 pub fn Register.set_party(edit self, name: Name, role: Role) {
   @parties.get_or_insert(unicode.name_key(name), Party { name, role }).role = role
