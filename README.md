@@ -89,7 +89,7 @@ The proofs say what's right when a command goes ahead. That it does go ahead whe
 Checked on every run:
 - A circle is only canceled if all its parties have agreed and really owe that much. It's proved that no command saves a new cancellation without that agreement.
 - No change is saved that leaves anyone ending a day with less than nothing.
-- A book is refused as damaged if it has a slip, a cancellation, a party or a kind twice, or its closings are out of order. Other edits by hand, such as a changed count or a deleted slip, may go unnoticed, even in a closed week.
+- A book is refused as damaged if it has a slip, a cancellation, a party or a kind twice, or its closings are out of order. So is one with a slip or an agreement whose name isn't spelled as in the register, or with a closing that has no terms for a kind in use. Other edits by hand, such as a changed count or a deleted slip, may go unnoticed, even in a closed week.
 
 Only tested: reading the CSV file and the command line, reading and writing the book's JSON, finding the circles, choosing the loans for a pickup list and their order, all that's printed, and saving through crashes and with two clerks at once. The real command is compared with a slow model that keeps a note for each item owed ([src/model.tests](src/model.tests)). That covers two kinds of equipment, late, repeated, replaced and voided slips, canceling and undoing it, new terms and closed weeks. It checks which changes are refused, and what `debts`, `stock`, `pickups` and `statement` print.
 

@@ -1,13 +1,12 @@
 // All that's saved, and the changes that a clerk can make to it.
 import json { Json }
 import time { Date }
-import unicode
 import ./circles
 import ./history { entries_through, in_order }
 import ./journal { Cancellation, Entry, EntryId, Slip }
 import ./ledger { Ledger }
 import ./refusal { refuse }
-import ./register { Kind, Name, Register, Role }
+import ./register { Kind, Name, Register, Role, Spellings, is_same_name }
 import ./rent { Charge, Week }
 
 // The weeks up to `through` are final. `kinds` keeps the terms that they were charged at.
@@ -110,15 +109,25 @@ pub fn Book.of(take saved: Saved) -> Book {
 
   Saved { register, entries, agreed, last_circle_number, closings } = take saved
   register.check_keys()
-  check_entries(entries, last_circle_number)
+  check_entries(entries, register, last_circle_number)
+  check_agreed(agreed, register)
   check_closings(closings)
+  check_terms(closings, entries)
   Book { register, entries, agreed, last_circle_number, closings }
 }
 
-fn check_entries(entries: [Entry], last_circle_number: Int) {
+fn check_entries(entries: [Entry], known: Register, last_circle_number: Int) {
+  claim if succeeds { entries.all_distinct(entry => entry.id()) }
+  claim if succeeds {
+    every entry in entries {
+      is_sound(entry, last_circle_number) and is_registered(entry, known)
+    }
+  }
+
+  names = known.spellings()
   for entry in entries {
     match entry {
-      :slip(slip) => slip.check()
+      :slip(slip) => check_slip(slip, names)
       :cancellation(canceled) => if canceled.number > last_circle_number {
         refuse("circle {canceled.number} is past the last circle number")
       }
@@ -126,6 +135,44 @@ fn check_entries(entries: [Entry], last_circle_number: Int) {
   }
 
   if first_repeat(entries, entry => entry.id()) is some(id) { refuse("it has {id} twice") }
+}
+
+fn check_slip(slip: Slip, names: Spellings) {
+  claim every known: Register {
+    if names.are_of(known) {
+      succeeds == (slip.is_unambiguous() and is_registered(:slip(slip), known))
+    }
+  }
+
+  slip.check()
+  for line in slip.lines {
+    if not names.kinds.has(line.kind) {
+      refuse("slip {slip.number} names {line.kind}, which isn't in the register")
+    }
+  }
+
+  match slip.movement {
+    :handover(from, to) => {
+      check_party(slip, from, names)
+      check_party(slip, to, names)
+    }
+    :purchase(party) | :loss(party) => check_party(slip, party, names)
+  }
+}
+
+fn check_party(slip: Slip, party: Text, names: Spellings) {
+  if not names.parties.has(party) {
+    refuse("slip {slip.number} names {party}, who isn't in the register")
+  }
+}
+
+fn check_agreed(agreed: Set<Text>, known: Register) {
+  claim succeeds == every party in agreed { known.has_party(party) }
+
+  names = known.spellings()
+  for party in agreed {
+    if not names.parties.has(party) { refuse("{party} has agreed, but isn't in the register") }
+  }
 }
 
 fn check_closings(closings: [Closing]) {
@@ -138,6 +185,44 @@ fn check_closings(closings: [Closing]) {
       refuse("the closing of {closing.through} lists {name} twice")
     }
   }
+}
+
+fn check_terms(closings: [Closing], entries: [Entry]) {
+  claim if succeeds {
+    every closing in closings { have_terms(entries, closing.through, closing.kinds) }
+  }
+
+  in_use_since = first_uses(entries)
+  for closing in closings {
+    for name, since in in_use_since {
+      if since <= closing.through and not closing.kinds.any(kind => kind.name == name) {
+        refuse("the closing of {closing.through} has no terms for {name}")
+      }
+    }
+  }
+}
+
+// The date of each kind's earliest slip.
+fn first_uses(entries: [Entry]) -> Map<Text, Date> {
+  claim every entry in entries { is_not_before(entry, result) }
+
+  var dates = Map<Text, Date>()
+  for at, entry in entries {
+    invariant every done in entries[..at] { is_not_before(done, dates) }
+
+    :slip(slip) = entry else continue
+    for line in slip.lines {
+      edit first = dates.get_or_insert(line.kind, slip.date)
+      first = min(first, slip.date)
+    }
+  }
+
+  dates
+}
+
+spec fn is_not_before(entry: Entry, dates: Map<Text, Date>) -> Bool {
+  :slip(slip) = entry else return true
+  every line in slip.lines { dates.get(line.kind) is some(first) and first <= slip.date }
 }
 
 fn first_repeat<T, K: Key + Copy>(items: [T], key: fn(T) -> K) -> K? {
@@ -285,6 +370,7 @@ pub fn Book.load(edit self, slips: [Slip], today: Date, may_replace: Bool) -> Lo
       or (may_replace and slips.any(slip => entry.id() == :slip(slip.number)))
   }
 
+  names = @register.spellings()
   var positions = slip_positions(@entries), loaded = Loaded {}
   for done, slip in slips {
     invariant is_index_of(positions, @entries)
@@ -302,7 +388,7 @@ pub fn Book.load(edit self, slips: [Slip], today: Date, may_replace: Bool) -> Lo
         or (may_replace and slips.any(each => entry.id() == :slip(each.number)))
     }
 
-    slip.check()
+    check_slip(slip, names)
     if slip.date > today {
       refuse("slip {slip.number} is dated {slip.date}, which is after today")
     }
@@ -364,24 +450,23 @@ pub fn Book.strike(edit self, ids: [EntryId]) {
   @entries.retain(entry => not struck.has(entry.id()))
 }
 
-pub fn Book.agree(edit self, party: Text) {
-  claim every each: Text {
-    @agreed.has(each) == (each == party or (old @agreed).has(each))
+pub fn Book.agree(edit self, typed: Str) {
+  claim every party: Text {
+    @agreed.has(party)
+      == ((old @agreed).has(party) or (@register.has_party(party) and is_same_name(party, typed)))
   }
 
-  _ = @agreed.add(party)
+  _ = @agreed.add(@register.party_name(typed))
 }
 
 // The circles that have been canceled already stay so.
-pub fn Book.withdraw(edit self, party: Text) {
-  claim not @agreed.has(party)
-
-  // They don't go on agreeing under another spelling.
-  claim if @register.has_party(party) {
-    every each in @agreed { unicode.name_key(each) != unicode.name_key(party) }
+pub fn Book.withdraw(edit self, typed: Str) {
+  // They don't go on agreeing under another spelling, and nobody else is withdrawn.
+  claim every party: Text {
+    @agreed.has(party) == ((old @agreed).has(party) and not is_same_name(party, typed))
   }
 
-  _ = @agreed.swap_remove(party)
+  _ = @agreed.swap_remove(@register.party_name(typed))
 }
 
 // Cancels every circle whose parties have all agreed.

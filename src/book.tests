@@ -140,7 +140,9 @@ fn Trial.compare_rent(self) {
 
 test "four weeks of balances and rent match the model" (steps: List<Step>, free_days: FewDays) {
   var trial = Trial { book: Book(), free_days }
+  trial.book.set_kind(Kind { name: "trolley", free_days, daily_rent: 0.75 })
   for who in Who.all {
+    trial.book.set_party(who.name, :buyer)
     trial.gain(who.name, 5)
     trial.book.agree(who.name)
   }

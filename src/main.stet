@@ -109,11 +109,11 @@ fn run(command: Command, path: Path, today: Date) -> Text {
       reports.open_circles(Ledger.on(book.entries, today), book.agreed, filter.party_in(book))
     }
     :agree(names) => store.change(path, (edit book) => {
-      for name in names { book.agree(book.register.party_name(name)) }
+      for name in names { book.agree(name) }
       "Agreed to cancel circles: {names.join(", ")}.\n"
     })
     :withdraw(names) => store.change(path, (edit book) => {
-      for name in names { book.withdraw(book.register.party_name(name)) }
+      for name in names { book.withdraw(name) }
       "Withdrew from canceling circles: {names.join(", ")}.\n"
     })
     :cancel => store.change(path, (edit book) => reports.cancellations(book.cancel_circles(today)))

@@ -11,6 +11,10 @@ fn is_name(text: Str) -> Bool {
     and not text.chars.any(c => c.is_unsafe_to_print() or c is '\t' | '\n')
 }
 
+pub spec fn is_same_name(one: Str, other: Str) -> Bool {
+  unicode.name_key(one) == unicode.name_key(other)
+}
+
 pub type Role = grower | hauler | buyer | auction
 pub data Party { name: Name, role: Role }
 
@@ -40,12 +44,30 @@ fn check_key(key: Text, name: Str) {
 }
 
 // Whether a party is registered with just this spelling.
-pub fn Register.has_party(self, name: Text) -> Bool {
-  @parties.get(unicode.name_key(name)) is some(party) and party.name == name
+pub spec fn Register.has_party(self, name: Text) -> Bool {
+  any _, party in @parties { party.name == name }
 }
 
-pub fn Register.has_kind(self, name: Text) -> Bool {
-  @kinds.get(unicode.name_key(name)) is some(kind) and kind.name == name
+pub spec fn Register.has_kind(self, name: Text) -> Bool {
+  any _, kind in @kinds { kind.name == name }
+}
+
+// The registered names, for checking many slips against.
+pub data Spellings { parties: Set<Text> = Set(), kinds: Set<Text> = Set() }
+
+pub spec fn Spellings.are_of(self, known: Register) -> Bool {
+  every name: Text {
+    @parties.has(name) == known.has_party(name) and @kinds.has(name) == known.has_kind(name)
+  }
+}
+
+pub fn Register.spellings(self) -> Spellings {
+  claim result.are_of(self)
+
+  var names = Spellings {}
+  for _, party in @parties { _ = names.parties.add(party.name) }
+  for _, kind in @kinds { _ = names.kinds.add(kind.name) }
+  names
 }
 
 // Adds a party, or changes their role. A name keeps its first spelling, since slips store that.
@@ -60,6 +82,8 @@ pub fn Register.set_kind(edit self, kind: Kind) {
 }
 
 pub fn Register.party_name(self, typed: Str) -> Text {
+  claim if succeeds and @is_keyed_by_name() { @has_party(result) and is_same_name(result, typed) }
+
   @parties.get(unicode.name_key(typed))?.name else refuse("no party is called \"{typed}\"")
 }
 
