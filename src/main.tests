@@ -233,6 +233,23 @@ test "a circle is canceled only while all of its parties agree" with scenarios {
   })
 }
 
+test "a party is shown their circle, though another one shares a debt with it" with scenarios {
+  with_slips(() => {
+    write_slips("""
+      P2,2026-03-06,purchase,,Bloem,trolley,8
+      H5,2026-03-06,handover,Bloem,Roos,trolley,2
+      H6,2026-03-06,handover,Bloem,De Vaas,trolley,8
+      H7,2026-03-06,handover,De Vaas,Snel,trolley,8
+      """)
+    _ = printed("load slips.csv")
+    _ = printed("agree Bloem Snel")
+    expect printed("circles --party 'De Vaas'")
+      == "8 trolley: De Vaas owes Bloem owes Snel owes De Vaas (waiting for De Vaas)"
+    expect printed("circles --party Roos")
+      == "8 trolley: Roos owes Bloem owes Snel owes Roos (waiting for Roos)"
+  })
+}
+
 fn cancel_the_circle() {
   _ = printed("agree Roos Snel Bloem")
   expect printed("cancel").ends_with(the_circle)
