@@ -24,6 +24,7 @@
 - A late or corrected slip is refused if a later cancellation would then cancel more than was owed. Undo that cancellation first.
 - `--replace` replaces a whole slip, so the file needs all of its rows. A replaced or voided slip leaves no trace, and a voided one comes back if it's loaded again.
 - A circle has one kind of equipment, and settles its oldest loans. `cancel` leaves no circle among those who have agreed. Where circles overlap, it doesn't look for the choice that cancels the most.
+- `circles` lists what `cancel` would cancel now, and then the waiting circles among the debts that would be left. Where those overlap, it shows one choice, and with `--party` that party's circles come first.
 - A cancellation can't be dated before the book's latest entry. Withdrawing agreement doesn't undo earlier ones.
 - A loan is on the pickup list from the first day after its free days. A borrower with too few on hand serves the oldest loans first, and on a tie the lender whose name sorts first.
 - Names of parties and kinds match in any case, and keep their first spelling. Slip numbers are stored in capitals, with plain spaces and without invisible characters, so two that read the same are one slip.

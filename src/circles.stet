@@ -5,8 +5,9 @@ import ./pool { Circle, Pool }
 type Web { owes: List<Map<Int, Int>> }
 
 // Returns circles that can all be canceled, after which no circle is left among these parties.
-pub fn find(equipment: Pool, parties: Set<Text>) -> List<Circle> {
-  names = parties.keys().sorted()
+// Where circles share a debt, those of the party `first` get it.
+pub fn find(equipment: Pool, parties: Set<Text>, first: Text? = none) -> List<Circle> {
+  names = parties.keys().sorted_by(name => (first != name, name[..]))
   var web = Web.of(equipment, names), circles = List<Circle>()
   for start in 0..names.size {
     while web.shortest_circle(start) is some(members) {
@@ -24,13 +25,14 @@ pub fn find(equipment: Pool, parties: Set<Text>) -> List<Circle> {
 pub data Prospects { ready: List<Circle>, waiting: List<Circle> }
 
 // The circles among those who have agreed, and the further ones if everybody did.
-pub fn prospects(take equipment: Pool, agreed: Set<Text>) -> Prospects {
+// The ready ones are those that a cancellation would choose, so `first` only affects the rest.
+pub fn prospects(take equipment: Pool, agreed: Set<Text>, first: Text? = none) -> Prospects {
   ready = find(equipment, agreed)
   for circle in ready {
     if not equipment.cancel(circle) { panic("the search found a circle that isn't owed") }
   }
 
-  Prospects { ready, waiting: find(equipment, Set.of(equipment.stock.keys())) }
+  Prospects { ready, waiting: find(equipment, Set.of(equipment.stock.keys()), first) }
 }
 
 fn Web.of(equipment: Pool, names: [Text]) -> Web {

@@ -90,7 +90,7 @@ fn describe_circle(kind: Str, circle: Circle) -> Text {
 pub fn open_circles(balances: Ledger, agreed: Set<Text>, only: Text?) -> Text {
   var text = ""
   for kind in balances.pools.keys().sorted() {
-    found = prospects(balances.pools[kind], agreed)
+    found = prospects(balances.pools[kind], agreed, first: only)
     for circle in found.ready + found.waiting {
       if not shows(only, circle.parties) { continue }
       holdouts = circle.parties.filter(party => not agreed.has(party))
