@@ -67,6 +67,18 @@ test "an invisible character can't hide a blank number, or a space at its end" {
     == ["line 2: the slip's number has an invisible character: type it again"]
 }
 
+test "two ditto marks don't swallow a slip" {
+  text = """
+    slip,date,type,from,to,kind,count,driver
+    1,2026-03-02,handover,Roos,Snel,trolley,4,Jan
+    2,2026-03-02,handover,Roos,Snel,trolley,5,"
+    3,2026-03-02,handover,Roos,Snel,trolley,6,"
+    """
+  expect parse(text, sample_register()) fails Mistakes {
+    messages: ["line 3: a \" isn't closed on this line, and hides the row after it"],
+  }
+}
+
 test "a Dutch thousand isn't read as one" {
   expect mistakes_in("1,2026-03-02,loss,Roos,,bucket,1.000").size == 1
 }
