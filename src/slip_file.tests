@@ -23,6 +23,12 @@ test "a Dutch spreadsheet's rows are gathered into slips" {
   expect slip.lines == [Line { kind: "bucket", count: 90 }, Line { kind: "trolley", count: 4 }]
 }
 
+test "commas in the remarks don't hide that a file has semicolons" {
+  text = "slip;date;type;from;to;kind;count;\"notes, if any\"\n"
+    + "1;2026-03-02;loss;Roos;;trolley;1;\"wet, bent\nlate, again\"\n"
+  expect parse(text, sample_register()).size == 1
+}
+
 test "every bad row is reported" {
   rows = """
     1,2026-03-02,handover,Roos,Snel,trolley,4
