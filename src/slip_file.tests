@@ -85,6 +85,40 @@ test "two ditto marks don't swallow a slip" {
   }
 }
 
+table Remark | cell: Str                                  | is_well_quoted: Bool {
+  blank      | ""                                         | true
+  two_lines  | "\"wet,\nsee the loss\""                   | true
+  long_list  | "\"a,b,c,d,e,f,g,h,i\na;b;c;d;e;f;g;h;i\"" | true
+  ditto      | "\""                                       | false
+  unclosed   | "\"wet"                                    | false
+  inches     | "pots 12\""                                | false
+}
+
+type Column = Int where 0 <= it <= 7
+
+test "whatever its remarks, a file gives all its slips or is refused" (
+  heading: Remark,
+  remarks: List<Remark>,
+  column: Column,
+) {
+  separator = each(",", ";")
+  var text = ""
+  for at, remark in [heading] + remarks {
+    line: Text = if at == 0 { header.trim() } else { "{at},2026-03-02,loss,Roos,,trolley,{at}" }
+    var cells = line.split(',').list()
+    cells.insert(column, remark.cell)
+    text.add("{cells.join(separator)}\n")
+  }
+
+  slips = parse(text, sample_register()) catch _ {
+    expect ([heading] + remarks).any(remark => not remark.is_well_quoted)
+    return
+  }
+
+  expect slips.map(slip => (slip.number, Int(slip.lines[0].count)))
+    == List.filled_by(remarks.size, at => ("{at + 1}", at + 1))
+}
+
 test "a Dutch thousand isn't read as one" {
   expect mistakes_in("1,2026-03-02,loss,Roos,,bucket,1.000").size == 1
 }
