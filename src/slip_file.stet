@@ -35,9 +35,8 @@ pub fn parse(text: Str, known: Register) -> List<Slip> {
 
 // Carries on past a row that makes no sense, but fails where the text stops being CSV.
 fn read_rows(text: Str, known: Register, edit slips: Map<Text, Slip>, edit messages: List<Text>) {
-  var reader = csv.named_reader(text, csv.guess_separator(text))
-  reader.rename_columns(name => name.trim().lower_ascii())
-  missing = csv.column_names<Row>().filter(column => not reader.names.has(column))
+  var reader = read_header(text, separator_of(text))
+  missing = missing_columns(reader)
   if not missing.is_empty() {
     return messages.push("the header lacks {missing.join(", ")}")
   }
@@ -52,6 +51,28 @@ fn read_rows(text: Str, known: Register, edit slips: Map<Text, Slip>, edit messa
       })
     }
   }
+}
+
+fn read_header(text: Str, separator: csv.Separator) -> csv.Reader {
+  var reader = csv.named_reader(text, separator)
+  reader.rename_columns(name => name.trim().lower_ascii())
+  reader
+}
+
+fn missing_columns(reader: csv.Reader) -> List<Text> {
+  csv.column_names<Row>().filter(column => not reader.names.has(column))
+}
+
+const separators: [csv.Separator] = [',', ';']
+
+// A sound header settles it. A guess can be misled by the punctuation in other columns.
+fn separator_of(text: Str) -> csv.Separator {
+  for separator in separators {
+    reader = read_header(text, separator) catch _ { continue }
+    if missing_columns(reader).is_empty() { return separator }
+  }
+
+  csv.guess_separator(text)
 }
 
 fn add_row(edit slips: Map<Text, Slip>, row: Row, known: Register) {
