@@ -55,7 +55,7 @@ To pay: EUR 28.25. To receive: EUR 4.50. On balance, Snel pays EUR 23.75.
 
 ## Slips
 
-A slip file is CSV in UTF-8, with commas or semicolons, like [sample/slips.csv](sample/slips.csv). A slip has one row for each kind of equipment on it. Other columns are ignored.
+A slip file is CSV in UTF-8, with commas or semicolons, like [sample/slips.csv](sample/slips.csv). A slip has one row for each kind of equipment on it. Other columns are ignored, but no two may have the same name. A file is refused if stray quotes, such as ditto marks, would hide one of its rows.
 
 | Column | Holds |
 |-|-|

@@ -35,7 +35,9 @@ pub fn parse(text: Str, known: Register) -> List<Slip> {
 
 // Carries on past a row that makes no sense, but fails where the text stops being CSV.
 fn read_rows(text: Str, known: Register, edit slips: Map<Text, Slip>, edit messages: List<Text>) {
-  var reader = read_header(text, separator_of(text))
+  separator = separator_of(text)
+  var reader = read_header(text, separator)
+  if hides_row(reader.names, separator) { return messages.push("line {reader.line}: {open_quote}") }
   missing = missing_columns(reader)
   if not missing.is_empty() {
     return messages.push("the header lacks {missing.join(", ")}")
@@ -44,6 +46,11 @@ fn read_rows(text: Str, known: Register, edit slips: Map<Text, Slip>, edit messa
   options = csv.RecordOptions { trim_cells: true }
   while reader.next() {
     if reader.row.all(cell => cell.is_blank()) { continue }
+    if hides_row(reader.row, separator) {
+      messages.push("line {reader.line}: {open_quote}")
+      continue
+    }
+
     add_row(edit slips, reader.decode<Row>(options), known) catch e {
       messages.push(match e {
         Refusal(refusal) => "line {reader.line}: {refusal.reason}"
@@ -74,6 +81,18 @@ fn separator_of(text: Str) -> csv.Separator {
 
   csv.guess_separator(text)
 }
+
+// CSV takes all that's between two stray quotes, such as ditto marks, for one cell. Unlike a remark
+// of several lines, that has a whole row's separators and a slip's type in it.
+fn hides_row(cells: [Text], separator: csv.Separator) -> Bool {
+  cells.any(cell => {
+    cell.has('\n')
+      and cell.split(separator).count() >= cells.size
+      and SlipType.all.any(slip_type => cell.lower_ascii().contains(slip_type.name))
+  })
+}
+
+const open_quote = "a \" isn't closed on this line, and hides the row after it"
 
 fn add_row(edit slips: Map<Text, Slip>, row: Row, known: Register) {
   number = Name.of(journal.slip_number(row.slip))
