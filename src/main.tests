@@ -518,6 +518,15 @@ test "a book whose register was edited away from its slips is refused" with scen
   })
 }
 
+test "a cancellation is refused if there's no number left for it" with scenarios {
+  with_slips(() => {
+    _ = printed("agree Roos Snel Bloem")
+    saved = read_file("trolleys.json") else panic("there's a book")
+    write_file("trolleys.json", saved.replace(`number":0`, `number":` + "{Int.max_value()}"))
+    expect_refusal("cancel", "the circle numbers have run out")
+  })
+}
+
 test "an older book's slip numbers are matched as they read" with scenarios {
   with_slips(() => {
     expect_damage(`"H2"`, "\"H3\u{200b}\"", "it has slip H3 twice")
