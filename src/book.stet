@@ -488,7 +488,8 @@ pub fn Book.cancel_circles(edit self, today: Date) -> List<Cancellation> {
         panic("the search involved a party who hasn't agreed")
       }
 
-      @last_circle_number += 1
+      @last_circle_number =
+        @last_circle_number.checked_add(1) else refuse("the circle numbers have run out")
       canceled = Cancellation { number: @last_circle_number, date: today, kind, circle }
       @entries.push(:cancellation(canceled))
       made.push(canceled)
