@@ -11,7 +11,7 @@ seconds_for() {
   echo $(($(date +%s) - start + 1))
 }
 
-for stages in 8; do
+for stages in 3 5 16 100; do
   awk -v stages="$stages" 'BEGIN {
     srand(1)
     print "slip,date,type,from,to,kind,count"
