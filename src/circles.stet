@@ -10,9 +10,13 @@ pub fn find(equipment: Pool, parties: Set<Text>, first: Text? = none) -> List<Ci
   names = parties.keys().sorted_by(name => (first != name, name[..]))
   var web = Web.of(equipment, names), circles = List<Circle>()
   for start in 0..names.size {
-    while web.shortest_circle(start) is some(members) {
-      count = web.remove_circle(members)
-      circles.push(Circle { parties: members.map(member => names[member]), count })
+    // A survey may visit every debt, so one serves for all the circles of the same size.
+    loop {
+      var survey = web.survey(start) else break
+      while web.next_circle(edit survey) is some(members) {
+        count = web.remove_circle(members)
+        circles.push(Circle { parties: members.map(member => names[member]), count })
+      }
     }
 
     // Canceling never makes a debt, so this party is in no later circle either.
@@ -47,15 +51,32 @@ fn Web.of(equipment: Pool, names: [Text]) -> Web {
   Web { owes }
 }
 
+// The shortest circles through `start` have `size` parties. `places` says where in such a circle
+// each party could come, which is their distance from `start`.
+type Survey { start: Int, size: Int, places: List<Int> }
+
+const unreached = -1
+const dead_end = -2
+
 // Searches breadth first, since a short circle is easier for its parties to check.
-fn Web.shortest_circle(self, start: Int) -> List<Int>? {
-  var reached_from = List.filled(@owes.size, unreached), queue: List<Int> = [start], next = 0
+fn Web.survey(self, start: Int) -> Survey? {
+  var places = List.filled(@owes.size, unreached), queue: List<Int> = [start], next = 0
+  places[start] = 0
   while queue.get(next) is some(borrower) {
     next += 1
+    place = places[borrower] + 1
     for lender, _ in @owes[borrower] {
-      if reached_from[lender] != unreached { continue }
-      reached_from[lender] = borrower
-      if @owes[lender].has(start) { return path_between(start, lender, reached_from) }
+      if places[lender] != unreached { continue }
+      if @owes[lender].has(start) {
+        // All who are nearer have been reached, so the rest could only come last.
+        for edit each in places {
+          if each == unreached { each = place }
+        }
+
+        return Survey { start, size: place + 1, places }
+      }
+
+      places[lender] = place
       queue.push(lender)
     }
   }
@@ -63,16 +84,30 @@ fn Web.shortest_circle(self, start: Int) -> List<Int>? {
   none
 }
 
-const unreached = -1
+// Finds a circle of the survey's size, depth first, and marks the parties that lead to none.
+fn Web.next_circle(self, edit survey: Survey) -> List<Int>? {
+  var path: List<Int> = [survey.start]
+  while path.last() is some(borrower) {
+    if path.size == survey.size {
+      if @owes[borrower].has(survey.start) { return path }
+    } else if @lender_at(path.size, borrower, survey) is some(lender) {
+      path.push(lender)
+      continue
+    }
 
-fn path_between(start: Int, end: Int, reached_from: [Int]) -> List<Int> {
-  var path: List<Int> = [end], at = end
-  while at != start {
-    at = reached_from[at]
-    path.push(at)
+    survey.places[borrower] = dead_end
+    _ = path.pop()
   }
 
-  path.reversed()
+  none
+}
+
+fn Web.lender_at(self, place: Int, borrower: Int, survey: Survey) -> Int? {
+  for lender, _ in @owes[borrower] {
+    if survey.places[lender] == place { return lender }
+  }
+
+  none
 }
 
 // Takes the circle's smallest debt off each of its debts, and returns that count.

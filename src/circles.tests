@@ -26,7 +26,22 @@ test "a chain with a shortcut isn't a circle" {
 type Who = a | b | c | d | e | f
 type Few = Int where 1 <= it <= 5
 
-test "every circle found is owed and agreed, and none is left" (
+// The fewest debts that lead from a party back to them, through those who have agreed.
+fn shortest_way_round(equipment: Pool, party: Text, agreed: Set<Text>) -> Int? {
+  var reached = Set.of([party])
+  for steps in 1..=Who.all.size {
+    followed = equipment.debts.filter((account, debt) => {
+      debt.total > 0 and reached.has(account.borrower) and agreed.has(account.lender)
+    })
+
+    reached = Set.of(followed.keys().map(account => account.lender))
+    if reached.has(party) { return steps }
+  }
+
+  none
+}
+
+test "every circle found is owed, agreed and as short as it can be, and none is left" (
   debts: List<(Who, Who, Few)>,
   holdout: Who?,
 ) {
@@ -35,6 +50,7 @@ test "every circle found is owed and agreed, and none is left" (
   agreed = Set.of(Who.all.filter(who => who != holdout).map(who => copy who.name))
   for circle in find(equipment, agreed) {
     expect circle.parties.all(party => agreed.has(party))
+    expect shortest_way_round(equipment, circle.parties[0], agreed) == circle.parties.size
     expect equipment.cancel(circle)
   }
 
