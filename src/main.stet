@@ -19,7 +19,8 @@ claim before store.encode_changed(now) {
   last store.decode returned was and now.keeps_closed_weeks_of(was) and now.keeps_agreement_of(was)
 }
 
-claim never uses files except [files.read, store.create, store.change]
+// Nothing else writes over a file.
+claim never uses files except [files.read, io.save_new, store.change]
 
 // Keeps track of who owes returnable trolleys and buckets to whom.
 data Options {

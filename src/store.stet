@@ -21,8 +21,14 @@ pub fn load(path: Path) -> Book {
 // Saves all of a change, or none if the journal would no longer add up. Runs that change the same
 // book take turns.
 pub fn change<E>(path: Path, make_change: readonly fn(edit Book) -> Text fails E) -> Text {
+  claim never uses files except [io.update, make_change]
+  claim io.update.calls.size <= 1
+
   var message = ""
   io.update(path, saved => {
+    // What's saved is what main's claim on `encode_changed` is about.
+    claim if succeeds { last encode_changed returned contents and contents == result }
+
     var book = decode(saved else fail Unreadable.missing)
     message = make_change(edit book)
     encode_changed(book)
@@ -32,6 +38,10 @@ pub fn change<E>(path: Path, make_change: readonly fn(edit Book) -> Text fails E
 }
 
 fn encode_changed(take book: Book) -> List<u8> {
+  claim if succeeds {
+    last encode(encoded) returned contents and contents == result and identical(encoded, old book)
+  }
+
   ledger.verify(book.entries)
   encode(book)
 }
