@@ -253,6 +253,11 @@ pub fn Book.close(edit self, week: Week, today: Date) {
   claim succeeds == (today > week.sunday)
   claim if succeeds { @is_closed(week.sunday) }
 
+  // No later day is closed with it.
+  claim every date: Date {
+    date <= week.sunday or @is_closed(date) == (old self).is_closed(date)
+  }
+
   // Each week keeps the terms that its draft had.
   claim every each: Week { @kinds_in(each) == (old self).kinds_in(each) }
 
@@ -473,6 +478,11 @@ pub fn Book.withdraw(edit self, typed: Str) {
 pub fn Book.cancel_circles(edit self, today: Date) -> List<Cancellation> {
   claim if succeeds {
     @entries == old @entries + result.map(canceled => Entry.cancellation(canceled))
+  }
+
+  // None is backdated, which would change the rent for days gone by.
+  claim if succeeds {
+    every canceled in result { canceled.date == today }
   }
 
   if @entries.any(entry => entry.date() > today) {

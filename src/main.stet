@@ -75,6 +75,11 @@ Filter is cli.Cli { party as "--party NAME" }
 
 // Returns what to print.
 fn run(command: Command, path: Path, today: Date) -> Text {
+  // Nobody comes to agree unless an `agree` command names them.
+  claim before Book.agree(_, typed) {
+    command is :agree(names) and any name in names { name == typed }
+  }
+
   match command {
     :init => {
       store.create(path)
