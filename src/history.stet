@@ -53,6 +53,13 @@ pub spec fn total(entries: [Entry], day: Int, kind: Text, figure: Figure) -> Int
   entries.sum(entry => if entry.day() <= day { change(entry, kind, figure) } else { 0 })
 }
 
+// Whether nobody ends this day with less than nothing.
+pub spec fn is_covered(entries: [Entry], day: Int) -> Bool {
+  every kind: Text {
+    every party: Text { total(entries, day, kind, :on_hand(party)) >= 0 }
+  }
+}
+
 // After these entries, how much is owed on an account that was lent on or before the day `since`.
 pub spec fn owed(played: [Entry], kind: Text, account: Account, since: Int) -> Int {
   claim result >= 0

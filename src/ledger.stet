@@ -87,6 +87,10 @@ pub fn Ledger.on(entries: [Entry], date: Date) -> Ledger {
 
 // Refuses a journal that can't have happened.
 pub fn verify(entries: [Entry]) {
+  claim if succeeds {
+    every entry in entries { history.is_covered(entries, entry.day()) }
+  }
+
   if entries.max_by(entry => entry.date()) is some(last) { _ = Ledger.on(entries, last.date()) }
 }
 
@@ -100,6 +104,14 @@ pub fn Ledger.advance(edit self, entries: [Entry], through: Date) {
     @played_through == max(old @played_through, through.day_number())
   }
 
+  claim if succeeds {
+    every entry in entries {
+      if old @played_through < entry.day() <= @played_through {
+        history.is_covered(entries, entry.day())
+      }
+    }
+  }
+
   last = through.day_number()
   if last <= @played_through { return }
   positions = positions_by_day(entries, @played_through, last)
@@ -107,6 +119,7 @@ pub fn Ledger.advance(edit self, entries: [Entry], through: Date) {
   for done, day in days {
     invariant @played_through == if done == 0 { old @played_through } else { days[done - 1] }
     invariant @shows(in_order(entries, @played_through))
+    invariant every checked in days[..done] { history.is_covered(entries, checked) }
 
     prove @played_through < day
     prove every other in days { other <= @played_through or other >= day }
@@ -122,6 +135,12 @@ pub fn Ledger.advance(edit self, entries: [Entry], through: Date) {
     }
 
     @check_stock(Date.from_day_number(day))
+    prove every kind: Text {
+      every party: Text { history.total(entries, day, kind, :on_hand(party)) >= 0 }
+    } by {
+      history.order_keeps_total(entries, day, kind, :on_hand(party))
+    }
+
     @played_through = day
   }
 
@@ -259,6 +278,12 @@ fn Ledger.apply_cancellation(edit self, canceled: Cancellation) {
 }
 
 fn Ledger.check_stock(self, date: Date) {
+  claim if succeeds {
+    every kind: Text {
+      every party: Text { @figure(kind, :on_hand(party)) >= 0 }
+    }
+  }
+
   for kind, equipment in @pools {
     for party, count in equipment.stock {
       if count < 0 {

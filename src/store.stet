@@ -2,6 +2,7 @@
 import io
 import json
 import ./book { Book, Saved }
+import ./history
 import ./journal { slip_number }
 import ./ledger
 import ./refusal { Refusal, refuse }
@@ -40,6 +41,11 @@ pub fn change<E>(path: Path, make_change: readonly fn(edit Book) -> Text fails E
 fn encode_changed(take book: Book) -> List<u8> {
   claim if succeeds {
     last encode(encoded) returned contents and contents == result and identical(encoded, old book)
+  }
+
+  claim if succeeds {
+    entries = (old book).entries
+    every entry in entries { history.is_covered(entries, entry.day()) }
   }
 
   ledger.verify(book.entries)
