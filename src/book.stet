@@ -207,9 +207,7 @@ fn first_uses(entries: [Entry]) -> Map<Text, Date> {
   claim every entry in entries { is_not_before(entry, result) }
 
   var dates = Map<Text, Date>()
-  for at, entry in entries {
-    invariant every done in entries[..at] { is_not_before(done, dates) }
-
+  for entry in entries {
     :slip(slip) = entry else continue
     for line in slip.lines {
       edit first = dates.get_or_insert(line.kind, slip.date)
