@@ -1,9 +1,14 @@
 # Notes
 
 ## Open questions
-- **What is "the same trolley"?** Slips give counts, not serial numbers, so rent is charged once a day for each trolley *owed*. If one trolley goes from A to B to C to A and on to B again, B owes two and is owed one. Until that circle is canceled, B pays rent on two and receives it on one. Waiving that rent would cancel the circle in all but name, without anyone's agreement.
+- **What is "the same trolley"?** Slips give counts, not serial numbers, so rent is charged once a day for each trolley *owed*. If one trolley goes from A to B to C to A and on to B again, B owes two and is owed one. Until that circle is canceled, B pays rent on two and receives it on one. If the spec means a physical trolley, that breaks its rule against charging twice. But waiving that rent would cancel the circle in all but name, without anyone's agreement.
 - **Does a party agree to each circle, or to canceling in general?** In general, until they withdraw. Nobody has agreed to begin with. It matters because a cancellation ends the rent that a party receives as well as the rent that they pay, and the two can differ.
 - **Who bears a loss?** The party who had the equipment. They still owe it, and rent runs on, until they purchase a replacement and hand it over. There's no slip for settling a debt in money.
+- **Should a closed week be sealed against edits by hand?** It isn't. Changing a count, or deleting a slip or a closing, in the book's file can change a final statement unnoticed. A checksum would catch that, but editing the file is also the only way to mend a week that was closed by mistake.
+- **Should `--today` be limited?** It's trusted. With a future date, `close` shuts weeks that aren't over, and their slips are refused for good. With a past one, `cancel` can take effect before the day that its parties agreed, since agreements have no date. It could be refused for those two commands.
+- **What are the largest count and rate?** There's no limit short of what fits in 64 bits. If a week is closed with an absurd one, its statements can be too large ever to print, or the book's counts too large to take another slip.
+- **Are 0012 and 12 the same slip?** They're two. So if a spreadsheet drops the zeros from a file that's then loaded again, its slips count twice. Treating them as one would refuse or skip a real slip 12.
+- **Should a cancellation survive a late slip that makes it too large?** It has to be undone whole, and a new one can't be dated before the book's latest entry. So rent is charged on the whole circle for the days between. It could shrink instead.
 
 ## Rules that always hold
 1. No trolley or bucket appears or vanishes. What everyone has on hand adds up to what was purchased, less what was lost.
@@ -20,7 +25,7 @@
 - Free days are calendar days, and the day of the loan is the first. A later day is charged if the item is still owed when it ends, so the day of a return or a cancellation is free.
 - A week runs from Monday to Sunday, and can be closed from the next Monday on. New terms apply to every week that isn't closed, even to loans that are already out.
 - A slip can't be dated after today. One that turns up after its week was closed has to be given a date in an open week.
-- A day's slips may come in any order. Those that are loaded after that day's cancellation count as having followed it.
+- A day's slips may come in any order. Those that are loaded after that day's cancellation count as having followed it, but a replaced slip keeps its place.
 - A late or corrected slip is refused if a later cancellation would then cancel more than was owed. Undo that cancellation first.
 - `--replace` replaces a whole slip, so the file needs all of its rows. A replaced or voided slip leaves no trace, and a voided one comes back if it's loaded again.
 - A circle has one kind of equipment, and settles its oldest loans. `cancel` leaves no circle among those who have agreed. Where circles overlap, it doesn't look for the choice that cancels the most.
@@ -28,4 +33,5 @@
 - A cancellation can't be dated before the book's latest entry. Withdrawing agreement doesn't undo earlier ones.
 - A loan is on the pickup list from the first day after its free days. A borrower with too few on hand serves the oldest loans first, and on a tie the lender whose name sorts first.
 - Names of parties and kinds match in any case, and keep their first spelling. Slip numbers are stored in capitals, with plain spaces and without invisible characters, so two that read the same are one slip.
-- A book that was edited by hand so that something could count twice, or a week reopen, is refused by every command that reads it. The message names what's at fault, and the file has to be mended or restored. Nothing is repaired automatically, since either copy could be the right one.
+- A book that was edited by hand in one of the ways that README.md calls damage is refused by every command that reads it. The message names what's at fault, and the file has to be mended or restored. Nothing is repaired automatically, since either copy could be the right one.
+- If an edit by hand leaves someone with less than nothing, the reports from that day on are refused, and so is every change but one that mends it.

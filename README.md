@@ -69,7 +69,7 @@ A handover is a return as far as the giver owes the taker, and a new loan beyond
 
 Until its week is closed, a slip can be loaded late, corrected with `load --replace FILE` or struck with `void NUMBER`, and a cancellation can be undone with `uncancel NUMBER`. `journal DATE` shows the numbers. Closing a week can't be undone.
 
-The exit code is 1 if a request is refused, 2 for a wrong command line or a file that's damaged or can't be read or saved, and 3 if output was lost.
+The exit code is 1 if a request is refused, 2 for a wrong command line or a file that's damaged or can't be read or saved, and 3 if output was lost. A closed pipe, as with `| head`, ends it quietly with 141.
 
 ## What's proved, and what's tested
 
@@ -79,7 +79,8 @@ Proved, for every book:
 - **Nothing appears or vanishes.** At the end of any day, what all parties have on hand of a kind is the book's purchases less its losses through that day. Each party has what their own slips add up to. No entry is skipped, played twice or played out of order.
 - **Oldest first.** A handover settles what the giver owes the taker, oldest loan first, and the rest is a loan that dates from that day. Nobody else's stock or debts change.
 - **Circles.** Canceling one takes the same count off each of its debts, oldest loan first, and changes no other debt and nobody's stock. A party's net holding is always what they purchased less what they lost.
-- **Rent.** A week's charges are for exactly the items that were owed and past their free days as each day ended, at that week's rates. Each debt and kind has at most one charge, never for more items than were owed, and no day is in two weeks. A party's statement is made from each of their charges once, and the amounts are added up exactly.
+- **Agreement.** No command saves a new cancellation unless all its parties have agreed. A party only comes to agree by an `agree` command that names them, and `withdraw` ends their agreement and nobody else's.
+- **Rent.** A week's charges are for exactly the items that were owed and past their free days as each day ended, at that week's rates. No kind that's on a slip lacks terms. Each debt and kind has at most one charge, never for more items than were owed, and no day is in two weeks. A party's statement is made from each of their charges once, and the amounts are added up exactly. This counts items *owed*: a trolley that comes round to the same borrower again is owed twice, and charged twice, until that circle is canceled (see [NOTES.md](NOTES.md)).
 - **A slip counts once.** No two slips in a book have the same number. Loading puts each slip in the book, changes nothing if they're all there already, and alters no other entry. `void` and `uncancel` remove just the entries named.
 - **Final means final.** No command saves a change to a closed week's entries or terms, or opens it again. So that week's charges are the same after any number of changes, on whatever day they're asked for.
 - **Pickups.** Sharing a borrower's stock among loans never gives out more than they have, or more than a loan is for.
@@ -87,10 +88,10 @@ Proved, for every book:
 The proofs say what's right when a command goes ahead. That it does go ahead when it should is only tested. They begin at the slips that were read from a file, and end at the numbers that a report is laid out from.
 
 Checked on every run:
-- A circle is only canceled if all its parties have agreed and really owe that much. It's proved that no command saves a new cancellation without that agreement.
-- No change is saved that leaves anyone ending a day with less than nothing.
+- A circle is only canceled if all its parties have agreed and really owe that much.
+- No change is saved that leaves anyone ending a day with less than nothing. It's proved that no save skips this check.
 - A book is refused as damaged if it has a slip, a cancellation, a party or a kind twice, or its closings are out of order. So is one with a slip or an agreement whose name isn't spelled as in the register, or with a closing that has no terms for a kind in use. Other edits by hand, such as a changed count or a deleted slip, may go unnoticed, even in a closed week.
 
-Only tested: reading the CSV file and the command line, reading and writing the book's JSON, finding the circles, choosing the loans for a pickup list and their order, all that's printed, and saving through crashes and with two clerks at once. The real command is compared with a slow model that keeps a note for each item owed ([src/model.tests](src/model.tests)). That covers two kinds of equipment, late, repeated, replaced and voided slips, canceling and undoing it, new terms and closed weeks. It checks which changes are refused, and what `debts`, `stock`, `pickups` and `statement` print.
+Only tested: reading the CSV file and the command line, telling which slip numbers read the same, reading and writing the book's JSON, finding the circles, choosing the loans for a pickup list and their order, all that's printed, and saving through crashes and with two clerks at once. The real command is compared with a slow model that keeps a note for each item owed ([src/model.tests](src/model.tests)). That covers two kinds of equipment, late, repeated, replaced and voided slips, canceling and undoing it, new terms and closed weeks. It checks which changes are refused, and what `debts`, `stock`, `pickups` and `statement` print.
 
 Each command reads and checks the whole book. With half a million slips among 2,000 parties, that took up to 4 seconds and 500 MB.
