@@ -85,6 +85,13 @@ test "two ditto marks don't swallow a slip" {
   }
 }
 
+test "a stray quote in the header doesn't swallow a slip" {
+  text = "{header.trim()},\"\n1,2026-03-02,loss,Roos,,trolley,1,pots 12\"\n"
+  expect parse(text, sample_register()) fails Mistakes {
+    messages: ["line 1: a \" isn't closed on this line, and hides the row after it"],
+  }
+}
+
 table Remark | cell: Str                                  | is_well_quoted: Bool {
   blank      | ""                                         | true
   two_lines  | "\"wet,\nsee the loss\""                   | true
