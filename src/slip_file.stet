@@ -36,8 +36,12 @@ pub fn parse(text: Str, known: Register) -> List<Slip> {
 // Carries on past a row that makes no sense, but fails where the text stops being CSV.
 fn read_rows(text: Str, known: Register, edit slips: Map<Text, Slip>, edit messages: List<Text>) {
   separator = separator_of(text)
+  headings = csv.named_reader(text, separator)
+  if hides_row(headings.names, separator) {
+    return messages.push("line {headings.line}: {open_quote}")
+  }
+
   var reader = read_header(text, separator)
-  if hides_row(reader.names, separator) { return messages.push("line {reader.line}: {open_quote}") }
   missing = missing_columns(reader)
   if not missing.is_empty() {
     return messages.push("the header lacks {missing.join(", ")}")
