@@ -41,6 +41,11 @@ test "numbers that read the same are one slip" (codes: List<European>, retypings
   }
 }
 
+test "a letter that has two capitals is stored as one of them" {
+  expect slip_number("ϴ7") == slip_number("θ7")
+  expect slip_number("ẞ7") == slip_number("ß7")
+}
+
 test "a stored number stands for itself" (typed: Text) {
   expect slip_number(slip_number(typed)) == slip_number(typed)
 }
