@@ -15,8 +15,11 @@ pub data Slip { number: Text, date: Date, movement: Movement, lines: List<Line> 
 // A slip's number as it's stored. Numbers that read the same, such as a17 and A17, are one slip.
 pub fn slip_number(typed: Str) -> Text {
   if typed.is_ascii() { return typed.upper_ascii() }
+
+  // A few letters have two capitals, which only meet in lower case.
+  capitals = unicode.upper(unicode.lower(unicode.nfd(typed)))
   var visible = ""
-  for c in unicode.upper(unicode.nfd(typed)).chars {
+  for c in capitals.chars {
     if unicode.is_default_ignorable(c) { continue }
     visible.push_char(if c.is_space() and not c.is_unsafe_to_print() { ' ' } else { c })
   }
