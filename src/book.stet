@@ -396,6 +396,11 @@ pub fn Book.load(edit self, slips: [Slip], today: Date, may_replace: Bool) -> Lo
       refuse("slip {slip.number} is dated {slip.date}, which is after today")
     }
 
+    // A slip that the book has already is found under its number.
+    prove if @entries.has(:slip(slip)) {
+      positions.get(slip.number) is some(at) and @entries[at] == :slip(slip)
+    }
+
     match positions.get(slip.number) {
       none => {
         @require_open(slip.date, "slip {slip.number}")
