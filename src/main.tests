@@ -538,6 +538,103 @@ test "an older book's slip numbers are matched as they read" with scenarios {
   })
 }
 
+// One slip of 3 March 2025, as the book's file has it.
+fn saved_slip(number: Str, movement: Str, count: Int) -> Text {
+  `{"slip":{"number":"`
+    + number
+    + `","date":"2025-03-03","movement":`
+    + movement
+    + `,"lines":[{"kind":"trolley","count":`
+    + "{count}"
+    + `}]}}`
+}
+
+const roos_buys = `{"purchase":"Roos"}`
+const roos_to_snel = `{"handover":["Roos","Snel"]}`
+
+// Runs a scene on a book that an earlier version saved. Roos bought 20 trolleys on slip 0011, and
+// lent 8 to Snel on slip 0012.
+fn with_saved_book(more_entries: [Text], scene: fn()) {
+  entries: List<Text> = [saved_slip("0011", roos_buys, 20), saved_slip("0012", roos_to_snel, 8)]
+  saved = `{"register":{"parties":{"roos":{"name":"Roos","role":"grower"},`
+    + `"snel":{"name":"Snel","role":"hauler"}},`
+    + `"kinds":{"trolley":{"name":"trolley","free_days":3,"daily_rent":0.75}}},`
+    + `"entries":[`
+    + (entries + more_entries).join(",")
+    + `],"agreed":[],"last_circle_number":0,"closings":[]}`
+  scenarios.run(main, autostart: false, () => {
+    write_file("trolleys.json", saved)
+    scene()
+  })
+}
+
+fn looks_like(number: Str, other: Str) -> Text {
+  "slip {number} may be the same as slip {other}: they differ only in their leading zeros"
+}
+
+test "a look-alike of a slip in the book keeps the whole file out" with scenarios {
+  command = each("load slips.csv", "load --replace slips.csv")
+  details = each("2025-03-03,handover,Roos,Snel,trolley,8", "2025-03-04,loss,Roos,,trolley,1")
+  with_saved_book([], () => {
+    for (typed, number) in [("12", "12"), ("00012", "00012"), ("0\u{200b}12", "012")] {
+      write_slips("13,2025-03-04,handover,Roos,Snel,trolley,1\n{typed},{details}")
+      expect_refusal(command, looks_like(number, "0012"))
+    }
+  })
+}
+
+test "a file with two look-alikes is refused" with scenarios {
+  command = each("load slips.csv", "load --replace slips.csv")
+  with_saved_book([], () => {
+    for (first, second) in [
+      ("7", "007"),
+      ("000", "0"),
+      ("038712345678901234567890", "38712345678901234567890"),
+    ] {
+      write_slips("""
+        {first},2025-03-04,handover,Roos,Snel,trolley,1
+        {second},2025-03-04,handover,Roos,Snel,trolley,2
+        """)
+      expect_refusal(command, looks_like(second, first))
+    }
+  })
+}
+
+test "a book that has look-alikes already keeps each under its own number" with scenarios {
+  (number, other) = each(("12", "0012"), ("0012", "12"))
+  with_saved_book([saved_slip("12", roos_to_snel, 8)], () => {
+    expect printed("debts").ends_with("Snel      Roos    trolley  2025-03-03     16")
+    write_slips("""
+      A012,2025-03-04,handover,Roos,Snel,trolley,1
+      A12,2025-03-04,handover,Roos,Snel,trolley,1
+      120,2025-03-04,handover,Roos,Snel,trolley,1
+      P1,2025-03-04,purchase,,Roos,trolley,1000000
+      """)
+    expect printed("load slips.csv") == "Loaded 4 new slips."
+
+    write_slips("{number},2025-03-03,handover,Roos,Snel,trolley,8")
+    expect printed("load slips.csv") == "Loaded 0 new slips. Skipped 1 that the book had already."
+    write_slips("{number},2025-03-03,handover,Roos,Snel,trolley,1")
+    expect printed("load --replace slips.csv") == "Loaded 0 new slips. Replaced 1."
+    expect printed("void {number}") == "Struck from the book: slip {number}."
+    expect printed("journal 2025-03-03") == """
+      slip 0011, 20 trolley: purchased by Roos
+      slip {other}, 8 trolley: from Roos to Snel
+      """
+
+    expect_refusal("load slips.csv", looks_like(number, other))
+    expect_refusal("void {number}", "there's no slip {number}")
+  })
+}
+
+test "two clerks can't each load one of two look-alikes" with scenarios {
+  with_saved_book([], () => {
+    write_slips("7,2025-03-04,loss,Roos,,trolley,1", "a.csv")
+    write_slips("07,2025-03-04,loss,Roos,,trolley,1", "b.csv")
+    scenarios.check_concurrent("load a.csv", "load b.csv")
+  })
+}
+
 test "a clerk's work matches the slow model" (steps: Steps, free_days: FewDays) with scenarios {
   set_time_limit(120s)
   scenarios.run(main, autostart: false, () => compare_with_model(steps, free_days))
