@@ -3,7 +3,7 @@ import json { Json }
 import time { Date }
 import ./circles
 import ./history { entries_through, in_order }
-import ./journal { Cancellation, Entry, EntryId, Slip }
+import ./journal { Cancellation, Entry, EntryId, Slip, are_look_alikes }
 import ./ledger { Ledger }
 import ./refusal { refuse }
 import ./register { Kind, Name, Register, Role, Spellings, is_same_name }
@@ -22,6 +22,8 @@ pub type Book {
   // **Counted once.** No two slips have the same number, and nor do two cancellations.
   claim @entries.all_distinct(entry => entry.id())
   claim every entry in @entries { is_sound(entry, @last_circle_number) }
+  // **No look-alikes.** No change brings one in, though an older book may have some already.
+  claim every method { @adds_no_look_alike_to(old self) }
   // **Registered once.** No party or kind is listed twice, now or in a closed week's terms.
   claim @register.is_keyed_by_name()
   claim every closing in @closings { closing.kinds.all_distinct(kind => kind.name) }
@@ -42,6 +44,21 @@ pub type Book {
   }
   // **Final.** No change touches a closed week's entries or terms, or opens it again.
   claim every method { @keeps_closed_weeks_of(old self) }
+
+pub spec fn Book.adds_no_look_alike_to(self, was: Book) -> Bool {
+  every entry in @entries {
+    if has_look_alike(entry, @entries) {
+      any earlier in was.entries { earlier.id() == entry.id() }
+    }
+  }
+}
+
+spec fn has_look_alike(entry: Entry, entries: [Entry]) -> Bool {
+  :slip(slip) = entry else return false
+  any each in entries {
+    each is :slip(other) and are_look_alikes(slip.number, other.number)
+  }
+}
 
 pub spec fn Book.keeps_agreement_of(self, was: Book) -> Bool {
   every entry in @entries { is_agreed(entry, was.agreed) or was.entries.has(entry) }

@@ -27,6 +27,20 @@ pub fn slip_number(typed: Str) -> Text {
   unicode.nfc(visible)
 }
 
+// Whether two slip numbers have only digits, and differ only in their leading zeros. Spreadsheets
+// drop those, so nobody can tell whether 0012 and 12 are one slip.
+pub spec fn are_look_alikes(one: Str, other: Str) -> Bool {
+  is_zero_padded(one.bytes, other.bytes) or is_zero_padded(other.bytes, one.bytes)
+}
+
+spec fn is_zero_padded(padded: [u8], digits: [u8]) -> Bool {
+  zeros = padded.size - digits.size
+  zeros > 0
+    and (every at in 0..zeros { padded[at] == '0' })
+    and padded[zeros..] == digits
+    and every digit in digits { '0' <= digit <= '9' }
+}
+
 // Whether the slip can only be counted once: it has one spelling, and one line for each kind.
 pub spec fn Slip.is_unambiguous(self) -> Bool {
   @number == slip_number(@number) and @lines.all_distinct(line => line.kind)

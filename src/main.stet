@@ -16,7 +16,10 @@ import ./store
 
 // Whatever a command does, the book that it saves keeps the rules against the one that it read.
 claim before store.encode_changed(now) {
-  last store.decode returned was and now.keeps_closed_weeks_of(was) and now.keeps_agreement_of(was)
+  last store.decode returned was
+    and now.keeps_closed_weeks_of(was)
+    and now.keeps_agreement_of(was)
+    and now.adds_no_look_alike_to(was)
 }
 
 // Nothing else writes over a file.

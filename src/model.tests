@@ -8,7 +8,18 @@ pub const first_monday = 2
 pub data Slip { from: Text?, to: Text?, lines: List<(Text, Int)> }
 pub data Circle { kind: Text, parties: List<Text>, count: Int }
 pub type Deed = slip(Slip) | circle(Circle)
-pub data Record { number: Int, day: Int, deed: Deed }
+pub data Record { number: Int, day: Int, deed: Deed, prefix: Prefix = :bare }
+
+// What's written in front of a slip's number.
+pub table Prefix  | written: Str {
+  bare            | ""
+  zero            | "0"
+  two_zeros       | "00"
+  letter          | "s"
+  letter_and_zero | "s0"
+}
+
+pub fn Record.written_number(self) -> Text { "{@prefix.written}{@number}" }
 
 pub data Terms { free_days: Int, cents: Int }
 
@@ -87,6 +98,14 @@ fn Model.evening(self, last_day: Int) -> Evening? {
 }
 
 pub fn Model.is_possible(self) -> Bool { @evening(31) is not none }
+
+pub fn Model.has_look_alikes(self) -> Bool {
+  only_digits = @records.filter(record => {
+    record.deed is :slip(_) and record.prefix is :bare | :zero | :two_zeros
+  })
+
+  Set.of(only_digits.map(record => record.number)).size < only_digits.size
+}
 
 fn Model.on(self, day: Int) -> Evening { @evening(day) else panic("the records are possible") }
 

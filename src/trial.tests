@@ -2,7 +2,7 @@
 // inside a scene.
 import random
 import server/scenarios { CommandResult, read_file, run_command, write_file }
-import ./model { Circle, Model, Record, Slip, Terms, date, euros, first_monday, monday_of }
+import ./model { Circle, Model, Prefix, Record, Slip, Terms, date, euros, first_monday, monday_of }
 
 pub type Who = a | b | c | d
 pub type What = bucket | trolley
@@ -17,6 +17,7 @@ pub type Step =
   | load(Movement, Cargo)
   | load_late(Movement, Cargo, days_ago: Few)
   | load_again(u8)
+  | reuse_number(u8, Prefix, may_replace: Bool)
   | replace(u8, Movement, Cargo, days_ago: FewDays)
   | void(u8)
   | send_round(Who, Who, Who, Cargo)  // This makes circles far likelier.
@@ -60,10 +61,11 @@ fn Trial.lines(self, command: Str) -> List<Text> {
 }
 
 // Runs a command that should leave the book with these records. It has to be refused if they can't
-// have happened, or if a day that it touches is closed.
+// have happened, if two of their numbers look alike, or if a day that it touches is closed.
 fn Trial.attempt(edit self, command: Str, records: List<Record>, touched: [Int]) {
   changed = Model { ..@model, records }
-  if changed.is_possible() and not touched.any(day => @model.is_closed(day)) {
+  is_open = not touched.any(day => @model.is_closed(day))
+  if changed.is_possible() and not changed.has_look_alikes() and is_open {
     _ = @lines(command)
     @model = changed
   } else {
@@ -90,11 +92,11 @@ fn slip_of(movement: Movement, cargo: Cargo) -> Slip {
   }
 }
 
-fn write_slip(number: Int, day: Int, slip: Slip) {
+fn write_slip(number: Str, day: Int, slip: Slip) {
   word = if slip.from is none { "purchase" } else if slip.to is none { "loss" } else { "handover" }
   var text = "slip,date,type,from,to,kind,count\n"
   for (kind, count) in slip.lines {
-    text.add("s{number},{date(day)},{word},{slip.from else ""},{slip.to else ""},{kind},{count}\n")
+    text.add("{number},{date(day)},{word},{slip.from else ""},{slip.to else ""},{kind},{count}\n")
   }
 
   write_file("slips.csv", text)
@@ -102,23 +104,39 @@ fn write_slip(number: Int, day: Int, slip: Slip) {
 
 fn Trial.load(edit self, slip: Slip, day: Int) {
   @last_slip += 1
-  write_slip(@last_slip, day, slip)
+  prefix = Prefix.all[@last_slip % Prefix.all.size]
+  record = Record { number: @last_slip, day, deed: :slip(slip), prefix }
+  write_slip(record.written_number(), day, slip)
   if slip.from == slip.to { return @expect_refusal("load slips.csv") }
-  record = Record { number: @last_slip, day, deed: :slip(slip) }
   @attempt("load slips.csv", @model.records + [record], [day])
 }
 
 fn Trial.load_again(self, record: Record) {
   :slip(slip) = record.deed else panic("only a slip is loaded")
-  write_slip(record.number, record.day, Slip { ..slip, lines: slip.lines.reversed() })
+  write_slip(record.written_number(), record.day, Slip { ..slip, lines: slip.lines.reversed() })
   expect @lines("load slips.csv") == ["Loaded 0 new slips. Skipped 1 that the book had already."]
+}
+
+// Loads a purchase under an earlier slip's number with another prefix. That slip may be gone.
+fn Trial.reuse_number(edit self, choice: u8, prefix: Prefix, may_replace: Bool) {
+  number = @last_slip - Int(choice) % @last_slip
+  is_taken = @model.records.any(record => {
+    record.deed is :slip(_) and record.number == number and record.prefix == prefix
+  })
+
+  if is_taken { return }
+  slip = slip_of(:purchase(:a), :only(:trolley, 1))
+  record = Record { number, day: @today, deed: :slip(slip), prefix }
+  write_slip(record.written_number(), @today, slip)
+  command = if may_replace { "load --replace slips.csv" } else { "load slips.csv" }
+  @attempt(command, @model.records + [record], [@today])
 }
 
 fn Trial.replace(edit self, at: Int, slip: Slip, day: Int) {
   was = @model.records[at]
   record = Record { ..was, day, deed: :slip(slip) }
   if record == was { return @load_again(record) }
-  write_slip(record.number, day, slip)
+  write_slip(record.written_number(), day, slip)
   @expect_refusal("load slips.csv")
   if slip.from == slip.to { return @expect_refusal("load --replace slips.csv") }
 
@@ -130,8 +148,8 @@ fn Trial.replace(edit self, at: Int, slip: Slip, day: Int) {
 fn Trial.strike(edit self, at: Int) {
   var records = copy @model.records
   was = records.remove(at)
-  command = if was.deed is :slip(_) { "void s{was.number}" } else { "uncancel {was.number}" }
-  @attempt(command, records, [was.day])
+  command = if was.deed is :slip(_) { "void" } else { "uncancel" }
+  @attempt("{command} {was.written_number()}", records, [was.day])
 }
 
 // The model doesn't choose the circles. It takes those that are printed, and checks them.
@@ -182,6 +200,7 @@ fn Trial.take_step(edit self, step: Step) {
     :load_again(choice) => if @pick(choice, record => record.deed is :slip(_)) is some(at) {
       @load_again(@model.records[at])
     }
+    :reuse_number(choice, prefix, may_replace) => @reuse_number(choice, prefix, may_replace)
     :replace(choice, movement, cargo, days) => {
       at = @pick(choice, record => record.deed is :slip(_)) else return
       @replace(at, slip_of(movement, cargo), @days_ago(days))
@@ -244,7 +263,7 @@ pub fn busy_month(seed: u64) -> List<Step> {
       else => :handover(first, second)
     }
 
-    steps.push(match rng.below(20) {
+    steps.push(match rng.below(21) {
       0 | 1 => :load(movement, cargo)
       2 | 3 => :load_late(movement, cargo, 1 + days)
       4 => :load_again(choice)
@@ -256,6 +275,7 @@ pub fn busy_month(seed: u64) -> List<Step> {
       14 => :uncancel(choice)
       15 => :set_terms(what, days, u8(rng.below(200)))
       16 => :close(days)
+      17 => :reuse_number(choice, Prefix.all[rng.below(Prefix.all.size)], rng.below(2) == 0)
       else => :wait(few)
     })
   }
