@@ -7,7 +7,6 @@
 - **Should a closed week be sealed against edits by hand?** It isn't. Changing a count, or deleting a slip or a closing, in the book's file can change a final statement unnoticed. A checksum would catch that, but editing the file is also the only way to mend a week that was closed by mistake.
 - **Should `--today` be limited?** It's trusted. With a future date, `close` shuts weeks that aren't over, and their slips are refused for good. With a past one, `cancel` can take effect before the day that its parties agreed, since agreements have no date. It could be refused for those two commands.
 - **What are the largest count and rate?** There's no limit short of what fits in 64 bits. If a week is closed with an absurd one, its statements can be too large ever to print, or the book's counts too large to take another slip.
-- **Are 0012 and 12 the same slip?** They're two. So if a spreadsheet drops the zeros from a file that's then loaded again, its slips count twice. Treating them as one would refuse or skip a real slip 12.
 - **Should a cancellation survive a late slip that makes it too large?** It has to be undone whole, and a new one can't be dated before the book's latest entry. So rent is charged on the whole circle for the days between. It could shrink instead.
 
 ## Rules that always hold
@@ -18,6 +17,8 @@
 5. I pay no rent for the free days, and never pay twice for a trolley that I owe on one day.
 6. A slip counts once, however often it's loaded.
 7. Once my statement is final, it never changes.
+8. No load brings a look-alike of another slip's number into the book.
+9. A book that opens today goes on opening, with the same statements.
 
 ## Other rules
 - A debt is between the two parties on a slip. Passing equipment along doesn't pass the debt along.

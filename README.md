@@ -67,6 +67,8 @@ A slip file is CSV in UTF-8, with commas or semicolons, like [sample/slips.csv](
 
 A handover is a return as far as the giver owes the taker, and a new loan beyond that. A file is loaded whole or not at all, and slips that the book has already are skipped.
 
+Two slip numbers are *look-alikes* if both have only the digits 0 to 9 and they differ only in their leading zeros, like 0012 and 12. Spreadsheets drop those zeros, so a file is refused if it would add a look-alike of a number in the book or in that file, even with `--replace`. If a book has look-alikes already, each can be loaded again, replaced or voided by its exact number.
+
 Until its week is closed, a slip can be loaded late, corrected with `load --replace FILE` or struck with `void NUMBER`, and a cancellation can be undone with `uncancel NUMBER`. `journal DATE` shows the numbers. Closing a week can't be undone.
 
 The exit code is 1 if a request is refused, 2 for a wrong command line or a file that's damaged or can't be read or saved, and 3 if output was lost. A closed pipe, as with `| head`, ends it quietly with 141.
@@ -81,7 +83,7 @@ Proved, for every book:
 - **Circles.** Canceling one takes the same count off each of its debts, oldest loan first, and changes no other debt and nobody's stock. A party's net holding is always what they purchased less what they lost.
 - **Agreement.** No command saves a new cancellation unless all its parties have agreed. A party only comes to agree by an `agree` command that names them, and `withdraw` ends their agreement and nobody else's.
 - **Rent.** A week's charges are for exactly the items that were owed and past their free days as each day ended, at that week's rates. No kind that's on a slip lacks terms. Each debt and kind has at most one charge, never for more items than were owed, and no day is in two weeks. A party's statement is made from each of their charges once, and the amounts are added up exactly. This counts items *owed*: a trolley that comes round to the same borrower again is owed twice, and charged twice, until that circle is canceled (see [NOTES.md](NOTES.md)).
-- **A slip counts once.** No two slips in a book have the same number. Loading puts each slip in the book, changes nothing if they're all there already, and alters no other entry. `void` and `uncancel` remove just the entries named.
+- **A slip counts once.** No two slips in a book have the same number, and no command adds a number that has a look-alike there. Loading puts each slip in the book, changes nothing if they're all there already, and alters no other entry. `void` and `uncancel` remove just the entries named.
 - **Final means final.** No command saves a change to a closed week's entries or terms, or opens it again. So that week's charges are the same after any number of changes, on whatever day they're asked for.
 - **Pickups.** Sharing a borrower's stock among loans never gives out more than they have, or more than a loan is for.
 

@@ -3,7 +3,7 @@ import json { Json }
 import time { Date }
 import ./circles
 import ./history { entries_through, in_order }
-import ./journal { Cancellation, Entry, EntryId, Slip, are_look_alikes }
+import ./journal { Cancellation, Entry, EntryId, Slip, are_look_alikes, significant_digits }
 import ./ledger { Ledger }
 import ./refusal { refuse }
 import ./register { Kind, Name, Register, Role, Spellings, is_same_name }
@@ -371,7 +371,7 @@ pub proof fn closed_weeks_stay_kept(first: Book, second: Book, third: Book) {
 pub data Loaded { added: Int = 0, replaced: Int = 0, skipped: Int = 0 }
 
 // Adds the slips that the book doesn't have yet. One that differs from the book's slip of that
-// number is refused, unless it may replace it.
+// number is refused, unless it may replace it. A new one is refused if it has a look-alike.
 pub fn Book.load(edit self, slips: [Slip], today: Date, may_replace: Bool) -> Loaded {
   // Each slip ends up in the book, and loading what's there already changes nothing.
   claim if succeeds and slips.all_distinct(slip => slip.number) {
@@ -391,9 +391,11 @@ pub fn Book.load(edit self, slips: [Slip], today: Date, may_replace: Bool) -> Lo
   }
 
   names = @register.spellings()
-  var positions = slip_positions(@entries), loaded = Loaded {}
+  var positions = slip_positions(@entries), numbers = numbers_by_digits(@entries)
+  var loaded = Loaded {}
   for done, slip in slips {
     invariant is_index_of(positions, @entries)
+    invariant every entry in @entries { has_digits_of(numbers, entry.id()) }
     invariant @entries.all_distinct(entry => entry.id())
     invariant if slips.all_distinct(each => each.number) {
       every each in slips[..done] { @entries.has(:slip(each)) }
@@ -420,6 +422,23 @@ pub fn Book.load(edit self, slips: [Slip], today: Date, may_replace: Bool) -> Lo
 
     match positions.get(slip.number) {
       none => {
+        if significant_digits(slip.number) is some(digits) {
+          if numbers.get(digits) is some(other) {
+            refuse(
+              "slip {slip.number} may be the same as slip {other}: "
+                + "they differ only in their leading zeros"
+            )
+          }
+
+          numbers[digits] = slip.number
+        }
+
+        prove every entry in @entries {
+          if entry is :slip(other) { not are_look_alikes(slip.number, other.number) }
+        } by {
+          if entry is :slip(other) { journal.look_alikes_share_digits(slip.number, other.number) }
+        }
+
         @require_open(slip.date, "slip {slip.number}")
         positions[slip.number] = @entries.size
         @entries.push(:slip(slip))
@@ -455,6 +474,23 @@ fn slip_positions(entries: [Entry]) -> Map<Text, Int> {
   }
 
   positions
+}
+
+spec fn has_digits_of(numbers: Map<Text, Text>, id: EntryId) -> Bool {
+  if id is :slip(number) and significant_digits(number) is some(digits) { numbers.has(digits) }
+}
+
+// The slip numbers that could have a look-alike, by their significant digits.
+fn numbers_by_digits(entries: [Entry]) -> Map<Text, Text> {
+  claim every entry in entries { has_digits_of(result, entry.id()) }
+
+  var numbers = Map<Text, Text>()
+  for entry in entries {
+    :slip(slip) = entry else continue
+    if significant_digits(slip.number) is some(digits) { numbers[digits] = slip.number }
+  }
+
+  numbers
 }
 
 // Takes entries out of the book, as if they had never been recorded.

@@ -41,6 +41,17 @@ spec fn is_zero_padded(padded: [u8], digits: [u8]) -> Bool {
     and every digit in digits { '0' <= digit <= '9' }
 }
 
+// What a number has in common with its look-alikes, or none if it can't have any.
+pub fn significant_digits(number: Str) -> Str? {
+  if number.bytes.all(byte => byte.is_digit()) { number.trim_start_chars("0") } else { none }
+}
+
+pub proof fn look_alikes_share_digits(one: Str, other: Str) {
+  claim if are_look_alikes(one, other) {
+    significant_digits(one) is not none and significant_digits(one) == significant_digits(other)
+  }
+}
+
 // Whether the slip can only be counted once: it has one spelling, and one line for each kind.
 pub spec fn Slip.is_unambiguous(self) -> Bool {
   @number == slip_number(@number) and @lines.all_distinct(line => line.kind)
