@@ -34,6 +34,14 @@ expect_exit 1 env TZ=WEST+11 "$PROGRAM" load slips.csv
 expect_text err 'after today'
 expect_exit 0 env TZ=EAST-14 "$PROGRAM" load slips.csv
 
+# A load's --today can't be later than that. A report with --today has no need of the zone.
+eastern_day=$(TZ=EAST-14 date +%F)
+expect_exit 0 env TZ=EAST-14 "$PROGRAM" load slips.csv --today "$eastern_day"
+expect_exit 1 env TZ=WEST+11 "$PROGRAM" load slips.csv --today "$eastern_day"
+expect_text err --today
+expect_exit 2 env TZ=No/Such_Zone "$PROGRAM" load slips.csv --today "$eastern_day"
+expect_exit 0 env TZ=No/Such_Zone "$PROGRAM" debts --today "$eastern_day"
+
 mkdir elsewhere
 expect_exit 0 "$PROGRAM" --book elsewhere/book.json init
 expect_exit 0 "$PROGRAM" party buyer Tulp --book elsewhere/book.json
