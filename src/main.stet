@@ -22,6 +22,22 @@ claim before store.encode_changed(now) {
     and now.adds_no_look_alike_to(was)
 }
 
+// **Never ahead.** Whatever `--today` says, nothing is recorded for a day that hasn't really come,
+// and no day is closed until it's really over.
+claim before store.encode_changed(now) {
+  last store.decode returned was and every entry in now.entries {
+    was.entries.has(entry) or (last local_date returned today and entry.date() <= today)
+  }
+}
+
+claim before store.encode_changed(now) {
+  last store.decode returned was and every date: Date {
+    if now.is_closed(date) and not was.is_closed(date) {
+      last local_date returned today and date < today
+    }
+  }
+}
+
 // Nothing else writes over a file.
 claim never uses files except [files.read, io.save_new, store.change]
 
