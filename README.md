@@ -6,7 +6,7 @@ Build it with `stet release -o out/trolleys`, and put out/ on your PATH.
 
 ## A first week
 
-Everything is kept in trolleys.json, or in the file that `--book` names. The example uses `--today` to act on a past day. In daily use, leave it out.
+Everything is kept in trolleys.json, or in the file that `--book` names. The example uses `--today` to act on a past day. In daily use, leave it out. Reports take any day, but `load`, `cancel` and `close` refuse one that's later than the machine's local date.
 
 ```console
 $ trolleys init
@@ -85,6 +85,7 @@ Proved, for every book:
 - **Rent.** A week's charges are for exactly the items that were owed and past their free days as each day ended, at that week's rates. No kind that's on a slip lacks terms. Each debt and kind has at most one charge, never for more items than were owed, and no day is in two weeks. A party's statement is made from each of their charges once, and the amounts are added up exactly. This counts items *owed*: a trolley that comes round to the same borrower again is owed twice, and charged twice, until that circle is canceled (see [NOTES.md](NOTES.md)).
 - **A slip counts once.** No two slips in a book have the same number, and no command adds a number that has a look-alike there. Loading puts each slip in the book, changes nothing if they're all there already, and alters no other entry. `void` and `uncancel` remove just the entries named.
 - **Final means final.** No command saves a change to a closed week's entries or terms, or opens it again. So that week's charges are the same after any number of changes, on whatever day they're asked for.
+- **Never ahead.** Whatever `--today` says, no command records a slip or a cancellation for a day after the machine's local date, or closes a week that isn't over by then. Getting that date from the clock and the time zone is only tested.
 - **Pickups.** Sharing a borrower's stock among loans never gives out more than they have, or more than a loan is for.
 
 The proofs say what's right when a command goes ahead. That it does go ahead when it should is only tested. They begin at the slips that were read from a file, and end at the numbers that a report is laid out from.

@@ -390,6 +390,10 @@ pub fn Book.load(edit self, slips: [Slip], today: Date, may_replace: Bool) -> Lo
       or (may_replace and slips.any(slip => entry.id() == :slip(slip.number)))
   }
 
+  claim if succeeds {
+    every slip in slips { slip.date <= today }
+  }
+
   names = @register.spellings()
   var positions = slip_positions(@entries), numbers = numbers_by_digits(@entries)
   var loaded = Loaded {}

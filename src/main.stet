@@ -44,7 +44,7 @@ claim never uses files except [files.read, io.save_new, store.change]
 // Keeps track of who owes returnable trolleys and buckets to whom.
 data Options {
   book: cli.File?,  // where everything is kept (default: trolleys.json)
-  today: Date?,     // act as if it were this day
+  today: Date?,     // act as if it were this day (load, cancel and close: not a future one)
   command: Command,
 }
 
@@ -169,6 +169,17 @@ fn strike(path: Path, ids: [EntryId]) -> Text {
 
 fn local_date() -> Date { zone.local(system.time_zone()).to_local(Clock.now()).date }
 
+// The day to act on. A report may look ahead, but a change that goes by the day may not.
+fn Options.day(self) -> Date {
+  chosen = @today else return local_date()
+  if @command is :load(_, _) | :cancel | :close(_) {
+    real = local_date()
+    if chosen > real { refuse("--today {chosen} hasn't come yet: it's {real}") }
+  }
+
+  chosen
+}
+
 fn report_error(exit_code: u8, message: Str) -> u8 {
   io.report(exit_code, "trolleys: {system.unquoted_line(message)}")
 }
@@ -176,8 +187,7 @@ fn report_error(exit_code: u8, message: Str) -> u8 {
 fn main() -> u8 {
   options = cli.read<Options>("trolleys") catch e { return cli.report(e) }
   path: Path = options.book?.path() else "trolleys.json"
-  today = options.today else (local_date() catch e { return report_error(2, "{e}") })
-  output = run(options.command, path, today) catch failure {
+  output = run(options.command, path, options.day()) catch failure {
     return match failure {
       Refusal(refusal) => report_error(1, refusal.reason)
       slip_file.Mistakes(mistakes) => {
@@ -188,6 +198,7 @@ fn main() -> u8 {
         report_error(2, "there's no book at {path.display()}: start one with `trolleys init`")
       store.Unreadable(:damaged(why)) => report_error(2, "{path.display()} is damaged: {why}")
       io.Error(e) => report_error(2, "{e}")
+      zone.UnknownZone(e) => report_error(2, "{e}")
     }
   }
 
