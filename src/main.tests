@@ -1,5 +1,6 @@
 // These tests run the real main on a simulated machine.
 import server/scenarios { CommandResult, read_file, run_command, write_file }
+import ./model { euros }
 import ./trial { FewDays, Steps, busy_month, compare_with_model }
 
 const friday = "2026-03-06"
@@ -759,6 +760,40 @@ test "a debt or a circle can be larger than one row's count" with scenarios {
     _ = printed("agree Roos Snel Bloem")
     expect printed("cancel").starts_with("Canceled circle 1, 2000000 trolley:")
     expect printed("debts") == "Nothing is owed."
+  })
+}
+
+type Positive = Int where it >= 1
+
+test "whatever numbers were typed, a final statement can be printed" (
+  count: Positive,
+  cents: Positive,
+  free_days: Positive,
+) with scenarios {
+  set_time_limit(120s)
+  with_saved_book([], () => {
+    terms = run_command("kind trolley --free-days {free_days} --rent {euros(cents)}")
+    write_slips("""
+      P1,2025-03-03,purchase,,Roos,trolley,{count}
+      H1,2025-03-03,handover,Roos,Snel,trolley,{count}
+      """)
+    loading = run_command("load slips.csv")
+
+    // This week is the loans' 365th to 371st days.
+    _ = printed("close {friday}", next_monday)
+    statement = printed("statement {friday} --party Snel")
+    expect terms.exit_code == if cents <= 100_000 { 0 } else { 2 }
+    expect loading.exit_code == if count <= 1_000_000 { 0 } else { 1 }
+
+    owed = if loading.exit_code == 0 { 8 + count } else { 8 }
+    cents_each = if terms.exit_code == 0 { (371 - free_days).clamp(0, 7) * cents } else { 7 * 75 }
+    expected: Text = if cents_each == 0 {
+      "No rent"
+    } else {
+      "pays EUR {euros(owed * cents_each)}."
+    }
+
+    expect statement.contains("(final)") and statement.contains(expected)
   })
 }
 
