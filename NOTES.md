@@ -5,7 +5,6 @@
 - **Does a party agree to each circle, or to canceling in general?** In general, until they withdraw. Nobody has agreed to begin with. It matters because a cancellation ends the rent that a party receives as well as the rent that they pay, and the two can differ.
 - **Who bears a loss?** The party who had the equipment. They still owe it, and rent runs on, until they purchase a replacement and hand it over. There's no slip for settling a debt in money.
 - **Should a closed week be sealed against edits by hand?** It isn't. Changing a count, or deleting a slip or a closing, in the book's file can change a final statement unnoticed. A checksum would catch that, but editing the file is also the only way to mend a week that was closed by mistake.
-- **What are the largest count and rate?** There's no limit short of what fits in 64 bits. If a week is closed with an absurd one, its statements can be too large ever to print, or the book's counts too large to take another slip.
 - **Should a cancellation survive a late slip that makes it too large?** It has to be undone whole, and a new one can't be dated before the book's latest entry. So rent is charged on the whole circle for the days between. It could shrink instead.
 
 ## Rules that always hold
@@ -27,6 +26,7 @@
 - A week runs from Monday to Sunday, and can be closed from the next Monday on. New terms apply to every week that isn't closed, even to loans that are already out.
 - A slip can't be dated after today. One that turns up after its week was closed has to be given a date in an open week.
 - `load`, `cancel` and `close` need the machine's time zone even with `--today`, and exit with 2 if it's unknown.
+- The limits on a count and a rent are for what's typed or loaded. A debt or a circle can be larger. Larger numbers that a book has already are still used, and don't stop a week from being closed.
 - A day's slips may come in any order. Those that are loaded after that day's cancellation count as having followed it, but a replaced slip keeps its place.
 - A late or corrected slip is refused if a later cancellation would then cancel more than was owed. Undo that cancellation first.
 - `--replace` replaces a whole slip, so the file needs all of its rows. A replaced or voided slip leaves no trace, and a voided one comes back if it's loaded again.

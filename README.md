@@ -51,6 +51,8 @@ from Bloem  trolley    -    -    -    -    2    2    2  0.75   4.50
 To pay: EUR 28.25. To receive: EUR 4.50. On balance, Snel pays EUR 23.75.
 ```
 
+`--rent` is at most 1000.00, and a row's count at most 1,000,000. A book that has larger numbers already still opens. Put them right with `kind`, `load --replace` or `void` before you close their week.
+
 `trolleys stock` shows what everyone has on hand and their net holding, and `trolleys --help` lists every command.
 
 ## Slips
@@ -63,7 +65,7 @@ A slip file is CSV in UTF-8, with commas or semicolons, like [sample/slips.csv](
 | `date` | The day it happened, as 2026-03-02 |
 | `type` | `handover`, `purchase` or `loss` |
 | `from`, `to` | Registered parties. A purchase has only `to`, and a loss only `from` |
-| `kind`, `count` | A registered kind of equipment, and how many |
+| `kind`, `count` | A registered kind of equipment, and how many, from 1 to 1,000,000 |
 
 A handover is a return as far as the giver owes the taker, and a new loan beyond that. A file is loaded whole or not at all, and slips that the book has already are skipped.
 
@@ -95,6 +97,6 @@ Checked on every run:
 - No change is saved that leaves anyone ending a day with less than nothing. It's proved that no save skips this check.
 - A book is refused as damaged if it has a slip, a cancellation, a party or a kind twice, or its closings are out of order. So is one with a slip or an agreement whose name isn't spelled as in the register, or with a closing that has no terms for a kind in use. Other edits by hand, such as a changed count or a deleted slip, may go unnoticed, even in a closed week.
 
-Only tested: reading the CSV file and the command line, telling which slip numbers read the same, reading and writing the book's JSON, finding the circles, choosing the loans for a pickup list and their order, all that's printed, and saving through crashes and with two clerks at once. The real command is compared with a slow model that keeps a note for each item owed ([src/model.tests](src/model.tests)). That covers two kinds of equipment, late, repeated, replaced and voided slips, canceling and undoing it, new terms and closed weeks. It checks which changes are refused, and what `debts`, `stock`, `pickups` and `statement` print.
+Only tested: reading the CSV file and the command line, the limits on a count and a rent, that older books still open, telling which slip numbers read the same, reading and writing the book's JSON, finding the circles, choosing the loans for a pickup list and their order, all that's printed, and saving through crashes and with two clerks at once. The real command is compared with a slow model that keeps a note for each item owed ([src/model.tests](src/model.tests)). That covers two kinds of equipment, late, repeated, replaced and voided slips, canceling and undoing it, new terms and closed weeks. It checks which changes are refused, and what `debts`, `stock`, `pickups` and `statement` print.
 
 Each command reads and checks the whole book. With half a million slips among 2,000 parties, that took up to 4 seconds and 500 MB.

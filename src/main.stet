@@ -7,6 +7,7 @@ import zone
 import ./book { Book }
 import ./journal { EntryId, slip_number }
 import ./ledger { Ledger }
+import ./numerals
 import ./refusal { Refusal, refuse }
 import ./register { FreeDays, Kind, Name, Rate, Role }
 import ./rent { Week }
@@ -76,8 +77,13 @@ data Load {
 
 data Terms {
   free_days: FreeDays,  // days without rent, counting the day of the loan
-  rent: Rate,           // euros a day for each item after that
+  rent: NewRate,        // euros a day for each item after that
 }
+
+const max_rent = 1000
+
+// Rate itself has no limit, since an older book may have a larger one.
+type NewRate = Rate where it <= max_rent, "can't be more than 1000.00"
 
 data Filter {
   party: Text?,  // show only this party
@@ -180,12 +186,21 @@ fn Options.day(self) -> Date {
   chosen
 }
 
+// cli takes a rent that's too long for a Euro to be no number at all, and wouldn't give the limit.
+fn explain(take wrong: cli.Error) -> cli.Error {
+  is_too_large = "{wrong.name}" == "--rent"
+    and wrong.position is some(at)
+    and numerals.is_above(Env.args()[at].trim_prefix("--rent="), max_rent)
+  if not is_too_large { return wrong }
+  cli.invalid("trolleys", "--rent: can't be more than {max_rent}.00")
+}
+
 fn report_error(exit_code: u8, message: Str) -> u8 {
   io.report(exit_code, "trolleys: {system.unquoted_line(message)}")
 }
 
 fn main() -> u8 {
-  options = cli.read<Options>("trolleys") catch e { return cli.report(e) }
+  options = cli.read<Options>("trolleys") catch e { return cli.report(explain(e)) }
   path: Path = options.book?.path() else "trolleys.json"
   output = run(options.command, path, options.day()) catch failure {
     return match failure {

@@ -728,6 +728,15 @@ test "a rent above 1000.00 is a wrong command line, however long it is" with sce
   })
 }
 
+test "a rent that's wrong in another way isn't called too large" with scenarios {
+  with_book(() => {
+    for rate in ["-1", "0.005", "0,75", ""] {
+      outcome = run_command("kind crate --free-days 2000 --rent {rate}")
+      expect outcome.exit_code == 2 and not outcome.stderr.contains("1000.00")
+    }
+  })
+}
+
 test "a book with larger numbers opens, and they can be put right" with scenarios {
   (command, answer) = each(
     ("void P1", "Struck from the book: slip P1."),

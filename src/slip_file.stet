@@ -3,10 +3,16 @@ import csv
 import time { Date }
 import ./journal { Line, Movement, Slip }
 import ./loans { Count }
+import ./numerals
 import ./refusal { Refusal, refuse }
 import ./register { Name, Register }
 
 type SlipType = handover | purchase | loss
+
+const max_count = 1_000_000
+
+// Only a row is limited. Debts and circles add rows up, and an older book may have larger counts.
+type RowCount = Count where it <= max_count, "can't be more than 1,000,000"
 
 data Row {
   slip: Name,
@@ -15,7 +21,7 @@ data Row {
   from: Text?,
   to: Text?,
   kind: Text,
-  count: Count,
+  count: RowCount,
 }
 
 Row is csv.Csv { slip_type as "type" }
@@ -58,10 +64,18 @@ fn read_rows(text: Str, known: Register, edit slips: Map<Text, Slip>, edit messa
     add_row(edit slips, reader.decode<Row>(options), known) catch e {
       messages.push(match e {
         Refusal(refusal) => "line {reader.line}: {refusal.reason}"
-        csv.RecordError(misfit) => "line {reader.line}: {misfit.column}: {misfit.message}"
+        csv.RecordError(misfit) => "line {reader.line}: {misfit.column}: {explain(misfit, reader)}"
       })
     }
   }
+}
+
+// csv takes a count that's too long for an Int to be no number at all, and wouldn't give the limit.
+fn explain(misfit: csv.RecordError, reader: csv.Reader) -> Text {
+  is_too_large = misfit.column == "count"
+    and reader.get("count") is some(cell)
+    and numerals.is_above(cell.trim(), max_count)
+  if is_too_large { "can't be more than {max_count.with_commas()}" } else { "{misfit.message}" }
 }
 
 fn read_header(text: Str, separator: csv.Separator) -> csv.Reader {
