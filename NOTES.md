@@ -1,11 +1,7 @@
 # Notes
 
 ## Open questions
-- **What is "the same trolley"?** Slips give counts, not serial numbers, so rent is charged once a day for each trolley *owed*. If one trolley goes from A to B to C to A and on to B again, B owes two and is owed one. Until that circle is canceled, B pays rent on two and receives it on one. If the spec means a physical trolley, that breaks its rule against charging twice. But waiving that rent would cancel the circle in all but name, without anyone's agreement.
-- **Does a party agree to each circle, or to canceling in general?** In general, until they withdraw. Nobody has agreed to begin with. It matters because a cancellation ends the rent that a party receives as well as the rent that they pay, and the two can differ.
-- **Who bears a loss?** The party who had the equipment. They still owe it, and rent runs on, until they purchase a replacement and hand it over. There's no slip for settling a debt in money.
-- **Should a closed week be sealed against edits by hand?** It isn't. Changing a count, or deleting a slip or a closing, in the book's file can change a final statement unnoticed. A checksum would catch that, but editing the file is also the only way to mend a week that was closed by mistake.
-- **Should a cancellation survive a late slip that makes it too large?** It has to be undone whole, and a new one can't be dated before the book's latest entry. So rent is charged on the whole circle for the days between. It could shrink instead.
+None.
 
 ## Rules that always hold
 1. No trolley or bucket appears or vanishes. What everyone has on hand adds up to what was purchased, less what was lost.
@@ -21,6 +17,8 @@
 
 ## Other rules
 - A debt is between the two parties on a slip. Passing equipment along doesn't pass the debt along.
+- "The same trolley" means one trolley owed, since slips have no serial numbers. One that comes round to the same borrower again is owed twice.
+- Whoever loses equipment still owes it, and its rent runs on.
 - The borrower pays rent to the lender, in whole cents. Terms go by the kind of equipment, and a party's role is only a label.
 - Free days are calendar days, and the day of the loan is the first. A later day is charged if the item is still owed when it ends, so the day of a return or a cancellation is free.
 - A week runs from Monday to Sunday, and can be closed from the next Monday on. New terms apply to every week that isn't closed, even to loans that are already out.
@@ -28,12 +26,14 @@
 - `load`, `cancel` and `close` need the machine's time zone even with `--today`, and exit with 2 if it's unknown.
 - The limits on a count and a rent are for what's typed or loaded. A debt or a circle can be larger. Larger numbers that a book has already are still used, and don't stop a week from being closed.
 - A day's slips may come in any order. Those that are loaded after that day's cancellation count as having followed it, but a replaced slip keeps its place.
-- A late or corrected slip is refused if a later cancellation would then cancel more than was owed. Undo that cancellation first.
+- A late or corrected slip is refused if a later cancellation would then cancel more than was owed. That cancellation has to be undone whole first.
 - `--replace` replaces a whole slip, so the file needs all of its rows. A replaced or voided slip leaves no trace, and a voided one comes back if it's loaded again.
 - A circle has one kind of equipment, and settles its oldest loans. `cancel` leaves no circle among those who have agreed. Where circles overlap, it doesn't look for the choice that cancels the most.
 - `circles` lists what `cancel` would cancel now, and then the waiting circles among the debts that would be left. Where those overlap, it shows one choice, and with `--party` that party's circles come first.
+- Agreement is general and undated, and stands until it's withdrawn. Nobody has agreed to begin with. A clerk who's catching up may cancel with an earlier `--today`.
 - A cancellation can't be dated before the book's latest entry. Withdrawing agreement doesn't undo earlier ones.
 - A loan is on the pickup list from the first day after its free days. A borrower with too few on hand serves the oldest loans first, and on a tie the lender whose name sorts first.
 - Names of parties and kinds match in any case, and keep their first spelling. Slip numbers are stored in capitals, with plain spaces and without invisible characters, so two that read the same are one slip.
+- A closed week isn't sealed against edits by hand.
 - A book that was edited by hand in one of the ways that README.md calls damage is refused by every command that reads it. The message names what's at fault, and the file has to be mended or restored. Nothing is repaired automatically, since either copy could be the right one.
 - If an edit by hand leaves someone with less than nothing, the reports from that day on are refused, and so is every change but one that mends it.
