@@ -14,26 +14,33 @@ None.
 8. No load brings a look-alike of another slip's number into the book.
 9. No command records a slip or a cancellation for a day that hasn't really come, or closes a week that isn't really over.
 10. A book that opens today goes on opening, with the same statements.
+11. A buyout never settles more than I owe that lender, and changes no other debt and nothing that anyone has on hand.
+12. Each buyout is charged exactly once, and the lender receives exactly what I pay.
+13. From the day that I buy an item out, I pay no rent for it.
 
 ## Other rules
 - A debt is between the two parties on a slip. Passing equipment along doesn't pass the debt along.
 - "The same trolley" means one trolley owed, since slips have no serial numbers. One that comes round to the same borrower again is owed twice.
-- Whoever loses equipment still owes it, and its rent runs on.
+- Whoever loses equipment still owes it, and its rent runs on, until they buy it out.
+- A borrower needn't be short to buy a debt out. What they've bought out is theirs, so handing it to the lender on a later day is a return or a new loan like any other. That goes for a buyout that's loaded late too.
+- A price has no sign or exponent, and has a digit on each side of its point or comma. In a file with commas, a price with a comma needs quotes.
 - The borrower pays rent to the lender, in whole cents. Terms go by the kind of equipment, and a party's role is only a label.
-- Free days are calendar days, and the day of the loan is the first. A later day is charged if the item is still owed when it ends, so the day of a return or a cancellation is free.
+- Free days are calendar days, and the day of the loan is the first. A later day is charged if the item is still owed when it ends, so the day of a return, a cancellation or a buyout is free.
 - A week runs from Monday to Sunday, and can be closed from the next Monday on. New terms apply to every week that isn't closed, even to loans that are already out.
 - A slip can't be dated after today. One that turns up after its week was closed has to be given a date in an open week.
 - `load`, `cancel` and `close` need the machine's time zone even with `--today`, and exit with 2 if it's unknown.
 - The limits on a count and a rent are for what's typed or loaded. A debt or a circle can be larger. Larger numbers that a book has already are still used, and don't stop a week from being closed.
-- A day's slips may come in any order. Those that are loaded after that day's cancellation count as having followed it, but a replaced slip keeps its place.
+- A day's slips may come in any order. Those that are loaded after that day's cancellation count as having followed it, but a replaced slip keeps its place. Buyouts come last, whenever they were loaded.
 - A late or corrected slip is refused if a later cancellation would then cancel more than was owed. That cancellation has to be undone whole first.
+- A change that would leave a buyout too large is refused, and the message names the first such buyout, even if something else would go wrong before it. A cancellation that no longer fits counts as undone for that.
 - `--replace` replaces a whole slip, so the file needs all of its rows. A replaced or voided slip leaves no trace, and a voided one comes back if it's loaded again.
 - A circle has one kind of equipment, and settles its oldest loans. `cancel` leaves no circle among those who have agreed. Where circles overlap, it doesn't look for the choice that cancels the most.
 - `circles` lists what `cancel` would cancel now, and then the waiting circles among the debts that would be left. Where those overlap, it shows one choice, and with `--party` that party's circles come first.
 - Agreement is general and undated, and stands until it's withdrawn. Nobody has agreed to begin with. A clerk who's catching up may cancel with an earlier `--today`.
 - A cancellation can't be dated before the book's latest entry. Withdrawing agreement doesn't undo earlier ones.
 - A loan is on the pickup list from the first day after its free days. A borrower with too few on hand serves the oldest loans first, and on a tie the lender whose name sorts first.
+- `shortfalls` takes everything that a party is owed as coming back, even from a borrower who is short too.
 - Names of parties and kinds match in any case, and keep their first spelling. Slip numbers are stored in capitals, with plain spaces and without invisible characters, so two that read the same are one slip.
 - A closed week isn't sealed against edits by hand.
 - A book that was edited by hand in one of the ways that README.md calls damage is refused by every command that reads it. The message names what's at fault, and the file has to be mended or restored. Nothing is repaired automatically, since either copy could be the right one.
-- If an edit by hand leaves someone with less than nothing, the reports from that day on are refused, and so is every change but one that mends it.
+- If an edit by hand leaves someone with less than nothing, or a buyout too large, the reports from that day on are refused, and so is every change but one that mends it.
