@@ -81,7 +81,7 @@ spec fn is_sound(entry: Entry, last_circle_number: Int) -> Bool {
 spec fn is_registered(entry: Entry, known: Register) -> Bool {
   :slip(slip) = entry else return true
   (every line in slip.lines { known.has_kind(line.kind) }) and match slip.movement {
-    :handover(from, to) => known.has_party(from) and known.has_party(to)
+    :handover(from, to) | :buyout(from, to) => known.has_party(from) and known.has_party(to)
     :purchase(party) | :loss(party) => known.has_party(party)
   }
 }
@@ -169,7 +169,7 @@ fn check_slip(slip: Slip, names: Spellings) {
   }
 
   match slip.movement {
-    :handover(from, to) => {
+    :handover(from, to) | :buyout(from, to) => {
       check_party(slip, from, names)
       check_party(slip, to, names)
     }

@@ -9,12 +9,16 @@ pub const first_day = -719_528
 pub const last_day = 2_932_896
 
 // The entries up to the end of a day, in the order that they take effect: by date, and within a day
-// as they were recorded.
+// as they were recorded, but with the buyouts last.
 pub spec fn in_order(entries: [Entry], day: Int) -> [Entry] {
   decreases day + 1 - first_day
 
   if day < first_day { return [] }
-  in_order(entries, day - 1) + entries.filter(entry => entry.day() == day)
+  in_order(entries, day - 1) + buyouts_last(entries.filter(entry => entry.day() == day))
+}
+
+pub spec fn buyouts_last(entries: [Entry]) -> [Entry] {
+  entries.filter(entry => not entry.is_buyout()) + entries.filter(entry => entry.is_buyout())
 }
 
 pub spec fn entries_through(entries: [Entry], last: Date) -> [Entry] {
@@ -38,6 +42,8 @@ pub spec fn effect(movement: Movement, figure: Figure, count: Int) -> Int {
     (:loss(loser), :on_hand(party) | :net_holding(party)) if party == loser => -count
     (:handover(from, _), :on_hand(party)) if party == from => -count
     (:handover(_, to), :on_hand(party)) if party == to => count
+    (:buyout(borrower, _), :net_holding(party)) if party == borrower => count
+    (:buyout(_, lender), :net_holding(party)) if party == lender => -count
     else => 0
   }
 }
@@ -80,8 +86,8 @@ pub spec fn owed(played: [Entry], kind: Text, account: Account, since: Int) -> I
   }
 }
 
-// What the borrower hands to the lender settles the oldest loans. What the lender hands to the
-// borrower is a loan of that day, as far as it's more than the lender owed back.
+// What the borrower hands to the lender, or buys out, settles the oldest loans. What the lender
+// hands to the borrower is a loan of that day, as far as it's more than the lender owed back.
 pub spec fn owed_after(
   slip: Slip,
   count: Int,
@@ -90,6 +96,7 @@ pub spec fn owed_after(
   was: Int,
   owed_back: Int,
 ) -> Int {
+  if slip.movement == :buyout(account.borrower, account.lender) { return max(0, was - count) }
   :handover(from, to) = slip.movement else return was
   if account == Account { borrower: from, lender: to } { return max(0, was - count) }
   if account == Account { borrower: to, lender: from } and slip.date.day_number() <= since {

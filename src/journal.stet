@@ -4,13 +4,25 @@ import unicode
 import ./loans { Count }
 import ./pool { Circle }
 import ./refusal { refuse }
+import ./register { Euro }
 
-pub type Movement = handover(from: Text, to: Text) | purchase(by: Text) | loss(by: Text)
+pub type Movement =
+  | handover(from: Text, to: Text)
+  | purchase(by: Text)
+  | loss(by: Text)
+  | buyout(borrower: Text, lender: Text)
 
-pub data Line { kind: Text, count: Count }
+// What a borrower pays to buy out one item.
+pub type Price = Euro where 0 <= it <= 10_000
+
+pub data Line { kind: Text, count: Count, price: Price? = none }
 
 pub data Slip { number: Text, date: Date, movement: Movement, lines: List<Line> }
-  where not (movement is :handover(from, to) and from == to), "a handover needs two parties"
+  where not (movement is :handover(from, to) and from == to), "a handover needs two parties",
+    not (movement is :buyout(borrower, lender) and borrower == lender),
+    "a buyout needs two parties",
+    movement is not :buyout(_, _) or lines.all(line => line.price is not none),
+    "a buyout needs a price"
 
 // A slip's number as it's stored. Numbers that read the same, such as a17 and A17, are one slip.
 pub fn slip_number(typed: Str) -> Text {
@@ -80,6 +92,8 @@ pub fn Entry.date(self) -> Date {
 }
 
 pub fn Entry.day(self) -> DayNumber { @date().day_number() }
+
+pub fn Entry.is_buyout(self) -> Bool { self is :slip(slip) and slip.movement is :buyout(_, _) }
 
 pub type EntryId = slip(Text) | circle(Int)
 

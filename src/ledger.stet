@@ -60,7 +60,8 @@ pub fn Ledger.on(entries: [Entry], date: Date) -> Ledger {
   }
 
   // **Net holdings.** Each party has what their slips add up to. Their net holding is what they
-  // purchased less what they lost, whatever was lent, returned or canceled.
+  // purchased or bought out, less what they lost or was bought out from them, whatever was lent,
+  // returned or canceled.
   claim if succeeds {
     every kind: Text {
       every figure: Figure {
@@ -125,9 +126,9 @@ pub fn Ledger.advance(edit self, entries: [Entry], through: Date) {
     prove every other in days { other <= @played_through or other >= day }
     proof history.quiet_days_add_nothing(entries, @played_through, day - 1)
     spec var played = in_order(entries, day - 1)
-    for step, at in positions[day] {
-      invariant played
-        == in_order(entries, day - 1) + positions[day][..step].map(each => entries[each])
+    turns = in_turn(entries, positions[day])
+    for step, at in turns {
+      invariant played == in_order(entries, day - 1) + turns[..step].map(each => entries[each])
       invariant @shows(played)
 
       @apply(entries[at], proof_only(played))
@@ -177,6 +178,17 @@ fn positions_by_day(entries: [Entry], after: Int, last: Int) -> Map<DayNumber, L
   }
 
   days
+}
+
+// Puts a day's positions in the order that their entries take effect.
+fn in_turn(entries: [Entry], positions: [Int]) -> List<Int> {
+  proved require every at in positions { 0 <= at < entries.size }
+
+  claim every at in result { 0 <= at < entries.size }
+  claim result.map(at => entries[at]) == history.buyouts_last(positions.map(at => entries[at]))
+
+  positions.filter(at => not entries[at].is_buyout())
+    + positions.filter(at => entries[at].is_buyout())
 }
 
 fn Ledger.apply(edit self, entry: Entry, played: ProofOnly<List<Entry>>) {
@@ -229,7 +241,7 @@ fn Ledger.apply_line(edit self, slip: Slip, line: Line) {
   // **Conserved.** Only a purchase or a loss changes how many there are, and only of its own kind.
   claim if succeeds {
     @in_circulation(line.kind) - (old self).in_circulation(line.kind) == match slip.movement {
-      :handover(_, _) => 0
+      :handover(_, _) | :buyout(_, _) => 0
       :purchase(_) => line.count
       :loss(_) => -line.count
     }
@@ -248,6 +260,15 @@ fn Ledger.apply_line(edit self, slip: Slip, line: Line) {
     :handover(from, to) => equipment.hand_over(slip.date.day_number(), from, to, line.count)
     :purchase(buyer) => equipment.purchase(buyer, line.count)
     :loss(loser) => equipment.lose(loser, line.count)
+    :buyout(borrower, lender) => {
+      account = Account { borrower, lender }
+      if not equipment.buy_out(account, line.count) {
+        refuse(
+          "slip {slip.number}, of {slip.date}, would buy out {line.count} {line.kind} "
+            + "when {borrower} owes {lender} {equipment.owed(account)}"
+        )
+      }
+    }
   }
 }
 

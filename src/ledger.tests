@@ -1,5 +1,5 @@
 import ./refusal { Refusal }
-import ./samples { march, trolleys }
+import ./samples { bought_out, march, trolleys }
 
 test "entries are played in order of date, up to the day that's asked for" {
   entries = [trolleys(3, 4, :handover("A", "B")), trolleys(2, 10, :purchase("A"))]
@@ -26,5 +26,18 @@ test "counts that would overflow are refused" {
   verify([most])
   expect verify([most, trolleys(3, 1, :purchase("B"))]) fails Refusal {
     reason: "with slip S3, the counts are too large to add up",
+  }
+}
+
+test "a buyout follows its day's other slips, though it was recorded before them" {
+  entries: List<Entry> = [
+    bought_out(2, 3, "B", "A"),
+    trolleys(2, 4, :purchase("A")),
+    trolleys(2, 4, :handover("A", "B")),
+  ]
+  held = Ledger.on(entries, march(2)).pools["trolley"].holdings()
+  expect (held["B"].on_hand, held["B"].borrowed, held["B"].net(), held["A"].net()) == (4, 1, 3, 1)
+  expect verify(entries + [trolleys(2, 2, :handover("B", "A"))]) fails Refusal {
+    reason: "slip B2, of 2026-03-02, would buy out 3 trolley when B owes A 2",
   }
 }

@@ -150,6 +150,37 @@ pub fn Pool.hand_over(edit self, day: DayNumber, from: Text, to: Text, count: Co
   @stock.get_or_insert(to, 0) += count
 }
 
+// Returns false, and changes nothing, if less than `count` is owed.
+pub fn Pool.buy_out(edit self, account: Account, count: Count) -> Bool {
+  // **Never too many.**
+  claim result == (count <= (old self).owed(account))
+  claim result or identical(self, old self)
+
+  // **Oldest first.**
+  claim if result {
+    every since: Int {
+      @owed_from(account, since) == max(0, (old self).owed_from(account, since) - count)
+    }
+  }
+
+  // The borrower's net holding rises by the count, and the lender's falls by it.
+  claim if result {
+    every party: Text {
+      @net_holding(party) == (old self).net_holding(party) - share_of(account, count, party)
+    }
+  }
+
+  // No equipment moves, and no other debt changes.
+  claim identical(self, Pool { ..old self, debts: @debts })
+  claim every other: Account {
+    other == account or @debts.get(other) == (old @debts).get(other)
+  }
+
+  if @owed(account) < count { return false }
+  settle(edit @debts, account, count)
+  true
+}
+
 // Each party owes the next at least `count`, and the last owes the first.
 pub data Circle { parties: List<Text>, count: Count }
   where parties.size >= 2 and every later in 0..parties.size {

@@ -71,3 +71,17 @@ test "a circle that's too large or runs the wrong way isn't canceled" {
   expect not pool.cancel(Circle { parties: ["A", "B", "C"], count: 1 })
   expect pool == round_trip()
 }
+
+test "a buyout settles the oldest loans, and moves nothing" {
+  var pool = round_trip()
+  expect pool.buy_out(Account { borrower: "B", lender: "A" }, 3)
+  expect pool.loans_to("B", "A") == [(2, 4)]
+  expect pool.stock == round_trip().stock
+}
+
+test "a buyout that's too large or runs the wrong way changes nothing" {
+  var pool = round_trip()
+  expect not pool.buy_out(Account { borrower: "B", lender: "A" }, 8)
+  expect not pool.buy_out(Account { borrower: "A", lender: "B" }, 1)
+  expect pool == round_trip()
+}

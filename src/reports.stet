@@ -3,7 +3,7 @@ import time { Date }
 import unicode { Align }
 import ./book { Book, Loaded }
 import ./circles { prospects }
-import ./journal { Cancellation, Entry, Slip }
+import ./journal { Cancellation, Entry, Line, Slip }
 import ./ledger { Ledger }
 import ./pickups
 import ./pool { Account, Circle }
@@ -120,8 +120,7 @@ pub fn cancellations(made: [Cancellation]) -> Text {
 // What was recorded for a day, in the order that it's applied.
 pub fn day_journal(entries: [Entry], date: Date) -> Text {
   var text = ""
-  for entry in entries {
-    if entry.date() != date { continue }
+  for entry in entries.filter(each => each.date() == date).sorted_by(each => each.is_buyout()) {
     details = match entry {
       :slip(slip) => describe_slip(slip)
       :cancellation(canceled) => describe_circle(canceled.kind, canceled.circle)
@@ -134,12 +133,18 @@ pub fn day_journal(entries: [Entry], date: Date) -> Text {
 }
 
 fn describe_slip(slip: Slip) -> Text {
-  items = slip.lines.map(line => "{line.count} {line.kind}").join(", ")
+  items = slip.lines.map(describe_line).join(", ")
   match slip.movement {
     :handover(from, to) => "{items}: from {from} to {to}"
     :purchase(buyer) => "{items}: purchased by {buyer}"
     :loss(loser) => "{items}: lost by {loser}"
+    :buyout(borrower, lender) => "{items}: bought out by {borrower} from {lender}"
   }
+}
+
+fn describe_line(line: Line) -> Text {
+  price = line.price else return "{line.count} {line.kind}"
+  "{line.count} {line.kind} at {price}"
 }
 
 // One list for each lender.

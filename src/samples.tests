@@ -9,3 +9,8 @@ pub fn trolleys(day: Int, count: Int, movement: Movement) -> Entry {
   lines: List<Line> = [Line { kind: "trolley", count }]
   :slip(Slip { number: "S{day}", date: march(day), movement, lines })
 }
+
+pub fn bought_out(day: Int, count: Int, borrower: Text, lender: Text) -> Entry {
+  lines: List<Line> = [Line { kind: "trolley", count, price: 85 }]
+  :slip(Slip { number: "B{day}", date: march(day), movement: :buyout(borrower, lender), lines })
+}
