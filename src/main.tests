@@ -806,6 +806,162 @@ test "whatever numbers were typed, a final statement can be printed" (
   })
 }
 
+fn write_priced_slips(rows: Str, name: Str = "slips.csv") {
+  write_file(name, "slip;date;type;from;to;kind;count;price\n{rows}\n")
+}
+
+// Runs a scene on a book in which Bloem has lost four trolleys, and three parties have bought some
+// out. 3 March 2025 is a Monday.
+fn with_buyouts(scene: fn()) {
+  with_book(() => {
+    _ = printed("party buyer Tulp")
+    write_slips("""
+      1,2025-03-03,purchase,,Roos,bucket,100
+      1,2025-03-03,purchase,,Roos,trolley,20
+      2,2025-03-03,handover,Roos,Snel,trolley,8
+      3,2025-03-03,handover,Roos,Bloem,trolley,1
+      4,2025-03-04,handover,Snel,Bloem,trolley,5
+      5,2025-03-05,handover,Roos,Snel,trolley,4
+      6,2025-03-06,loss,Bloem,,trolley,4
+      """)
+    _ = printed("load slips.csv")
+    write_priced_slips("""
+      B1;2025-03-07;buyout;Bloem;Snel;trolley;2;85,00
+      B2;2025-03-08;buyout;Tulp;Roos;bucket;10;1,5
+      B2;2025-03-08;buyout;Tulp;Roos;trolley;1;90
+      7;2025-03-08;handover;Roos;Tulp;bucket;10;n.v.t.
+      7;2025-03-08;handover;Roos;Tulp;trolley;1;
+      B3;2025-03-07;buyout;Snel;Roos;trolley;1;80.00
+      """)
+    expect printed("load slips.csv") == "Loaded 4 new slips."
+    scene()
+  })
+}
+
+test "a buyout changes debts and net holdings, and nothing on hand" with scenarios {
+  with_buyouts(() => {
+    expect printed("stock", today: "2025-03-09") == """
+      bucket: 100 purchased, 0 lost, 100 in use
+      Party  On hand  Is owed  Owes  Net holding
+      Roos        90        0     0           90
+      Tulp        10        0     0           10
+
+      trolley: 20 purchased, 4 lost, 16 in use
+      Party  On hand  Is owed  Owes  Net holding
+      Bloem        2        0     4           -2
+      Roos         6       12     0           18
+      Snel         7        3    11           -1
+      Tulp         1        0     0            1
+      """
+  })
+}
+
+test "the journal lists a day's buyouts last, with their prices" with scenarios {
+  with_buyouts(() => {
+    expect printed("journal 2025-03-08") == """
+      slip 7, 10 bucket, 1 trolley: from Roos to Tulp
+      slip B2, 10 bucket at 1.50, 1 trolley at 90.00: bought out by Tulp from Roos
+      """
+  })
+}
+
+test "changing a price takes --replace, but writing it another way doesn't" with scenarios {
+  with_buyouts(() => {
+    write_priced_slips("B1;2025-03-07;buyout;Bloem;Snel;trolley;2;85")
+    expect printed("load slips.csv") == "Loaded 0 new slips. Skipped 1 that the book had already."
+    write_priced_slips("B1;2025-03-07;buyout;Bloem;Snel;trolley;2;85,01")
+    expect_refusal("load slips.csv", "slip B1 differs from the book's: see --replace")
+    expect printed("load --replace slips.csv") == "Loaded 0 new slips. Replaced 1."
+    expect printed("journal 2025-03-07") == """
+      slip B1, 2 trolley at 85.01: bought out by Bloem from Snel
+      slip B3, 1 trolley at 80.00: bought out by Snel from Roos
+      """
+  })
+}
+
+test "no load or void leaves a buyout too large" with scenarios {
+  with_buyouts(() => {
+    write_priced_slips("B4;2025-03-07;buyout;Bloem;Snel;trolley;4;85")
+    expect_refusal(
+      "load slips.csv",
+      "slip B4, of 2025-03-07, would buy out 4 trolley when Bloem owes Snel 3",
+    )
+    write_slips(
+      "8,2025-03-06,purchase,,Bloem,trolley,2\n9,2025-03-07,handover,Bloem,Snel,trolley,4"
+    )
+    expect_refusal(
+      "load slips.csv",
+      "slip B1, of 2025-03-07, would buy out 2 trolley when Bloem owes Snel 1",
+    )
+    expect_refusal(
+      "void 7",
+      "slip B2, of 2025-03-08, would buy out 10 bucket when Tulp owes Roos 0",
+    )
+    expect printed("void 7 B2") == "Struck from the book: slip 7, slip B2."
+  })
+}
+
+test "a buyout without a price keeps the file out" with scenarios {
+  with_buyouts(() => {
+    write_slips("B4,2025-03-09,buyout,Bloem,Roos,trolley,1")
+    expect_refusal(
+      "load slips.csv",
+      "line 2: price: a buyout needs this column\ntrolleys: nothing was loaded",
+    )
+  })
+}
+
+test "cancel only cancels what that day's buyouts leave" with scenarios {
+  with_slips(() => {
+    write_priced_slips("B1;2026-03-06;buyout;Bloem;Snel;trolley;5;85")
+    _ = printed("load slips.csv")
+    _ = printed("agree Roos Snel Bloem")
+    expect printed("cancel") == "Canceled circle 1, 3 trolley: Bloem owes Snel owes Roos owes Bloem"
+    expect printed("journal").ends_with("bought out by Bloem from Snel")
+  })
+}
+
+test "a cancellation that a buyout rests on can't be undone" with scenarios {
+  with_slips(() => {
+    cancel_the_circle()
+    write_priced_slips("""
+      H5;2026-03-06;handover;Roos;Bloem;trolley;2;
+      B1;2026-03-06;buyout;Bloem;Roos;trolley;2;85
+      """)
+    _ = printed("load slips.csv")
+    expect_refusal(
+      "uncancel 1",
+      "slip B1, of 2026-03-06, would buy out 2 trolley when Bloem owes Roos 0",
+    )
+  })
+}
+
+test "a buyout takes turns with another, or with a cancellation" with scenarios {
+  other = each("load b.csv", "cancel")
+  with_slips(() => {
+    _ = printed("agree Roos Snel Bloem")
+    write_priced_slips("A;2026-03-06;buyout;Bloem;Snel;trolley;5;85", "a.csv")
+    write_priced_slips("B;2026-03-06;buyout;Bloem;Snel;trolley;5;85", "b.csv")
+    scenarios.check_concurrent("--today {friday} load a.csv", "--today {friday} {other}")
+  })
+}
+
+test "a book whose buyout was edited to lack a price or a party is refused" with scenarios {
+  with_buyouts(() => {
+    expect_damage(`,"price":85.00`, "", `"entries[6].slip": a buyout needs a price`)
+    expect_damage(
+      `["Tulp","Roos"]`,
+      `["Tulp","Tulp"]`,
+      `"entries[7].slip": a buyout needs two parties`,
+    )
+    expect_damage(
+      `["Tulp","Roos"]`,
+      `["Tulp","ROOS"]`,
+      "slip B2 names ROOS, who isn't in the register",
+    )
+  })
+}
+
 test "a clerk's work matches the slow model" (steps: Steps, free_days: FewDays) with scenarios {
   set_time_limit(120s)
   scenarios.run(main, autostart: false, () => compare_with_model(steps, free_days))

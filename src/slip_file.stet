@@ -1,19 +1,20 @@
 // Reads the CSV file that a clerk loads. A slip has one row for each kind of equipment on it.
 import csv
 import time { Date }
-import ./journal { Line, Movement, Slip }
+import ./journal { Line, Movement, Price, Slip }
 import ./loans { Count }
 import ./numerals
 import ./refusal { Refusal, refuse }
-import ./register { Name, Register }
+import ./register { Euro, Name, Register }
 
-type SlipType = handover | purchase | loss
+type SlipType = handover | purchase | loss | buyout
 
 const max_count = 1_000_000
 
 // Only a row is limited. Debts and circles add rows up, and an older book may have larger counts.
 type RowCount = Count where it <= max_count, "can't be more than 1,000,000"
 
+// The columns that every file has. Only a buyout reads `price`.
 data Row {
   slip: Name,
   date: Date,
@@ -61,7 +62,7 @@ fn read_rows(text: Str, known: Register, edit slips: Map<Text, Slip>, edit messa
       continue
     }
 
-    add_row(edit slips, reader.decode<Row>(options), known) catch e {
+    add_row(edit slips, reader.decode<Row>(options), reader.get("price"), known) catch e {
       messages.push(match e {
         Refusal(refusal) => "line {reader.line}: {refusal.reason}"
         csv.RecordError(misfit) => "line {reader.line}: {misfit.column}: {explain(misfit, reader)}"
@@ -112,21 +113,41 @@ fn hides_row(cells: [Text], separator: csv.Separator) -> Bool {
 
 const open_quote = "a \" isn't closed on this line, and hides the row after it"
 
-fn add_row(edit slips: Map<Text, Slip>, row: Row, known: Register) {
+fn add_row(edit slips: Map<Text, Slip>, row: Row, price_cell: Str?, known: Register) {
   number = Name.of(journal.slip_number(row.slip))
     else refuse("the slip's number has an invisible character: type it again")
   movement = row.movement(known)
   kind = known.kind_name(row.kind)
+  price: Price? = if row.slip_type == :buyout { read_price(price_cell) } else { none }
   edit slip = slips.get_or_insert(number, Slip { number, date: row.date, movement, lines: [] })
   if slip.date != row.date or slip.movement != movement {
     refuse("slip {number} has another date, type or party on an earlier line")
   }
 
   if slip.lines.any(line => line.kind == kind) { refuse("slip {number} lists {kind} twice") }
-  slip.lines.push(Line { kind, count: row.count })
+  slip.lines.push(Line { kind, count: row.count, price })
 
   // A slip that's loaded again has to compare equal, even if its rows were reordered.
   slip.lines.sort_by(line => line.kind[..])
+}
+
+fn read_price(cell: Str?) -> Price {
+  typed = cell else refuse("price: a buyout needs this column")
+  parse_price(typed.trim())
+    else refuse("price: must be from 0 to 10000.00, written like 1250, 1250.50 or 1250,50")
+}
+
+// Three decimals are refused even if they're zeros, since 1.000 may mean a thousand.
+fn parse_price(typed: Str) -> Price? {
+  with_point = typed.replace(",", ".")
+  (euros, decimals) = with_point.cut('.')
+  if not is_digits(euros) { return none }
+  if decimals is some(digits) and (digits.size > 2 or not is_digits(digits)) { return none }
+  Price.of(try Euro.read(with_point))
+}
+
+fn is_digits(text: Str) -> Bool {
+  not text.is_empty() and text.bytes.all(byte => byte.is_digit())
 }
 
 fn Row.movement(self, known: Register) -> Movement {
@@ -138,7 +159,12 @@ fn Row.movement(self, known: Register) -> Movement {
     }
     (:purchase, none, some(buyer)) => :purchase(known.party_name(buyer))
     (:loss, some(loser), none) => :loss(known.party_name(loser))
-    (:handover, _, _) => refuse("a handover needs both `from` and `to`")
+    (:buyout, some(from), some(to)) => {
+      (borrower, lender) = (known.party_name(from), known.party_name(to))
+      if borrower == lender { refuse("{borrower} can't buy out from themselves") }
+      :buyout(borrower, lender)
+    }
+    (:handover | :buyout, _, _) => refuse("a {@slip_type.name} needs both `from` and `to`")
     (:purchase, _, _) => refuse("a purchase needs `to`, and no `from`")
     (:loss, _, _) => refuse("a loss needs `from`, and no `to`")
   }

@@ -135,3 +135,48 @@ test "a damaged row never causes a panic" (position: u8, byte: u8) {
   row[Int(position) % row.size] = byte
   _ = mistakes_in(row.utf8_lossy())
 }
+
+const priced_header = "slip;date;type;from;to;kind;count; Price\n"
+
+fn price_of(cell: Str, slip_type: Str = "buyout") -> Price? {
+  row = "B1;2026-03-02;{slip_type};Snel;Roos;trolley;2;{cell}\n"
+  parse(priced_header + row, sample_register())[0].lines[0].price
+}
+
+test "a price has at most two decimals, after a point or a comma" {
+  expect price_of(each("85", "85.0", "85,00", " 85.00 ", "085", `"85,0"`))?.units == 8500
+  expect price_of(each("1,5", "1.50"))?.units == 150
+  expect price_of("0,05")?.units == 5
+  expect price_of("0")?.units == 0
+  expect price_of(each("10000", "10000,00"))?.units == 1_000_000
+}
+
+test "a bad price refuses a buyout, and is ignored on another slip" {
+  for cell in [
+    "", " ", "n.v.t.", "10000.01", "99999999999999999999", "-1", "-0", "+1", "1e2", "1.e2", "1.000",
+    "1,000", "1.000,00", "1,000.00", "1 000", "1_000", "1,,5", "0.005", "85.", ",5", "85,-", "€85",
+  ] {
+    expect price_of(cell) fails Mistakes {
+      messages: [
+        "line 2: price: must be from 0 to 10000.00, written like 1250, 1250.50 or 1250,50",
+      ],
+    }
+
+    expect price_of(cell, "handover") is none
+  }
+
+  expect price_of("85", "handover") is none
+}
+
+test "a buyout needs two parties and a price column" {
+  rows = """
+    1,2026-03-02,buyout,Snel,snel,trolley,4
+    2,2026-03-02,buyout,Snel,,trolley,4
+    3,2026-03-02,buyout,Snel,Roos,trolley,4
+    """
+  expect mistakes_in(rows).join("\n") == """
+    line 2: Snel can't buy out from themselves
+    line 3: a buyout needs both `from` and `to`
+    line 4: price: a buyout needs this column
+    """
+}
