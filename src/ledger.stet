@@ -3,7 +3,7 @@ import time { Date, DayNumber }
 import ./history { Figure, first_day, in_order, last_day }
 import ./journal { Cancellation, Entry, Line, Slip }
 import ./pool { Account, Pool }
-import ./refusal { refuse }
+import ./refusal { Refusal, refuse }
 
 pub type Ledger {
   pub readonly pools: Map<Text, Pool> = Map(),       // by kind
@@ -92,7 +92,34 @@ pub fn verify(entries: [Entry]) {
     every entry in entries { history.is_covered(entries, entry.day()) }
   }
 
-  if entries.max_by(entry => entry.date()) is some(last) { _ = Ledger.on(entries, last.date()) }
+  last = entries.max_by(entry => entry.date()) else return
+  _ = Ledger.on(entries, last.date()) catch Refusal(first) {
+    // Voiding a loan that was lost and bought out goes wrong at the loss, before the buyout.
+    if oversized_buyout(entries) is some(also) and also != first {
+      refuse("{first.reason}, and {also.reason}")
+    }
+
+    fail first
+  }
+}
+
+// The refusal of the first buyout that doesn't fit, whatever else is wrong with the journal.
+fn oversized_buyout(entries: [Entry]) -> Refusal? {
+  if not entries.any(entry => entry.is_buyout()) { return none }
+  positions = positions_by_day(entries, first_day - 1, last_day)
+  var ledger = Ledger()
+  for day in positions.keys().sorted() {
+    for at in in_turn(entries, positions[day]) {
+      match entries[at] {
+        :slip(slip) => ledger.apply_slip(slip)
+        :cancellation(canceled) => ledger.apply_cancellation(canceled)
+      } catch Refusal(refusal) {
+        if entries[at].is_buyout() { return refusal }
+      }
+    }
+  }
+
+  none
 }
 
 // Plays the days up to `through` that haven't been played yet.

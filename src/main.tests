@@ -962,6 +962,27 @@ test "a book whose buyout was edited to lack a price or a party is refused" with
   })
 }
 
+test "a buyout that's too large is named, though something else goes wrong first" with scenarios {
+  with_slips(() => {
+    cancel_the_circle()
+    write_priced_slips("B1;2026-03-07;buyout;Snel;Roos;bucket;15;2")
+    _ = printed("load slips.csv", next_monday)
+    too_large = "slip B1, of 2026-03-07, would buy out 15 bucket when Snel owes Roos 0"
+    expect_refusal("void H1", "Snel would end 2026-03-03 with -8 trolley on hand, and {too_large}")
+
+    write_slips(
+      "R1,2026-03-06,handover,Snel,Roos,bucket,200\nH4,2026-03-06,handover,Bloem,Roos,trolley,1"
+    )
+    expect_refusal(
+      "load --replace slips.csv",
+      "circle 1, of 2026-03-06, would cancel more than was owed, and {too_large}",
+    )
+
+    // A buyout that still fits isn't blamed.
+    expect_refusal("void H4", "circle 1, of 2026-03-06, would cancel more than was owed")
+  })
+}
+
 test "a clerk's work matches the slow model" (steps: Steps, free_days: FewDays) with scenarios {
   set_time_limit(120s)
   scenarios.run(main, autostart: false, () => compare_with_model(steps, free_days))
