@@ -1,6 +1,7 @@
 // All that's saved, and the changes that a clerk can make to it.
 import json { Json }
 import time { Date }
+import ./buyouts { Buyout }
 import ./circles
 import ./history { entries_through, in_order }
 import ./journal { Cancellation, Entry, EntryId, Slip, are_look_alikes, significant_digits }
@@ -325,6 +326,10 @@ pub fn Book.charges(self, week: Week, today: Date) -> List<Charge> {
   }
 
   rent.charges(@entries, @kinds_in(week), week, @charged_through(week, today))
+}
+
+pub fn Book.buyouts_in(self, week: Week, today: Date) -> List<Buyout> {
+  buyouts.charges(@entries, week.monday, @charged_through(week, today))
 }
 
 // **Final.** A closed week has the same charges after any change, whichever day they're asked for.

@@ -65,7 +65,7 @@ type Command =
   | cancel                           // cancel the circles whose parties have all agreed
   | uncancel(circles: Numbers)       // undo cancellations, by their numbers
   | pickups(date: Date?, Filter)     // list what each lender can fetch (default: tomorrow)
-  | statement(date: Date?, Filter)   // print the rent for DATE's week (default: this week)
+  | statement(date: Date?, Filter)   // print the charges for DATE's week (default: this week)
   | close(date: Date)                // make DATE's week, and all earlier ones, final
 
 type Names = List<Name> where it.size > 0

@@ -983,6 +983,82 @@ test "a buyout that's too large is named, though something else goes wrong first
   })
 }
 
+test "both parties' statements have a buyout, under the rent" with scenarios {
+  with_buyouts(() => {
+    expect printed("statement", today: "2025-03-09") == """
+      Rent for Bloem, 2025-03-03 to 2025-03-09 (draft, through 2025-03-09)
+      Rent     Kind     Mon  Tue  Wed  Thu  Fri  Sat  Sun  Rate   EUR
+      to Roos  trolley    -    -    -    1    1    1    1  0.75  3.00
+      to Snel  trolley    -    -    -    -    3    3    3  0.75  6.75
+      Buyout   Kind     Date        Slip  Count  Price     EUR
+      to Snel  trolley  2025-03-07  B1        2  85.00  170.00
+      To pay: EUR 179.75. To receive: EUR 0.00. On balance, Bloem pays EUR 179.75.
+
+      Rent for Roos, 2025-03-03 to 2025-03-09 (draft, through 2025-03-09)
+      Rent        Kind     Mon  Tue  Wed  Thu  Fri  Sat  Sun  Rate    EUR
+      from Bloem  trolley    -    -    -    1    1    1    1  0.75   3.00
+      from Snel   trolley    -    -    -    8    7   11   11  0.75  27.75
+      Buyout     Kind     Date        Slip  Count  Price    EUR
+      from Snel  trolley  2025-03-07  B3        1  80.00  80.00
+      from Tulp  bucket   2025-03-08  B2       10   1.50  15.00
+      from Tulp  trolley  2025-03-08  B2        1  90.00  90.00
+      To pay: EUR 0.00. To receive: EUR 215.75. On balance, Roos receives EUR 215.75.
+
+      Rent for Snel, 2025-03-03 to 2025-03-09 (draft, through 2025-03-09)
+      Rent        Kind     Mon  Tue  Wed  Thu  Fri  Sat  Sun  Rate    EUR
+      to Roos     trolley    -    -    -    8    7   11   11  0.75  27.75
+      from Bloem  trolley    -    -    -    -    3    3    3  0.75   6.75
+      Buyout      Kind     Date        Slip  Count  Price     EUR
+      to Roos     trolley  2025-03-07  B3        1  80.00   80.00
+      from Bloem  trolley  2025-03-07  B1        2  85.00  170.00
+      To pay: EUR 107.75. To receive: EUR 176.75. On balance, Snel receives EUR 69.00.
+
+      Rent for Tulp, 2025-03-03 to 2025-03-09 (draft, through 2025-03-09)
+      Buyout   Kind     Date        Slip  Count  Price    EUR
+      to Roos  bucket   2025-03-08  B2       10   1.50  15.00
+      to Roos  trolley  2025-03-08  B2        1  90.00  90.00
+      To pay: EUR 105.00. To receive: EUR 0.00. On balance, Tulp pays EUR 105.00.
+      """
+  })
+}
+
+test "a draft has the buyouts through its last day, even those at 0.00" with scenarios {
+  with_buyouts(() => {
+    write_priced_slips("""
+      8;2025-03-11;handover;Roos;Tulp;bucket;3;
+      B9;2025-03-11;buyout;Tulp;Roos;bucket;1;0
+      B10;2025-03-11;buyout;Tulp;Roos;bucket;1;0
+      A1;2025-03-12;buyout;Tulp;Roos;bucket;1;2
+      """)
+    _ = printed("load slips.csv")
+    expect printed("statement --party Tulp", today: "2025-03-10").starts_with("No rent for")
+    expect printed("statement --party Tulp", today: "2025-03-11") == """
+      Rent for Tulp, 2025-03-10 to 2025-03-16 (draft, through 2025-03-11)
+      Buyout   Kind    Date        Slip  Count  Price   EUR
+      to Roos  bucket  2025-03-11  B10       1   0.00  0.00
+      to Roos  bucket  2025-03-11  B9        1   0.00  0.00
+      To pay: EUR 0.00. To receive: EUR 0.00. On balance, Tulp pays EUR 0.00.
+      """
+  })
+}
+
+test "a closed week's buyouts never change" with scenarios {
+  with_buyouts(() => {
+    _ = printed("close 2025-03-09")
+    write_priced_slips("B1;2025-03-07;buyout;Bloem;Snel;trolley;2;1", "price.csv")
+    write_priced_slips("B4;2025-03-07;buyout;Bloem;Snel;trolley;1;1", "late.csv")
+    for (command, what) in [
+      ("load --replace price.csv", "the book's slip B1"),
+      ("load late.csv", "slip B4"),
+      ("void B1", "slip B1"),
+    ] {
+      expect_refusal(command, "{what} is dated 2025-03-07, in a week that's closed")
+    }
+
+    expect printed("statement --party Bloem", today: "2025-03-04").ends_with("pays EUR 179.75.")
+  })
+}
+
 test "a clerk's work matches the slow model" (steps: Steps, free_days: FewDays) with scenarios {
   set_time_limit(120s)
   scenarios.run(main, autostart: false, () => compare_with_model(steps, free_days))

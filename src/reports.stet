@@ -2,6 +2,7 @@
 import time { Date }
 import unicode { Align }
 import ./book { Book, Loaded }
+import ./buyouts { Buyout }
 import ./circles { prospects }
 import ./journal { Cancellation, Entry, Line, Slip }
 import ./ledger { Ledger }
@@ -170,11 +171,20 @@ pub fn pickup_lists(book: Book, date: Date, only: Text?) -> Text {
   lists.join("\n")
 }
 
-// One statement for each party who pays or receives rent.
+// One statement for each party who has rent or a buyout.
 pub fn statements(book: Book, week: Week, today: Date, only: Text?) -> Text {
   // Each page is laid out from the book's charges for that week and that party.
-  claim before statement(party, listed) {
+  claim before statement(party, listed, _) {
     last Book.charges(source, asked, as_of) returned charges
+      and identical(source, book)
+      and asked == week
+      and as_of == today
+      and listed.paid == charges.filter(charge => charge.account.borrower == party)
+      and listed.received == charges.filter(charge => charge.account.lender == party)
+  }
+
+  claim before statement(party, _, listed) {
+    last Book.buyouts_in(source, asked, as_of) returned charges
       and identical(source, book)
       and asked == week
       and as_of == today
@@ -187,72 +197,84 @@ pub fn statements(book: Book, week: Week, today: Date, only: Text?) -> Text {
   status = if book.is_closed(week.sunday) { "final" } else { "draft, through {through}" }
   period = "{week.monday} to {week.sunday} ({status})"
 
-  by_party = gather(book.charges(week, today), only)
-  if by_party.is_empty() { return "No rent for {period}.\n" }
+  rents = gather(book.charges(week, today), charge => charge.account, only)
+  sales = gather(book.buyouts_in(week, today), buyout => buyout.account, only)
+  parties = Set.of(rents.keys() + sales.keys())
+  if parties.is_empty() { return "No rent for {period}.\n" }
   var pages = List<Text>()
-  for party in by_party.keys().sorted() {
-    pages.push("Rent for {party}, {period}\n" + statement(party, by_party[party]))
+  for party in parties.keys().sorted() {
+    page = statement(party, rents.get(party) else Sides {}, sales.get(party) else Sides {})
+    pages.push("Rent for {party}, {period}\n" + page)
   }
 
   pages.join("\n")
 }
 
-data Statement { paid: List<Charge> = [], received: List<Charge> = [] }
+// The charges that one party pays, and those that they receive.
+data Sides<T> { paid: List<T> = [], received: List<T> = [] }
 
-fn gather(charges: [Charge], only: Text?) -> Map<Text, Statement> {
+fn gather<T: Equal + Copy>(
+  charges: [T],
+  account: fn(T) -> Account,
+  only: Text?,
+) -> Map<Text, Sides<T>> {
   // **Never twice.** A charge is on its borrower's statement once, and on its lender's once.
   claim every party: Text {
-    listed = result.get(party) else Statement {}
+    listed = result.get(party) else Sides {}
     if only is none or only == party {
-      listed.paid == charges.filter(charge => charge.account.borrower == party)
-        and listed.received == charges.filter(charge => charge.account.lender == party)
+      listed.paid == charges.filter(charge => account(charge).borrower == party)
+        and listed.received == charges.filter(charge => account(charge).lender == party)
     } else {
       not result.has(party)
     }
   }
 
-  var by_party = Map<Text, Statement>()
+  var by_party = Map<Text, Sides<T>>()
   for done, charge in charges {
     invariant every party: Text {
-      listed = by_party.get(party) else Statement {}
+      listed = by_party.get(party) else Sides {}
       if only is none or only == party {
-        listed.paid == charges[..done].filter(each => each.account.borrower == party)
-          and listed.received == charges[..done].filter(each => each.account.lender == party)
+        listed.paid == charges[..done].filter(each => account(each).borrower == party)
+          and listed.received == charges[..done].filter(each => account(each).lender == party)
       } else {
         not by_party.has(party)
       }
     }
 
-    Account { borrower, lender } = charge.account
-    if shows(only, [borrower]) {
-      by_party.get_or_insert(borrower, Statement {}).paid.push(charge)
-    }
+    Account { borrower, lender } = account(charge)
+    if shows(only, [borrower]) { by_party.get_or_insert(borrower, Sides {}).paid.push(charge) }
 
     if shows(only, [lender]) {
-      by_party.get_or_insert(lender, Statement {}).received.push(charge)
+      by_party.get_or_insert(lender, Sides {}).received.push(charge)
     }
   }
 
   by_party
 }
 
-const statement_headings: [Str] = [
+const rent_headings: [Str] = [
   "Rent", "Kind", ">Mon", ">Tue", ">Wed", ">Thu", ">Fri", ">Sat", ">Sun", ">Rate", ">EUR",
 ]
 
-fn statement(party: Text, listed: Statement) -> Text {
-  Statement { paid, received } = listed
-  rows = paid.map(charge => charge_row("to {charge.account.lender}", charge)).sorted()
-    + received.map(charge => charge_row("from {charge.account.borrower}", charge)).sorted()
-  (pays, receives) = (rent.total(paid), rent.total(received))
+const buyout_headings: [Str] = ["Buyout", "Kind", "Date", "Slip", ">Count", ">Price", ">EUR"]
+
+fn statement(party: Text, rents: Sides<Charge>, sales: Sides<Buyout>) -> Text {
+  rent_rows = rents.paid.map(charge => charge_row("to {charge.account.lender}", charge)).sorted()
+    + rents.received.map(charge => charge_row("from {charge.account.borrower}", charge)).sorted()
+  buyout_rows = sales.paid.map(buyout => buyout_row("to {buyout.account.lender}", buyout)).sorted()
+    + sales.received.map(buyout => buyout_row("from {buyout.account.borrower}", buyout)).sorted()
+  pays = buyouts.total(sales.paid, rent.total(rents.paid))
+  receives = buyouts.total(sales.received, rent.total(rents.received))
   balance = if pays >= receives {
     "pays EUR {pays - receives}"
   } else {
     "receives EUR {receives - pays}"
   }
 
-  columns(statement_headings, rows)
-    + "To pay: EUR {pays}. To receive: EUR {receives}. On balance, {party} {balance}.\n"
+  var tables = ""
+  if not rent_rows.is_empty() { tables.add(columns(rent_headings, rent_rows)) }
+  if not buyout_rows.is_empty() { tables.add(columns(buyout_headings, buyout_rows)) }
+  tables + "To pay: EUR {pays}. To receive: EUR {receives}. On balance, {party} {balance}.\n"
 }
 
 fn charge_row(label: Text, charge: Charge) -> List<Text> {
@@ -262,4 +284,9 @@ fn charge_row(label: Text, charge: Charge) -> List<Text> {
   }
 
   row + ["{charge.kind.daily_rent}", "{charge.amount}"]
+}
+
+fn buyout_row(label: Text, buyout: Buyout) -> List<Text> {
+  Buyout { kind, date, slip, count, price, .. } = buyout
+  [label, kind, "{date}", slip, "{count}", "{price}", "{buyout.amount()}"]
 }
