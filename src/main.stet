@@ -59,6 +59,7 @@ type Command =
   | journal(date: Date?)             // list a day's slips and cancellations (default: today)
   | debts(Filter)                    // list who owes what to whom, and since when
   | stock(Filter)                    // list what each party has on hand, and their net holding
+  | shortfalls(Filter)               // list what borrowers can't return, even with all they're owed
   | circles(Filter)                  // list the circles of debt, and who has yet to agree
   | agree(names: Names)              // record that parties agree to have circles canceled
   | withdraw(names: Names)           // record that they no longer do
@@ -134,6 +135,10 @@ fn run(command: Command, path: Path, today: Date) -> Text {
     :stock(filter) => {
       book = store.load(path)
       reports.stock(Ledger.on(book.entries, today), filter.party_in(book))
+    }
+    :shortfalls(filter) => {
+      book = store.load(path)
+      reports.shortfall_list(Ledger.on(book.entries, today), filter.party_in(book))
     }
     :circles(filter) => {
       book = store.load(path)

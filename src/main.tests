@@ -1059,6 +1059,24 @@ test "a closed week's buyouts never change" with scenarios {
   })
 }
 
+test "shortfalls shows what borrowers couldn't return" with scenarios {
+  with_buyouts(() => {
+    expect printed("shortfalls", today: "2025-03-09") == """
+      Borrower  Lender  Kind     Since       Short
+      Bloem     Roos    trolley  2025-03-03      1
+      Bloem     Snel    trolley  2025-03-04      1
+      Snel      Roos    trolley  2025-03-03      1
+      """
+    expect printed("shortfalls --party snel") == """
+      Borrower  Lender  Kind     Since       Short
+      Bloem     Snel    trolley  2025-03-04      1
+      Snel      Roos    trolley  2025-03-03      1
+      """
+    expect printed("shortfalls --party Tulp") == "Nobody is short."
+    expect printed("shortfalls", today: "2025-03-05") == "Nobody is short."
+  })
+}
+
 test "a clerk's work matches the slow model" (steps: Steps, free_days: FewDays) with scenarios {
   set_time_limit(120s)
   scenarios.run(main, autostart: false, () => compare_with_model(steps, free_days))

@@ -7,20 +7,31 @@ import ./register { FreeDays }
 // `collect` is less than `due` if the borrower doesn't have enough on hand for every lender.
 pub data Pickup { oldest: DayNumber, due: Int = 0, collect: Int = 0 }
 
-data Demand { lender: Text, loan: Loan }
+pub data Demand { lender: Text, loan: Loan }
 
-pub fn plan(equipment: Pool, day: DayNumber, free_days: FreeDays) -> Map<Account, Pickup> {
+// Each borrower's loans, oldest first, and on a tie by the lender's name.
+pub fn demands_by_borrower(
+  equipment: Pool,
+  is_wanted: fn(Loan) -> Bool,
+) -> Map<Text, List<Demand>> {
   var by_borrower = Map<Text, List<Demand>>()
   for account, debt in equipment.debts {
     for loan in debt.loans {
-      if not loan.is_due(day, free_days) { continue }
+      if not is_wanted(loan) { continue }
       by_borrower.get_or_insert(account.borrower, []).push(Demand { lender: account.lender, loan })
     }
   }
 
+  for _, edit demands in by_borrower {
+    demands.sort_by(demand => (demand.loan.since, demand.lender[..]))
+  }
+
+  by_borrower
+}
+
+pub fn plan(equipment: Pool, day: DayNumber, free_days: FreeDays) -> Map<Account, Pickup> {
   var pickups = Map<Account, Pickup>()
-  for borrower, unsorted in by_borrower {
-    demands = unsorted.sorted_by(demand => (demand.loan.since, demand.lender[..]))
+  for borrower, demands in demands_by_borrower(equipment, loan => loan.is_due(day, free_days)) {
     shares = share_out(equipment.on_hand(borrower), demands)
     for at, demand in demands {
       account = Account { borrower, lender: demand.lender }
@@ -34,17 +45,17 @@ pub fn plan(equipment: Pool, day: DayNumber, free_days: FreeDays) -> Map<Account
 }
 
 // Serves the demands in order.
-fn share_out(on_hand: Int, demands: [Demand]) -> List<Int> {
-  require on_hand >= 0
+pub fn share_out(count: Int, demands: [Demand]) -> List<Int> {
+  require count >= 0
 
   // Two trucks aren't sent for the same trolley, and none that's wanted is left standing.
-  claim result.sum() == min(on_hand, demands.sum(demand => demand.loan.count))
+  claim result.sum() == min(count, demands.sum(demand => demand.loan.count))
   claim result.size == demands.size
   claim every at, share in result { 0 <= share <= demands[at].loan.count }
 
-  var shares = List<Int>(), left = on_hand
+  var shares = List<Int>(), left = count
   for demand in demands {
-    invariant shares.sum() + left == on_hand
+    invariant shares.sum() + left == count
 
     share = min(left, demand.loan.count)
     shares.push(share)

@@ -10,6 +10,7 @@ import ./pickups
 import ./pool { Account, Circle }
 import ./refusal { refuse }
 import ./rent { Charge, Week }
+import ./shortfalls
 
 // A column whose heading begins with > is aligned to the right.
 fn columns(headings: [Str], rows: [List<Text>]) -> Text {
@@ -82,6 +83,21 @@ pub fn stock(balances: Ledger, only: Text?) -> Text {
   }
 
   sections.join("\n")
+}
+
+pub fn shortfall_list(balances: Ledger, only: Text?) -> Text {
+  var rows = List<List<Text>>()
+  for kind, equipment in balances.pools {
+    for account, shortfall in shortfalls.find(equipment) {
+      if not shows(only, [account.borrower, account.lender]) { continue }
+      since = Date.from_day_number(shortfall.oldest)
+      rows.push([account.borrower, account.lender, kind, "{since}", "{shortfall.count}"])
+    }
+  }
+
+  if rows.is_empty() { return "Nobody is short.\n" }
+  rows.sort()
+  columns(["Borrower", "Lender", "Kind", "Since", ">Short"], rows)
 }
 
 fn describe_circle(kind: Str, circle: Circle) -> Text {
