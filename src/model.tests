@@ -4,8 +4,9 @@
 
 pub const first_monday = 2
 
-// A slip with no giver is a purchase, and one with no taker is a loss.
-pub data Slip { from: Text?, to: Text?, lines: List<(Text, Int)> }
+// A slip with no giver is a purchase, and one with no taker is a loss. One with a price, in cents,
+// is a buyout.
+pub data Slip { from: Text?, to: Text?, lines: List<(Text, Int)>, price: Int? = none }
 pub data Circle { kind: Text, parties: List<Text>, count: Int }
 pub type Deed = slip(Slip) | circle(Circle)
 pub data Record { number: Int, day: Int, deed: Deed, prefix: Prefix = :bare }
@@ -20,6 +21,8 @@ pub table Prefix  | written: Str {
 }
 
 pub fn Record.written_number(self) -> Text { "{@prefix.written}{@number}" }
+
+fn Record.is_buyout(self) -> Bool { @deed is :slip(slip) and slip.price is not none }
 
 pub data Terms { free_days: Int, cents: Int }
 
@@ -42,12 +45,17 @@ pub fn Model.close(edit self, day: Int) {
 
 data Note { kind: Text, borrower: Text, lender: Text, since: Int }
 
+// One item that was bought out.
+data Sale { kind: Text, borrower: Text, lender: Text, day: Int, slip: Text, cents: Int }
+
 // How things stand at the end of a day. The maps are keyed by kind and party.
 type Evening {
   notes: List<Note> = [],  // oldest first
   on_hand: Map<(Text, Text), Int> = Map(),
   purchased: Map<(Text, Text), Int> = Map(),
   lost: Map<(Text, Text), Int> = Map(),
+  taken_over: Map<(Text, Text), Int> = Map(),  // bought out by the party, less from them
+  sales: List<Sale> = [],
 }
 
 fn Evening.tear_up_oldest(edit self, kind: Text, borrower: Text, lender: Text) -> Bool {
@@ -72,12 +80,22 @@ fn Evening.move_one(edit self, day: Int, kind: Text, slip: Slip) {
   }
 }
 
+fn Evening.buy_out_one(edit self, record: Record, kind: Text, slip: Slip) -> Bool {
+  (some(borrower), some(lender), some(cents)) =
+    (slip.from, slip.to, slip.price) else panic("a buyout has two parties and a price")
+  number = record.written_number().upper_ascii()
+  @sales.push(Sale { kind, borrower, lender, day: record.day, slip: number, cents })
+  @taken_over.get_or_insert((kind, borrower), 0) += 1
+  @taken_over.get_or_insert((kind, lender), 0) -= 1
+  @tear_up_oldest(kind, borrower, lender)
+}
+
 // Returns none if the records up to that day can't have happened.
 fn Model.evening(self, last_day: Int) -> Evening? {
   var evening = Evening {}
   for day in first_monday..=last_day {
     for record in @records {
-      if record.day != day { continue }
+      if record.day != day or record.is_buyout() { continue }
       match record.deed {
         :slip(slip) => for (kind, count) in slip.lines {
           for _ in 0..count { evening.move_one(day, kind, slip) }
@@ -87,6 +105,16 @@ fn Model.evening(self, last_day: Int) -> Evening? {
           for _ in 0..circle.count {
             if not evening.tear_up_oldest(circle.kind, party, next) { return none }
           }
+        }
+      }
+    }
+
+    for record in @records {
+      if record.day != day or not record.is_buyout() { continue }
+      :slip(slip) = record.deed else panic("a buyout is a slip")
+      for (kind, count) in slip.lines {
+        for _ in 0..count {
+          if not evening.buy_out_one(record, kind, slip) { return none }
         }
       }
     }
@@ -108,6 +136,11 @@ pub fn Model.has_look_alikes(self) -> Bool {
 }
 
 fn Model.on(self, day: Int) -> Evening { @evening(day) else panic("the records are possible") }
+
+// The kind, the borrower and the lender of each item that's owed.
+pub fn Model.owed_items(self, day: Int) -> List<(Text, Text, Text)> {
+  @on(day).notes.map(note => (note.kind, note.borrower, note.lender))
+}
 
 // Whether those who have agreed still owe each other in a circle.
 pub fn Model.has_circle(self, day: Int) -> Bool {
@@ -139,6 +172,26 @@ pub fn Model.debts(self, day: Int) -> List<Text> {
   ["Borrower Lender Kind Since Count"] + each_once(rows)
 }
 
+fn Evening.net_holding(self, key: (Text, Text)) -> Int {
+  (@purchased.get(key) else 0) - (@lost.get(key) else 0) + (@taken_over.get(key) else 0)
+}
+
+pub fn Model.shortfalls(self, day: Int) -> List<Text> {
+  evening = @on(day)
+  var short = List<Note>()
+  for note in evening.notes.sorted_by(note => (note.since, note.lender[..])) {
+    so_far = short.count(other => other.kind == note.kind and other.borrower == note.borrower)
+    if evening.net_holding((note.kind, note.borrower)) + so_far < 0 { short.push(note) }
+  }
+
+  if short.is_empty() { return ["Nobody is short."] }
+  ["Borrower Lender Kind Since Short"] + each_once(short.map(note => {
+    oldest = evening.notes.filter(other => other.is_like(note))[0]
+    count = short.count(other => other.is_like(note))
+    "{note.borrower} {note.lender} {note.kind} {date(oldest.since)} {count}"
+  }))
+}
+
 pub fn Model.stock(self, day: Int) -> List<Text> {
   evening = @on(day)
   var lines = List<Text>()
@@ -149,7 +202,7 @@ pub fn Model.stock(self, day: Int) -> List<Text> {
       lent = evening.notes.count(note => (note.kind, note.lender) == key)
       borrowed = evening.notes.count(note => (note.kind, note.borrower) == key)
       (gains, losses) = (evening.purchased.get(key) else 0, evening.lost.get(key) else 0)
-      rows.push("{key.1} {on_hand} {lent} {borrowed} {gains - losses}")
+      rows.push("{key.1} {on_hand} {lent} {borrowed} {evening.net_holding(key)}")
       purchased += gains
       lost += losses
     }
@@ -208,6 +261,18 @@ fn fee_rows(fees: [Fee], monday: Int, label: fn(Note) -> Text) -> List<Text> {
   }))
 }
 
+fn sale_rows(sales: [Sale], label: fn(Sale) -> Text) -> List<Text> {
+  each_once(sales.map(sale => {
+    count = sales.count(other => other == sale)
+    amounts = "{count} {euros(sale.cents)} {euros(count * sale.cents)}"
+    "{label(sale)} {sale.kind} {date(sale.day)} {sale.slip} {amounts}"
+  }))
+}
+
+fn headed(heading: Text, rows: List<Text>) -> List<Text> {
+  if rows.is_empty() { [] } else { [heading] + rows }
+}
+
 pub fn Model.statements(self, monday: Int, today: Int) -> List<Text> {
   through = min(today, monday + 6)
   status = if @is_closed(monday) { "final" } else { "draft, through {date(through)}" }
@@ -220,15 +285,28 @@ pub fn Model.statements(self, monday: Int, today: Int) -> List<Text> {
     }
   }
 
-  for party in each_once(fees.flat_map(fee => [fee.note.borrower, fee.note.lender])) {
+  sales = @on(through).sales.filter(sale => sale.day >= monday)
+  parties = fees.flat_map(fee => [fee.note.borrower, fee.note.lender])
+    + sales.flat_map(sale => [sale.borrower, sale.lender])
+  for party in each_once(parties) {
     paid = fees.filter(fee => fee.note.borrower == party)
     received = fees.filter(fee => fee.note.lender == party)
-    (pays, receives) = (paid.sum(fee => fee.cents), received.sum(fee => fee.cents))
+    bought = sales.filter(sale => sale.borrower == party)
+    sold = sales.filter(sale => sale.lender == party)
+    pays = paid.sum(fee => fee.cents) + bought.sum(sale => sale.cents)
+    receives = received.sum(fee => fee.cents) + sold.sum(sale => sale.cents)
     verb = if pays >= receives { "pays" } else { "receives" }
     lines.push("Rent for {party}, {period}")
-    lines.push("Rent Kind Mon Tue Wed Thu Fri Sat Sun Rate EUR")
-    lines += fee_rows(paid, monday, note => "to {note.lender}")
-    lines += fee_rows(received, monday, note => "from {note.borrower}")
+    lines += headed(
+      "Rent Kind Mon Tue Wed Thu Fri Sat Sun Rate EUR",
+      fee_rows(paid, monday, note => "to {note.lender}")
+        + fee_rows(received, monday, note => "from {note.borrower}"),
+    )
+    lines += headed(
+      "Buyout Kind Date Slip Count Price EUR",
+      sale_rows(bought, sale => "to {sale.lender}")
+        + sale_rows(sold, sale => "from {sale.borrower}"),
+    )
     lines.push(
       "To pay: EUR {euros(pays)}. To receive: EUR {euros(receives)}. "
         + "On balance, {party} {verb} EUR {euros((pays - receives).abs())}."

@@ -10,7 +10,7 @@ pub type Few = Int where 1 <= it <= 4
 pub type FewDays = Int where 0 <= it <= 3
 pub type Cargo = only(What, Few) | both(Few, Few)
 
-pub type Movement = purchase(Who) | loss(Who) | handover(Who, Who)
+pub type Movement = purchase(Who) | loss(Who) | handover(Who, Who) | buyout(Who, Who, cents: u8)
 
 // A u8 picks one of the slips or cancellations so far, counting back from the latest.
 pub type Step =
@@ -20,7 +20,8 @@ pub type Step =
   | reuse_number(u8, Prefix, may_replace: Bool)
   | replace(u8, Movement, Cargo, days_ago: FewDays)
   | void(u8)
-  | send_round(Who, Who, Who, Cargo)  // This makes circles far likelier.
+  | send_round(Who, Who, Who, Cargo)                      // This makes circles far likelier.
+  | buy_out(item: u8, Few, cents: u8, days_ago: FewDays)  // This picks something that's owed.
   | change_mind(Who)
   | cancel
   | uncancel(u8)
@@ -89,14 +90,23 @@ fn slip_of(movement: Movement, cargo: Cargo) -> Slip {
     :purchase(who) => Slip { from: none, to: who.name, lines }
     :loss(who) => Slip { from: who.name, to: none, lines }
     :handover(from, to) => Slip { from: from.name, to: to.name, lines }
+    :buyout(from, to, cents) => Slip { from: from.name, to: to.name, lines, price: Int(cents) }
   }
 }
 
 fn write_slip(number: Str, day: Int, slip: Slip) {
-  word = if slip.from is none { "purchase" } else if slip.to is none { "loss" } else { "handover" }
-  var text = "slip,date,type,from,to,kind,count\n"
+  word = match (slip.from, slip.to, slip.price) {
+    (none, _, _) => "purchase"
+    (_, none, _) => "loss"
+    (_, _, none) => "handover"
+    else => "buyout"
+  }
+
+  parties = "{slip.from else ""},{slip.to else ""}"
+  price = slip.price.map(cents => euros(cents)) else ""
+  var text = "slip,date,type,from,to,kind,count,price\n"
   for (kind, count) in slip.lines {
-    text.add("{number},{date(day)},{word},{slip.from else ""},{slip.to else ""},{kind},{count}\n")
+    text.add("{number},{date(day)},{word},{parties},{kind},{count},{price}\n")
   }
 
   write_file("slips.csv", text)
@@ -109,6 +119,13 @@ fn Trial.load(edit self, slip: Slip, day: Int) {
   write_slip(record.written_number(), day, slip)
   if slip.from == slip.to { return @expect_refusal("load slips.csv") }
   @attempt("load slips.csv", @model.records + [record], [day])
+}
+
+fn Trial.buy_out(edit self, item: u8, count: Int, cents: Int, day: Int) {
+  owed = @model.owed_items(day)
+  if owed.is_empty() { return }
+  (kind, from, to) = owed[Int(item) % owed.size]
+  @load(Slip { from, to, lines: [(kind, count)], price: cents }, day)
 }
 
 fn Trial.load_again(self, record: Record) {
@@ -211,6 +228,7 @@ fn Trial.take_step(edit self, step: Step) {
         @load(slip_of(:handover(from, to), cargo), @today)
       }
     }
+    :buy_out(item, count, cents, days) => @buy_out(item, count, cents, @days_ago(days))
     :change_mind(who) => @change_mind(who.name)
     :cancel => @cancel()
     :uncancel(choice) => @strike(@pick(choice, record => record.deed is :circle(_)) else return)
@@ -224,6 +242,7 @@ fn Trial.take_step(edit self, step: Step) {
 fn Trial.compare_reports(self) {
   expect @lines("debts") == @model.debts(@today)
   expect @lines("stock") == @model.stock(@today)
+  expect @lines("shortfalls") == @model.shortfalls(@today)
   for monday in first_monday..=@today by 7 {
     expect @lines("statement {date(monday)}") == @model.statements(monday, @today)
   }
@@ -252,18 +271,19 @@ pub fn compare_with_model(steps: [Step], free_days: FewDays) {
 // Generated lists are mostly short, or repeat one step. This is a month with every kind of step.
 pub fn busy_month(seed: u64) -> List<Step> {
   var rng = random.new(seed), steps = List<Step>()
-  for _ in 0..80 {
+  for _ in 0..90 {
     (first, second, third) = (Who.all[rng.below(4)], Who.all[rng.below(4)], Who.all[rng.below(4)])
     (what, few, days) = (What.all[rng.below(2)], 1 + rng.below(4), rng.below(4))
     choice = u8(rng.below(6))
     cargo: Cargo = if rng.below(2) == 0 { :only(what, few) } else { :both(few, 1 + rng.below(4)) }
-    movement: Movement = match rng.below(6) {
+    movement: Movement = match rng.below(7) {
       0 => :purchase(first)
       1 => :loss(first)
+      2 => :buyout(first, second, choice)
       else => :handover(first, second)
     }
 
-    steps.push(match rng.below(21) {
+    steps.push(match rng.below(24) {
       0 | 1 => :load(movement, cargo)
       2 | 3 => :load_late(movement, cargo, 1 + days)
       4 => :load_again(choice)
@@ -276,6 +296,7 @@ pub fn busy_month(seed: u64) -> List<Step> {
       15 => :set_terms(what, days, u8(rng.below(200)))
       16 => :close(days)
       17 => :reuse_number(choice, Prefix.all[rng.below(Prefix.all.size)], rng.below(2) == 0)
+      18..=20 => :buy_out(u8(rng.below(256)), few, u8(rng.below(200)), days)
       else => :wait(few)
     })
   }
