@@ -116,7 +116,19 @@ pub proof fn order_keeps_total(entries: [Entry], day: Int, kind: Text, figure: F
 
   decreases day + 1 - first_day
 
-  if day >= first_day { order_keeps_total(entries, day - 1, kind, figure) }
+  if day >= first_day {
+    order_keeps_total(entries, day - 1, kind, figure)
+    buyouts_last_keeps_total(entries.filter(entry => entry.day() == day), kind, figure)
+  }
+}
+
+proof fn buyouts_last_keeps_total(entries: [Entry], kind: Text, figure: Figure) {
+  claim buyouts_last(entries).sum(entry => change(entry, kind, figure))
+    == entries.sum(entry => change(entry, kind, figure))
+
+  if entries.size > 0 {
+    buyouts_last_keeps_total(entries[..entries.size - 1], kind, figure)
+  }
 }
 
 pub proof fn quiet_days_add_nothing(entries: [Entry], from: Int, to: Int) {

@@ -214,8 +214,19 @@ fn in_turn(entries: [Entry], positions: [Int]) -> List<Int> {
   claim every at in result { 0 <= at < entries.size }
   claim result.map(at => entries[at]) == history.buyouts_last(positions.map(at => entries[at]))
 
-  positions.filter(at => not entries[at].is_buyout())
-    + positions.filter(at => entries[at].is_buyout())
+  var others = List<Int>(), buyouts = List<Int>()
+  for done, at in positions {
+    invariant every each in others { 0 <= each < entries.size }
+    invariant every each in buyouts { 0 <= each < entries.size }
+    invariant others.map(each => entries[each])
+      == positions[..done].map(each => entries[each]).filter(entry => not entry.is_buyout())
+    invariant buyouts.map(each => entries[each])
+      == positions[..done].map(each => entries[each]).filter(entry => entry.is_buyout())
+
+    if entries[at].is_buyout() { buyouts.push(at) } else { others.push(at) }
+  }
+
+  others + buyouts
 }
 
 fn Ledger.apply(edit self, entry: Entry, played: ProofOnly<List<Entry>>) {
