@@ -110,6 +110,69 @@ pub spec fn reversed(account: Account) -> Account {
   Account { borrower: account.lender, lender: account.borrower }
 }
 
+// How many items an entry buys out on an account.
+pub spec fn bought_out(entry: Entry, kind: Text, account: Account) -> Int {
+  count_of(entry, kind, :buyout(account.borrower, account.lender))
+}
+
+// How many items an entry hands from an account's lender to its borrower.
+pub spec fn handed_out(entry: Entry, kind: Text, account: Account) -> Int {
+  count_of(entry, kind, :handover(account.lender, account.borrower))
+}
+
+spec fn count_of(entry: Entry, kind: Text, movement: Movement) -> Int {
+  if entry is :slip(slip) and slip.movement == movement { count_in(slip.lines, kind) } else { 0 }
+}
+
+// Whether no buyout is for more than is owed when its turn comes.
+pub spec fn buyouts_fit(played: [Entry]) -> Bool {
+  last = played.last() else return true
+  earlier = played[..played.size - 1]
+  buyouts_fit(earlier) and every kind: Text {
+    every account: Account {
+      bought_out(last, kind, account) <= owed(earlier, kind, account, last_day)
+    }
+  }
+}
+
+pub proof fn earlier_buyouts_fit(entries: [Entry], day: Int, last: Int) {
+  require day <= last, buyouts_fit(in_order(entries, last))
+
+  claim buyouts_fit(in_order(entries, day))
+
+  decreases last - day
+
+  if day < last and last >= first_day {
+    first_buyouts_fit(
+      in_order(entries, last - 1),
+      buyouts_last(entries.filter(entry => entry.day() == last)),
+    )
+    earlier_buyouts_fit(entries, day, last - 1)
+  }
+}
+
+proof fn first_buyouts_fit(first: [Entry], rest: [Entry]) {
+  require buyouts_fit(first + rest)
+
+  claim buyouts_fit(first)
+
+  if rest.size > 0 { first_buyouts_fit(first, rest[..rest.size - 1]) }
+}
+
+// From any point on, a debt falls by all that's bought out, and only the lender can add to it.
+pub proof fn bought_out_stays_settled(played: [Entry], start: Int, kind: Text, account: Account) {
+  require 0 <= start <= played.size, buyouts_fit(played)
+
+  claim owed(played, kind, account, last_day)
+    <= owed(played[..start], kind, account, last_day) + played[start..].sum(
+      entry => handed_out(entry, kind, account) - bought_out(entry, kind, account)
+    )
+
+  if start < played.size {
+    bought_out_stays_settled(played[..played.size - 1], start, kind, account)
+  }
+}
+
 pub proof fn order_keeps_total(entries: [Entry], day: Int, kind: Text, figure: Figure) {
   claim in_order(entries, day).sum(entry => change(entry, kind, figure))
     == total(entries, day, kind, figure)

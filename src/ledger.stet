@@ -25,9 +25,10 @@ pub spec fn Ledger.figure(self, kind: Text, figure: Figure) -> Int {
   }
 }
 
-// Whether the balances are what these entries make them, if they're played in this order.
+// Whether the balances are what these entries make them, if they're played in this order, with no
+// buyout too large.
 pub spec fn Ledger.shows(self, played: [Entry]) -> Bool {
-  @shows_figures(played) and @shows_debts(played)
+  @shows_figures(played) and @shows_debts(played) and history.buyouts_fit(played)
 }
 
 pub spec fn Ledger.shows_debts(self, played: [Entry]) -> Bool {
@@ -73,6 +74,8 @@ pub fn Ledger.on(entries: [Entry], date: Date) -> Ledger {
   // **Since when.** The debts, and the dates of their loans, are those that the journal gives.
   claim if succeeds { result.shows_debts(in_order(entries, date.day_number())) }
 
+  claim if succeeds { history.buyouts_fit(in_order(entries, date.day_number())) }
+
   var ledger = Ledger()
   ledger.advance(entries, date)
   prove every kind: Text {
@@ -92,7 +95,15 @@ pub fn verify(entries: [Entry]) {
     every entry in entries { history.is_covered(entries, entry.day()) }
   }
 
-  last = entries.max_by(entry => entry.date()) else return
+  // **Never too many.** No buyout is for more than was then owed.
+  claim if succeeds { history.buyouts_fit(in_order(entries, last_day)) }
+
+  last = entries.max_by(entry => entry.date()) else {
+    proof history.quiet_days_add_nothing(entries, first_day - 1, last_day)
+    return
+  }
+
+  proof history.quiet_days_add_nothing(entries, last.day(), last_day)
   _ = Ledger.on(entries, last.date()) catch Refusal(first) {
     // Voiding a loan that was lost and bought out goes wrong at the loss, before the buyout.
     if oversized_buyout(entries) is some(also) and also != first {
@@ -249,6 +260,9 @@ spec fn Ledger.follows(self, was: Ledger, slip: Slip, lines: [Line]) -> Bool {
       @figure(kind, figure)
         == was.figure(kind, figure) + history.effect(slip.movement, figure, count)
     })
+      and (if slip.movement is :buyout(borrower, lender) {
+        count <= was.pool(kind).owed_from(Account { borrower, lender }, last_day)
+      })
       and every account: Account {
         every since: Int {
           owed = was.pool(kind).owed_from(account, since)

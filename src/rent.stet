@@ -38,6 +38,31 @@ pub spec fn overdue(entries: [Entry], kind: Kind, account: Account, day: Int) ->
   history.owed(in_order(entries, day), kind.name, account, day - kind.free_days)
 }
 
+// **Bought out.** A day's rent is for no more than was owed at any earlier point, plus what the
+// lender has handed over since, less all that's been bought out since, even on that day itself.
+pub proof fn no_rent_once_bought_out(
+  entries: [Entry],
+  kind: Kind,
+  account: Account,
+  day: DayNumber,
+  start: Int,
+) {
+  require history.buyouts_fit(in_order(entries, last_day))
+  require 0 <= start <= in_order(entries, day).size
+
+  claim overdue(entries, kind, account, day)
+    <= history.owed(in_order(entries, day)[..start], kind.name, account, last_day)
+      + in_order(entries, day)[start..].sum(
+        entry => history.handed_out(entry, kind.name, account)
+          - history.bought_out(entry, kind.name, account)
+      )
+
+  played = in_order(entries, day)
+  history.earlier_buyouts_fit(entries, day, last_day)
+  history.bought_out_stays_settled(played, start, kind.name, account)
+  history.part_is_within_whole(played, kind.name, account, day - kind.free_days)
+}
+
 // Whether these are an account's counts for the days from `monday` up to `last`.
 pub spec fn are_counts(
   counts: DailyCounts,

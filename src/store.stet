@@ -48,6 +48,10 @@ fn encode_changed(take book: Book) -> List<u8> {
     every entry in entries { history.is_covered(entries, entry.day()) }
   }
 
+  claim if succeeds {
+    history.buyouts_fit(history.in_order((old book).entries, history.last_day))
+  }
+
   ledger.verify(book.entries)
   encode(book)
 }
