@@ -329,6 +329,13 @@ pub fn Book.charges(self, week: Week, today: Date) -> List<Charge> {
 }
 
 pub fn Book.buyouts_in(self, week: Week, today: Date) -> List<Buyout> {
+  claim every buyout: Buyout {
+    result.has(buyout)
+      == (week.monday <= buyout.date <= @charged_through(week, today) and buyout.is_in(@entries))
+  }
+
+  claim result.all_distinct(buyout => (buyout.slip, buyout.kind))
+
   buyouts.charges(@entries, week.monday, @charged_through(week, today))
 }
 
@@ -349,6 +356,14 @@ pub proof fn final_charges_never_change(was: Book, now: Book, week: Week, then: 
   } by {
     history.later_entries_are_ignored(was.entries, last, day)
     history.later_entries_are_ignored(now.entries, last, day)
+  }
+}
+
+pub proof fn final_buyouts_never_change(was: Book, now: Book, week: Week, then: Date, today: Date) {
+  require was.is_closed(week.sunday), now.keeps_closed_weeks_of(was)
+
+  claim every buyout: Buyout {
+    now.buyouts_in(week, today).has(buyout) == was.buyouts_in(week, then).has(buyout)
   }
 }
 

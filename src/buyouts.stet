@@ -1,6 +1,6 @@
 // Works out what borrowers pay for the equipment that they buy out.
 import time { Date }
-import ./journal { Entry, Price }
+import ./journal { Entry, Line, Price, Slip }
 import ./loans { Count }
 import ./pool { Account }
 import ./refusal { refuse }
@@ -9,14 +9,50 @@ import ./register { Euro }
 // The charge for one line of a buyout slip.
 pub data Buyout { account: Account, kind: Text, date: Date, slip: Text, count: Count, price: Price }
 
+// Whether the journal has this buyout.
+pub spec fn Buyout.is_in(self, entries: [Entry]) -> Bool {
+  any entry in entries { entry is :slip(slip) and @is_on(slip, slip.lines) }
+}
+
+pub spec fn Buyout.is_on(self, slip: Slip, lines: [Line]) -> Bool {
+  slip.number == @slip
+    and slip.date == @date
+    and slip.movement == :buyout(@account.borrower, @account.lender)
+    and lines.has(Line { kind: @kind, count: @count, price: @price })
+}
+
 // The charges for the days from `first` to `last`.
 pub fn charges(entries: [Entry], first: Date, last: Date) -> List<Buyout> {
+  proved require entries.all_distinct(entry => entry.id())
+  proved require every entry in entries {
+    if entry is :slip(slip) { slip.lines.all_distinct(line => line.kind) }
+  }
+
+  // **Exactly once.** Each buyout of those days is charged once, and nothing else is.
+  claim every buyout: Buyout {
+    result.has(buyout) == (first <= buyout.date <= last and buyout.is_in(entries))
+  }
+
+  claim result.all_distinct(buyout => (buyout.slip, buyout.kind))
+
   var all = List<Buyout>()
-  for entry in entries {
+  for done, entry in entries {
+    invariant all.all_distinct(buyout => (buyout.slip, buyout.kind))
+    invariant every buyout: Buyout {
+      all.has(buyout) == (first <= buyout.date <= last and buyout.is_in(entries[..done]))
+    }
+
     :slip(slip) = entry else continue
     :buyout(borrower, lender) = slip.movement else continue
     if slip.date < first or slip.date > last { continue }
-    for line in slip.lines {
+    for at, line in slip.lines {
+      invariant all.all_distinct(buyout => (buyout.slip, buyout.kind))
+      invariant every buyout: Buyout {
+        all.has(buyout)
+          == ((first <= buyout.date <= last and buyout.is_in(entries[..done]))
+            or buyout.is_on(slip, slip.lines[..at]))
+      }
+
       all.push(Buyout {
         account: Account { borrower, lender },
         kind: line.kind,
