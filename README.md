@@ -55,6 +55,34 @@ To pay: EUR 28.25. To receive: EUR 4.50. On balance, Snel pays EUR 23.75.
 
 `trolleys stock` shows what everyone has on hand and their net holding, and `trolleys --help` lists every command.
 
+## Buying out a loss
+
+Snel lost 15 of Roos's buckets in that week, and owes rent for them until they're paid for. `shortfalls` shows what borrowers couldn't return even if they got back all that they're owed, and a `buyout` slip settles it.
+
+```console
+$ trolleys shortfalls
+Borrower  Lender  Kind    Since       Short
+Snel      Roos    bucket  2026-03-02     15
+$ cat sample/buyout.csv
+slip,date,type,from,to,kind,count,price
+B1,2026-03-09,buyout,Snel,Roos,bucket,15,1.50
+$ trolleys load sample/buyout.csv
+Loaded 1 new slip.
+$ trolleys shortfalls
+Nobody is short.
+$ trolleys statement --today 2026-03-09 --party Snel
+Rent for Snel, 2026-03-09 to 2026-03-15 (draft, through 2026-03-09)
+Rent        Kind     Mon  Tue  Wed  Thu  Fri  Sat  Sun  Rate   EUR
+to Roos     bucket   185    -    -    -    -    -    -  0.02  3.70
+to Roos     trolley    9    -    -    -    -    -    -  0.75  6.75
+from Bloem  trolley    2    -    -    -    -    -    -  0.75  1.50
+Buyout   Kind    Date        Slip  Count  Price    EUR
+to Roos  bucket  2026-03-09  B1       15   1.50  22.50
+To pay: EUR 32.95. To receive: EUR 1.50. On balance, Snel pays EUR 31.45.
+```
+
+A buyout settles the borrower's oldest loans from that lender as its day ends, after that day's other slips and cancellations. That day is free of rent for them, and earlier rent stands. Nothing moves, and it needs no `agree`. One that's for more than is then owed is refused, and so is any `load`, `void` or `uncancel` that would make it so.
+
 ## Slips
 
 A slip file is CSV in UTF-8, with commas or semicolons, like [sample/slips.csv](sample/slips.csv). A slip has one row for each kind of equipment on it. Other columns are ignored, but no two may have the same name. A file is refused if stray quotes, such as ditto marks, would hide one of its rows.
@@ -63,9 +91,10 @@ A slip file is CSV in UTF-8, with commas or semicolons, like [sample/slips.csv](
 |-|-|
 | `slip` | The slip's number, which no other slip in the book has |
 | `date` | The day it happened, as 2026-03-02 |
-| `type` | `handover`, `purchase` or `loss` |
-| `from`, `to` | Registered parties. A purchase has only `to`, and a loss only `from` |
+| `type` | `handover`, `purchase`, `loss` or `buyout` |
+| `from`, `to` | Registered parties. A purchase has only `to`, and a loss only `from`. A buyout is from the borrower to the lender |
 | `kind`, `count` | A registered kind of equipment, and how many, from 1 to 1,000,000 |
+| `price` | On a buyout, the euros for one item, from 0 to 10000.00, with at most two decimals after a point or a comma, and no thousands separators. Other types ignore this column, and don't need it |
 
 A handover is a return as far as the giver owes the taker, and a new loan beyond that. A file is loaded whole or not at all, and slips that the book has already are skipped.
 
@@ -82,11 +111,12 @@ The exit code is 1 if a request is refused, 2 for a wrong command line or a file
 Proved, for every book:
 - **Nothing appears or vanishes.** At the end of any day, what all parties have on hand of a kind is the book's purchases less its losses through that day. Each party has what their own slips add up to. No entry is skipped, played twice or played out of order.
 - **Oldest first.** A handover settles what the giver owes the taker, oldest loan first, and the rest is a loan that dates from that day. Nobody else's stock or debts change.
-- **Circles.** Canceling one takes the same count off each of its debts, oldest loan first, and changes no other debt and nobody's stock. A party's net holding is always what they purchased less what they lost.
+- **Circles.** Canceling one takes the same count off each of its debts, oldest loan first, and changes no other debt and nobody's stock. A party's net holding is always what they purchased or bought out, less what they lost and what was bought out from them.
 - **Agreement.** No command saves a new cancellation unless all its parties have agreed. A party only comes to agree by an `agree` command that names them, and `withdraw` ends their agreement and nobody else's.
 - **Rent.** A week's charges are for exactly the items that were owed and past their free days as each day ended, at that week's rates. No kind that's on a slip lacks terms. Each debt and kind has at most one charge, never for more items than were owed, and no day is in two weeks. A party's statement is made from each of their charges once, and the amounts are added up exactly. This counts items *owed*: a trolley that comes round to the same borrower again is owed twice, and charged twice, until that circle is canceled (see [NOTES.md](NOTES.md)).
+- **Buyouts.** One settles the borrower's oldest loans from that lender, after its day's other entries, and changes no other debt and nobody's stock. From that day on, those items are in no day's rent. Each of its rows is charged once, at count times price, in the week of its date. The borrower's statement and the lender's are made from that same charge.
 - **A slip counts once.** No two slips in a book have the same number, and no command adds a number that has a look-alike there. Loading puts each slip in the book, changes nothing if they're all there already, and alters no other entry. `void` and `uncancel` remove just the entries named.
-- **Final means final.** No command saves a change to a closed week's entries or terms, or opens it again. So that week's charges are the same after any number of changes, on whatever day they're asked for.
+- **Final means final.** No command saves a change to a closed week's entries or terms, or opens it again. So that week's charges, for rent and for buyouts, are the same after any number of changes, on whatever day they're asked for.
 - **Never ahead.** Whatever `--today` says, no command records a slip or a cancellation for a day after the machine's local date, or closes a week that isn't over by then. Getting that date from the clock and the time zone is only tested.
 - **Pickups.** Sharing a borrower's stock among loans never gives out more than they have, or more than a loan is for.
 
@@ -94,9 +124,9 @@ The proofs say what's right when a command goes ahead. That it does go ahead whe
 
 Checked on every run:
 - A circle is only canceled if all its parties have agreed and really owe that much.
-- No change is saved that leaves anyone ending a day with less than nothing. It's proved that no save skips this check.
-- A book is refused as damaged if it has a slip, a cancellation, a party or a kind twice, or its closings are out of order. So is one with a slip or an agreement whose name isn't spelled as in the register, or with a closing that has no terms for a kind in use. Other edits by hand, such as a changed count or a deleted slip, may go unnoticed, even in a closed week.
+- No change is saved that leaves anyone ending a day with less than nothing, or a buyout for more than was then owed. It's proved that no save skips these checks.
+- A book is refused as damaged if it has a slip, a cancellation, a party or a kind twice, or its closings are out of order. So is one with a slip or an agreement whose name isn't spelled as in the register, with a closing that has no terms for a kind in use, or with a buyout that lacks two parties or a price in range. Other edits by hand, such as a changed count or a deleted slip, may go unnoticed, even in a closed week.
 
-Only tested: reading the CSV file and the command line, the limits on a count and a rent, that older books still open, telling which slip numbers read the same, reading and writing the book's JSON, finding the circles, choosing the loans for a pickup list and their order, all that's printed, and saving through crashes and with two clerks at once. The real command is compared with a slow model that keeps a note for each item owed ([src/model.tests](src/model.tests)). That covers two kinds of equipment, late, repeated, replaced and voided slips, canceling and undoing it, new terms and closed weeks. It checks which changes are refused, and what `debts`, `stock`, `pickups` and `statement` print.
+Only tested: reading the CSV file and the command line, the limits on a count, a rent and a price, that older books still open, telling which slip numbers read the same, reading and writing the book's JSON, finding the circles, choosing the loans for a pickup list and their order, working out the shortfalls, which buyout a refusal names, all that's printed, and saving through crashes and with two clerks at once. The real command is compared with a slow model that keeps a note for each item owed ([src/model.tests](src/model.tests)). That covers two kinds of equipment, late, repeated, replaced and voided slips, buyouts, canceling and undoing it, new terms and closed weeks. It checks which changes are refused, and what `debts`, `stock`, `shortfalls`, `pickups` and `statement` print.
 
-Each command reads and checks the whole book. With half a million slips among 2,000 parties, that took up to 4 seconds and 500 MB.
+Each command reads and checks the whole book. With half a million slips among 2,000 parties, that took up to 4 seconds and about 500 MB. Half a million buyouts among a million other slips took 3 seconds and 1 GB.
