@@ -37,6 +37,7 @@ pub fn charges(entries: [Entry], first: Date, last: Date) -> List<Buyout> {
 
   var all = List<Buyout>()
   for done, entry in entries {
+    // Nothing has been charged twice, and the entries so far are complete.
     invariant all.all_distinct(buyout => (buyout.slip, buyout.kind))
     invariant every buyout: Buyout {
       all.has(buyout) == (first <= buyout.date <= last and buyout.is_in(entries[..done]))

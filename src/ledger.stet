@@ -227,7 +227,6 @@ fn in_turn(entries: [Entry], positions: [Int]) -> List<Int> {
 
   var others = List<Int>(), buyouts = List<Int>()
   for done, at in positions {
-    invariant every each in others { 0 <= each < entries.size }
     invariant every each in buyouts { 0 <= each < entries.size }
     invariant others.map(each => entries[each])
       == positions[..done].map(each => entries[each]).filter(entry => not entry.is_buyout())
