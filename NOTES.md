@@ -1,7 +1,7 @@
 # Notes
 
 ## Open questions
-None.
+- **Should a rename show on statements that are final already?** The ticket for `rename` has the reports show the new name "also for what was recorded earlier", and doesn't mention rule 7. The rule was kept: a final statement has the names, and so the order, of when its week was closed. Any of a party's names finds it with `--party`. Drafts and all other reports have the present names, even for a closed week's days.
 
 ## Rules that always hold
 1. No trolley or bucket appears or vanishes. What everyone has on hand adds up to what was purchased, less what was lost.
@@ -17,6 +17,8 @@ None.
 11. A buyout never settles more than I owe that lender, and changes no other debt and nothing that anyone has on hand.
 12. Each buyout is charged exactly once, and the lender receives exactly what I pay.
 13. From the day that I buy an item out, I pay no rent for it.
+14. A rename changes nothing that anyone has on hand, owes or pays, nor who has agreed.
+15. A name never stands for two parties.
 
 ## Other rules
 - A debt is between the two parties on a slip. Passing equipment along doesn't pass the debt along.
@@ -38,9 +40,12 @@ None.
 - `circles` lists what `cancel` would cancel now, and then the waiting circles among the debts that would be left. Where those overlap, it shows one choice, and with `--party` that party's circles come first.
 - Agreement is general and undated, and stands until it's withdrawn. Nobody has agreed to begin with. A clerk who's catching up may cancel with an earlier `--today`.
 - A cancellation can't be dated before the book's latest entry. Withdrawing agreement doesn't undo earlier ones.
-- A loan is on the pickup list from the first day after its free days. A borrower with too few on hand serves the oldest loans first, and on a tie the lender whose name sorts first.
+- A loan is on the pickup list from the first day after its free days. A borrower with too few on hand serves the oldest loans first, and on a tie the lender whose present name sorts first. So a rename can change who collects, or whose loan is short.
 - `shortfalls` takes everything that a party is owed as coming back, even from a borrower who is short too.
-- Names of parties and kinds match in any case, and keep their first spelling. Slip numbers are stored in capitals, with plain spaces and without invisible characters, so two that read the same are one slip.
+- A party keeps every name that they've had, for good, so a mistyped one can't be given to anyone else. If both names in a `rename` are at fault, the message gives OLD.
+- `party`, `agree` and `withdraw` repeat names as they were typed. A message about a damaged book spells them as the file does, whose slips and agreements have each party's first name. Other messages give the present name.
+- `circles` and `cancel` go by the order of the present names. A circle that's canceled already is listed in the order that it was recorded.
+- Names of parties and kinds match in any case, and only `rename` changes a spelling. Slip numbers are stored in capitals, with plain spaces and without invisible characters, so two that read the same are one slip.
 - A closed week isn't sealed against edits by hand.
 - A book that was edited by hand in one of the ways that README.md calls damage is refused by every command that reads it. The message names what's at fault, and the file has to be mended or restored. Nothing is repaired automatically, since either copy could be the right one.
 - If an edit by hand leaves someone with less than nothing, or a buyout too large, the reports from that day on are refused, and so is every change but one that mends it.
