@@ -256,6 +256,11 @@ fn first_repeat<T, K: Key + Copy>(items: [T], key: fn(T) -> K) -> K? {
 pub fn Book.set_party(edit self, name: Name, role: Role) { @register.set_party(name, role) }
 pub fn Book.set_kind(edit self, kind: Kind) { @register.set_kind(kind) }
 
+// Returns the name that the party had until now.
+pub fn Book.rename_party(edit self, typed: Str, new_name: Name) -> Name {
+  @register.rename_party(typed, new_name)
+}
+
 pub fn Book.is_closed(self, date: Date) -> Bool {
   @closings.last() is some(closing) and date <= closing.through
 }

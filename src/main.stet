@@ -52,6 +52,7 @@ data Options {
 type Command =
   | init                             // start an empty book
   | party(role: Role, names: Names)  // add parties, or change their role
+  | rename(old: Text, new: Name)     // give a party a new name
   | kind(name: Name, Terms)          // add a kind of equipment, or change its terms
   | register                         // list the parties and the kinds
   | load(file: cli.File, Load)       // record a CSV file of slips
@@ -114,6 +115,9 @@ fn run(command: Command, path: Path, today: Date) -> Text {
     :party(role, names) => store.change(path, (edit book) => {
       for name in names { book.set_party(name, role) }
       "Registered as {role.name}: {names.join(", ")}.\n"
+    })
+    :rename(typed, new_name) => store.change(path, (edit book) => {
+      "Renamed {book.rename_party(typed, new_name)} to {new_name}.\n"
     })
     :kind(name, terms) => store.change(path, (edit book) => {
       book.set_kind(Kind { name, free_days: terms.free_days, daily_rent: terms.rent })

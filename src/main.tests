@@ -1077,6 +1077,118 @@ test "shortfalls shows what borrowers couldn't return" with scenarios {
   })
 }
 
+// A book that was saved before parties could be renamed. Bloem has too few trolleys left for two
+// lenders of the same day, and Snel has agreed.
+const book_before_renames = `{"register":{"parties":{"roos":{"name":"Roos","role":"grower"},`
+  + `"snel":{"name":"Snel","role":"hauler"},"bloem":{"name":"Bloem","role":"buyer"}},`
+  + `"kinds":{"trolley":{"name":"trolley","free_days":3,"daily_rent":0.75}}},"entries":[`
+  + [
+    saved_slip("1", roos_buys, 20),
+    saved_slip("2", roos_to_snel, 8),
+    saved_slip("3", `{"handover":["Roos","Bloem"]}`, 3),
+    saved_slip("4", `{"handover":["Snel","Bloem"]}`, 3),
+    saved_slip("5", `{"loss":"Bloem"}`, 2).replace("03-03", "03-04"),
+    `{"slip":{"number":"B1","date":"2025-03-07","movement":{"buyout":["Snel","Roos"]},`
+      + `"lines":[{"kind":"trolley","count":1,"price":80.00}]}}`,
+  ].join(",")
+  + `],"agreed":["Snel"],"last_circle_number":0,"closings":[]}`
+
+// Runs a scene on that book, once Snel is De Vlugt and two more slips have come in.
+fn with_rename(scene: fn()) {
+  scenarios.run(main, autostart: false, () => {
+    write_file("trolleys.json", book_before_renames)
+    expect printed("rename snel 'De Vlugt'") == "Renamed Snel to De Vlugt."
+    write_slips("""
+      6,2025-03-05,handover,Roos,SNEL,trolley,2
+      7,2025-03-06,handover,de vlugt,Roos,trolley,1
+      """)
+    expect printed("load slips.csv") == "Loaded 2 new slips."
+    scene()
+  })
+}
+
+test "the register lists a party once, under their present name" with scenarios {
+  with_rename(() => {
+    expect printed("register") == """
+      Party     Role    Agrees to cancel
+      Bloem     buyer   no
+      De Vlugt  hauler  yes
+      Roos      grower  no
+
+      Kind     Free days  EUR a day
+      trolley          3       0.75
+      """
+    expect run_command("--help").stdout.contains("  rename OLD NEW ")
+  })
+}
+
+test "every name that a party has had finds them, in any case" with scenarios {
+  name = each("SNEL", "de vlugt", "vlugt bv")
+  with_rename(() => {
+    expect printed("rename Snel 'Vlugt BV'") == "Renamed De Vlugt to Vlugt BV."
+    expect printed("party auction '{name}'") == "Registered as auction: {name}."
+    _ = printed("withdraw '{name}'")
+    expect printed("register").contains("grower   no\nVlugt BV  auction  no\n\n")
+    expect printed("register").lines().size == 7
+    _ = printed("agree '{name}'")
+    expect printed("register").contains("Vlugt BV  auction  yes")
+
+    write_slips("2,2025-03-03,handover,Roos,{name},trolley,8")
+    expect printed("load slips.csv") == "Loaded 0 new slips. Skipped 1 that the book had already."
+    expect printed("stock --party '{name}'").ends_with(" 6        3     8            1")
+  })
+}
+
+test "a party can take an earlier name back, or change its capitals" with scenarios {
+  with_rename(() => {
+    expect printed("rename Snel SNEL") == "Renamed De Vlugt to SNEL."
+    expect printed("rename snel 'de Vlugt'") == "Renamed SNEL to de Vlugt."
+    expect printed("rename 'De Vlugt' Snel") == "Renamed de Vlugt to Snel."
+    expect printed("rename 'De Vlugt' Snel") == "Renamed Snel to Snel."
+  })
+}
+
+test "a rename to the present name changes nothing" with scenarios {
+  with_rename(() => {
+    before = read_file("trolleys.json")
+    expect printed("rename Snel 'De Vlugt'") == "Renamed De Vlugt to De Vlugt."
+    expect read_file("trolleys.json") == before
+
+    write_file("trolleys.json", book_before_renames)
+    expect printed("rename roos Roos") == "Renamed Roos to Roos."
+    expect read_file("trolleys.json") == book_before_renames
+  })
+}
+
+test "a rename is refused for a stranger, or to a name that another party has had" with scenarios {
+  with_rename(() => {
+    _ = printed("rename Snel Één")
+    for name in ["SNEL", "de vlugt", "E\u{301}ÉN"] {
+      expect_refusal("rename Bloem '{name}'", "\"{name}\" already stands for another party, Één")
+    }
+
+    expect_refusal("rename Snel roos", `"roos" already stands for another party, Roos`)
+    expect_refusal("rename tULP Roos", `no party is called "tULP"`)
+    expect_refusal("rename trolley cart", `no party is called "trolley"`)
+  })
+}
+
+test "a new name that `party` wouldn't take is a wrong command line" with scenarios {
+  with_rename(() => {
+    before = read_file("trolleys.json")
+    for rest in ["''", "' Tulp'", "'Tulp '", "'a\nb'", "'a\tb'", "", "De Tulp"] {
+      expect run_command("rename Roos {rest}").exit_code == 2
+    }
+
+    expect read_file("trolleys.json") == before
+  })
+}
+
+test "two clerks can't give one name to two parties" with scenarios {
+  other = each("rename Bloem TULP", "party buyer tulp", "rename Roos Lelie")
+  with_rename(() => scenarios.check_concurrent("rename Roos Tulp", other))
+}
+
 test "a clerk's work matches the slow model" (steps: Steps, free_days: FewDays) with scenarios {
   set_time_limit(120s)
   scenarios.run(main, autostart: false, () => compare_with_model(steps, free_days))

@@ -1,5 +1,6 @@
 // The parties and the kinds of equipment that a slip may name. They're registered beforehand so
 // that a misspelled name is refused, and doesn't open a new account.
+import json { Json }
 import unicode
 import ./refusal { refuse }
 
@@ -16,15 +17,27 @@ pub spec fn is_same_name(one: Str, other: Str) -> Bool {
 }
 
 pub type Role = grower | hauler | buyer | auction
-pub data Party { name: Name, role: Role }
+
+// `name` is the one that a party was registered under. Slips, circles and agreements store that, so
+// it never changes. They go by `new_name` once they've been renamed.
+pub data Party { name: Name, role: Role, new_name: Name? = none }
+
+pub fn Party.present_name(self) -> Name { @new_name else @name }
 
 pub type Euro = Decimal(2)
 pub type Rate = Euro where it >= 0, "can't be negative"
 pub type FreeDays = Int where it >= 0, "can't be negative"
 pub data Kind { name: Name, free_days: FreeDays, daily_rent: Rate }
 
-// Both are keyed by `unicode.name_key`, so a name can be typed in any case.
-pub data Register { parties: Map<Text, Party> = Map(), kinds: Map<Text, Kind> = Map() }
+// All are keyed by `unicode.name_key`, so a name can be typed in any case.
+pub data Register {
+  parties: Map<Text, Party> = Map(),
+  kinds: Map<Text, Kind> = Map(),
+  later_names: Map<Text, Text> = Map(),  // the party's key, for each other name that they've had
+}
+
+// A book in which nobody was renamed is saved as it always was.
+pub Register is Json { omits_defaults = true }
 
 // A name has only one key, so a register that keeps to this lists nothing twice.
 pub spec fn Register.is_keyed_by_name(self) -> Bool {
@@ -72,7 +85,27 @@ pub fn Register.spellings(self) -> Spellings {
 
 // Adds a party, or changes their role. A name keeps its first spelling, since slips store that.
 pub fn Register.set_party(edit self, name: Name, role: Role) {
-  @parties.get_or_insert(unicode.name_key(name), Party { name, role }).role = role
+  @parties.get_or_insert(@party_key(name), Party { name, role }).role = role
+}
+
+// Returns the name that the party had until now.
+pub fn Register.rename_party(edit self, typed: Str, new_name: Name) -> Name {
+  key = @party_key(typed)
+  if not @parties.has(key) { refuse(no_party(typed)) }
+
+  new_key = @party_key(new_name)
+  if new_key != key {
+    if @parties.get(new_key) is some(other) {
+      refuse("\"{new_name}\" already stands for another party, {other.present_name()}")
+    }
+
+    @later_names[new_key] = key
+  }
+
+  edit party = @parties[key]
+  was = party.present_name()
+  party.new_name = if new_name == party.name { none } else { new_name }
+  was
 }
 
 // Adds a kind, or changes its terms. Its name keeps its first spelling too.
@@ -81,10 +114,19 @@ pub fn Register.set_kind(edit self, kind: Kind) {
   known = Kind { ..kind, name: known.name }
 }
 
+// Where the party who has or had this name is listed, or where a new one would be.
+fn Register.party_key(self, typed: Str) -> Text {
+  key = unicode.name_key(typed)
+  @later_names.get(key) else key
+}
+
+fn no_party(typed: Str) -> Text { "no party is called \"{typed}\"" }
+
+// The name that slips store for the party who has or had this one.
 pub fn Register.party_name(self, typed: Str) -> Text {
   claim if succeeds and @is_keyed_by_name() { @has_party(result) and is_same_name(result, typed) }
 
-  @parties.get(unicode.name_key(typed))?.name else refuse("no party is called \"{typed}\"")
+  @parties.get(@party_key(typed))?.name else refuse(no_party(typed))
 }
 
 pub fn Register.kind_name(self, typed: Str) -> Text {
@@ -92,7 +134,7 @@ pub fn Register.kind_name(self, typed: Str) -> Text {
 }
 
 pub fn Register.sorted_parties(self) -> List<Party> {
-  @parties.values().sorted_by(party => party.name[..])
+  @parties.values().sorted_by(party => party.present_name())
 }
 
 pub fn Register.sorted_kinds(self) -> List<Kind> {

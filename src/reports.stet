@@ -26,7 +26,7 @@ pub fn register(book: Book) -> Text {
   var parties = List<List<Text>>(), kinds = List<List<Text>>()
   for party in book.register.sorted_parties() {
     has_agreed = book.agreed.has(party.name)
-    parties.push([party.name, party.role.name, if has_agreed { "yes" } else { "no" }])
+    parties.push([party.present_name(), party.role.name, if has_agreed { "yes" } else { "no" }])
   }
 
   for kind in book.register.sorted_kinds() {
