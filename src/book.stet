@@ -261,6 +261,9 @@ pub fn Book.rename_party(edit self, typed: Str, new_name: Name) -> Name {
   @register.rename_party(typed, new_name)
 }
 
+// The balances at the end of a day, with the parties' present names.
+pub fn Book.balances(self, date: Date) -> Ledger { Ledger.on(@entries, date, @register.naming()) }
+
 pub fn Book.is_closed(self, date: Date) -> Bool {
   @closings.last() is some(closing) and date <= closing.through
 }
@@ -575,10 +578,10 @@ pub fn Book.cancel_circles(edit self, today: Date) -> List<Cancellation> {
   }
 
   @require_open(today, "the cancellation")
-  balances = Ledger.on(@entries, today)
+  balances = @balances(today)
   var made = List<Cancellation>()
   for kind in balances.pools.keys().sorted() {
-    for circle in circles.find(balances.pools[kind], @agreed) {
+    for circle in circles.find(balances.pools[kind], @agreed, balances.naming) {
       if not circle.parties.all(party => @agreed.has(party)) {
         panic("the search involved a party who hasn't agreed")
       }

@@ -1,13 +1,19 @@
 // Searches for circles of debt. It only proposes them: `Pool.cancel` checks each one.
 import ./pool { Circle, Pool }
+import ./register { Naming, name_in }
 
 // The parties are numbered, and `owes[a][b]` is what a owes b. It's never 0.
 type Web { owes: List<Map<Int, Int>> }
 
 // Returns circles that can all be canceled, after which no circle is left among these parties.
 // Where circles share a debt, those of the party `first` get it.
-pub fn find(equipment: Pool, parties: Set<Text>, first: Text? = none) -> List<Circle> {
-  names = parties.keys().sorted_by(name => (first != name, name[..]))
+pub fn find(
+  equipment: Pool,
+  parties: Set<Text>,
+  naming: Naming = Map(),
+  first: Text? = none,
+) -> List<Circle> {
+  names = parties.keys().sorted_by(name => (first != name, name_in(naming, name)))
   var web = Web.of(equipment, names), circles = List<Circle>()
   for start in 0..names.size {
     // A survey may visit every debt, so one serves for all the circles of the same size.
@@ -30,13 +36,18 @@ pub data Prospects { ready: List<Circle>, waiting: List<Circle> }
 
 // The circles among those who have agreed, and the further ones if everybody did.
 // The ready ones are those that a cancellation would choose, so `first` only affects the rest.
-pub fn prospects(take equipment: Pool, agreed: Set<Text>, first: Text? = none) -> Prospects {
-  ready = find(equipment, agreed)
+pub fn prospects(
+  take equipment: Pool,
+  agreed: Set<Text>,
+  naming: Naming = Map(),
+  first: Text? = none,
+) -> Prospects {
+  ready = find(equipment, agreed, naming)
   for circle in ready {
     if not equipment.cancel(circle) { panic("the search found a circle that isn't owed") }
   }
 
-  Prospects { ready, waiting: find(equipment, Set.of(equipment.stock.keys()), first) }
+  Prospects { ready, waiting: find(equipment, Set.of(equipment.stock.keys()), naming, first) }
 }
 
 fn Web.of(equipment: Pool, names: [Text]) -> Web {

@@ -4,15 +4,19 @@ import ./history { Figure, first_day, in_order, last_day }
 import ./journal { Cancellation, Entry, Line, Slip }
 import ./pool { Account, Pool }
 import ./refusal { Refusal, refuse }
+import ./register { Naming, name_in }
 
 pub type Ledger {
-  pub readonly pools: Map<Text, Pool> = Map(),       // by kind
+  pub readonly pools: Map<Text, Pool> = Map(),  // by kind
   pub readonly played_through: Int = first_day - 1,  // a day number
+  pub readonly naming: Naming,  // what its reports and refusals call the parties
   // The sum of all the slips' counts. While it fits in an Int, so does every balance.
   turnover: Int = 0,
 }
 
-pub fn Ledger.new() -> Ledger { Ledger {} }
+pub fn Ledger.new(naming: Naming = Map()) -> Ledger { Ledger { naming } }
+
+pub fn Ledger.name(self, party: Str) -> Str { name_in(@naming, party) }
 
 pub spec fn Ledger.pool(self, kind: Text) -> Pool { @pools.get(kind) else Pool() }
 
@@ -50,7 +54,7 @@ spec fn Ledger.shows_figures(self, played: [Entry]) -> Bool {
 }
 
 // The balances at the end of a day.
-pub fn Ledger.on(entries: [Entry], date: Date) -> Ledger {
+pub fn Ledger.on(entries: [Entry], date: Date, naming: Naming = Map()) -> Ledger {
   // **Conserved.** What everyone has on hand is the journal's purchases less its losses.
   claim if succeeds {
     every kind: Text {
@@ -76,7 +80,7 @@ pub fn Ledger.on(entries: [Entry], date: Date) -> Ledger {
 
   claim if succeeds { history.buyouts_fit(in_order(entries, date.day_number())) }
 
-  var ledger = Ledger()
+  var ledger = Ledger(naming)
   ledger.advance(entries, date)
   prove every kind: Text {
     every figure: Figure {

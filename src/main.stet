@@ -6,7 +6,6 @@ import time { Date }
 import zone
 import ./book { Book }
 import ./journal { EntryId, slip_number }
-import ./ledger { Ledger }
 import ./numerals
 import ./refusal { Refusal, refuse }
 import ./register { FreeDays, Kind, Name, Rate, Role }
@@ -131,22 +130,22 @@ fn run(command: Command, path: Path, today: Date) -> Text {
       })
     }
     :void(numbers) => strike(path, numbers.map(number => EntryId.slip(slip_number(number))))
-    :journal(date) => reports.day_journal(store.load(path).entries, date else today)
+    :journal(date) => reports.day_journal(store.load(path), date else today)
     :debts(filter) => {
       book = store.load(path)
-      reports.debts(Ledger.on(book.entries, today), filter.party_in(book))
+      reports.debts(book.balances(today), filter.party_in(book))
     }
     :stock(filter) => {
       book = store.load(path)
-      reports.stock(Ledger.on(book.entries, today), filter.party_in(book))
+      reports.stock(book.balances(today), filter.party_in(book))
     }
     :shortfalls(filter) => {
       book = store.load(path)
-      reports.shortfall_list(Ledger.on(book.entries, today), filter.party_in(book))
+      reports.shortfall_list(book.balances(today), filter.party_in(book))
     }
     :circles(filter) => {
       book = store.load(path)
-      reports.open_circles(Ledger.on(book.entries, today), book.agreed, filter.party_in(book))
+      reports.open_circles(book.balances(today), book.agreed, filter.party_in(book))
     }
     :agree(names) => store.change(path, (edit book) => {
       for name in names { book.agree(name) }
@@ -156,7 +155,9 @@ fn run(command: Command, path: Path, today: Date) -> Text {
       for name in names { book.withdraw(name) }
       "Withdrew from canceling circles: {names.join(", ")}.\n"
     })
-    :cancel => store.change(path, (edit book) => reports.cancellations(book.cancel_circles(today)))
+    :cancel => store.change(path, (edit book) => {
+      reports.cancellations(book.cancel_circles(today), book.register.naming())
+    })
     :uncancel(numbers) => strike(path, numbers.map(number => EntryId.circle(number)))
     :pickups(chosen, filter) => {
       date = chosen else today.plus_days(1) else refuse("the calendar ends today")

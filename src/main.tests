@@ -1189,6 +1189,68 @@ test "two clerks can't give one name to two parties" with scenarios {
   with_rename(() => scenarios.check_concurrent("rename Roos Tulp", other))
 }
 
+test "debts shows the present name, also for what was recorded earlier" with scenarios {
+  with_rename(() => {
+    expect_refusal("rename Bloem SNEL", `"SNEL" already stands for another party, De Vlugt`)
+    expect printed("rename Snel SNEL") == "Renamed De Vlugt to SNEL."
+    expect printed("debts --party 'De Vlugt'", today: "2025-03-09") == """
+      Borrower  Lender  Kind     Since       Count
+      Bloem     SNEL    trolley  2025-03-03      3
+      SNEL      Roos    trolley  2025-03-03      6
+      SNEL      Roos    trolley  2025-03-05      2
+      """
+  })
+}
+
+test "pickups and shortfalls break a tie by the present names" with scenarios {
+  with_rename(() => {
+    expect printed("pickups 2025-03-08") == """
+      Pickups for De Vlugt on 2025-03-08
+      From   Kind     Owed since  Due  Collect
+      Bloem  trolley  2025-03-03    3        3
+
+      Pickups for Roos on 2025-03-08
+      From      Kind     Owed since  Due  Collect
+      Bloem     trolley  2025-03-03    3        1
+      De Vlugt  trolley  2025-03-03    8        6
+      """
+    expect printed("shortfalls") == """
+      Borrower  Lender    Kind     Since       Short
+      Bloem     De Vlugt  trolley  2025-03-03      2
+      """
+  })
+}
+
+test "the journal shows the present names on every type of slip" with scenarios {
+  with_rename(() => {
+    _ = printed("rename Roos Lelie")
+    _ = printed("rename Bloem Tulp")
+    expect printed("journal 2025-03-03").starts_with("""
+      slip 1, 20 trolley: purchased by Lelie
+      slip 2, 8 trolley: from Lelie to De Vlugt
+      """)
+    expect printed("journal 2025-03-04") == "slip 5, 2 trolley: lost by Tulp"
+    expect printed("journal 2025-03-07")
+      == "slip B1, 1 trolley at 80.00: bought out by De Vlugt from Lelie"
+  })
+}
+
+test "a circle is found by the present names, and keeps its order once canceled" with scenarios {
+  with_slips(() => {
+    _ = printed("agree Snel")
+    _ = printed("rename Snel Anker")
+    _ = printed("rename Roos Lelie")
+    circle = "6 trolley: Anker owes Lelie owes Bloem owes Anker"
+    expect printed("circles") == "{circle} (waiting for Lelie, Bloem)"
+    _ = printed("agree Roos Bloem")
+    expect printed("circles --party Snel") == "{circle} (ready)"
+    expect printed("cancel") == "Canceled circle 1, {circle}"
+
+    _ = printed("rename Anker Zwaan")
+    expect printed("journal").ends_with("circle 1, {circle.replace("Anker", "Zwaan")}")
+  })
+}
+
 test "a clerk's work matches the slow model" (steps: Steps, free_days: FewDays) with scenarios {
   set_time_limit(120s)
   scenarios.run(main, autostart: false, () => compare_with_model(steps, free_days))

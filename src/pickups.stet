@@ -2,16 +2,17 @@
 import time { DayNumber }
 import ./loans { Loan }
 import ./pool { Account, Pool }
-import ./register { FreeDays }
+import ./register { FreeDays, Naming, name_in }
 
 // `collect` is less than `due` if the borrower doesn't have enough on hand for every lender.
 pub data Pickup { oldest: DayNumber, due: Int = 0, collect: Int = 0 }
 
 pub data Demand { lender: Text, loan: Loan }
 
-// Each borrower's loans, oldest first, and on a tie by the lender's name.
+// Each borrower's loans, oldest first, and on a tie by the name that the lender goes by.
 pub fn demands_by_borrower(
   equipment: Pool,
+  naming: Naming,
   is_wanted: fn(Loan) -> Bool,
 ) -> Map<Text, List<Demand>> {
   var by_borrower = Map<Text, List<Demand>>()
@@ -23,15 +24,21 @@ pub fn demands_by_borrower(
   }
 
   for _, edit demands in by_borrower {
-    demands.sort_by(demand => (demand.loan.since, demand.lender[..]))
+    demands.sort_by(demand => (demand.loan.since, name_in(naming, demand.lender)))
   }
 
   by_borrower
 }
 
-pub fn plan(equipment: Pool, day: DayNumber, free_days: FreeDays) -> Map<Account, Pickup> {
+pub fn plan(
+  equipment: Pool,
+  day: DayNumber,
+  free_days: FreeDays,
+  naming: Naming = Map(),
+) -> Map<Account, Pickup> {
   var pickups = Map<Account, Pickup>()
-  for borrower, demands in demands_by_borrower(equipment, loan => loan.is_due(day, free_days)) {
+  due = demands_by_borrower(equipment, naming, loan => loan.is_due(day, free_days))
+  for borrower, demands in due {
     shares = share_out(equipment.on_hand(borrower), demands)
     for at, demand in demands {
       account = Account { borrower, lender: demand.lender }

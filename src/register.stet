@@ -65,6 +65,20 @@ pub spec fn Register.has_kind(self, name: Text) -> Bool {
   any _, kind in @kinds { kind.name == name }
 }
 
+// What the parties go by at some time, for each registered name that isn't that.
+pub type Naming = Map<Text, Name>
+
+pub fn name_in(naming: Naming, party: Str) -> Str { naming.get(party) else party }
+
+pub fn Register.naming(self) -> Naming {
+  var naming = Map<Text, Name>()
+  for _, party in @parties {
+    if party.new_name is some(new_name) { naming[party.name] = new_name }
+  }
+
+  naming
+}
+
 // The registered names, for checking many slips against.
 pub data Spellings { parties: Set<Text> = Set(), kinds: Set<Text> = Set() }
 

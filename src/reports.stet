@@ -9,6 +9,7 @@ import ./ledger { Ledger }
 import ./pickups
 import ./pool { Account, Circle }
 import ./refusal { refuse }
+import ./register { Naming, name_in }
 import ./rent { Charge, Week }
 import ./shortfalls
 
@@ -53,9 +54,10 @@ pub fn debts(balances: Ledger, only: Text?) -> Text {
   for kind, equipment in balances.pools {
     for account, debt in equipment.debts {
       if not shows(only, [account.borrower, account.lender]) { continue }
+      (borrower, lender) = (balances.name(account.borrower), balances.name(account.lender))
       for loan in debt.loans {
         since = Date.from_day_number(loan.since)
-        rows.push([account.borrower, account.lender, kind, "{since}", "{loan.count}"])
+        rows.push([borrower, lender, kind, "{since}", "{loan.count}"])
       }
     }
   }
@@ -73,7 +75,8 @@ pub fn stock(balances: Ledger, only: Text?) -> Text {
     var rows = List<List<Text>>()
     for party, held in equipment.holdings() {
       if not shows(only, [party]) { continue }
-      rows.push([party, "{held.on_hand}", "{held.lent}", "{held.borrowed}", "{held.net()}"])
+      name = balances.name(party)
+      rows.push([name, "{held.on_hand}", "{held.lent}", "{held.borrowed}", "{held.net()}"])
     }
 
     in_use = equipment.stock.values().sum()
@@ -88,10 +91,11 @@ pub fn stock(balances: Ledger, only: Text?) -> Text {
 pub fn shortfall_list(balances: Ledger, only: Text?) -> Text {
   var rows = List<List<Text>>()
   for kind, equipment in balances.pools {
-    for account, shortfall in shortfalls.find(equipment) {
+    for account, shortfall in shortfalls.find(equipment, balances.naming) {
       if not shows(only, [account.borrower, account.lender]) { continue }
       since = Date.from_day_number(shortfall.oldest)
-      rows.push([account.borrower, account.lender, kind, "{since}", "{shortfall.count}"])
+      (borrower, lender) = (balances.name(account.borrower), balances.name(account.lender))
+      rows.push([borrower, lender, kind, "{since}", "{shortfall.count}"])
     }
   }
 
@@ -100,47 +104,50 @@ pub fn shortfall_list(balances: Ledger, only: Text?) -> Text {
   columns(["Borrower", "Lender", "Kind", "Since", ">Short"], rows)
 }
 
-fn describe_circle(kind: Str, circle: Circle) -> Text {
-  "{circle.count} {kind}: {circle.parties.join(" owes ")} owes {circle.parties[0]}"
+fn describe_circle(kind: Str, circle: Circle, naming: Naming) -> Text {
+  names = circle.parties.map(party => name_in(naming, party))
+  "{circle.count} {kind}: {names.join(" owes ")} owes {names[0]}"
 }
 
 pub fn open_circles(balances: Ledger, agreed: Set<Text>, only: Text?) -> Text {
   var text = ""
   for kind in balances.pools.keys().sorted() {
-    found = prospects(balances.pools[kind], agreed, first: only)
+    found = prospects(balances.pools[kind], agreed, balances.naming, first: only)
     for circle in found.ready + found.waiting {
       if not shows(only, circle.parties) { continue }
-      holdouts = circle.parties.filter(party => not agreed.has(party))
+      holdouts =
+        circle.parties.filter(party => not agreed.has(party)).map(party => balances.name(party))
       status = if holdouts.is_empty() { "ready" } else { "waiting for {holdouts.join(", ")}" }
-      text.add("{describe_circle(kind, circle)} ({status})\n")
+      text.add("{describe_circle(kind, circle, balances.naming)} ({status})\n")
     }
   }
 
   if text.is_empty() { "There are no circles.\n" } else { text }
 }
 
-pub fn cancellations(made: [Cancellation]) -> Text {
+pub fn cancellations(made: [Cancellation], naming: Naming) -> Text {
   if made.is_empty() {
     return "There are no circles among the parties who have agreed.\n"
   }
 
   var text = ""
   for canceled in made {
-    text.add(
-      "Canceled circle {canceled.number}, {describe_circle(canceled.kind, canceled.circle)}\n"
-    )
+    details = describe_circle(canceled.kind, canceled.circle, naming)
+    text.add("Canceled circle {canceled.number}, {details}\n")
   }
 
   text
 }
 
 // What was recorded for a day, in the order that it's applied.
-pub fn day_journal(entries: [Entry], date: Date) -> Text {
+pub fn day_journal(book: Book, date: Date) -> Text {
+  naming = book.register.naming()
+  entries = book.entries.filter(each => each.date() == date)
   var text = ""
-  for entry in entries.filter(each => each.date() == date).sorted_by(each => each.is_buyout()) {
+  for entry in entries.sorted_by(each => each.is_buyout()) {
     details = match entry {
-      :slip(slip) => describe_slip(slip)
-      :cancellation(canceled) => describe_circle(canceled.kind, canceled.circle)
+      :slip(slip) => describe_slip(slip, naming)
+      :cancellation(canceled) => describe_circle(canceled.kind, canceled.circle, naming)
     }
 
     text.add("{entry.id()}, {details}\n")
@@ -149,13 +156,14 @@ pub fn day_journal(entries: [Entry], date: Date) -> Text {
   if text.is_empty() { "Nothing is recorded for {date}.\n" } else { text }
 }
 
-fn describe_slip(slip: Slip) -> Text {
+fn describe_slip(slip: Slip, naming: Naming) -> Text {
   items = slip.lines.map(describe_line).join(", ")
   match slip.movement {
-    :handover(from, to) => "{items}: from {from} to {to}"
-    :purchase(buyer) => "{items}: purchased by {buyer}"
-    :loss(loser) => "{items}: lost by {loser}"
-    :buyout(borrower, lender) => "{items}: bought out by {borrower} from {lender}"
+    :handover(from, to) => "{items}: from {name_in(naming, from)} to {name_in(naming, to)}"
+    :purchase(buyer) => "{items}: purchased by {name_in(naming, buyer)}"
+    :loss(loser) => "{items}: lost by {name_in(naming, loser)}"
+    :buyout(borrower, lender) =>
+      "{items}: bought out by {name_in(naming, borrower)} from {name_in(naming, lender)}"
   }
 }
 
@@ -166,15 +174,17 @@ fn describe_line(line: Line) -> Text {
 
 // One list for each lender.
 pub fn pickup_lists(book: Book, date: Date, only: Text?) -> Text {
-  balances = Ledger.on(book.entries, date)
+  balances = book.balances(date)
   var by_lender = Map<Text, List<List<Text>>>()
   for _, kind in book.register.kinds {
     equipment = balances.pools.get(kind.name) else continue
-    for account, pickup in pickups.plan(equipment, date.day_number(), kind.free_days) {
+    planned = pickups.plan(equipment, date.day_number(), kind.free_days, balances.naming)
+    for account, pickup in planned {
       if not shows(only, [account.lender]) { continue }
       since = Date.from_day_number(pickup.oldest)
-      edit rows = by_lender.get_or_insert(account.lender, [])
-      rows.push([account.borrower, kind.name, "{since}", "{pickup.due}", "{pickup.collect}"])
+      (borrower, lender) = (balances.name(account.borrower), balances.name(account.lender))
+      edit rows = by_lender.get_or_insert(lender, [])
+      rows.push([borrower, kind.name, "{since}", "{pickup.due}", "{pickup.collect}"])
     }
   }
 

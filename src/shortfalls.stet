@@ -2,14 +2,15 @@
 import time { DayNumber }
 import ./pickups
 import ./pool { Account, Pool }
+import ./register { Naming }
 
 pub data Shortfall { oldest: DayNumber, count: Int = 0 }
 
 // Spreads each net holding that's below zero over that party's loans.
-pub fn find(equipment: Pool) -> Map<Account, Shortfall> {
+pub fn find(equipment: Pool, naming: Naming = Map()) -> Map<Account, Shortfall> {
   holdings = equipment.holdings()
   var found = Map<Account, Shortfall>()
-  for borrower, demands in pickups.demands_by_borrower(equipment, _ => true) {
+  for borrower, demands in pickups.demands_by_borrower(equipment, naming, _ => true) {
     net = holdings[borrower].net()
     if net >= 0 { continue }
     for at, share in pickups.share_out(-net, demands) {
