@@ -7,11 +7,14 @@ import ./history { entries_through, in_order }
 import ./journal { Cancellation, Entry, EntryId, Slip, are_look_alikes, significant_digits }
 import ./ledger { Ledger }
 import ./refusal { refuse }
-import ./register { Kind, Name, Register, Role, Spellings, is_same_name }
+import ./register { Kind, Name, Naming, Register, Role, Spellings, is_same_name }
 import ./rent { Charge, Week }
 
-// The weeks up to `through` are final. `kinds` keeps the terms that they were charged at.
-pub data Closing { through: Date, kinds: List<Kind> }
+// The weeks up to `through` are final. `kinds` keeps the terms that they were charged at, and
+// `naming` the names that they were made out to.
+pub data Closing { through: Date, kinds: List<Kind>, naming: Naming = Map() }
+
+pub Closing is Json { omits_defaults = true }
 
 pub type Book {
   pub readonly register: Register,
@@ -287,7 +290,11 @@ pub fn Book.close(edit self, week: Week, today: Date) {
 
   if today <= week.sunday { refuse("the week that ends on {week.sunday} isn't over yet") }
   if @is_closed(week.sunday) { return }
-  @closings.push(Closing { through: week.sunday, kinds: @register.sorted_kinds() })
+  @closings.push(Closing {
+    through: week.sunday,
+    kinds: @register.sorted_kinds(),
+    naming: @register.naming(),
+  })
 }
 
 // The kinds of equipment, with the terms that apply in this week.
@@ -308,6 +315,13 @@ pub fn Book.kinds_in(self, week: Week) -> List<Kind> {
   closing = @closings.first_where(closed => week.sunday <= closed.through)
     else return @register.sorted_kinds()
   closing.kinds
+}
+
+// What this week's statements call the parties. No later rename shows on a final one.
+pub fn Book.naming_in(self, week: Week) -> Naming {
+  closing =
+    @closings.first_where(closed => week.sunday <= closed.through) else return @register.naming()
+  closing.naming
 }
 
 // The last day that a week's statements cover. A draft stops at today.

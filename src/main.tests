@@ -1251,6 +1251,54 @@ test "a circle is found by the present names, and keeps its order once canceled"
   })
 }
 
+test "a draft statement has the present names" with scenarios {
+  with_rename(() => {
+    expect printed("statement --party Snel", today: "2025-03-09") == """
+      Rent for De Vlugt, 2025-03-03 to 2025-03-09 (draft, through 2025-03-09)
+      Rent        Kind     Mon  Tue  Wed  Thu  Fri  Sat  Sun  Rate    EUR
+      to Roos     trolley    -    -    -    7    6    8    8  0.75  21.75
+      from Bloem  trolley    -    -    -    3    3    3    3  0.75   9.00
+      Buyout   Kind     Date        Slip  Count  Price    EUR
+      to Roos  trolley  2025-03-07  B1        1  80.00  80.00
+      To pay: EUR 101.75. To receive: EUR 9.00. On balance, De Vlugt pays EUR 92.75.
+      """
+  })
+}
+
+test "a final statement keeps the names that it was closed with" with scenarios {
+  with_rename(() => {
+    draft = printed("statement 2025-03-09")
+    _ = printed("close 2025-03-09")
+    sent = printed("statement 2025-03-09")
+    expect sent == draft.replace("draft, through 2025-03-09", "final")
+
+    _ = printed("rename Snel Zwaan")
+    _ = printed("rename Roos Anker")
+    _ = printed("close 2025-03-16")
+    _ = printed("rename Roos Lelie")
+    expect printed("statement 2025-03-09") == sent
+    expect printed("statement 2025-03-09 --party Zwaan").starts_with("Rent for De Vlugt, ")
+    expect printed("statement 2025-03-16").starts_with("Rent for Anker, ")
+    expect printed("statement 2025-03-23 --party Roos").starts_with("Rent for Lelie, ")
+    expect printed("journal 2025-03-07").ends_with("bought out by Zwaan from Lelie")
+  })
+}
+
+test "a week that an earlier version closed keeps its names too" with scenarios {
+  closing = `[{"through":"2025-03-09","kinds":[{"name":"trolley","free_days":3,"daily_rent":1}]}]}`
+  scenarios.run(main, autostart: false, () => {
+    write_file("trolleys.json", book_before_renames.replace("[]}", closing))
+    sent = printed("statement 2025-03-09")
+    expect sent.contains("Rent for Snel, 2025-03-03 to 2025-03-09 (final)")
+    _ = printed("rename Snel Anker")
+    expect printed("statement 2025-03-09") == sent
+  })
+}
+
+test "a rename takes turns with closing a week" with scenarios {
+  with_rename(() => scenarios.check_concurrent("rename Roos Tulp", "close 2025-03-09"))
+}
+
 test "a clerk's work matches the slow model" (steps: Steps, free_days: FewDays) with scenarios {
   set_time_limit(120s)
   scenarios.run(main, autostart: false, () => compare_with_model(steps, free_days))

@@ -200,7 +200,7 @@ pub fn pickup_lists(book: Book, date: Date, only: Text?) -> Text {
 // One statement for each party who has rent or a buyout.
 pub fn statements(book: Book, week: Week, today: Date, only: Text?) -> Text {
   // Each page is laid out from the book's charges for that week and that party.
-  claim before statement(party, listed, _) {
+  claim before statement(party, listed, _, _) {
     last Book.charges(source, asked, as_of) returned charges
       and identical(source, book)
       and asked == week
@@ -209,7 +209,7 @@ pub fn statements(book: Book, week: Week, today: Date, only: Text?) -> Text {
       and listed.received == charges.filter(charge => charge.account.lender == party)
   }
 
-  claim before statement(party, _, listed) {
+  claim before statement(party, _, listed, _) {
     last Book.buyouts_in(source, asked, as_of) returned charges
       and identical(source, book)
       and asked == week
@@ -227,10 +227,11 @@ pub fn statements(book: Book, week: Week, today: Date, only: Text?) -> Text {
   sales = gather(book.buyouts_in(week, today), buyout => buyout.account, only)
   parties = Set.of(rents.keys() + sales.keys())
   if parties.is_empty() { return "No rent for {period}.\n" }
+  naming = book.naming_in(week)
   var pages = List<Text>()
-  for party in parties.keys().sorted() {
-    page = statement(party, rents.get(party) else Sides {}, sales.get(party) else Sides {})
-    pages.push("Rent for {party}, {period}\n" + page)
+  for party in parties.keys().sorted_by(each => name_in(naming, each)) {
+    page = statement(party, rents.get(party) else Sides {}, sales.get(party) else Sides {}, naming)
+    pages.push("Rent for {name_in(naming, party)}, {period}\n" + page)
   }
 
   pages.join("\n")
@@ -284,11 +285,11 @@ const rent_headings: [Str] = [
 
 const buyout_headings: [Str] = ["Buyout", "Kind", "Date", "Slip", ">Count", ">Price", ">EUR"]
 
-fn statement(party: Text, rents: Sides<Charge>, sales: Sides<Buyout>) -> Text {
-  rent_rows = rents.paid.map(charge => charge_row("to {charge.account.lender}", charge)).sorted()
-    + rents.received.map(charge => charge_row("from {charge.account.borrower}", charge)).sorted()
-  buyout_rows = sales.paid.map(buyout => buyout_row("to {buyout.account.lender}", buyout)).sorted()
-    + sales.received.map(buyout => buyout_row("from {buyout.account.borrower}", buyout)).sorted()
+fn statement(party: Text, rents: Sides<Charge>, sales: Sides<Buyout>, naming: Naming) -> Text {
+  rent_rows = rents.paid.map(each => charge_row(to_lender(each.account, naming), each)).sorted()
+    + rents.received.map(each => charge_row(from_borrower(each.account, naming), each)).sorted()
+  buyout_rows = sales.paid.map(each => buyout_row(to_lender(each.account, naming), each)).sorted()
+    + sales.received.map(each => buyout_row(from_borrower(each.account, naming), each)).sorted()
   pays = buyouts.total(sales.paid, rent.total(rents.paid))
   receives = buyouts.total(sales.received, rent.total(rents.received))
   balance = if pays >= receives {
@@ -300,7 +301,14 @@ fn statement(party: Text, rents: Sides<Charge>, sales: Sides<Buyout>) -> Text {
   var tables = ""
   if not rent_rows.is_empty() { tables.add(columns(rent_headings, rent_rows)) }
   if not buyout_rows.is_empty() { tables.add(columns(buyout_headings, buyout_rows)) }
-  tables + "To pay: EUR {pays}. To receive: EUR {receives}. On balance, {party} {balance}.\n"
+  name = name_in(naming, party)
+  tables + "To pay: EUR {pays}. To receive: EUR {receives}. On balance, {name} {balance}.\n"
+}
+
+fn to_lender(account: Account, naming: Naming) -> Text { "to {name_in(naming, account.lender)}" }
+
+fn from_borrower(account: Account, naming: Naming) -> Text {
+  "from {name_in(naming, account.borrower)}"
 }
 
 fn charge_row(label: Text, charge: Charge) -> List<Text> {
