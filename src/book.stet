@@ -347,7 +347,7 @@ pub fn Book.charges(self, week: Week, today: Date) -> List<Charge> {
     result.all_distinct(charge => (charge.account, charge.kind.name))
   }
 
-  rent.charges(@entries, @kinds_in(week), week, @charged_through(week, today))
+  rent.charges(@entries, @kinds_in(week), week, @charged_through(week, today), @register.naming())
 }
 
 pub fn Book.buyouts_in(self, week: Week, today: Date) -> List<Buyout> {

@@ -94,7 +94,7 @@ pub fn Ledger.on(entries: [Entry], date: Date, naming: Naming = Map()) -> Ledger
 }
 
 // Refuses a journal that can't have happened.
-pub fn verify(entries: [Entry]) {
+pub fn verify(entries: [Entry], naming: Naming = Map()) {
   claim if succeeds {
     every entry in entries { history.is_covered(entries, entry.day()) }
   }
@@ -108,9 +108,9 @@ pub fn verify(entries: [Entry]) {
   }
 
   proof history.quiet_days_add_nothing(entries, last.day(), last_day)
-  _ = Ledger.on(entries, last.date()) catch Refusal(first) {
+  _ = Ledger.on(entries, last.date(), naming) catch Refusal(first) {
     // Voiding a loan that was lost and bought out goes wrong at the loss, before the buyout.
-    if oversized_buyout(entries) is some(also) and also != first {
+    if oversized_buyout(entries, naming) is some(also) and also != first {
       refuse("{first.reason}, and {also.reason}")
     }
 
@@ -119,10 +119,10 @@ pub fn verify(entries: [Entry]) {
 }
 
 // The refusal of the first buyout that doesn't fit, whatever else is wrong with the journal.
-fn oversized_buyout(entries: [Entry]) -> Refusal? {
+fn oversized_buyout(entries: [Entry], naming: Naming) -> Refusal? {
   if not entries.any(entry => entry.is_buyout()) { return none }
   positions = positions_by_day(entries, first_day - 1, last_day)
-  var ledger = Ledger()
+  var ledger = Ledger(naming)
   for day in positions.keys().sorted() {
     for at in in_turn(entries, positions[day]) {
       match entries[at] {
@@ -318,9 +318,10 @@ fn Ledger.apply_line(edit self, slip: Slip, line: Line) {
     :buyout(borrower, lender) => {
       account = Account { borrower, lender }
       if not equipment.buy_out(account, line.count) {
+        owed = equipment.owed(account)
         refuse(
           "slip {slip.number}, of {slip.date}, would buy out {line.count} {line.kind} "
-            + "when {borrower} owes {lender} {equipment.owed(account)}"
+            + "when {@name(borrower)} owes {@name(lender)} {owed}"
         )
       }
     }
@@ -363,7 +364,7 @@ fn Ledger.check_stock(self, date: Date) {
   for kind, equipment in @pools {
     for party, count in equipment.stock {
       if count < 0 {
-        refuse("{party} would end {date} with {count} {kind} on hand")
+        refuse("{@name(party)} would end {date} with {count} {kind} on hand")
       }
     }
   }

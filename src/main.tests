@@ -1299,6 +1299,36 @@ test "a rename takes turns with closing a week" with scenarios {
   with_rename(() => scenarios.check_concurrent("rename Roos Tulp", "close 2025-03-09"))
 }
 
+test "a refusal gives the present names" with scenarios {
+  with_rename(() => {
+    _ = printed("rename Roos Lelie")
+    too_large = "slip B1, of 2025-03-07, would buy out 1 trolley when De Vlugt owes Lelie 0"
+    expect_refusal(
+      "void 2 6",
+      "De Vlugt would end 2025-03-03 with -3 trolley on hand, and {too_large}",
+    )
+
+    write_priced_slips("""
+      8;2025-03-07;handover;Snel;De Vlugt;trolley;1;
+      9;2025-03-07;buyout;Roos;Lelie;trolley;1;85
+      """)
+    expect_refusal(
+      "load slips.csv",
+      """
+        line 2: De Vlugt can't hand over to themselves
+        trolleys: line 3: Lelie can't buy out from themselves
+        trolleys: nothing was loaded
+        """,
+    )
+
+    saved = read_file("trolleys.json") else panic("there's a book")
+    write_file("trolleys.json", saved.replace(`"count":20`, `"count":10`))
+    for command in ["stock", "pickups", "statement", "cancel"] {
+      expect_refusal(command, "Lelie would end 2025-03-03 with -1 trolley on hand")
+    }
+  })
+}
+
 test "a clerk's work matches the slow model" (steps: Steps, free_days: FewDays) with scenarios {
   set_time_limit(120s)
   scenarios.run(main, autostart: false, () => compare_with_model(steps, free_days))

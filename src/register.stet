@@ -104,10 +104,8 @@ pub fn Register.set_party(edit self, name: Name, role: Role) {
 
 // Returns the name that the party had until now.
 pub fn Register.rename_party(edit self, typed: Str, new_name: Name) -> Name {
-  key = @party_key(typed)
-  if not @parties.has(key) { refuse(no_party(typed)) }
-
-  new_key = @party_key(new_name)
+  was = @present_name(typed)
+  (key, new_key) = (@party_key(typed), @party_key(new_name))
   if new_key != key {
     if @parties.get(new_key) is some(other) {
       refuse("\"{new_name}\" already stands for another party, {other.present_name()}")
@@ -117,7 +115,6 @@ pub fn Register.rename_party(edit self, typed: Str, new_name: Name) -> Name {
   }
 
   edit party = @parties[key]
-  was = party.present_name()
   party.new_name = if new_name == party.name { none } else { new_name }
   was
 }
@@ -141,6 +138,10 @@ pub fn Register.party_name(self, typed: Str) -> Text {
   claim if succeeds and @is_keyed_by_name() { @has_party(result) and is_same_name(result, typed) }
 
   @parties.get(@party_key(typed))?.name else refuse(no_party(typed))
+}
+
+pub fn Register.present_name(self, typed: Str) -> Name {
+  @parties.get(@party_key(typed))?.present_name() else refuse(no_party(typed))
 }
 
 pub fn Register.kind_name(self, typed: Str) -> Text {

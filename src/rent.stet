@@ -6,7 +6,7 @@ import ./journal { Entry }
 import ./ledger { Ledger }
 import ./pool { Account, Pool }
 import ./refusal { refuse }
-import ./register { Euro, FreeDays, Kind, Rate }
+import ./register { Euro, FreeDays, Kind, Naming, Rate }
 import ./loans
 
 pub type Week { pub readonly monday: Date, pub readonly sunday: Date }
@@ -94,7 +94,13 @@ pub spec fn Charge.is_due(
 }
 
 // The charges for the days of `week` up to `through`.
-pub fn charges(entries: [Entry], kinds: [Kind], week: Week, through: Date) -> List<Charge> {
+pub fn charges(
+  entries: [Entry],
+  kinds: [Kind],
+  week: Week,
+  through: Date,
+  naming: Naming = Map(),
+) -> List<Charge> {
   proved require kinds.all_distinct(kind => kind.name)
 
   // **Exact.** All that's due is charged, and nothing else.
@@ -126,7 +132,7 @@ pub fn charges(entries: [Entry], kinds: [Kind], week: Week, through: Date) -> Li
     )
   }
 
-  price_all(kinds, tally_days(entries, kinds, week.monday, min(through, week.sunday)))
+  price_all(kinds, tally_days(entries, kinds, week.monday, min(through, week.sunday), naming))
 }
 
 // Each account that has something to pay for one kind of equipment.
@@ -140,7 +146,13 @@ spec fn is_tally(tally: Tally, entries: [Entry], kind: Kind, monday: Int, last: 
 }
 
 // Returns a tally for each kind.
-fn tally_days(entries: [Entry], kinds: [Kind], monday: Date, last: Date) -> List<Tally> {
+fn tally_days(
+  entries: [Entry],
+  kinds: [Kind],
+  monday: Date,
+  last: Date,
+  naming: Naming,
+) -> List<Tally> {
   proved require last.day_number() < monday.day_number() + 7
 
   claim if succeeds {
@@ -149,7 +161,7 @@ fn tally_days(entries: [Entry], kinds: [Kind], monday: Date, last: Date) -> List
     }
   }
 
-  var balances = Ledger(), tallies = List.filled(kinds.size, Map<Account, DailyCounts>())
+  var balances = Ledger(naming), tallies = List.filled(kinds.size, Map<Account, DailyCounts>())
   for weekday, date in monday.through(last) {
     invariant balances.shows(in_order(entries, balances.played_through))
     invariant balances.played_through < monday.day_number() + weekday

@@ -154,14 +154,20 @@ fn Row.movement(self, known: Register) -> Movement {
   match (@slip_type, @from, @to) {
     (:handover, some(from), some(to)) => {
       (giver, taker) = (known.party_name(from), known.party_name(to))
-      if giver == taker { refuse("{giver} can't hand over to themselves") }
+      if giver == taker {
+        refuse("{known.present_name(giver)} can't hand over to themselves")
+      }
+
       :handover(giver, taker)
     }
     (:purchase, none, some(buyer)) => :purchase(known.party_name(buyer))
     (:loss, some(loser), none) => :loss(known.party_name(loser))
     (:buyout, some(from), some(to)) => {
       (borrower, lender) = (known.party_name(from), known.party_name(to))
-      if borrower == lender { refuse("{borrower} can't buy out from themselves") }
+      if borrower == lender {
+        refuse("{known.present_name(borrower)} can't buy out from themselves")
+      }
+
       :buyout(borrower, lender)
     }
     (:handover | :buyout, _, _) => refuse("a {@slip_type.name} needs both `from` and `to`")

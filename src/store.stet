@@ -52,7 +52,7 @@ fn encode_changed(take book: Book) -> List<u8> {
     history.buyouts_fit(history.in_order((old book).entries, history.last_day))
   }
 
-  ledger.verify(book.entries)
+  ledger.verify(book.entries, book.register.naming())
   encode(book)
 }
 
