@@ -31,6 +31,9 @@ pub type Book {
   // **Registered once.** No party or kind is listed twice, now or in a closed week's terms.
   claim @register.is_keyed_by_name()
   claim every closing in @closings { closing.kinds.all_distinct(kind => kind.name) }
+  // **One party.** Everyone goes by a name that's theirs alone, now and on final statements.
+  claim @register.has_clear_names()
+  claim every closing in @closings { are_own_names(closing.naming, @register) }
   // **Known.** Slips and agreements spell each name as the register does, and a closed week has
   // terms for every kind that was in use.
   claim every entry in @entries { is_registered(entry, @register) }
@@ -101,6 +104,10 @@ pub spec fn have_terms(entries: [Entry], through: Date, kinds: [Kind]) -> Bool {
   }
 }
 
+spec fn are_own_names(naming: Naming, known: Register) -> Bool {
+  every party, name in naming { known.stands_for(name, party) }
+}
+
 spec fn is_agreed(entry: Entry, agreed: Set<Text>) -> Bool {
   :cancellation(canceled) = entry else return true
   every party in canceled.circle.parties { agreed.has(party) }
@@ -130,10 +137,12 @@ pub fn Book.of(take saved: Saved) -> Book {
 
   Saved { register, entries, agreed, last_circle_number, closings } = take saved
   register.check_keys()
+  register.check_names()
   check_entries(entries, register, last_circle_number)
   check_agreed(agreed, register)
   check_closings(closings)
   check_terms(closings, entries)
+  check_namings(closings, register)
   Book { register, entries, agreed, last_circle_number, closings }
 }
 
@@ -220,6 +229,12 @@ fn check_terms(closings: [Closing], entries: [Entry]) {
         refuse("the closing of {closing.through} has no terms for {name}")
       }
     }
+  }
+}
+
+fn check_namings(closings: [Closing], known: Register) {
+  for closing in closings {
+    for party, name in closing.naming { known.check_name(name, party) }
   }
 }
 

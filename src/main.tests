@@ -1329,6 +1329,31 @@ test "a refusal gives the present names" with scenarios {
   })
 }
 
+test "a book that was edited to give a name to two parties, or to none, is refused" with scenarios {
+  with_rename(() => {
+    _ = printed("close 2025-03-09")
+    later = `"de vlugt":"snel"`
+    expect_damage(later, later + `,"roos":"snel"`, `"roos" is registered twice`)
+    expect_damage(
+      later,
+      `"de vlugt":"tulp"`,
+      `"de vlugt" stands for "tulp", who isn't in the register`,
+    )
+    for (find, replacement, name) in [
+      (later, `"de vlugt":"roos"`, "De Vlugt"),
+      (`"new_name":"De Vlugt"`, `"new_name":"Roos"`, "Roos"),
+      (`"new_name":"De Vlugt"`, `"new_name":"Tulp"`, "Tulp"),
+      (`"Snel":"De Vlugt"`, `"Snel":"Bloem"`, "Bloem"),
+    ] {
+      expect_damage(find, replacement, "Snel goes by {name}, which isn't registered as their name")
+    }
+
+    saved = read_file("trolleys.json") else panic("there's a book")
+    write_file("trolleys.json", saved.replace(later, `"de vlugt":"roos",` + later))
+    expect run_command("register").exit_code == 2
+  })
+}
+
 test "a clerk's work matches the slow model" (steps: Steps, free_days: FewDays) with scenarios {
   set_time_limit(120s)
   scenarios.run(main, autostart: false, () => compare_with_model(steps, free_days))

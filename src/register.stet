@@ -56,6 +56,40 @@ fn check_key(key: Text, name: Str) {
   if key != unicode.name_key(name) { refuse("{name} is registered under \"{key}\"") }
 }
 
+// Whether this name is, or once was, that of the party who's registered as `party`.
+pub spec fn Register.stands_for(self, name: Str, party: Text) -> Bool {
+  @has_party(party)
+    and (is_same_name(party, name)
+      or @later_names.get(unicode.name_key(name)) == unicode.name_key(party))
+}
+
+// Whether each later name belongs to just one party, and everyone goes by a name of their own.
+pub spec fn Register.has_clear_names(self) -> Bool {
+  (every later, key in @later_names { not @parties.has(later) and @parties.has(key) })
+    and every _, party in @parties { @stands_for(party.present_name(), party.name) }
+}
+
+pub fn Register.check_names(self) {
+  proved require @is_keyed_by_name()
+
+  claim succeeds == @has_clear_names()
+
+  for later, key in @later_names {
+    if @parties.has(later) { refuse("\"{later}\" is registered twice") }
+    if not @parties.has(key) {
+      refuse("\"{later}\" stands for \"{key}\", who isn't in the register")
+    }
+  }
+
+  for _, party in @parties { @check_name(party.present_name(), party.name) }
+}
+
+pub fn Register.check_name(self, name: Str, party: Text) {
+  if @parties.get(@party_key(name))?.name != party {
+    refuse("{party} goes by {name}, which isn't registered as their name")
+  }
+}
+
 // Whether a party is registered with just this spelling.
 pub spec fn Register.has_party(self, name: Text) -> Bool {
   any _, party in @parties { party.name == name }
