@@ -31,6 +31,36 @@ pub data Model {
   records: List<Record> = [],  // in the order that they were made
   agreed: Set<Text> = Set(),
   final_terms: Map<Int, Map<Text, Terms>> = Map(),  // for each closed week, by its Monday
+  final_records: Map<Int, List<Record>> = Map(),  // as they read when that week was closed
+  called: Map<Text, Text> = Map(),  // the present name, for every name so far in lower case
+}
+
+pub fn Model.find(self, name: Str) -> Text? { @called.get(name.lower_ascii()) }
+
+pub fn Slip.with_names(self, name_for: fn(Text) -> Text) -> Slip {
+  Slip { ..self, from: @from.map(name_for), to: @to.map(name_for) }
+}
+
+// Writes the new name over the old one everywhere. Returns false if that's refused.
+pub fn Model.rename(edit self, typed: Str, new_name: Text) -> Bool {
+  was = @find(typed) else return false
+  if @find(new_name) is some(holder) and holder != was { return false }
+
+  @called[new_name.lower_ascii()] = was
+  for _, edit name in @called { name = swapped(name, was, new_name) }
+  @agreed = Set.of(@agreed.keys().map(name => swapped(name, was, new_name)))
+  for edit record in @records {
+    match edit record.deed {
+      :slip(slip) => slip = slip.with_names(name => swapped(name, was, new_name))
+      :circle(circle) => circle.parties = circle.parties.map(name => swapped(name, was, new_name))
+    }
+  }
+
+  true
+}
+
+fn swapped(name: Text, was: Text, now: Text) -> Text {
+  if name == was { now } else { name }
 }
 
 pub fn monday_of(day: Int) -> Int { day - (day - first_monday) % 7 }
@@ -39,7 +69,9 @@ pub fn Model.is_closed(self, day: Int) -> Bool { @final_terms.has(monday_of(day)
 
 pub fn Model.close(edit self, day: Int) {
   for monday in first_monday..=day by 7 {
-    if not @final_terms.has(monday) { @final_terms[monday] = @terms }
+    if @final_terms.has(monday) { continue }
+    @final_terms[monday] = @terms
+    @final_records[monday] = @records
   }
 }
 
@@ -278,14 +310,15 @@ pub fn Model.statements(self, monday: Int, today: Int) -> List<Text> {
   status = if @is_closed(monday) { "final" } else { "draft, through {date(through)}" }
   period = "{date(monday)} to {date(monday + 6)} ({status})"
   terms = @final_terms.get(monday) else @terms
+  source = Model { terms, records: @final_records.get(monday) else @records }
   var fees = List<Fee>(), lines = List<Text>()
   for day in monday..=through {
-    for note in @on(day).notes {
+    for note in source.on(day).notes {
       if note.is_overdue(day, terms) { fees.push(Fee { note, day, cents: terms[note.kind].cents }) }
     }
   }
 
-  sales = @on(through).sales.filter(sale => sale.day >= monday)
+  sales = source.on(through).sales.filter(sale => sale.day >= monday)
   parties = fees.flat_map(fee => [fee.note.borrower, fee.note.lender])
     + sales.flat_map(sale => [sale.borrower, sale.lender])
   for party in each_once(parties) {

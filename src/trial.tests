@@ -2,9 +2,13 @@
 // inside a scene.
 import random
 import server/scenarios { CommandResult, read_file, run_command, write_file }
-import ./model { Circle, Model, Prefix, Record, Slip, Terms, date, euros, first_monday, monday_of }
+import ./model {
+  Circle, Deed, Model, Prefix, Record, Slip, Terms, date, euros, first_monday, monday_of,
+}
 
 pub type Who = a | b | c | d
+pub type Letter = a | b | c | d | e | f | g
+pub data Spelling { letter: Letter, is_capital: Bool }
 pub type What = bucket | trolley
 pub type Few = Int where 1 <= it <= 4
 pub type FewDays = Int where 0 <= it <= 3
@@ -23,6 +27,7 @@ pub type Step =
   | send_round(Who, Who, Who, Cargo)                      // This makes circles far likelier.
   | buy_out(item: u8, Few, cents: u8, days_ago: FewDays)  // This picks something that's owed.
   | change_mind(Who)
+  | rename(Spelling, Spelling)
   | cancel
   | uncancel(u8)
   | set_terms(What, free_days: FewDays, cents: u8)
@@ -80,6 +85,14 @@ fn Trial.expect_refusal(self, command: Str) {
   expect read_file("trolleys.json") == before
 }
 
+fn Trial.present_name(self, typed: Str) -> Text {
+  @model.find(typed) else panic("every name goes on finding its party")
+}
+
+fn Trial.as_recorded(self, typed: Slip) -> Deed {
+  :slip(typed.with_names(name => @present_name(name)))
+}
+
 fn slip_of(movement: Movement, cargo: Cargo) -> Slip {
   lines: List<(Text, Int)> = match cargo {
     :only(what, count) => [(what.name, count)]
@@ -115,7 +128,7 @@ fn write_slip(number: Str, day: Int, slip: Slip) {
 fn Trial.load(edit self, slip: Slip, day: Int) {
   @last_slip += 1
   prefix = Prefix.all[@last_slip % Prefix.all.size]
-  record = Record { number: @last_slip, day, deed: :slip(slip), prefix }
+  record = Record { number: @last_slip, day, deed: @as_recorded(slip), prefix }
   write_slip(record.written_number(), day, slip)
   if slip.from == slip.to { return @expect_refusal("load slips.csv") }
   @attempt("load slips.csv", @model.records + [record], [day])
@@ -143,7 +156,7 @@ fn Trial.reuse_number(edit self, choice: u8, prefix: Prefix, may_replace: Bool) 
 
   if is_taken { return }
   slip = slip_of(:purchase(:a), :only(:trolley, 1))
-  record = Record { number, day: @today, deed: :slip(slip), prefix }
+  record = Record { number, day: @today, deed: @as_recorded(slip), prefix }
   write_slip(record.written_number(), @today, slip)
   command = if may_replace { "load --replace slips.csv" } else { "load slips.csv" }
   @attempt(command, @model.records + [record], [@today])
@@ -151,7 +164,7 @@ fn Trial.reuse_number(edit self, choice: u8, prefix: Prefix, may_replace: Bool) 
 
 fn Trial.replace(edit self, at: Int, slip: Slip, day: Int) {
   was = @model.records[at]
-  record = Record { ..was, day, deed: :slip(slip) }
+  record = Record { ..was, day, deed: @as_recorded(slip) }
   if record == was { return @load_again(record) }
   write_slip(record.written_number(), day, slip)
   @expect_refusal("load slips.csv")
@@ -201,13 +214,25 @@ fn Trial.close(edit self, day: Int) {
   }
 }
 
-fn Trial.change_mind(edit self, party: Text) {
+fn Trial.change_mind(edit self, typed: Text) {
+  party = @present_name(typed)
   if @model.agreed.add(party) {
-    _ = @lines("agree {party}")
+    _ = @lines("agree {typed}")
   } else {
     _ = @model.agreed.swap_remove(party)
-    _ = @lines("withdraw {party}")
+    _ = @lines("withdraw {typed}")
   }
+}
+
+fn Spelling.written(self) -> Text {
+  if @is_capital { @letter.name.upper_ascii() } else { @letter.name }
+}
+
+fn Trial.rename(edit self, typed: Text, new_name: Text) {
+  command = "rename {typed} {new_name}"
+  was = @model.find(typed) else return @expect_refusal(command)
+  if not @model.rename(typed, new_name) { return @expect_refusal(command) }
+  expect @lines(command) == ["Renamed {was} to {new_name}."]
 }
 
 fn Trial.take_step(edit self, step: Step) {
@@ -230,6 +255,7 @@ fn Trial.take_step(edit self, step: Step) {
     }
     :buy_out(item, count, cents, days) => @buy_out(item, count, cents, @days_ago(days))
     :change_mind(who) => @change_mind(who.name)
+    :rename(typed, new_name) => @rename(typed.written(), new_name.written())
     :cancel => @cancel()
     :uncancel(choice) => @strike(@pick(choice, record => record.deed is :circle(_)) else return)
     :set_terms(what, free_days, cents) => @set_terms(what.name, Terms { free_days, cents })
@@ -258,6 +284,7 @@ pub fn compare_with_model(steps: [Step], free_days: FewDays) {
   trial.set_terms("trolley", Terms { free_days, cents: 75 })
   trial.set_terms("bucket", Terms { free_days: 2, cents: 2 })
   for who in Who.all {
+    trial.model.called[who.name] = who.name
     trial.load(slip_of(:purchase(who), :both(4, 4)), first_monday)
     trial.change_mind(who.name)
   }
@@ -271,7 +298,7 @@ pub fn compare_with_model(steps: [Step], free_days: FewDays) {
 // Generated lists are mostly short, or repeat one step. This is a month with every kind of step.
 pub fn busy_month(seed: u64) -> List<Step> {
   var rng = random.new(seed), steps = List<Step>()
-  for _ in 0..90 {
+  for _ in 0..100 {
     (first, second, third) = (Who.all[rng.below(4)], Who.all[rng.below(4)], Who.all[rng.below(4)])
     (what, few, days) = (What.all[rng.below(2)], 1 + rng.below(4), rng.below(4))
     choice = u8(rng.below(6))
@@ -283,7 +310,7 @@ pub fn busy_month(seed: u64) -> List<Step> {
       else => :handover(first, second)
     }
 
-    steps.push(match rng.below(24) {
+    steps.push(match rng.below(27) {
       0 | 1 => :load(movement, cargo)
       2 | 3 => :load_late(movement, cargo, 1 + days)
       4 => :load_again(choice)
@@ -297,9 +324,14 @@ pub fn busy_month(seed: u64) -> List<Step> {
       16 => :close(days)
       17 => :reuse_number(choice, Prefix.all[rng.below(Prefix.all.size)], rng.below(2) == 0)
       18..=20 => :buy_out(u8(rng.below(256)), few, u8(rng.below(200)), days)
+      21..=23 => :rename(any_spelling(edit rng), any_spelling(edit rng))
       else => :wait(few)
     })
   }
 
   steps
+}
+
+fn any_spelling(edit rng: random.Rng) -> Spelling {
+  Spelling { letter: Letter.all[rng.below(Letter.all.size)], is_capital: rng.below(2) == 0 }
 }
