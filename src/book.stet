@@ -7,7 +7,7 @@ import ./history { entries_through, in_order }
 import ./journal { Cancellation, Entry, EntryId, Slip, are_look_alikes, significant_digits }
 import ./ledger { Ledger }
 import ./refusal { refuse }
-import ./register { Kind, Name, Naming, Register, Role, Spellings, is_same_name }
+import ./register { Kind, Name, Naming, Register, Role, Spellings }
 import ./rent { Charge, Week }
 
 // The weeks up to `through` are final. `kinds` keeps the terms that they were charged at, and
@@ -34,6 +34,7 @@ pub type Book {
   // **One party.** Everyone goes by a name that's theirs alone, now and on final statements.
   claim @register.has_clear_names()
   claim every closing in @closings { are_own_names(closing.naming, @register) }
+  claim every method { @register.keeps_names_of(old @register) }
   // **Known.** Slips and agreements spell each name as the register does, and a closed week has
   // terms for every kind that was in use.
   claim every entry in @entries { is_registered(entry, @register) }
@@ -49,7 +50,7 @@ pub type Book {
   claim every method except [agree] {
     every party in @agreed { (old @agreed).has(party) }
   }
-  // **Final.** No change touches a closed week's entries or terms, or opens it again.
+  // **Final.** No change touches a closed week's entries, terms or names, or opens it again.
   claim every method { @keeps_closed_weeks_of(old self) }
 
 pub spec fn Book.adds_no_look_alike_to(self, was: Book) -> Bool {
@@ -76,6 +77,15 @@ pub spec fn Book.keeps_closed_weeks_of(self, was: Book) -> Bool {
     and if was.closings.last() is some(closing) {
       entries_through(@entries, closing.through) == entries_through(was.entries, closing.through)
     }
+}
+
+// Whether nothing has changed that any balance, charge or agreement is worked out from.
+pub spec fn Book.is_same_but_for_names(self, was: Book) -> Bool {
+  @register.is_same_but_for_names(was.register)
+    and identical(@entries, was.entries)
+    and identical(@agreed, was.agreed)
+    and identical(@closings, was.closings)
+    and @last_circle_number == was.last_circle_number
 }
 
 spec fn is_sound(entry: Entry, last_circle_number: Int) -> Bool {
@@ -206,6 +216,10 @@ fn check_agreed(agreed: Set<Text>, known: Register) {
 }
 
 fn check_closings(closings: [Closing]) {
+  claim if succeeds {
+    every closing in closings { closing.kinds.all_distinct(kind => kind.name) }
+  }
+
   for at, closing in closings {
     if closings[..at].any(earlier => earlier.through >= closing.through) {
       refuse("the closing of {closing.through} is out of order")
@@ -233,6 +247,12 @@ fn check_terms(closings: [Closing], entries: [Entry]) {
 }
 
 fn check_namings(closings: [Closing], known: Register) {
+  proved require known.is_keyed_by_name() and known.has_clear_names()
+
+  claim if succeeds {
+    every closing in closings { are_own_names(closing.naming, known) }
+  }
+
   for closing in closings {
     for party, name in closing.naming { known.check_name(name, party) }
   }
@@ -276,6 +296,9 @@ pub fn Book.set_kind(edit self, kind: Kind) { @register.set_kind(kind) }
 
 // Returns the name that the party had until now.
 pub fn Book.rename_party(edit self, typed: Str, new_name: Name) -> Name {
+  claim @is_same_but_for_names(old self)
+  claim if fails { identical(self, old self) }
+
   @register.rename_party(typed, new_name)
 }
 
@@ -300,8 +323,9 @@ pub fn Book.close(edit self, week: Week, today: Date) {
     date <= week.sunday or @is_closed(date) == (old self).is_closed(date)
   }
 
-  // Each week keeps the terms that its draft had.
+  // Each week keeps the terms and the names that its draft had.
   claim every each: Week { @kinds_in(each) == (old self).kinds_in(each) }
+  claim every each: Week { @naming_in(each) == (old self).naming_in(each) }
 
   if today <= week.sunday { refuse("the week that ends on {week.sunday} isn't over yet") }
   if @is_closed(week.sunday) { return }
@@ -334,6 +358,8 @@ pub fn Book.kinds_in(self, week: Week) -> List<Kind> {
 
 // What this week's statements call the parties. No later rename shows on a final one.
 pub fn Book.naming_in(self, week: Week) -> Naming {
+  claim @is_closed(week.sunday) or result == @register.naming()
+
   closing =
     @closings.first_where(closed => week.sunday <= closed.through) else return @register.naming()
   closing.naming
@@ -402,6 +428,12 @@ pub proof fn final_buyouts_never_change(was: Book, now: Book, week: Week, then: 
   claim every buyout: Buyout {
     now.buyouts_in(week, today).has(buyout) == was.buyouts_in(week, then).has(buyout)
   }
+}
+
+pub proof fn final_names_never_change(was: Book, now: Book, week: Week) {
+  require was.is_closed(week.sunday), now.keeps_closed_weeks_of(was)
+
+  claim now.naming_in(week) == was.naming_in(week)
 }
 
 // What holds for each change holds for any number of them.
@@ -574,8 +606,7 @@ pub fn Book.strike(edit self, ids: [EntryId]) {
 
 pub fn Book.agree(edit self, typed: Str) {
   claim every party: Text {
-    @agreed.has(party)
-      == ((old @agreed).has(party) or (@register.has_party(party) and is_same_name(party, typed)))
+    @agreed.has(party) == ((old @agreed).has(party) or @register.stands_for(typed, party))
   }
 
   _ = @agreed.add(@register.party_name(typed))
@@ -583,9 +614,9 @@ pub fn Book.agree(edit self, typed: Str) {
 
 // The circles that have been canceled already stay so.
 pub fn Book.withdraw(edit self, typed: Str) {
-  // They don't go on agreeing under another spelling, and nobody else is withdrawn.
+  // They don't go on agreeing under another name, and nobody else is withdrawn.
   claim every party: Text {
-    @agreed.has(party) == ((old @agreed).has(party) and not is_same_name(party, typed))
+    @agreed.has(party) == ((old @agreed).has(party) and not @register.stands_for(typed, party))
   }
 
   _ = @agreed.swap_remove(@register.party_name(typed))

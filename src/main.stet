@@ -20,6 +20,7 @@ claim before store.encode_changed(now) {
     and now.keeps_closed_weeks_of(was)
     and now.keeps_agreement_of(was)
     and now.adds_no_look_alike_to(was)
+    and now.register.keeps_names_of(was.register)
 }
 
 // **Never ahead.** Whatever `--today` says, nothing is recorded for a day that hasn't really come,
@@ -104,6 +105,12 @@ fn run(command: Command, path: Path, today: Date) -> Text {
   // Nobody comes to agree unless an `agree` command names them.
   claim before Book.agree(_, typed) {
     command is :agree(names) and any name in names { name == typed }
+  }
+
+  // **Only a name.** A rename changes nothing that anyone has, owes or pays, nor who has agreed.
+  claim before store.encode_changed(now) {
+    command is not :rename(_, _)
+      or (last store.decode returned was and now.is_same_but_for_names(was))
   }
 
   match command {

@@ -69,6 +69,30 @@ pub spec fn Register.has_clear_names(self) -> Bool {
     and every _, party in @parties { @stands_for(party.present_name(), party.name) }
 }
 
+// **One party.** A name never stands for two parties, in any case.
+pub proof fn no_name_is_shared(known: Register, name: Str, again: Str, one: Text, other: Text) {
+  require known.is_keyed_by_name(), known.has_clear_names(), is_same_name(name, again)
+
+  claim if known.stands_for(name, one) and known.stands_for(again, other) { one == other }
+}
+
+// Whether every name still stands for the party that it did.
+pub spec fn Register.keeps_names_of(self, was: Register) -> Bool {
+  every name: Text {
+    every party: Text {
+      if was.stands_for(name, party) { @stands_for(name, party) }
+    }
+  }
+}
+
+// Whether it has the same kinds, and the same parties in the same roles, whatever they go by.
+pub spec fn Register.is_same_but_for_names(self, was: Register) -> Bool {
+  identical(@kinds, was.kinds) and every key: Text {
+    @parties.get(key)?.name == was.parties.get(key)?.name
+      and @parties.get(key)?.role == was.parties.get(key)?.role
+  }
+}
+
 pub fn Register.check_names(self) {
   proved require @is_keyed_by_name()
 
@@ -105,6 +129,14 @@ pub type Naming = Map<Text, Name>
 pub fn name_in(naming: Naming, party: Str) -> Str { naming.get(party) else party }
 
 pub fn Register.naming(self) -> Naming {
+  claim if @is_keyed_by_name() {
+    every _, party in @parties { name_in(result, party.name) == party.present_name() }
+  }
+
+  claim every registered, name in result {
+    any _, party in @parties { party.name == registered and party.new_name == name }
+  }
+
   var naming = Map<Text, Name>()
   for _, party in @parties {
     if party.new_name is some(new_name) { naming[party.name] = new_name }
@@ -138,6 +170,30 @@ pub fn Register.set_party(edit self, name: Name, role: Role) {
 
 // Returns the name that the party had until now.
 pub fn Register.rename_party(edit self, typed: Str, new_name: Name) -> Name {
+  proved require @is_keyed_by_name() and @has_clear_names()
+
+  claim @is_keyed_by_name() and @has_clear_names()
+  claim @is_same_but_for_names(old self) and @keeps_names_of(old self)
+  claim if fails { identical(self, old self) }
+
+  // It's only refused if nobody has the one name, or someone else has the other.
+  claim if (old self).party_name(typed) returns party {
+    succeeds or ((old self).party_name(new_name) returns other and other != party)
+  }
+
+  claim if succeeds { (old self).party_name(typed) returns _ }
+
+  // That party goes by the new name, and the others stay as they were.
+  claim if succeeds {
+    every key, party in old @parties {
+      if (old self).stands_for(typed, party.name) {
+        result == party.present_name() and @parties[key].present_name() == new_name
+      } else {
+        @parties[key] == party
+      }
+    }
+  }
+
   was = @present_name(typed)
   (key, new_key) = (@party_key(typed), @party_key(new_name))
   if new_key != key {
@@ -169,7 +225,9 @@ fn no_party(typed: Str) -> Text { "no party is called \"{typed}\"" }
 
 // The name that slips store for the party who has or had this one.
 pub fn Register.party_name(self, typed: Str) -> Text {
-  claim if succeeds and @is_keyed_by_name() { @has_party(result) and is_same_name(result, typed) }
+  claim if @is_keyed_by_name() and @has_clear_names() {
+    every party: Text { @stands_for(typed, party) == (succeeds and result == party) }
+  }
 
   @parties.get(@party_key(typed))?.name else refuse(no_party(typed))
 }

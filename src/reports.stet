@@ -218,6 +218,8 @@ pub fn statements(book: Book, week: Week, today: Date, only: Text?) -> Text {
       and listed.received == charges.filter(charge => charge.account.lender == party)
   }
 
+  claim before statement(_, _, _, naming) { naming == book.naming_in(week) }
+
   through = book.charged_through(week, today)
   if through < week.monday { refuse("the week of {week.monday} hasn't begun") }
   status = if book.is_closed(week.sunday) { "final" } else { "draft, through {through}" }
