@@ -45,3 +45,11 @@ trolleys debts > debts
 trolleys pickups > pickups
 grep -q '^Borrower' debts
 grep -q '^Pickups for' pickups
+
+# A rename changes only the name, and not even that on a final statement.
+test "$(trolleys rename P7 q7)" = 'Renamed p7 to q7.'
+trolleys debts | sed 's/q7/p7/' | sort > renamed
+sort debts | cmp - renamed
+trolleys statement 2025-12-28 | cmp - statements
+trolleys pickups --party p7 > pickups
+grep -q '^Pickups for q7 ' pickups
