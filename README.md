@@ -83,6 +83,25 @@ To pay: EUR 32.95. To receive: EUR 1.50. On balance, Snel pays EUR 31.45.
 
 A buyout settles the borrower's oldest loans from that lender as its day ends, after that day's other slips and cancellations. That day is free of rent for them, and earlier rent stands. Nothing moves, and it needs no `agree`. One that's for more than is then owed is refused, and so is any `load`, `void` or `uncancel` that would make it so.
 
+## Renaming a party
+
+Snel now trades as De Vlugt. It's the same party, with the same role, agreement, slips, stock and loans.
+
+```console
+$ trolleys rename Snel "De Vlugt"
+Renamed Snel to De Vlugt.
+$ trolleys debts --party snel
+Borrower  Lender    Kind     Since       Count
+Bloem     De Vlugt  trolley  2026-03-03      2
+De Vlugt  Roos      bucket   2026-03-02    185
+De Vlugt  Roos      trolley  2026-03-02      4
+De Vlugt  Roos      trolley  2026-03-05      5
+```
+
+The reports show the new name and sort by it, also for what was recorded earlier. Only a statement that's final already stays as it was, with the names of when its week was closed.
+
+Every earlier name still finds the party, in any case, in a slip file and on the command line. A party can take one of those back, or change just the capitals. Another party's present or earlier name is refused, so parties are never merged. Kinds of equipment can't be renamed.
+
 ## Slips
 
 A slip file is CSV in UTF-8, with commas or semicolons, like [sample/slips.csv](sample/slips.csv). A slip has one row for each kind of equipment on it. Other columns are ignored, but no two may have the same name. A file is refused if stray quotes, such as ditto marks, would hide one of its rows.
@@ -92,7 +111,7 @@ A slip file is CSV in UTF-8, with commas or semicolons, like [sample/slips.csv](
 | `slip` | The slip's number, which no other slip in the book has |
 | `date` | The day it happened, as 2026-03-02 |
 | `type` | `handover`, `purchase`, `loss` or `buyout` |
-| `from`, `to` | Registered parties. A purchase has only `to`, and a loss only `from`. A buyout is from the borrower to the lender |
+| `from`, `to` | Registered parties, by any name that they've had. A purchase has only `to`, and a loss only `from`. A buyout is from the borrower to the lender |
 | `kind`, `count` | A registered kind of equipment, and how many, from 1 to 1,000,000 |
 | `price` | On a buyout, the euros for one item, from 0 to 10000.00, with at most two decimals after a point or a comma, and no thousands separators. Other types ignore this column, and don't need it |
 
@@ -116,7 +135,8 @@ Proved, for every book:
 - **Rent.** A week's charges are for exactly the items that were owed and past their free days as each day ended, at that week's rates. No kind that's on a slip lacks terms. Each debt and kind has at most one charge, never for more items than were owed, and no day is in two weeks. A party's statement is made from each of their charges once, and the amounts are added up exactly. This counts items *owed*: a trolley that comes round to the same borrower again is owed twice, and charged twice, until that circle is canceled (see [NOTES.md](NOTES.md)).
 - **Buyouts.** One settles the borrower's oldest loans from that lender, after its day's other entries, and changes no other debt and nobody's stock. From that day on, those items are in no day's rent. Each of its rows is charged once, at count times price, in the week of its date. The borrower's statement and the lender's are made from that same charge.
 - **A slip counts once.** No two slips in a book have the same number, and no command adds a number that has a look-alike there. Loading puts each slip in the book, changes nothing if they're all there already, and alters no other entry. `void` and `uncancel` remove just the entries named.
-- **Final means final.** No command saves a change to a closed week's entries or terms, or opens it again. So that week's charges, for rent and for buyouts, are the same after any number of changes, on whatever day they're asked for.
+- **Renames.** `rename` saves the book with the same entries, agreements, roles, terms and closed weeks, which are all that stock, debts and charges are worked out from. The party gets the new name, and nobody else's changes. A name never stands for two parties, in any case, and no command takes a name away from the party who has had it. Putting the names on the reports, and sorting by them, is only tested.
+- **Final means final.** No command saves a change to a closed week's entries, terms or names, or opens it again. So that week's charges, for rent and for buyouts, and the names that its statements are given, are the same after any number of changes, on whatever day they're asked for.
 - **Never ahead.** Whatever `--today` says, no command records a slip or a cancellation for a day after the machine's local date, or closes a week that isn't over by then. Getting that date from the clock and the time zone is only tested.
 - **Pickups.** Sharing a borrower's stock among loans never gives out more than they have, or more than a loan is for.
 
@@ -125,8 +145,8 @@ The proofs say what's right when a command goes ahead. That it does go ahead whe
 Checked on every run:
 - A circle is only canceled if all its parties have agreed and really owe that much.
 - No change is saved that leaves anyone ending a day with less than nothing, or a buyout for more than was then owed. It's proved that no save skips these checks.
-- A book is refused as damaged if it has a slip, a cancellation, a party or a kind twice, or its closings are out of order. So is one with a slip or an agreement whose name isn't spelled as in the register, with a closing that has no terms for a kind in use, or with a buyout that lacks two parties or a price in range. Other edits by hand, such as a changed count or a deleted slip, may go unnoticed, even in a closed week.
+- A book is refused as damaged if it has a slip, a cancellation, a party or a kind twice, or its closings are out of order. So is one with a slip or an agreement whose name isn't spelled as in the register, with a closing that has no terms for a kind in use, with a buyout that lacks two parties or a price in range, or with a name that stands for two parties or for nobody. Other edits by hand, such as a changed count or a deleted slip, may go unnoticed, even in a closed week.
 
-Only tested: reading the CSV file and the command line, the limits on a count, a rent and a price, that older books still open, telling which slip numbers read the same, reading and writing the book's JSON, finding the circles, choosing the loans for a pickup list and their order, working out the shortfalls, which buyout a refusal names, all that's printed, and saving through crashes and with two clerks at once. The real command is compared with a slow model that keeps a note for each item owed ([src/model.tests](src/model.tests)). That covers two kinds of equipment, late, repeated, replaced and voided slips, buyouts, canceling and undoing it, new terms and closed weeks. It checks which changes are refused, and what `debts`, `stock`, `shortfalls`, `pickups` and `statement` print.
+Only tested: reading the CSV file and the command line, the limits on a count, a rent and a price, that older books still open, telling which slip numbers read the same, reading and writing the book's JSON, finding the circles, choosing the loans for a pickup list and their order, working out the shortfalls, which buyout a refusal names, all that's printed, and saving through crashes and with two clerks at once. The real command is compared with a slow model that keeps a note for each item owed ([src/model.tests](src/model.tests)). That covers two kinds of equipment, late, repeated, replaced and voided slips, buyouts, canceling and undoing it, new terms, renames and closed weeks. It checks which changes are refused, and what `debts`, `stock`, `shortfalls`, `pickups` and `statement` print.
 
 Each command reads and checks the whole book. With half a million slips among 2,000 parties, that took up to 4 seconds and about 500 MB. Half a million buyouts among a million other slips took 3 seconds and 1 GB.

@@ -36,7 +36,7 @@ pub data Register {
   later_names: Map<Text, Text> = Map(),  // the party's key, for each other name that they've had
 }
 
-// A book in which nobody was renamed is saved as it always was.
+// Older builds can go on opening a book until someone in it is renamed.
 pub Register is Json { omits_defaults = true }
 
 // A name has only one key, so a register that keeps to this lists nothing twice.
@@ -163,7 +163,7 @@ pub fn Register.spellings(self) -> Spellings {
   names
 }
 
-// Adds a party, or changes their role. A name keeps its first spelling, since slips store that.
+// Adds a party, or changes the role of the one who has or had this name.
 pub fn Register.set_party(edit self, name: Name, role: Role) {
   @parties.get_or_insert(@party_key(name), Party { name, role }).role = role
 }
@@ -209,7 +209,7 @@ pub fn Register.rename_party(edit self, typed: Str, new_name: Name) -> Name {
   was
 }
 
-// Adds a kind, or changes its terms. Its name keeps its first spelling too.
+// Adds a kind, or changes its terms. Its name keeps its first spelling, since slips store that.
 pub fn Register.set_kind(edit self, kind: Kind) {
   edit known = @kinds.get_or_insert(unicode.name_key(kind.name), kind)
   known = Kind { ..kind, name: known.name }
