@@ -131,22 +131,22 @@ Proved, for every book:
 - **Nothing appears or vanishes.** At the end of any day, what all parties have on hand of a kind is the book's purchases less its losses through that day. Each party has what their own slips add up to. No entry is skipped, played twice or played out of order.
 - **Oldest first.** A handover settles what the giver owes the taker, oldest loan first, and the rest is a loan that dates from that day. Nobody else's stock or debts change.
 - **Circles.** Canceling one takes the same count off each of its debts, oldest loan first, and changes no other debt and nobody's stock. A party's net holding is always what they purchased or bought out, less what they lost and what was bought out from them.
-- **Agreement.** No command saves a new cancellation unless all its parties have agreed. A party only comes to agree by an `agree` command that names them, and `withdraw` ends their agreement and nobody else's.
-- **Rent.** A week's charges are for exactly the items that were owed and past their free days as each day ended, at that week's rates. No kind that's on a slip lacks terms. Each debt and kind has at most one charge, never for more items than were owed, and no day is in two weeks. A party's statement is made from each of their charges once, and the amounts are added up exactly. This counts items *owed*: a trolley that comes round to the same borrower again is owed twice, and charged twice, until that circle is canceled (see [NOTES.md](NOTES.md)).
+- **Agreement.** No command saves a new cancellation unless all its parties have agreed, which is checked each time. A party only comes to agree by an `agree` command that names them, and `withdraw` ends their agreement and nobody else's.
+- **Rent.** A week's charges are for exactly the items that were owed and past their free days as each day ended, at that week's rates. No kind that's on a slip lacks terms. Each debt and kind has at most one charge, never for more items than were owed, and no day is in two weeks. A party's statement is made from each of their charges once. This counts items *owed*: a trolley that comes round to the same borrower again is owed twice, and charged twice, until that circle is canceled (see [NOTES.md](NOTES.md)).
 - **Buyouts.** One settles the borrower's oldest loans from that lender, after its day's other entries, and changes no other debt and nobody's stock. From that day on, those items are in no day's rent. Each of its rows is charged once, at count times price, in the week of its date. The borrower's statement and the lender's are made from that same charge.
 - **A slip counts once.** No two slips in a book have the same number, and no command adds a number that has a look-alike there. Loading puts each slip in the book, changes nothing if they're all there already, and alters no other entry. `void` and `uncancel` remove just the entries named.
-- **Renames.** `rename` saves the book with the same entries, agreements, roles, terms and closed weeks, which are all that stock, debts and charges are worked out from. The party gets the new name, and nobody else's changes. A name never stands for two parties, in any case, and no command takes a name away from the party who has had it. Putting the names on the reports, and sorting by them, is only tested.
-- **Final means final.** No command saves a change to a closed week's entries, terms or names, or opens it again. So that week's charges, for rent and for buyouts, and the names that its statements are given, are the same after any number of changes, on whatever day they're asked for.
+- **Renames.** `rename` changes that party's name, and nothing that anyone has on hand, owes or pays, nor who has agreed. A name never stands for two parties, and no command takes a name away from the party who has had it. Which spellings count as the same name is only tested: Snel and SNEL do, but Yılmaz and YILMAZ don't, and nor do two that differ by an invisible character.
+- **Final means final.** No command changes a closed week's entries, terms or names, or opens it again. So its statements always have the same charges and the same names.
 - **Never ahead.** Whatever `--today` says, no command records a slip or a cancellation for a day after the machine's local date, or closes a week that isn't over by then. Getting that date from the clock and the time zone is only tested.
-- **Pickups.** Sharing a borrower's stock among loans never gives out more than they have, or more than a loan is for.
+- **Pickups.** The step that shares a number of items among loans never gives out more than that number, or more than a loan is for. That a pickup list shares out the borrower's real stock, among the right loans and in the right order, is only tested.
 
-The proofs say what's right when a command goes ahead. That it does go ahead when it should is only tested. They begin at the slips that were read from a file, and end at the numbers that a report is laid out from.
+The proofs say what's right when a command goes ahead. That it does go ahead when it should, and acts on all that you typed, is only tested. The proofs begin at the slips that were read from a file, and end at the balances and the single charges. Making a report from those is only tested. That includes its names and their order, that everyone with a charge gets a statement, and a statement's "To pay", "To receive" and "On balance".
 
 Checked on every run:
 - A circle is only canceled if all its parties have agreed and really owe that much.
 - No change is saved that leaves anyone ending a day with less than nothing, or a buyout for more than was then owed. It's proved that no save skips these checks.
 - A book is refused as damaged if it has a slip, a cancellation, a party or a kind twice, or its closings are out of order. So is one with a slip or an agreement whose name isn't spelled as in the register, with a closing that has no terms for a kind in use, with a buyout that lacks two parties or a price in range, or with a name that stands for two parties or for nobody. Other edits by hand, such as a changed count or a deleted slip, may go unnoticed, even in a closed week.
 
-Only tested: reading the CSV file and the command line, the limits on a count, a rent and a price, that older books still open, telling which slip numbers read the same, reading and writing the book's JSON, finding the circles, choosing the loans for a pickup list and their order, working out the shortfalls, which buyout a refusal names, all that's printed, and saving through crashes and with two clerks at once. The real command is compared with a slow model that keeps a note for each item owed ([src/model.tests](src/model.tests)). That covers two kinds of equipment, late, repeated, replaced and voided slips, buyouts, canceling and undoing it, new terms, renames and closed weeks. It checks which changes are refused, and what `debts`, `stock`, `shortfalls`, `pickups` and `statement` print.
+Only tested: reading the CSV file and the command line, the limits on a count, a rent and a price, that older books still open, telling which slip numbers read the same, reading and writing the book's JSON, finding the circles, working out the shortfalls, which buyout a refusal names, all that's printed, and saving through crashes and with two clerks at once. The real command is compared with a slow model that keeps a note for each item owed ([src/model.tests](src/model.tests)). That covers two kinds of equipment, late, repeated, replaced and voided slips, buyouts, canceling and undoing it, new terms, renames and closed weeks. It checks which changes are refused, and what `debts`, `stock`, `shortfalls`, `pickups` and `statement` print.
 
 Each command reads and checks the whole book. With half a million slips among 2,000 parties, that took up to 4 seconds and about 500 MB. Half a million buyouts among a million other slips took 3 seconds and 1 GB.
