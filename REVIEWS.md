@@ -49,3 +49,66 @@ I saw each of these. They may be deliberate, but could hurt someone.
 - Slip files with stray quotes in other places, short and long rows, CR line ends, a byte-order mark, Latin-1, NUL bytes and Dutch thousands, and from a pipe. Odd rents and names, and both ends of the calendar.
 - A book that's cut short, empty, behind a link or edited to list a party twice, the book as its own slip file, output to a full disk, and 30 clerks renaming and loading at once.
 - Half a million slips as a hub, a ring, one pair, a dense web and a web with no circle, some of them over ten years. Commands took about 5 s at most, except that `circles` and `cancel` took 11 to 12 s with 40 kinds.
+
+## 2027-01-08, second review, at da19665
+
+Two more bugs, both in how a slip file's quotes are read. The first loses a slip without a word. The code hasn't changed since the review above, so its bugs are still open, and I didn't repeat its cases.
+
+The cases begin with the same book as above.
+
+### Bugs
+
+**1. Ditto marks can hide a row that has no mistake in it, and the file loads without it.**
+
+```
+slip,date,type,from,to,kind,count,driver,truck,route
+1,2026-03-02,purchase,,Roos,trolley,10,Jan,T1,Noord
+2,2026-03-02,handover,Roos,Snel,trolley,10,",","
+3,2026-03-03,handover,Snel,Roos,trolley,10,Piet,",Zuid
+```
+
+Slip 2 has the same driver, truck and route as slip 1, and slip 3 has the same truck.
+
+- Right: exit 1, and nothing loaded. README.md says that a file is refused if ditto marks would hide one of its rows. With the dittos written out, all three slips load and there's no rent.
+- Seen: `Loaded 2 new slips.`, exit 0. Slip 3 is gone, and `statement 2026-03-08` charges Snel EUR 30.00 for trolleys that went back within the free days.
+- This isn't bug 1 above, since every type here is spelled right. I tried every pattern of dittos on three rows, with one to three extra columns before or after the others. Of the 512 patterns with three columns, 6 lose a row when those come last, and 3 when they come first. No other pattern did.
+- With fewer extra columns, a row is lost if it's also a cell short. This too gives `Loaded 2 new slips.`, though the short row alone gets the file refused:
+
+```
+slip,date,type,from,to,kind,count,price,driver
+1,2026-03-02,purchase,,Roos,trolley,10,,Jan
+2,2026-03-02,handover,Roos,Snel,trolley,10,,"
+3,2026-03-03,handover,Snel,Roos,trolley,10,"
+```
+
+**2. A sound file is refused because a remark mentions blossom.**
+
+```
+slip,date,type,from,to,kind,count,note
+1,2026-03-02,purchase,,Roos,trolley,10,"roses, tulips, lilies, asters,
+freesias, irises, peonies, cherry blossom"
+```
+
+- Right: `Loaded 1 new slip.` This is how a spreadsheet saves a cell of two lines. No quote is stray and no row is hidden, and README.md says that other columns are ignored.
+- Seen: `line 2: a " isn't closed on this line, and hides the row after it`, exit 1, and nothing loaded. Without the word "blossom" it loads.
+
+### For the owner to decide
+
+I saw each of these too.
+
+- **A count of `1,000` can load as 1.** In a file that ends with a `price` column, `1,2026-03-02,purchase,,Roos,trolley,1,000` is a purchase of 1, with a price of 000 that's ignored. It takes a row that was typed without its last comma, but README.md itself writes "1,000,000". Likewise, a price of `1,250` loads as 1.00 if the row leaves off a last column of remarks.
+- **`uncancel` can't be taken back once the book has a later entry** (two rules in NOTES.md together). I undid a circle of 3 March, and `cancel --today 2026-03-03` was then refused. A week with no rent now had each of the three paying EUR 30.00, and receiving as much. The same goes for an undo that a late slip forces.
+- **A return that's loaded after that day's `cancel` becomes a new loan** (in NOTES.md). Snel's 10 trolleys back to Roos left Roos owing Snel 10, with no warning. Dated a day earlier, the same slip is refused.
+- **A buyout that's loaded late can do the same** (in NOTES.md). Snel borrowed 10 and returned them. A buyout dated between the two was taken, so Snel pays for them and Roos owes him 10.
+- **A slip file that's cut short in its last number loads.** A count of 150 that was cut to 1 went in as 1. Loading the whole file later does report the difference.
+- **`party buyer De Vlugt`, without quotes, registers De and Vlugt for good.** No party can be removed, so `rename Snel Vlugt` is refused from then on.
+- **A book from the first version may not open.** The build at a223195 took é1 and É1 as two slips. Every command that reads that book now calls it damaged, so neither slip can be voided. The change is older than rule 10.
+- **`circles` and `cancel` slow down with many parties.** With half a million slips between random pairs, each took under 20 s for 10,000 parties, and about 50 s for 20,000. Growers, haulers and buyers in a chain, 8,000 in all, took 11 to 17 s. The other commands took about 3 s at most.
+
+### What else I tried
+
+- 120 random fortnights over New Year, with shuffled rows, losses, buyouts and renames, against a model of my own. Every row of `pickups`, `shortfalls`, `stock` and the rent tables matched, with and without `--party`.
+- Books written by four earlier builds, with accented names, a canceled circle and a closed week. They gave the same reports, and their files were skipped when loaded again. Those builds refuse a book with a rename, and don't overwrite it.
+- 150 loads killed at random moments, a save over the limit on a file's size, a backup put back during a change, closed output, and a dangling link. The book was always whole. A change through a hard link reaches only that name.
+- 6,000 random command lines, and each field of a saved book deleted or given odd values. Nothing panicked.
+- Other spellings of counts, dates and rents, blank and repeated headers, a row twice, odd names in refusals, 13 settings of the time zone, and half a million bad rows.
