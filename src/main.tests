@@ -1354,6 +1354,38 @@ test "a book that was edited to give a name to two parties, or to none, is refus
   })
 }
 
+const one_line =
+  "a \" isn't closed on this line: remove the stray quote, or put the cell on one line"
+
+test "ditto marks can't make a slip vanish" with scenarios {
+  with_book(() => {
+    write_file(
+      "ditto.csv",
+      """
+        slip,date,type,from,to,kind,count,driver,truck,route
+        1,2026-03-02,purchase,,Roos,trolley,10,Jan,T1,Noord
+        2,2026-03-02,handover,Roos,Snel,trolley,10,",","
+        3,2026-03-03,handover,Snel,Roos,trolley,10,Piet,",Zuid
+        """,
+    )
+    expect_refusal("load ditto.csv", "line 3: {one_line}\ntrolleys: nothing was loaded")
+  })
+}
+
+test "a remark has to be on one line, whatever it says" with scenarios {
+  (start, end) = each(
+    ("new stock,", "second hand"),
+    ("roses, tulips, lilies, asters,", `freesias, irises, peonies, ""cherry"" blossom`),
+  )
+  with_book(() => {
+    rows = "slip,date,type,from,to,kind,count,note\n4,2026-03-02,purchase,,Roos,trolley,10"
+    write_file("remark.csv", "{rows},\"{start}\n{end}\"\n")
+    expect_refusal("load remark.csv", "line 2: {one_line}\ntrolleys: nothing was loaded")
+    write_file("remark.csv", "{rows},\"{start} {end}\"\n")
+    expect printed("load remark.csv") == "Loaded 1 new slip."
+  })
+}
+
 test "a clerk's work matches the slow model" (steps: Steps, free_days: FewDays) with scenarios {
   set_time_limit(120s)
   scenarios.run(main, autostart: false, () => compare_with_model(steps, free_days))
