@@ -92,38 +92,98 @@ test "a stray quote in the header doesn't swallow a slip" {
   }
 }
 
-table Remark | cell: Str                                  | is_well_quoted: Bool {
-  blank      | ""                                         | true
-  two_lines  | "\"wet,\nsee the loss\""                   | true
-  long_list  | "\"a,b,c,d,e,f,g,h,i\na;b;c;d;e;f;g;h;i\"" | true
-  ditto      | "\""                                       | false
-  unclosed   | "\"wet"                                    | false
-  inches     | "pots 12\""                                | false
+table Remark | cell: Str                                  | is_sound: Bool | runs_on: Bool {
+  blank      | ""                                         | true           | false
+  quoted     | "\"wet; 12\"\" pots, see the loss\""       | true           | false
+  two_lines  | "\"wet,\nsee the loss\""                   | false          | true
+  old_mac    | "\"wet\rlate\""                            | false          | true
+  long_list  | "\"a,b,c,d,e,f,g,h,i\na;b;c;d;e;f;g;h;i\"" | false          | true
+  ditto      | "\""                                       | false          | true
+  unclosed   | "\"wet"                                    | false          | true
+  inches     | "pots 12\""                                | false          | false
 }
 
+type Flaw = mistyped | cell_short
+data Draft { remarks: [Remark; 3], flaw: Flaw? }
 type Column = Int where 0 <= it <= 7
 
-test "whatever its remarks, a file gives all its slips or is refused" (
-  heading: Remark,
-  remarks: List<Remark>,
-  column: Column,
-) {
-  separator = each(",", ";")
-  var text = ""
-  for at, remark in [heading] + remarks {
-    line: Text = if at == 0 { header.trim() } else { "{at},2026-03-02,loss,Roos,,trolley,{at}" }
-    var cells = line.split(',').list()
-    cells.insert(column, remark.cell)
-    text.add("{cells.join(separator)}\n")
+fn Draft.is_sound(self) -> Bool { @flaw is none and @remarks.all(remark => remark.is_sound) }
+
+// A file with a slip for each draft, and three more columns at `column`.
+fn file_of(heading: Remark, drafts: [Draft], column: Column, separator: Str, ending: Str) -> Text {
+  var rows: List<(Text, List<Text>)> = [(header.trim(), [heading.cell, "", ""])]
+  for at, draft in drafts {
+    word = if draft.flaw == :mistyped { "lost" } else { "loss" }
+    remarks = draft.remarks[if draft.flaw == :cell_short { 1 } else { 0 }..]
+    rows.push(
+      ("{at + 1},2026-03-02,{word},Roos,,trolley,{at + 1}", remarks.map(remark => copy remark.cell))
+    )
   }
 
+  var text = ""
+  for (line, remarks) in rows {
+    cells = line.split(',').map(cell => copy cell)
+    text.add((cells[..column] + remarks + cells[column..]).join(separator) + ending)
+  }
+
+  text
+}
+
+// A file that loads has a slip for each line under the header, and a sound one does load.
+fn expect_every_row(heading: Remark, drafts: [Draft], text: Str) {
   slips = parse(text, sample_register()) catch _ {
-    expect ([heading] + remarks).any(remark => not remark.is_well_quoted)
+    expect not (heading.is_sound and drafts.all(draft => draft.is_sound()))
     return
   }
 
   expect slips.map(slip => (slip.number, Int(slip.lines[0].count)))
-    == List.filled_by(remarks.size, at => ("{at + 1}", at + 1))
+    == List.filled_by(drafts.size, at => ("{at + 1}", at + 1))
+  expect text.replace("\r\n", "\n").replace("\r", "\n").lines().size == 1 + slips.size
+}
+
+test "whatever its remarks, a file gives all its slips or is refused" (
+  heading: Remark,
+  drafts: List<Draft>,
+  column: Column,
+) {
+  text = file_of(heading, drafts, column, each(",", ";"), each("\n", "\r\n"))
+  expect_every_row(heading, drafts, text)
+}
+
+test "no pattern of ditto marks hides a row, even one that has a flaw" {
+  flaws: [Flaw?] = [none, :mistyped, :cell_short]
+  (column, flaw) = (each(0, 7), each(flaws))
+  for pattern in 0..512 {
+    marks = List.filled_by(9, at => if ((pattern >> at) & 1) == 1 { Remark.ditto } else { :blank })
+    drafts = List.filled_by(3, row => Draft {
+      remarks: [marks[3 * row], marks[3 * row + 1], marks[3 * row + 2]],
+      flaw: if row == 1 { flaw } else { none },
+    })
+
+    expect_every_row(:blank, drafts, file_of(:blank, drafts, column, ",", "\n"))
+  }
+}
+
+const one_line =
+  "a \" isn't closed on this line: remove the stray quote, or put the cell on one line"
+
+test "a row that runs on is reported at its first line, whatever follows it" (
+  later: List<Draft>,
+  column: Column,
+) {
+  (remark, separator) = (each(Remark.all.filter(remark => remark.runs_on)), each(",", ";"))
+  for (heading, drafts, line) in [
+    (remark, later, 2),
+    (Remark.blank, [Draft { remarks: [:quoted, remark, :blank], flaw: none }] + later, 3),
+  ] {
+    text = "\u{feff}\r\n" + file_of(heading, drafts, column, separator, "\r\n")
+    _ = parse(text, sample_register()) catch e {
+      expect e.messages[0] == "line {line}: {one_line}"
+      continue
+    }
+
+    panic("the file was loaded")
+  }
 }
 
 test "a Dutch thousand isn't read as one" {
