@@ -19,12 +19,14 @@
 13. From the day that I buy an item out, I pay no rent for it.
 14. A rename changes nothing that anyone has on hand, owes or pays, nor who has agreed.
 15. A name never stands for two parties.
+16. A file that loads has had every row counted.
 
 ## Other rules
 - A debt is between the two parties on a slip. Passing equipment along doesn't pass the debt along.
 - "The same trolley" means one trolley owed, since slips have no serial numbers. One that comes round to the same borrower again is owed twice.
 - Whoever loses equipment still owes it, and its rent runs on, until they buy it out.
 - A borrower needn't be short to buy a debt out. What they've bought out is theirs, so handing it to the lender on a later day is a return or a new loan like any other. That goes for a buyout that's loaded late too.
+- A line break in a cell is a line feed or a carriage return. Other characters can't end a row, so a remark may have them.
 - A price has no sign or exponent, and has a digit on each side of its point or comma. In a file with commas, a price with a comma needs quotes.
 - The borrower pays rent to the lender, in whole cents. Terms go by the kind of equipment, and a party's role is only a label.
 - Free days are calendar days, and the day of the loan is the first. A later day is charged if the item is still owed when it ends, so the day of a return, a cancellation or a buyout is free.

@@ -104,7 +104,9 @@ Every earlier name still finds the party, in any case, in a slip file and on the
 
 ## Slips
 
-A slip file is CSV in UTF-8, with commas or semicolons, like [sample/slips.csv](sample/slips.csv). A slip has one row for each kind of equipment on it. Other columns are ignored, but no two may have the same name. A file is refused if stray quotes, such as ditto marks, would hide one of its rows.
+A slip file is CSV in UTF-8, with commas or semicolons, like [sample/slips.csv](sample/slips.csv). A slip has one row for each kind of equipment on it. Other columns are ignored, but no two may have the same name.
+
+Every row, the header too, is one line. A file is refused if it has a line break inside any cell, even in a harmless remark, because stray quotes such as ditto marks can hide whole rows that way. The message gives the line where that row begins. Remove the stray quote, or put the cell on one line.
 
 | Column | Holds |
 |-|-|
@@ -147,6 +149,6 @@ Checked on every run:
 - No change is saved that leaves anyone ending a day with less than nothing, or a buyout for more than was then owed. It's proved that no save skips these checks.
 - A book is refused as damaged if it has a slip, a cancellation, a party or a kind twice, or its closings are out of order. So is one with a slip or an agreement whose name isn't spelled as in the register, with a closing that has no terms for a kind in use, with a buyout that lacks two parties or a price in range, or with a name that stands for two parties or for nobody. Other edits by hand, such as a changed count or a deleted slip, may go unnoticed, even in a closed week.
 
-Only tested: reading the CSV file and the command line, the limits on a count, a rent and a price, that older books still open, telling which slip numbers read the same, reading and writing the book's JSON, finding the circles, working out the shortfalls, which buyout a refusal names, all that's printed, and saving through crashes and with two clerks at once. The real command is compared with a slow model that keeps a note for each item owed ([src/model.tests](src/model.tests)). That covers two kinds of equipment, late, repeated, replaced and voided slips, buyouts, canceling and undoing it, new terms, renames and closed weeks. It checks which changes are refused, and what `debts`, `stock`, `shortfalls`, `pickups` and `statement` print.
+Only tested: reading the CSV file and the command line, that a file that loads has had every row counted, the limits on a count, a rent and a price, that older books still open, telling which slip numbers read the same, reading and writing the book's JSON, finding the circles, working out the shortfalls, which buyout a refusal names, all that's printed, and saving through crashes and with two clerks at once. The real command is compared with a slow model that keeps a note for each item owed ([src/model.tests](src/model.tests)). That covers two kinds of equipment, late, repeated, replaced and voided slips, buyouts, canceling and undoing it, new terms, renames and closed weeks. It checks which changes are refused, and what `debts`, `stock`, `shortfalls`, `pickups` and `statement` print.
 
 Each command reads and checks the whole book. With half a million slips among 2,000 parties, that took up to 4 seconds and about 500 MB. Half a million buyouts among a million other slips took 3 seconds and 1 GB.

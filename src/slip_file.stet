@@ -33,7 +33,8 @@ pub data Mistakes { messages: List<Text> }
 pub fn parse(text: Str, known: Register) -> List<Slip> {
   var slips = Map<Text, Slip>(), messages = List<Text>()
   read_rows(text, known, edit slips, edit messages) catch e {
-    messages.push("line {e.line}: {e.kind.message()}")
+    reason: Text = if e.kind == :unclosed_quote { open_quote } else { "{e.kind.message()}" }
+    messages.push("line {e.line}: {reason}")
   }
 
   if not messages.is_empty() { fail Mistakes { messages } }
@@ -43,8 +44,8 @@ pub fn parse(text: Str, known: Register) -> List<Slip> {
 // Carries on past a row that makes no sense, but fails where the text stops being CSV.
 fn read_rows(text: Str, known: Register, edit slips: Map<Text, Slip>, edit messages: List<Text>) {
   separator = separator_of(text)
-  headings = csv.named_reader(text, separator)
-  if hides_row(headings.names, separator) {
+  var headings = csv.reader(text, separator)
+  if next_row(edit headings, text) and has_line_break(headings.row) {
     return messages.push("line {headings.line}: {open_quote}")
   }
 
@@ -55,13 +56,13 @@ fn read_rows(text: Str, known: Register, edit slips: Map<Text, Slip>, edit messa
   }
 
   options = csv.RecordOptions { trim_cells: true }
-  while reader.next() {
-    if reader.row.all(cell => cell.is_blank()) { continue }
-    if hides_row(reader.row, separator) {
+  while next_row(edit reader, text) {
+    if has_line_break(reader.row) {
       messages.push("line {reader.line}: {open_quote}")
       continue
     }
 
+    if reader.row.all(cell => cell.is_blank()) { continue }
     add_row(edit slips, reader.decode<Row>(options), reader.get("price"), known) catch e {
       messages.push(match e {
         Refusal(refusal) => "line {reader.line}: {refusal.reason}"
@@ -101,17 +102,35 @@ fn separator_of(text: Str) -> csv.Separator {
   csv.guess_separator(text)
 }
 
-// CSV takes all that's between two stray quotes, such as ditto marks, for one cell. Unlike a remark
-// of several lines, that has a whole row's separators and a slip's type in it.
-fn hides_row(cells: [Text], separator: csv.Separator) -> Bool {
-  cells.any(cell => {
-    cell.has('\n')
-      and cell.split(separator).count() >= cells.size
-      and SlipType.all.any(slip_type => cell.lower_ascii().contains(slip_type.name))
-  })
+// CSV takes all that's between two stray quotes, such as ditto marks, for one cell. Nobody can tell
+// the rows in such a cell from a remark, so every row has to be one line.
+fn has_line_break(cells: [Text]) -> Bool { cells.any(cell => cell.has('\n') or cell.has('\r')) }
+
+const open_quote =
+  "a \" isn't closed on this line: remove the stray quote, or put the cell on one line"
+
+// A row that runs on may only stop being CSV some lines later, but the fault is where it begins.
+fn next_row(edit reader: csv.Reader, text: Str) -> Bool {
+  reader.next() catch e {
+    (first_line, _) = text.lines()[reader.line - 1].cut('\r')
+    fail if ends_in_quotes(first_line) {
+      csv.ParseError { line: reader.line, kind: :unclosed_quote }
+    } else {
+      e
+    }
+  }
 }
 
-const open_quote = "a \" isn't closed on this line, and hides the row after it"
+// This tries each separator, since a header with a stray quote can't settle which one it has.
+fn ends_in_quotes(line: Str) -> Bool {
+  for separator in separators {
+    _ = csv.rows(line, separator) catch e {
+      if e.kind == :unclosed_quote { return true }
+    }
+  }
+
+  false
+}
 
 fn add_row(edit slips: Map<Text, Slip>, row: Row, price_cell: Str?, known: Register) {
   number = Name.of(journal.slip_number(row.slip))

@@ -25,7 +25,7 @@ test "a Dutch spreadsheet's rows are gathered into slips" {
 
 test "commas in the remarks don't hide that a file has semicolons" {
   text = "slip;date;type;from;to;kind;count;\"notes, if any\"\n"
-    + "1;2026-03-02;loss;Roos;;trolley;1;\"wet, bent\nlate, again\"\n"
+    + "1;2026-03-02;loss;Roos;;trolley;1;\"wet, bent, late, again\"\n"
   expect parse(text, sample_register()).size == 1
 }
 
@@ -73,6 +73,9 @@ test "an invisible character can't hide a blank number, or a space at its end" {
     == ["line 2: the slip's number has an invisible character: type it again"]
 }
 
+const one_line =
+  "a \" isn't closed on this line: remove the stray quote, or put the cell on one line"
+
 test "two ditto marks don't swallow a slip" {
   text = """
     slip,date,type,from,to,kind,count,driver
@@ -80,16 +83,17 @@ test "two ditto marks don't swallow a slip" {
     2,2026-03-02,handover,Roos,Snel,trolley,5,"
     3,2026-03-02,handover,Roos,Snel,trolley,6,"
     """
-  expect parse(text, sample_register()) fails Mistakes {
-    messages: ["line 3: a \" isn't closed on this line, and hides the row after it"],
-  }
+  expect parse(text, sample_register()) fails Mistakes { messages: ["line 3: {one_line}"] }
 }
 
 test "a stray quote in the header doesn't swallow a slip" {
   text = "{header.trim()},\"\n1,2026-03-02,loss,Roos,,trolley,1,pots 12\"\n"
-  expect parse(text, sample_register()) fails Mistakes {
-    messages: ["line 1: a \" isn't closed on this line, and hides the row after it"],
-  }
+  expect parse(text, sample_register()) fails Mistakes { messages: ["line 1: {one_line}"] }
+}
+
+test "a line break in a blank row is reported, and so are the mistakes after it" {
+  expect mistakes_in(",,,,,,\"\n\"\n1,2026-03-02,loss,Rose,,trolley,1\n2,\"")
+    == ["line 2: {one_line}", `line 4: no party is called "Rose"`, "line 5: {one_line}"]
 }
 
 table Remark | cell: Str                                  | is_sound: Bool | runs_on: Bool {
@@ -163,9 +167,6 @@ test "no pattern of ditto marks hides a row, even one that has a flaw" {
     expect_every_row(:blank, drafts, file_of(:blank, drafts, column, ",", "\n"))
   }
 }
-
-const one_line =
-  "a \" isn't closed on this line: remove the stray quote, or put the cell on one line"
 
 test "a row that runs on is reported at its first line, whatever follows it" (
   later: List<Draft>,
