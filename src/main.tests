@@ -1386,6 +1386,33 @@ test "a remark has to be on one line, whatever it says" with scenarios {
   })
 }
 
+fn looks_rounded(number: Str) -> Text {
+  "slip {number} looks like a long number that a spreadsheet has rounded: write it out in full"
+}
+
+test "a long number doesn't count again once a spreadsheet has rounded it" with scenarios {
+  command = each("load slips.csv", "load --replace slips.csv")
+  number = each("8.71235E+14", "8,71235E+14")
+  with_saved_book([saved_slip("871234567890123", roos_to_snel, 5)], () => {
+    write_priced_slips("""
+      13;2025-03-03;handover;Roos;Snel;trolley;1;
+      {number};2025-03-03;handover;Roos;Snel;trolley;5;
+      """)
+    expect_refusal(command, looks_rounded(number))
+  })
+}
+
+test "a rounded number that's in the book can be loaded again, replaced or voided" with scenarios {
+  with_saved_book([saved_slip("8.71235E+14", roos_to_snel, 5)], () => {
+    write_slips("8.71235e+14,2025-03-03,handover,Roos,Snel,trolley,5")
+    expect printed("load slips.csv") == "Loaded 0 new slips. Skipped 1 that the book had already."
+    write_slips("8.71235E+14,2025-03-03,handover,Roos,Snel,trolley,4")
+    expect printed("load --replace slips.csv") == "Loaded 0 new slips. Replaced 1."
+    expect printed("void 8.71235e+14") == "Struck from the book: slip 8.71235E+14."
+    expect_refusal("load slips.csv", looks_rounded("8.71235E+14"))
+  })
+}
+
 test "a clerk's work matches the slow model" (steps: Steps, free_days: FewDays) with scenarios {
   set_time_limit(120s)
   scenarios.run(main, autostart: false, () => compare_with_model(steps, free_days))
