@@ -28,6 +28,8 @@ pub type Book {
   claim every entry in @entries { is_sound(entry, @last_circle_number) }
   // **No look-alikes.** No change brings one in, though an older book may have some already.
   claim every method { @adds_no_look_alike_to(old self) }
+  // **Not rounded.** Nor does any bring in a number that a spreadsheet has rounded.
+  claim every method { @adds_no_rounded_number_to(old self) }
   // **Registered once.** No party or kind is listed twice, now or in a closed week's terms.
   claim @register.is_keyed_by_name()
   claim every closing in @closings { closing.kinds.all_distinct(kind => kind.name) }
@@ -65,6 +67,14 @@ spec fn has_look_alike(entry: Entry, entries: [Entry]) -> Bool {
   :slip(slip) = entry else return false
   any each in entries {
     each is :slip(other) and are_look_alikes(slip.number, other.number)
+  }
+}
+
+pub spec fn Book.adds_no_rounded_number_to(self, was: Book) -> Bool {
+  every entry in @entries {
+    if entry is :slip(slip) and journal.is_rounded(slip.number) {
+      any earlier in was.entries { earlier.id() == entry.id() }
+    }
   }
 }
 

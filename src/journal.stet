@@ -2,6 +2,7 @@
 import time { Date, DayNumber }
 import unicode
 import ./loans { Count }
+import ./numerals { is_digits }
 import ./pool { Circle }
 import ./refusal { refuse }
 import ./register { Euro }
@@ -62,6 +63,15 @@ pub proof fn look_alikes_share_digits(one: Str, other: Str) {
   claim if are_look_alikes(one, other) {
     significant_digits(one) is not none and significant_digits(one) == significant_digits(other)
   }
+}
+
+// Whether a stored number has the form that a spreadsheet gives a long one, such as 8.71235E+14.
+// Its last digits are gone, so nobody can tell which slip it was.
+pub fn is_rounded(number: Str) -> Bool {
+  (mantissa, some(exponent)) = number.cut_text("E+") else return false
+  with_point = mantissa.replace(",", ".")
+  (whole, fraction) = with_point.cut('.')
+  is_digits(whole) and is_digits(fraction else "0") and is_digits(exponent)
 }
 
 // Whether the slip can only be counted once: it has one spelling, and one line for each kind.

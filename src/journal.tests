@@ -54,3 +54,26 @@ test "numbers that read differently are different slips" {
   numbers: [Str] = ["E7", "Ë7", "É7", "E 7", "E-7", "E07", "7", "07"]
   expect Set.of(numbers.map(number => slip_number(number))).size == numbers.size
 }
+
+test "a number is rounded if all of it has a spreadsheet's form" {
+  for typed in ["8.71235E+14", "8,71235e+14", "1E+5", "012.0E+007", "8.7\u{200b}E+14"] {
+    expect is_rounded(slip_number(typed))
+  }
+
+  for typed in [
+    "12E4", "1.2E4", "1E-5", "1E+", "E+5", "1.E+5", ".5E+5", "1.2,3E+5", "1E+5.0", "1E+5E+5",
+    "1E++5", "A1E+5", "1E+5A", "-1E+5", "1 E+5", "1.5", "١E+5", "",
+  ] {
+    expect not is_rounded(slip_number(typed))
+  }
+}
+
+test "however a spreadsheet rounds a number, that's noticed" (
+  whole: u64,
+  fraction: u64?,
+  power: u8,
+) {
+  (mark, letter) = (each(".", ","), each("E", "e"))
+  decimals = fraction.map(digits => "{mark}{digits}") else ""
+  expect is_rounded(slip_number("{whole}{decimals}{letter}+{power}"))
+}

@@ -20,6 +20,7 @@ claim before store.encode_changed(now) {
     and now.keeps_closed_weeks_of(was)
     and now.keeps_agreement_of(was)
     and now.adds_no_look_alike_to(was)
+    and now.adds_no_rounded_number_to(was)
     and now.register.keeps_names_of(was.register)
 }
 

@@ -18,6 +18,7 @@ pub table Prefix  | written: Str {
   two_zeros       | "00"
   letter          | "s"
   letter_and_zero | "s0"
+  rounded         | "8.7e+"
 }
 
 pub fn Record.written_number(self) -> Text { "{@prefix.written}{@number}" }

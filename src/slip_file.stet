@@ -3,7 +3,7 @@ import csv
 import time { Date }
 import ./journal { Line, Movement, Price, Slip }
 import ./loans { Count }
-import ./numerals
+import ./numerals { is_digits }
 import ./refusal { Refusal, refuse }
 import ./register { Euro, Name, Register }
 
@@ -163,10 +163,6 @@ fn parse_price(typed: Str) -> Price? {
   if not is_digits(euros) { return none }
   if decimals is some(digits) and (digits.size > 2 or not is_digits(digits)) { return none }
   Price.of(try Euro.read(with_point))
-}
-
-fn is_digits(text: Str) -> Bool {
-  not text.is_empty() and text.bytes.all(byte => byte.is_digit())
 }
 
 fn Row.movement(self, known: Register) -> Movement {

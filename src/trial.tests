@@ -127,7 +127,8 @@ fn write_slip(number: Str, day: Int, slip: Slip) {
 
 fn Trial.load(edit self, slip: Slip, day: Int) {
   @last_slip += 1
-  prefix = Prefix.all[@last_slip % Prefix.all.size]
+  sound = Prefix.all.filter(each => each != :rounded)
+  prefix = sound[@last_slip % sound.size]
   record = Record { number: @last_slip, day, deed: @as_recorded(slip), prefix }
   write_slip(record.written_number(), day, slip)
   if slip.from == slip.to { return @expect_refusal("load slips.csv") }
@@ -159,6 +160,7 @@ fn Trial.reuse_number(edit self, choice: u8, prefix: Prefix, may_replace: Bool) 
   record = Record { number, day: @today, deed: @as_recorded(slip), prefix }
   write_slip(record.written_number(), @today, slip)
   command = if may_replace { "load --replace slips.csv" } else { "load slips.csv" }
+  if prefix == :rounded { return @expect_refusal(command) }
   @attempt(command, @model.records + [record], [@today])
 }
 
