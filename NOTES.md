@@ -11,7 +11,7 @@
 5. I pay no rent for the free days, and never pay twice for a trolley that I owe on one day.
 6. A slip counts once, however often it's loaded.
 7. Once my statement is final, it never changes.
-8. No load brings a look-alike of another slip's number into the book.
+8. No load brings a look-alike of another slip's number into the book, or a number that a spreadsheet has rounded.
 9. No command records a slip or a cancellation for a day that hasn't really come, or closes a week that isn't really over.
 10. A book that opens today goes on opening, with the same statements.
 11. A buyout never settles more than I owe that lender, and changes no other debt and nothing that anyone has on hand.

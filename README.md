@@ -121,6 +121,8 @@ A handover is a return as far as the giver owes the taker, and a new loan beyond
 
 Two slip numbers are *look-alikes* if both have only the digits 0 to 9 and they differ only in their leading zeros, like 0012 and 12. Spreadsheets drop those zeros, so a file is refused if it would add a look-alike of a number in the book or in that file, even with `--replace`. If a book has look-alikes already, each can be loaded again, replaced or voided by its exact number.
 
+Spreadsheets also round a long number, so that 871234567890123 is saved as 8.71235E+14. A file is refused if it would add a slip whose whole number has that form, even with `--replace`: digits, optionally a point or a comma and more digits, `E+` or `e+`, and digits. 12E4 is an ordinary number. Such a slip that's in the book already can be loaded again, replaced or voided. Other respellings, such as another kind of hyphen, still make a second slip.
+
 Until its week is closed, a slip can be loaded late, corrected with `load --replace FILE` or struck with `void NUMBER`, and a cancellation can be undone with `uncancel NUMBER`. `journal DATE` shows the numbers. Closing a week can't be undone.
 
 The exit code is 1 if a request is refused, 2 for a wrong command line or a file that's damaged or can't be read or saved, and 3 if output was lost. A closed pipe, as with `| head`, ends it quietly with 141.
@@ -136,7 +138,7 @@ Proved, for every book:
 - **Agreement.** No command saves a new cancellation unless all its parties have agreed, which is checked each time. A party only comes to agree by an `agree` command that names them, and `withdraw` ends their agreement and nobody else's.
 - **Rent.** A week's charges are for exactly the items that were owed and past their free days as each day ended, at that week's rates. No kind that's on a slip lacks terms. Each debt and kind has at most one charge, never for more items than were owed, and no day is in two weeks. A party's statement is made from each of their charges once. This counts items *owed*: a trolley that comes round to the same borrower again is owed twice, and charged twice, until that circle is canceled (see [NOTES.md](NOTES.md)).
 - **Buyouts.** One settles the borrower's oldest loans from that lender, after its day's other entries, and changes no other debt and nobody's stock. From that day on, those items are in no day's rent. Each of its rows is charged once, at count times price, in the week of its date. The borrower's statement and the lender's are made from that same charge.
-- **A slip counts once.** No two slips in a book have the same number, and no command adds a number that has a look-alike there. Loading puts each slip in the book, changes nothing if they're all there already, and alters no other entry. `void` and `uncancel` remove just the entries named.
+- **A slip counts once.** No two slips in a book have the same number, and no command adds a number that has a look-alike there, or that looks rounded. Loading puts each slip in the book, changes nothing if they're all there already, and alters no other entry. `void` and `uncancel` remove just the entries named.
 - **Renames.** `rename` changes that party's name, and nothing that anyone has on hand, owes or pays, nor who has agreed. A name never stands for two parties, and no command takes a name away from the party who has had it. Which spellings count as the same name is only tested: Snel and SNEL do, but Yılmaz and YILMAZ don't, and nor do two that differ by an invisible character.
 - **Final means final.** No command changes a closed week's entries, terms or names, or opens it again. So its statements always have the same charges and the same names.
 - **Never ahead.** Whatever `--today` says, no command records a slip or a cancellation for a day after the machine's local date, or closes a week that isn't over by then. Getting that date from the clock and the time zone is only tested.
@@ -149,6 +151,6 @@ Checked on every run:
 - No change is saved that leaves anyone ending a day with less than nothing, or a buyout for more than was then owed. It's proved that no save skips these checks.
 - A book is refused as damaged if it has a slip, a cancellation, a party or a kind twice, or its closings are out of order. So is one with a slip or an agreement whose name isn't spelled as in the register, with a closing that has no terms for a kind in use, with a buyout that lacks two parties or a price in range, or with a name that stands for two parties or for nobody. Other edits by hand, such as a changed count or a deleted slip, may go unnoticed, even in a closed week.
 
-Only tested: reading the CSV file and the command line, that a file that loads has had every row counted, the limits on a count, a rent and a price, that older books still open, telling which slip numbers read the same, reading and writing the book's JSON, finding the circles, working out the shortfalls, which buyout a refusal names, all that's printed, and saving through crashes and with two clerks at once. The real command is compared with a slow model that keeps a note for each item owed ([src/model.tests](src/model.tests)). That covers two kinds of equipment, late, repeated, replaced and voided slips, buyouts, canceling and undoing it, new terms, renames and closed weeks. It checks which changes are refused, and what `debts`, `stock`, `shortfalls`, `pickups` and `statement` print.
+Only tested: reading the CSV file and the command line, that a file that loads has had every row counted, the limits on a count, a rent and a price, that older books still open, telling which slip numbers read the same or look rounded, reading and writing the book's JSON, finding the circles, working out the shortfalls, which buyout a refusal names, all that's printed, and saving through crashes and with two clerks at once. The real command is compared with a slow model that keeps a note for each item owed ([src/model.tests](src/model.tests)). That covers two kinds of equipment, late, repeated, replaced and voided slips, buyouts, canceling and undoing it, new terms, renames and closed weeks. It checks which changes are refused, and what `debts`, `stock`, `shortfalls`, `pickups` and `statement` print.
 
 Each command reads and checks the whole book. With half a million slips among 2,000 parties, that took up to 4 seconds and about 500 MB. Half a million buyouts among a million other slips took 3 seconds and 1 GB.

@@ -470,7 +470,8 @@ pub proof fn closed_weeks_stay_kept(first: Book, second: Book, third: Book) {
 pub data Loaded { added: Int = 0, replaced: Int = 0, skipped: Int = 0 }
 
 // Adds the slips that the book doesn't have yet. One that differs from the book's slip of that
-// number is refused, unless it may replace it. A new one is refused if it has a look-alike.
+// number is refused, unless it may replace it. A new one is refused if its number is rounded, or
+// has a look-alike.
 pub fn Book.load(edit self, slips: [Slip], today: Date, may_replace: Bool) -> Loaded {
   // Each slip ends up in the book, and loading what's there already changes nothing.
   claim if succeeds and slips.all_distinct(slip => slip.number) {
@@ -525,6 +526,13 @@ pub fn Book.load(edit self, slips: [Slip], today: Date, may_replace: Bool) -> Lo
 
     match positions.get(slip.number) {
       none => {
+        if journal.is_rounded(slip.number) {
+          refuse(
+            "slip {slip.number} looks like a long number that a spreadsheet has rounded: "
+              + "write it out in full"
+          )
+        }
+
         if significant_digits(slip.number) is some(digits) {
           if numbers.get(digits) is some(other) {
             refuse(
