@@ -1413,6 +1413,59 @@ test "a rounded number that's in the book can be loaded again, replaced or voide
   })
 }
 
+test "a name that reads the same is the same party, in every command" with scenarios {
+  (name, typed) = each(
+    ("De Vlugt", "De\u{a0}Vlugt"),
+    ("De Vlugt", "de  Vlugt\u{200b}"),
+    ("De\u{2009}Vl\u{ad}ugt", "De Vlugt"),
+    ("Yılmaz", "YILMAZ"),
+    ("Çiçek", "ÇİÇEK"),
+  )
+  with_slips(() => {
+    _ = printed("rename Snel '{name}'")
+    before = (printed("register"), printed("debts --party Snel"))
+    expect printed("party hauler '{typed}'") == "Registered as hauler: {typed}."
+    expect (printed("register"), printed("debts --party '{typed}'")) == before
+    expect_refusal("rename Roos '{typed}'", "\"{typed}\" already stands for another party, {name}")
+
+    write_slips("H2,2026-03-03,handover,{typed},Bloem,trolley,8")
+    expect printed("load slips.csv") == "Loaded 0 new slips. Skipped 1 that the book had already."
+    _ = printed("agree '{typed}'")
+    expect printed("register").contains("hauler  yes")
+    _ = printed("withdraw '{typed}'")
+    expect printed("register") == before.0
+    expect printed("rename '{typed}' '{typed}'") == "Renamed {name} to {typed}."
+  })
+}
+
+test "a name that reads the same is the same kind" with scenarios {
+  with_book(() => {
+    _ = printed("kind 'mini kar' --free-days 1 --rent 1")
+    _ = printed("kind 'MİNİ\u{a0} kar' --free-days 2 --rent 2")
+    expect printed("register")
+      .ends_with("0.02\nmini kar          2       2.00\ntrolley           3       0.75")
+    write_slips("1,2026-03-06,purchase,,Roos,mını k\u{200b}ar,6")
+    _ = printed("load slips.csv")
+    expect printed("journal") == "slip 1, 6 mini kar: purchased by Roos"
+  })
+}
+
+test "a new name with nothing visible is a wrong command line" with scenarios {
+  name = each("\u{200b}", "\u{2060} \u{feff}", "\u{3164}")
+  with_book(() => {
+    before = read_file("trolleys.json")
+    for command in [
+      "party buyer Tulp '{name}'",
+      "rename Roos '{name}'",
+      "kind '{name}' --free-days 1 --rent 1",
+    ] {
+      expect run_command(command) == failed(2, "a new name needs something visible (see --help)")
+    }
+
+    expect read_file("trolleys.json") == before
+  })
+}
+
 test "a clerk's work matches the slow model" (steps: Steps, free_days: FewDays) with scenarios {
   set_time_limit(120s)
   scenarios.run(main, autostart: false, () => compare_with_model(steps, free_days))
