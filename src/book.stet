@@ -37,6 +37,8 @@ pub type Book {
   claim @register.has_clear_names()
   claim every closing in @closings { are_own_names(closing.naming, @register) }
   claim every method { @register.keeps_names_of(old @register) }
+  // **No namesakes.** No change gives a party or a kind a name that reads as another's.
+  claim every method { @register.adds_no_namesake_to(old @register) }
   // **Known.** Slips and agreements spell each name as the register does, and a closed week has
   // terms for every kind that was in use.
   claim every entry in @entries { is_registered(entry, @register) }

@@ -22,6 +22,7 @@ claim before store.encode_changed(now) {
     and now.adds_no_look_alike_to(was)
     and now.adds_no_rounded_number_to(was)
     and now.register.keeps_names_of(was.register)
+    and now.register.adds_no_namesake_to(was.register)
 }
 
 // **Never ahead.** Whatever `--today` says, nothing is recorded for a day that hasn't really come,

@@ -2,6 +2,7 @@
 // that a misspelled name is refused, and doesn't open a new account.
 import json { Json }
 import unicode
+import ./names { reading, reading_of_key }
 import ./refusal { refuse }
 
 pub type Name = Text where is_name(it), "must be one line of text, with no space at either end"
@@ -83,6 +84,38 @@ pub spec fn Register.keeps_names_of(self, was: Register) -> Bool {
       if was.stands_for(name, party) { @stands_for(name, party) }
     }
   }
+}
+
+// Whether the party who's listed under `key` has or had a name with this reading.
+pub spec fn Register.fits_party(self, read_as: Text, key: Text) -> Bool {
+  (@parties.has(key) and reading_of_key(key) == read_as)
+    or any later, holder in @later_names { holder == key and reading_of_key(later) == read_as }
+}
+
+pub spec fn Register.fits_kind(self, read_as: Text, key: Text) -> Bool {
+  @kinds.has(key) and reading_of_key(key) == read_as
+}
+
+// Whether any two parties or kinds whose names read the same were like that already, and no party
+// has been given such a name since, not even an earlier one of their own.
+pub spec fn Register.adds_no_namesake_to(self, was: Register) -> Bool {
+  every read_as: Text {
+    every key: Text {
+      every other: Text {
+        (if key != other and @fits_party(read_as, key) and @fits_party(read_as, other) {
+          was.fits_party(read_as, key) and not @was_given(read_as, key, was)
+        }) and if key != other and @fits_kind(read_as, key) and @fits_kind(read_as, other) {
+          was.fits_kind(read_as, key)
+        }
+      }
+    }
+  }
+}
+
+spec fn Register.was_given(self, read_as: Text, key: Text, was: Register) -> Bool {
+  @parties.get(key) is some(party)
+    and reading(party.present_name()) == read_as
+    and was.parties.get(key)?.present_name() != party.present_name()
 }
 
 // Whether it has the same kinds, and the same parties in the same roles, whatever they go by.
