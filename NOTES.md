@@ -18,7 +18,7 @@
 12. Each buyout is charged exactly once, and the lender receives exactly what I pay.
 13. From the day that I buy an item out, I pay no rent for it.
 14. A rename changes nothing that anyone has on hand, owes or pays, nor who has agreed.
-15. A name never stands for two parties.
+15. A name never stands for two parties, and no command gives a party a name that counts as another party's.
 16. A file that loads has had every row counted.
 
 ## Other rules
@@ -45,9 +45,11 @@
 - A loan is on the pickup list from the first day after its free days. A borrower with too few on hand serves the oldest loans first, and on a tie the lender whose present name sorts first. So a rename can change who collects, or whose loan is short.
 - `shortfalls` takes everything that a party is owed as coming back, even from a borrower who is short too.
 - A party keeps every name that they've had, for good, so a mistyped one can't be given to anyone else. If both names in a `rename` are at fault, the message gives OLD.
+- Where an older book has two parties whose names count as the same, that name fits both for good, even once they're renamed. Neither can take it back or change its capitals.
+- A party or a kind that has an invisible name already can still be named in every command, but not as a `rename`'s NEW.
 - `party`, `agree` and `withdraw` repeat names as they were typed. A message about a damaged book spells them as the file does, whose slips and agreements have each party's first name. Other messages give the present name.
 - `circles` and `cancel` go by the order of the present names. A circle that's canceled already is listed in the order that it was recorded.
-- Names of parties and kinds match in any case, and only `rename` changes a spelling. Slip numbers are stored in capitals, with plain spaces and without invisible characters, so two that read the same are one slip.
+- Only `rename` changes how a name is spelled. Slip numbers are stored in capitals, with plain spaces and without invisible characters, so two that read the same are one slip.
 - A closed week isn't sealed against edits by hand.
 - A book that was edited by hand in one of the ways that README.md calls damage is refused by every command that reads it. The message names what's at fault, and the file has to be mended or restored. Nothing is repaired automatically, since either copy could be the right one.
 - If an edit by hand leaves someone with less than nothing, or a buyout too large, the reports from that day on are refused, and so is every change but one that mends it.

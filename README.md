@@ -100,7 +100,19 @@ De Vlugt  Roos      trolley  2026-03-05      5
 
 The reports show the new name and sort by it, also for what was recorded earlier. Only a statement that's final already stays as it was, with the names of when its week was closed.
 
-Every earlier name still finds the party, in any case, in a slip file and on the command line. A party can take one of those back, or change just the capitals. Another party's present or earlier name is refused, so parties are never merged. Kinds of equipment can't be renamed.
+Every earlier name still finds the party, in a slip file and on the command line. A party can take one of those back, or change just the capitals. Another party's present or earlier name is refused, so parties are never merged. Kinds of equipment can't be renamed.
+
+## Names
+
+Wherever a party or a kind is named, two names are the same if they differ only in:
+- capitals and small letters, or whether an accent was typed as a character of its own
+- invisible characters, such as a zero-width space or a soft hyphen
+- the kind or number of spaces between words
+- i, ı, I and İ, which count as one letter, so that YILMAZ finds Yılmaz.
+
+Other accents still matter, so Élan and Elan are two parties. So do hyphens and other punctuation, whether there's a space at all, and letters from another alphabet that look the same. A name is printed as it was registered. A new name with nothing visible is a wrong command line.
+
+An older book may have two parties or kinds whose names are the same in this way, and it keeps both. Each is found by its own spelling, in any case. Any other spelling that fits both is refused. To tell two such parties apart, rename them.
 
 ## Slips
 
@@ -139,7 +151,8 @@ Proved, for every book:
 - **Rent.** A week's charges are for exactly the items that were owed and past their free days as each day ended, at that week's rates. No kind that's on a slip lacks terms. Each debt and kind has at most one charge, never for more items than were owed, and no day is in two weeks. A party's statement is made from each of their charges once. This counts items *owed*: a trolley that comes round to the same borrower again is owed twice, and charged twice, until that circle is canceled (see [NOTES.md](NOTES.md)).
 - **Buyouts.** One settles the borrower's oldest loans from that lender, after its day's other entries, and changes no other debt and nobody's stock. From that day on, those items are in no day's rent. Each of its rows is charged once, at count times price, in the week of its date. The borrower's statement and the lender's are made from that same charge.
 - **A slip counts once.** No two slips in a book have the same number, and no command adds a number that has a look-alike there, or that looks rounded. Loading puts each slip in the book, changes nothing if they're all there already, and alters no other entry. `void` and `uncancel` remove just the entries named.
-- **Renames.** `rename` changes that party's name, and nothing that anyone has on hand, owes or pays, nor who has agreed. A name never stands for two parties, and no command takes a name away from the party who has had it. Which spellings count as the same name is only tested: Snel and SNEL do, but Yılmaz and YILMAZ don't, and nor do two that differ by an invisible character.
+- **Renames.** `rename` changes that party's name, and nothing that anyone has on hand, owes or pays, nor who has agreed.
+- **Names.** No command gives a party a name that counts as another party's, or adds a kind whose name counts as another's. None takes a name away from the party who has had it. A typed name finds the party who has had that spelling, or else the only one whom it fits, and is refused otherwise. Which spellings count as the same name is only tested, and so is finding a kind.
 - **Final means final.** No command changes a closed week's entries, terms or names, or opens it again. So its statements always have the same charges and the same names.
 - **Never ahead.** Whatever `--today` says, no command records a slip or a cancellation for a day after the machine's local date, or closes a week that isn't over by then. Getting that date from the clock and the time zone is only tested.
 - **Pickups.** The step that shares a number of items among loans never gives out more than that number, or more than a loan is for. That a pickup list shares out the borrower's real stock, among the right loans and in the right order, is only tested.
@@ -151,6 +164,6 @@ Checked on every run:
 - No change is saved that leaves anyone ending a day with less than nothing, or a buyout for more than was then owed. It's proved that no save skips these checks.
 - A book is refused as damaged if it has a slip, a cancellation, a party or a kind twice, or its closings are out of order. So is one with a slip or an agreement whose name isn't spelled as in the register, with a closing that has no terms for a kind in use, with a buyout that lacks two parties or a price in range, or with a name that stands for two parties or for nobody. Other edits by hand, such as a changed count or a deleted slip, may go unnoticed, even in a closed week.
 
-Only tested: reading the CSV file and the command line, that a file that loads has had every row counted, the limits on a count, a rent and a price, that older books still open, telling which slip numbers read the same or look rounded, reading and writing the book's JSON, finding the circles, working out the shortfalls, which buyout a refusal names, all that's printed, and saving through crashes and with two clerks at once. The real command is compared with a slow model that keeps a note for each item owed ([src/model.tests](src/model.tests)). That covers two kinds of equipment, late, repeated, replaced and voided slips, buyouts, canceling and undoing it, new terms, renames and closed weeks. It checks which changes are refused, and what `debts`, `stock`, `shortfalls`, `pickups` and `statement` print.
+Only tested: reading the CSV file and the command line, that a file that loads has had every row counted, the limits on a count, a rent and a price, that a new name is visible, that older books still open, telling which slip numbers read the same or look rounded, reading and writing the book's JSON, finding the circles, working out the shortfalls, which buyout a refusal names, all that's printed, and saving through crashes and with two clerks at once. The real command is compared with a slow model that keeps a note for each item owed ([src/model.tests](src/model.tests)). That covers two kinds of equipment, late, repeated, replaced and voided slips, buyouts, canceling and undoing it, new terms, renames and closed weeks. It checks which changes are refused, and what `debts`, `stock`, `shortfalls`, `pickups` and `statement` print.
 
 Each command reads and checks the whole book. With half a million slips among 2,000 parties, that took up to 4 seconds and about 500 MB. Half a million buyouts among a million other slips took 3 seconds and 1 GB.

@@ -7,7 +7,7 @@ import ./history { entries_through, in_order }
 import ./journal { Cancellation, Entry, EntryId, Slip, are_look_alikes, significant_digits }
 import ./ledger { Ledger }
 import ./refusal { refuse }
-import ./register { Kind, Name, Naming, Register, Role, Spellings }
+import ./register { Kind, Name, Naming, Readings, Register, Role, Spellings }
 import ./rent { Charge, Week }
 
 // The weeks up to `through` are final. `kinds` keeps the terms that they were charged at, and
@@ -22,6 +22,7 @@ pub type Book {
   pub readonly agreed: Set<Text> = Set(),  // the parties whose circles may be canceled
   last_circle_number: Int = 0,
   closings: List<Closing> = [],
+  readings: Readings = Readings {},
 }
   // **Counted once.** No two slips have the same number, and nor do two cancellations.
   claim @entries.all_distinct(entry => entry.id())
@@ -39,6 +40,7 @@ pub type Book {
   claim every method { @register.keeps_names_of(old @register) }
   // **No namesakes.** No change gives a party or a kind a name that reads as another's.
   claim every method { @register.adds_no_namesake_to(old @register) }
+  claim @readings.are_of(@register)
   // **Known.** Slips and agreements spell each name as the register does, and a closed week has
   // terms for every kind that was in use.
   claim every entry in @entries { is_registered(entry, @register) }
@@ -149,7 +151,7 @@ pub data Saved {
 pub Saved is Json { is_saved = true }
 
 pub fn Book.into_saved(take self) -> Saved {
-  Book { register, entries, agreed, last_circle_number, closings } = take self
+  Book { register, entries, agreed, last_circle_number, closings, .. } = take self
   Saved { register, entries, agreed, last_circle_number, closings }
 }
 
@@ -165,7 +167,8 @@ pub fn Book.of(take saved: Saved) -> Book {
   check_closings(closings)
   check_terms(closings, entries)
   check_namings(closings, register)
-  Book { register, entries, agreed, last_circle_number, closings }
+  readings = register.readings()
+  Book { register, entries, agreed, last_circle_number, closings, readings }
 }
 
 fn check_entries(entries: [Entry], known: Register, last_circle_number: Int) {
@@ -303,15 +306,22 @@ fn first_repeat<T, K: Key + Copy>(items: [T], key: fn(T) -> K) -> K? {
   none
 }
 
-pub fn Book.set_party(edit self, name: Name, role: Role) { @register.set_party(name, role) }
-pub fn Book.set_kind(edit self, kind: Kind) { @register.set_kind(kind) }
+pub fn Book.set_party(edit self, name: Name, role: Role) {
+  @register.set_party(name, role, edit @readings)
+}
+
+pub fn Book.set_kind(edit self, kind: Kind) { @register.set_kind(kind, edit @readings) }
+
+// The names that slips store, from those that were typed.
+pub fn Book.party_name(self, typed: Str) -> Text { @register.party_name(typed, @readings) }
+pub fn Book.kind_name(self, typed: Str) -> Text { @register.kind_name(typed, @readings) }
 
 // Returns the name that the party had until now.
 pub fn Book.rename_party(edit self, typed: Str, new_name: Name) -> Name {
   claim @is_same_but_for_names(old self)
   claim if fails { identical(self, old self) }
 
-  @register.rename_party(typed, new_name)
+  @register.rename_party(typed, new_name, edit @readings)
 }
 
 // The balances at the end of a day, with the parties' present names.
@@ -626,20 +636,20 @@ pub fn Book.strike(edit self, ids: [EntryId]) {
 
 pub fn Book.agree(edit self, typed: Str) {
   claim every party: Text {
-    @agreed.has(party) == ((old @agreed).has(party) or @register.stands_for(typed, party))
+    @agreed.has(party) == ((old @agreed).has(party) or @register.finds(typed, party))
   }
 
-  _ = @agreed.add(@register.party_name(typed))
+  _ = @agreed.add(@party_name(typed))
 }
 
 // The circles that have been canceled already stay so.
 pub fn Book.withdraw(edit self, typed: Str) {
   // They don't go on agreeing under another name, and nobody else is withdrawn.
   claim every party: Text {
-    @agreed.has(party) == ((old @agreed).has(party) and not @register.stands_for(typed, party))
+    @agreed.has(party) == ((old @agreed).has(party) and not @register.finds(typed, party))
   }
 
-  _ = @agreed.swap_remove(@register.party_name(typed))
+  _ = @agreed.swap_remove(@party_name(typed))
 }
 
 // Cancels every circle whose parties have all agreed.

@@ -6,6 +6,7 @@ import time { Date }
 import zone
 import ./book { Book }
 import ./journal { EntryId, slip_number }
+import ./names { Invisible }
 import ./numerals
 import ./refusal { Refusal, refuse }
 import ./register { FreeDays, Kind, Name, Rate, Role }
@@ -93,7 +94,7 @@ data Filter {
   party: Text?,  // show only this party
 }
 
-fn Filter.party_in(self, book: Book) -> Text? { book.register.party_name(try @party) }
+fn Filter.party_in(self, book: Book) -> Text? { book.party_name(try @party) }
 
 Options is cli.Cli {
   book as "--book FILE", today as "--today DATE", command as "COMMAND"
@@ -135,7 +136,7 @@ fn run(command: Command, path: Path, today: Date) -> Text {
     :load(file, load) => {
       text = io.read_text(file.path())
       store.change(path, (edit book) => {
-        reports.loaded(book.load(slip_file.parse(text, book.register), today, load.replace))
+        reports.loaded(book.load(slip_file.parse(text, book), today, load.replace))
       })
     }
     :void(numbers) => strike(path, numbers.map(number => EntryId.slip(slip_number(number))))
@@ -224,6 +225,7 @@ fn main() -> u8 {
   output = run(options.command, path, options.day()) catch failure {
     return match failure {
       Refusal(refusal) => report_error(1, refusal.reason)
+      Invisible(_) => cli.report(cli.invalid("trolleys", "a new name needs something visible"))
       slip_file.Mistakes(mistakes) => {
         for message in mistakes.messages { _ = report_error(1, message) }
         report_error(1, "nothing was loaded")

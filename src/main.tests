@@ -1185,7 +1185,8 @@ test "a new name that `party` wouldn't take is a wrong command line" with scenar
 }
 
 test "two clerks can't give one name to two parties" with scenarios {
-  other = each("rename Bloem TULP", "party buyer tulp", "rename Roos Lelie")
+  other =
+    each("rename Bloem TULP", "party buyer tulp", "party buyer Tu\u{ad}lp", "rename Roos Lelie")
   with_rename(() => scenarios.check_concurrent("rename Roos Tulp", other))
 }
 
@@ -1463,6 +1464,107 @@ test "a new name with nothing visible is a wrong command line" with scenarios {
     }
 
     expect read_file("trolleys.json") == before
+  })
+}
+
+// Runs a scene on a book that an earlier version saved, with two parties and two kinds that read
+// the same. Roos lent 3 trolleys to the plain De Vlugt, and 4 to the other.
+fn with_namesakes(scene: fn()) {
+  saved = `{"register":{"parties":{"roos":{"name":"Roos","role":"grower"},`
+    + `"de vlugt":{"name":"De Vlugt","role":"hauler"},`
+    + `"de~vlugt":{"name":"De~Vlugt","role":"hauler"}},`
+    + `"kinds":{"trolley":{"name":"trolley","free_days":3,"daily_rent":0.75},`
+    + `"cc kar":{"name":"CC kar","free_days":1,"daily_rent":1},`
+    + `"cc~kar":{"name":"CC~kar","free_days":2,"daily_rent":2}}},"entries":[`
+    + [
+      saved_slip("1", roos_buys, 10),
+      saved_slip("2", `{"handover":["Roos","De Vlugt"]}`, 3),
+      saved_slip("3", `{"handover":["Roos","De~Vlugt"]}`, 4),
+    ].join(",")
+    + `],"agreed":[],"last_circle_number":0,"closings":[]}`
+  scenarios.run(main, autostart: false, () => {
+    write_file("trolleys.json", saved.replace("~", "\u{a0}"))
+    scene()
+  })
+}
+
+test "a book keeps its namesakes, and each is found by their own spelling" with scenarios {
+  (typed, name, count) = each(("DE VLUGT", "De Vlugt", 3), ("de\u{a0}vlugt", "De\u{a0}Vlugt", 4))
+  with_namesakes(() => {
+    expect printed("debts --party '{typed}'") == """
+      Borrower  Lender  Kind     Since       Count
+      {name}  Roos    trolley  2025-03-03      {count}
+      """
+    _ = printed("party buyer '{typed}'")
+    _ = printed("agree '{typed}'")
+    expect printed("register").contains("{name}  buyer   yes")
+    expect printed("register").contains("hauler  no")
+
+    kind = name.replace("De", "CC").replace("Vlugt", "kar")
+    _ = printed("kind '{kind.lower_ascii()}' --free-days 9 --rent 9")
+    expect printed("register").contains("{kind}           9       9.00")
+    write_slips("4,2026-03-06,purchase,,{typed},{kind.upper_ascii()},1")
+    _ = printed("load slips.csv")
+    expect printed("journal") == "slip 4, 1 {kind}: purchased by {name}"
+  })
+}
+
+fn fits_several(typed: Str, what: Str) -> Text {
+  "\"{typed}\" fits more than one {what}: spell it just as it was registered"
+}
+
+test "another spelling that fits two namesakes is refused" with scenarios {
+  with_namesakes(() => {
+    (party, kind) = ("De  Vlugt", "CC  kar")
+    for command in ["debts --party", "party buyer", "agree", "withdraw"] {
+      expect_refusal("{command} '{party}'", fits_several(party, "party"))
+    }
+
+    expect_refusal("rename '{party}' Tulp", fits_several(party, "party"))
+    expect_refusal("kind '{kind}' --free-days 1 --rent 1", fits_several(kind, "kind"))
+    write_slips("4,2026-03-06,loss,{party},,trolley,1\n5,2026-03-06,purchase,,Roos,{kind},1")
+    expect_refusal(
+      "load slips.csv",
+      """
+        line 2: {fits_several(party, "party")}
+        trolleys: line 3: {fits_several(kind, "kind")}
+        trolleys: nothing was loaded
+        """,
+    )
+  })
+}
+
+test "a namesake can be renamed, but nobody is given the shared name again" with scenarios {
+  with_namesakes(() => {
+    expect printed("rename 'de vlugt' 'De Vlugt'") == "Renamed De Vlugt to De Vlugt."
+    expect printed("rename 'De\u{a0}Vlugt' Tulp") == "Renamed De\u{a0}Vlugt to Tulp."
+    expect printed("debts --party 'De\u{a0}Vlugt'") == printed("debts --party Tulp")
+    expect_refusal("debts --party 'De  Vlugt'", fits_several("De  Vlugt", "party"))
+    for (party, name, holder) in [
+      ("Tulp", "De\u{a0}Vlugt", "De Vlugt"),
+      ("De Vlugt", "DE VLUGT", "Tulp"),
+      ("Roos", "De\u{a0}Vlugt", "Tulp"),
+      ("Roos", "De  Vlugt", "De Vlugt"),
+    ] {
+      expect_refusal(
+        "rename '{party}' '{name}'",
+        "\"{name}\" already stands for another party, {holder}",
+      )
+    }
+  })
+}
+
+test "an invisible name that a book has already can still be used" with scenarios {
+  with_saved_book([], () => {
+    saved = read_file("trolleys.json") else panic("there's a book")
+    write_file(
+      "trolleys.json",
+      saved.replace("Snel", "\u{200b}").replace("snel", "\u{200b}").replace("trolley", "\u{2060}"),
+    )
+    _ = printed("kind \u{2060} --free-days 0 --rent 1")
+    _ = printed("party buyer \u{200b}")
+    _ = printed("rename \u{200b} Snel")
+    expect printed("statement --party Snel").ends_with("Snel pays EUR 40.00.")
   })
 }
 

@@ -1,5 +1,6 @@
 // Names of parties and kinds, as people read them.
 import unicode
+import ./refusal { refuse }
 
 // What two names have in common if they read the same: they differ only in case, in invisible
 // characters, in the spaces between their words, or in the dot on an i.
@@ -25,3 +26,71 @@ pub fn reading_of_key(key: Str) -> Text {
 const dot_above: Char = '\u{307}'
 
 fn is_accent(c: Char) -> Bool { unicode.category(c) == :nonspacing_mark }
+
+// The failure for a new name that nobody could see.
+pub data Invisible {}
+
+pub fn require_visible(name: Str) {
+  if reading(name).is_empty() { fail Invisible {} }
+}
+
+// For each reading, the register's keys of those whom it fits. Only an older book has several.
+pub type Index { keys: Map<Text, List<Text>> = Map() }
+
+pub fn Index.new() -> Index { Index {} }
+
+pub fn Index.of<T>(listed: Map<Text, T>) -> Index {
+  claim every read_as: Text {
+    every key: Text {
+      result.fitting(read_as).has(key) == (listed.has(key) and reading_of_key(key) == read_as)
+    }
+  }
+
+  var index = Index()
+  for next, _ in listed {
+    invariant every read_as: Text {
+      every key: Text {
+        index.fitting(read_as).has(key)
+          == (listed.has(key) and not _rest.has(key) and reading_of_key(key) == read_as)
+      }
+    }
+
+    index.add(reading_of_key(next), next)
+  }
+
+  index
+}
+
+pub fn Index.fitting(self, read_as: Text) -> [Text] { @keys.get(read_as) else [] }
+
+pub fn Index.add(edit self, read_as: Text, key: Text) {
+  claim every any_reading: Text {
+    every any_key: Text {
+      @fitting(any_reading).has(any_key)
+        == ((old self).fitting(any_reading).has(any_key)
+          or (any_reading == read_as and any_key == key))
+    }
+  }
+
+  @keys.get_or_insert(read_as, []).push_unique(key)
+}
+
+// The key of the only one whom a name fits, or none if it fits nobody.
+pub fn Index.only_fit(self, typed: Str, what: Str) -> Text? {
+  claim if fails {
+    fits = @fitting(reading(typed))
+    fits.size > 0 and any other in fits { other != fits[0] }
+  }
+
+  claim if succeeds {
+    every key: Text { @fitting(reading(typed)).has(key) == (result == key) }
+  }
+
+  keys = @fitting(reading(typed))
+  first = try keys.first()
+  if keys.any(key => key != first) {
+    refuse("\"{typed}\" fits more than one {what}: spell it just as it was registered")
+  }
+
+  first
+}

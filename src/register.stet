@@ -2,7 +2,7 @@
 // that a misspelled name is refused, and doesn't open a new account.
 import json { Json }
 import unicode
-import ./names { reading, reading_of_key }
+import ./names { Index, reading, reading_of_key, require_visible }
 import ./refusal { refuse }
 
 pub type Name = Text where is_name(it), "must be one line of text, with no space at either end"
@@ -30,7 +30,8 @@ pub type Rate = Euro where it >= 0, "can't be negative"
 pub type FreeDays = Int where it >= 0, "can't be negative"
 pub data Kind { name: Name, free_days: FreeDays, daily_rent: Rate }
 
-// All are keyed by `unicode.name_key`, so a name can be typed in any case.
+// All are keyed by `unicode.name_key`, so a name can be typed in any case. Other spellings are
+// found through `Readings`, since an older book may have two parties or kinds that read the same.
 pub data Register {
   parties: Map<Text, Party> = Map(),
   kinds: Map<Text, Kind> = Map(),
@@ -88,12 +89,23 @@ pub spec fn Register.keeps_names_of(self, was: Register) -> Bool {
 
 // Whether the party who's listed under `key` has or had a name with this reading.
 pub spec fn Register.fits_party(self, read_as: Text, key: Text) -> Bool {
+  opaque
+
   (@parties.has(key) and reading_of_key(key) == read_as)
     or any later, holder in @later_names { holder == key and reading_of_key(later) == read_as }
 }
 
 pub spec fn Register.fits_kind(self, read_as: Text, key: Text) -> Bool {
   @kinds.has(key) and reading_of_key(key) == read_as
+}
+
+// Whether typing this finds the party who's registered as `party`: it's one of their names, or it
+// reads like one of theirs and like nobody else's.
+pub spec fn Register.finds(self, typed: Str, party: Text) -> Bool {
+  @stands_for(typed, party)
+    or (@has_party(party) and every key: Text {
+      @fits_party(reading(typed), key) == (key == unicode.name_key(party))
+    })
 }
 
 // Whether any two parties or kinds whose names read the same were like that already, and no party
@@ -104,9 +116,10 @@ pub spec fn Register.adds_no_namesake_to(self, was: Register) -> Bool {
       every other: Text {
         (if key != other and @fits_party(read_as, key) and @fits_party(read_as, other) {
           was.fits_party(read_as, key) and not @was_given(read_as, key, was)
-        }) and if key != other and @fits_kind(read_as, key) and @fits_kind(read_as, other) {
-          was.fits_kind(read_as, key)
-        }
+        })
+          and if key != other and @fits_kind(read_as, key) and @fits_kind(read_as, other) {
+            was.fits_kind(read_as, key)
+          }
       }
     }
   }
@@ -142,7 +155,7 @@ pub fn Register.check_names(self) {
 }
 
 pub fn Register.check_name(self, name: Str, party: Text) {
-  if @parties.get(@party_key(name))?.name != party {
+  if @parties.get(@exact_key(name))?.name != party {
     refuse("{party} goes by {name}, which isn't registered as their name")
   }
 }
@@ -196,30 +209,93 @@ pub fn Register.spellings(self) -> Spellings {
   names
 }
 
+// Finds the parties and the kinds by how their names read. It isn't saved.
+pub data Readings { parties: Index = Index(), kinds: Index = Index() }
+
+pub spec fn Readings.are_of(self, known: Register) -> Bool {
+  every read_as: Text {
+    every key: Text {
+      @parties.fitting(read_as).has(key) == known.fits_party(read_as, key)
+        and @kinds.fitting(read_as).has(key) == known.fits_kind(read_as, key)
+    }
+  }
+}
+
+pub fn Register.readings(self) -> Readings {
+  claim result.are_of(self)
+
+  var parties = Index.of(@parties)
+  for later, holder in @later_names {
+    invariant every read_as: Text {
+      every key: Text {
+        parties.fitting(read_as).has(key)
+          == ((@parties.has(key) and reading_of_key(key) == read_as)
+            or any done, each in @later_names {
+              not _rest.has(done) and each == key and reading_of_key(done) == read_as
+            })
+      }
+    }
+
+    parties.add(reading_of_key(later), holder)
+  }
+
+  Readings { parties, kinds: Index.of(@kinds) }
+}
+
 // Adds a party, or changes the role of the one who has or had this name.
-pub fn Register.set_party(edit self, name: Name, role: Role) {
-  @parties.get_or_insert(@party_key(name), Party { name, role }).role = role
+pub fn Register.set_party(edit self, name: Name, role: Role, edit readings: Readings) {
+  proved require @is_keyed_by_name() and @has_clear_names() and readings.are_of(self)
+
+  claim @is_keyed_by_name() and @has_clear_names() and readings.are_of(self)
+  claim @keeps_names_of(old self) and @adds_no_namesake_to(old self)
+  claim identical(@kinds, old @kinds)
+
+  key = @party_key(name, readings)
+  if not @parties.has(key) {
+    require_visible(name)
+    readings.parties.add(reading(name), key)
+  }
+
+  @parties.get_or_insert(key, Party { name, role }).role = role
+  prove every read_as: Text {
+    every each: Text {
+      @fits_party(read_as, each)
+        == ((old self).fits_party(read_as, each) or (read_as == reading(name) and each == key))
+    }
+  }
 }
 
 // Returns the name that the party had until now.
-pub fn Register.rename_party(edit self, typed: Str, new_name: Name) -> Name {
-  proved require @is_keyed_by_name() and @has_clear_names()
+pub fn Register.rename_party(
+  edit self,
+  typed: Str,
+  new_name: Name,
+  edit readings: Readings,
+) -> Name {
+  proved require @is_keyed_by_name() and @has_clear_names() and readings.are_of(self)
 
-  claim @is_keyed_by_name() and @has_clear_names()
+  claim @is_keyed_by_name() and @has_clear_names() and readings.are_of(self)
   claim @is_same_but_for_names(old self) and @keeps_names_of(old self)
-  claim if fails { identical(self, old self) }
-
-  // It's only refused if nobody has the one name, or someone else has the other.
-  claim if (old self).party_name(typed) returns party {
-    succeeds or ((old self).party_name(new_name) returns other and other != party)
+  claim @adds_no_namesake_to(old self)
+  claim if fails {
+    identical(self, old self) and identical(readings, old readings)
   }
 
-  claim if succeeds { (old self).party_name(typed) returns _ }
+  // It's only refused if the one name finds nobody, or the other is invisible or fits someone else.
+  claim every key, party in old @parties {
+    if (old self).finds(typed, party.name) and (old self).is_free_for(key, new_name) {
+      succeeds or reading(new_name) == ""
+    }
+  }
+
+  claim if succeeds {
+    any party: Text { (old self).finds(typed, party) }
+  }
 
   // That party goes by the new name, and the others stay as they were.
   claim if succeeds {
     every key, party in old @parties {
-      if (old self).stands_for(typed, party.name) {
+      if (old self).finds(typed, party.name) {
         result == party.present_name() and @parties[key].present_name() == new_name
       } else {
         @parties[key] == party
@@ -227,50 +303,139 @@ pub fn Register.rename_party(edit self, typed: Str, new_name: Name) -> Name {
     }
   }
 
-  was = @present_name(typed)
-  (key, new_key) = (@party_key(typed), @party_key(new_name))
-  if new_key != key {
-    if @parties.get(new_key) is some(other) {
-      refuse("\"{new_name}\" already stands for another party, {other.present_name()}")
-    }
+  require_visible(new_name)
+  key = @party_key(typed, readings)
+  was = @parties.get(key)?.present_name() else refuse(no_party(typed))
+  if new_name == was { return was }
 
-    @later_names[new_key] = key
-  }
-
-  edit party = @parties[key]
-  party.new_name = if new_name == party.name { none } else { new_name }
+  @require_free(new_name, key, readings)
+  @give_name(key, new_name)
+  readings.parties.add(reading(new_name), key)
   was
 }
 
+fn Register.give_name(edit self, key: Text, name: Name) {
+  proved require @is_keyed_by_name() and @has_clear_names() and @parties.has(key)
+  proved require @exact_key(name) == key or not @parties.has(@exact_key(name))
+
+  claim @is_keyed_by_name() and @has_clear_names()
+  claim @is_same_but_for_names(old self) and @keeps_names_of(old self)
+  claim @parties[key].present_name() == name
+  claim every other: Text {
+    other == key or @parties.get(other) == (old @parties).get(other)
+  }
+
+  claim every read_as: Text {
+    every each: Text {
+      @fits_party(read_as, each)
+        == ((old self).fits_party(read_as, each) or (read_as == reading(name) and each == key))
+    }
+  }
+
+  new_key = @exact_key(name)
+  if new_key != key { @later_names[new_key] = key }
+  edit party = @parties[key]
+  party.new_name = if name == party.name { none } else { name }
+}
+
+// Whether a name fits nobody, apart from the party who's listed under `key`.
+spec fn Register.is_free_for(self, key: Text, name: Str) -> Bool {
+  every other: Text { other == key or not @fits_party(reading(name), other) }
+}
+
+// Refuses a name that fits anyone but the party under `key`. Whoever spells it that way is named.
+fn Register.require_free(self, name: Str, key: Text, readings: Readings) {
+  proved require @has_clear_names() and readings.are_of(self)
+
+  claim succeeds == @is_free_for(key, name)
+  claim if succeeds {
+    @exact_key(name) == key or not @parties.has(@exact_key(name))
+  }
+
+  (exact, fitting) = (@exact_key(name), readings.parties.fitting(reading(name)))
+  prove every other: Text { fitting.has(other) == @fits_party(reading(name), other) }
+  prove if @parties.has(exact) { @fits_party(reading(name), exact) }
+  prove every other in fitting { @parties.has(other) }
+  holders = [exact] + fitting
+  prove every other in fitting { holders.has(other) }
+  for done, holder in holders {
+    invariant every other in holders[..done] { other == key or not @parties.has(other) }
+
+    if holder != key and @parties.get(holder) is some(other) {
+      refuse("\"{name}\" already stands for another party, {other.present_name()}")
+    }
+  }
+}
+
 // Adds a kind, or changes its terms. Its name keeps its first spelling, since slips store that.
-pub fn Register.set_kind(edit self, kind: Kind) {
-  edit known = @kinds.get_or_insert(unicode.name_key(kind.name), kind)
+pub fn Register.set_kind(edit self, kind: Kind, edit readings: Readings) {
+  proved require @is_keyed_by_name() and readings.are_of(self)
+
+  claim @is_keyed_by_name() and readings.are_of(self) and @adds_no_namesake_to(old self)
+  claim identical(@parties, old @parties) and identical(@later_names, old @later_names)
+  claim every key, kind_was in old @kinds { @kinds.get(key)?.name == kind_was.name }
+
+  key = @kind_key(kind.name, readings)
+  if not @kinds.has(key) {
+    require_visible(kind.name)
+    readings.kinds.add(reading(kind.name), key)
+  }
+
+  edit known = @kinds.get_or_insert(key, kind)
   known = Kind { ..kind, name: known.name }
 }
 
-// Where the party who has or had this name is listed, or where a new one would be.
-fn Register.party_key(self, typed: Str) -> Text {
-  key = unicode.name_key(typed)
+// Where the party who has or had just this spelling, in any case, is listed, or else a free key.
+fn Register.exact_key(self, name: Str) -> Text {
+  key = unicode.name_key(name)
   @later_names.get(key) else key
+}
+
+// Where the party whom this name finds is listed, or where a new one would be.
+fn Register.party_key(self, typed: Str, readings: Readings) -> Text {
+  claim if @is_keyed_by_name() and @has_clear_names() and readings.are_of(self) {
+    every party: Text {
+      @finds(typed, party) == (succeeds and @parties.get(result)?.name == party)
+    }
+  }
+
+  key = @exact_key(typed)
+  prove if @is_keyed_by_name() and not @parties.has(key) and @has_clear_names() {
+    every party: Text { not @stands_for(typed, party) }
+  }
+
+  prove if readings.are_of(self) {
+    every other: Text {
+      readings.parties.fitting(reading(typed)).has(other) == @fits_party(reading(typed), other)
+    }
+  }
+
+  if @parties.has(key) { key } else { readings.parties.only_fit(typed, "party") else key }
+}
+
+fn Register.kind_key(self, typed: Str, readings: Readings) -> Text {
+  key = unicode.name_key(typed)
+  if @kinds.has(key) { key } else { readings.kinds.only_fit(typed, "kind") else key }
 }
 
 fn no_party(typed: Str) -> Text { "no party is called \"{typed}\"" }
 
-// The name that slips store for the party who has or had this one.
-pub fn Register.party_name(self, typed: Str) -> Text {
-  claim if @is_keyed_by_name() and @has_clear_names() {
-    every party: Text { @stands_for(typed, party) == (succeeds and result == party) }
+// The name that slips store for the party whom this one finds.
+pub fn Register.party_name(self, typed: Str, readings: Readings) -> Text {
+  claim if @is_keyed_by_name() and @has_clear_names() and readings.are_of(self) {
+    every party: Text { @finds(typed, party) == (succeeds and result == party) }
   }
 
-  @parties.get(@party_key(typed))?.name else refuse(no_party(typed))
+  @parties.get(@party_key(typed, readings))?.name else refuse(no_party(typed))
 }
 
-pub fn Register.present_name(self, typed: Str) -> Name {
-  @parties.get(@party_key(typed))?.present_name() else refuse(no_party(typed))
+// What a party goes by, from the name that slips store.
+pub fn Register.present_name(self, party: Str) -> Name {
+  @parties[unicode.name_key(party)].present_name()
 }
 
-pub fn Register.kind_name(self, typed: Str) -> Text {
-  @kinds.get(unicode.name_key(typed))?.name else refuse("no kind is called \"{typed}\"")
+pub fn Register.kind_name(self, typed: Str, readings: Readings) -> Text {
+  @kinds.get(@kind_key(typed, readings))?.name else refuse("no kind is called \"{typed}\"")
 }
 
 pub fn Register.sorted_parties(self) -> List<Party> {

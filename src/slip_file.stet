@@ -1,11 +1,12 @@
 // Reads the CSV file that a clerk loads. A slip has one row for each kind of equipment on it.
 import csv
 import time { Date }
+import ./book { Book }
 import ./journal { Line, Movement, Price, Slip }
 import ./loans { Count }
 import ./numerals { is_digits }
 import ./refusal { Refusal, refuse }
-import ./register { Euro, Name, Register }
+import ./register { Euro, Name }
 
 type SlipType = handover | purchase | loss | buyout
 
@@ -30,9 +31,9 @@ Row is csv.Csv { slip_type as "type" }
 // Lists every bad row, so that the clerk can mend them all in one go.
 pub data Mistakes { messages: List<Text> }
 
-pub fn parse(text: Str, known: Register) -> List<Slip> {
+pub fn parse(text: Str, book: Book) -> List<Slip> {
   var slips = Map<Text, Slip>(), messages = List<Text>()
-  read_rows(text, known, edit slips, edit messages) catch e {
+  read_rows(text, book, edit slips, edit messages) catch e {
     reason: Text = if e.kind == :unclosed_quote { open_quote } else { "{e.kind.message()}" }
     messages.push("line {e.line}: {reason}")
   }
@@ -42,7 +43,7 @@ pub fn parse(text: Str, known: Register) -> List<Slip> {
 }
 
 // Carries on past a row that makes no sense, but fails where the text stops being CSV.
-fn read_rows(text: Str, known: Register, edit slips: Map<Text, Slip>, edit messages: List<Text>) {
+fn read_rows(text: Str, book: Book, edit slips: Map<Text, Slip>, edit messages: List<Text>) {
   separator = separator_of(text)
   var headings = csv.reader(text, separator)
   if next_row(edit headings, text) and has_line_break(headings.row) {
@@ -63,7 +64,7 @@ fn read_rows(text: Str, known: Register, edit slips: Map<Text, Slip>, edit messa
     }
 
     if reader.row.all(cell => cell.is_blank()) { continue }
-    add_row(edit slips, reader.decode<Row>(options), reader.get("price"), known) catch e {
+    add_row(edit slips, reader.decode<Row>(options), reader.get("price"), book) catch e {
       messages.push(match e {
         Refusal(refusal) => "line {reader.line}: {refusal.reason}"
         csv.RecordError(misfit) => "line {reader.line}: {misfit.column}: {explain(misfit, reader)}"
@@ -132,11 +133,11 @@ fn ends_in_quotes(line: Str) -> Bool {
   false
 }
 
-fn add_row(edit slips: Map<Text, Slip>, row: Row, price_cell: Str?, known: Register) {
+fn add_row(edit slips: Map<Text, Slip>, row: Row, price_cell: Str?, book: Book) {
   number = Name.of(journal.slip_number(row.slip))
     else refuse("the slip's number has an invisible character: type it again")
-  movement = row.movement(known)
-  kind = known.kind_name(row.kind)
+  movement = row.movement(book)
+  kind = book.kind_name(row.kind)
   price: Price? = if row.slip_type == :buyout { read_price(price_cell) } else { none }
   edit slip = slips.get_or_insert(number, Slip { number, date: row.date, movement, lines: [] })
   if slip.date != row.date or slip.movement != movement {
@@ -165,22 +166,22 @@ fn parse_price(typed: Str) -> Price? {
   Price.of(try Euro.read(with_point))
 }
 
-fn Row.movement(self, known: Register) -> Movement {
+fn Row.movement(self, book: Book) -> Movement {
   match (@slip_type, @from, @to) {
     (:handover, some(from), some(to)) => {
-      (giver, taker) = (known.party_name(from), known.party_name(to))
+      (giver, taker) = (book.party_name(from), book.party_name(to))
       if giver == taker {
-        refuse("{known.present_name(giver)} can't hand over to themselves")
+        refuse("{book.register.present_name(giver)} can't hand over to themselves")
       }
 
       :handover(giver, taker)
     }
-    (:purchase, none, some(buyer)) => :purchase(known.party_name(buyer))
-    (:loss, some(loser), none) => :loss(known.party_name(loser))
+    (:purchase, none, some(buyer)) => :purchase(book.party_name(buyer))
+    (:loss, some(loser), none) => :loss(book.party_name(loser))
     (:buyout, some(from), some(to)) => {
-      (borrower, lender) = (known.party_name(from), known.party_name(to))
+      (borrower, lender) = (book.party_name(from), book.party_name(to))
       if borrower == lender {
-        refuse("{known.present_name(borrower)} can't buy out from themselves")
+        refuse("{book.register.present_name(borrower)} can't buy out from themselves")
       }
 
       :buyout(borrower, lender)
