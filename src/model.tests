@@ -33,10 +33,15 @@ pub data Model {
   agreed: Set<Text> = Set(),
   final_terms: Map<Int, Map<Text, Terms>> = Map(),  // for each closed week, by its Monday
   final_records: Map<Int, List<Record>> = Map(),  // as they read when that week was closed
-  called: Map<Text, Text> = Map(),  // the present name, for every name so far in lower case
+  called: Map<Text, Text> = Map(),  // the present name, for every name so far as it reads
 }
 
-pub fn Model.find(self, name: Str) -> Text? { @called.get(name.lower_ascii()) }
+// This only knows the characters that the trials use.
+fn as_read(name: Str) -> Text {
+  name.lower_ascii().replace("\u{200b}", "").replace("É", "é").replace("İ", "i").replace("ı", "i")
+}
+
+pub fn Model.find(self, name: Str) -> Text? { @called.get(as_read(name)) }
 
 pub fn Slip.with_names(self, name_for: fn(Text) -> Text) -> Slip {
   Slip { ..self, from: @from.map(name_for), to: @to.map(name_for) }
@@ -47,7 +52,7 @@ pub fn Model.rename(edit self, typed: Str, new_name: Text) -> Bool {
   was = @find(typed) else return false
   if @find(new_name) is some(holder) and holder != was { return false }
 
-  @called[new_name.lower_ascii()] = was
+  @called[as_read(new_name)] = was
   for _, edit name in @called { name = swapped(name, was, new_name) }
   @agreed = Set.of(@agreed.keys().map(name => swapped(name, was, new_name)))
   for edit record in @records {

@@ -7,8 +7,19 @@ import ./model {
 }
 
 pub type Who = a | b | c | d
-pub type Letter = a | b | c | d | e | f | g
-pub data Spelling { letter: Letter, is_capital: Bool }
+
+pub table Letter | small: Str | capital: Str {
+  a              | "a"        | "A"
+  b              | "b"        | "B"
+  c              | "c"        | "C"
+  d              | "d"        | "D"
+  e              | "e"        | "E"
+  e_acute        | "é"        | "É"
+  i              | "i"        | "İ"
+  dotless_i      | "ı"        | "I"
+}
+
+pub data Spelling { letter: Letter, is_capital: Bool, is_padded: Bool }
 pub type What = bucket | trolley
 pub type Few = Int where 1 <= it <= 4
 pub type FewDays = Int where 0 <= it <= 3
@@ -227,7 +238,8 @@ fn Trial.change_mind(edit self, typed: Text) {
 }
 
 fn Spelling.written(self) -> Text {
-  if @is_capital { @letter.name.upper_ascii() } else { @letter.name }
+  padding = if @is_padded { "\u{200b}" } else { "" }
+  padding + if @is_capital { @letter.capital } else { @letter.small }
 }
 
 fn Trial.rename(edit self, typed: Text, new_name: Text) {
@@ -335,5 +347,9 @@ pub fn busy_month(seed: u64) -> List<Step> {
 }
 
 fn any_spelling(edit rng: random.Rng) -> Spelling {
-  Spelling { letter: Letter.all[rng.below(Letter.all.size)], is_capital: rng.below(2) == 0 }
+  Spelling {
+    letter: Letter.all[rng.below(Letter.all.size)],
+    is_capital: rng.below(2) == 0,
+    is_padded: rng.below(3) == 0,
+  }
 }
