@@ -1568,6 +1568,87 @@ test "an invisible name that a book has already can still be used" with scenario
   })
 }
 
+// Runs a scene on a book whose first week an earlier version closed. Zon, de Jong and Élan all lent
+// to Snel on its first day.
+fn with_tied_lenders(scene: fn()) {
+  saved = `{"register":{"parties":{"roos":{"name":"Roos","role":"grower"},`
+    + `"zon":{"name":"Zon","role":"grower"},"de jong":{"name":"de Jong","role":"grower"},`
+    + `"élan":{"name":"Élan","role":"grower"},"snel":{"name":"Snel","role":"hauler"},`
+    + `"yılmaz":{"name":"Yılmaz","role":"buyer"}},`
+    + `"kinds":{"trolley":{"name":"trolley","free_days":3,"daily_rent":0.75}}},"entries":[`
+    + [
+      saved_slip("P1", `{"purchase":"Zon"}`, 5),
+      saved_slip("P2", `{"purchase":"de Jong"}`, 5),
+      saved_slip("P3", `{"purchase":"Élan"}`, 2),
+      saved_slip("871234567890123", `{"handover":["Zon","Snel"]}`, 5),
+      saved_slip("H2", `{"handover":["de Jong","Snel"]}`, 5),
+      saved_slip("H3", `{"handover":["Élan","Snel"]}`, 2),
+    ].join(",")
+    + `],"agreed":[],"last_circle_number":0,"closings":[{"through":"2025-03-09",`
+    + `"kinds":[{"name":"trolley","free_days":3,"daily_rent":0.75}]}]}`
+  scenarios.run(main, autostart: false, () => {
+    write_file("trolleys.json", saved)
+    write_file(
+      "sound.csv",
+      """
+        slip,date,type,from,to,kind,count,note
+        12E4,2025-03-10,purchase,,YILMAZ,trolley,3,"roses, tulips, ""cherry"" blossom"
+        5,2025-03-10,handover,yilmaz,DE\u{a0}JONG,trolley,3,
+        6,2025-03-10,loss,Snel,,trol\u{200b}ley,6,
+        """,
+    )
+    expect printed("load sound.csv") == "Loaded 3 new slips."
+    scene()
+  })
+}
+
+test "a small letter or an accent doesn't lose a tie" with scenarios {
+  with_tied_lenders(() => {
+    expect printed("pickups 2025-03-11", today: "2025-03-10") == """
+      Pickups for de Jong on 2025-03-11
+      From  Kind     Owed since  Due  Collect
+      Snel  trolley  2025-03-03    5        5
+
+      Pickups for Élan on 2025-03-11
+      From  Kind     Owed since  Due  Collect
+      Snel  trolley  2025-03-03    2        1
+
+      Pickups for Zon on 2025-03-11
+      From  Kind     Owed since  Due  Collect
+      Snel  trolley  2025-03-03    5        0
+      """
+    expect printed("shortfalls") == """
+      Borrower  Lender   Kind     Since       Short
+      Snel      de Jong  trolley  2025-03-03      5
+      Snel      Élan     trolley  2025-03-03      1
+      """
+  })
+}
+
+// The parties whose statements these are.
+fn addressees(statements: Str) -> List<Text> {
+  statements.lines().filter_map(line => copy (try line.strip_prefix("Rent for ")).cut(',').0)
+}
+
+test "a statement that was final already keeps its order, and later ones don't" with scenarios {
+  with_tied_lenders(() => {
+    draft = printed("statement 2025-03-16")
+    expect addressees(draft) == ["de Jong", "Élan", "Snel", "Yılmaz", "Zon"]
+    _ = printed("close 2025-03-16")
+    expect printed("statement 2025-03-16") == draft.replace("draft, through 2025-03-16", "final")
+
+    expect addressees(printed("statement 2025-03-09")) == ["Snel", "Zon", "de Jong", "Élan"]
+    expect printed("statement 2025-03-09 --party Snel") == """
+      Rent for Snel, 2025-03-03 to 2025-03-09 (final)
+      Rent        Kind     Mon  Tue  Wed  Thu  Fri  Sat  Sun  Rate    EUR
+      to Zon      trolley    -    -    -    5    5    5    5  0.75  15.00
+      to de Jong  trolley    -    -    -    5    5    5    5  0.75  15.00
+      to Élan     trolley    -    -    -    2    2    2    2  0.75   6.00
+      To pay: EUR 36.00. To receive: EUR 0.00. On balance, Snel pays EUR 36.00.
+      """
+  })
+}
+
 test "a clerk's work matches the slow model" (steps: Steps, free_days: FewDays) with scenarios {
   set_time_limit(120s)
   scenarios.run(main, autostart: false, () => compare_with_model(steps, free_days))
