@@ -1649,6 +1649,72 @@ test "a statement that was final already keeps its order, and later ones don't" 
   })
 }
 
+// Names in alphabetical order. Those that tie go by their characters' codes.
+const alphabetical: [Str] = [
+  "\u{200b}Aker",
+  "de\u{a0} Jong",
+  "de Wit",
+  "De-Bruin",
+  "Dekker",
+  "Elan",
+  "élan",
+  "Elan BV",
+  "ılgaz",
+  "İnce",
+  "Ivo",
+  "van Dam",
+  "Zon",
+]
+
+type Pick = Int where 0 <= it < alphabetical.size
+
+// Which of `names` each line begins with after `prefix`, without repeats.
+fn listed(report: Str, prefix: Str, names: [Str]) -> List<Str> {
+  var found = List<Str>()
+  for line in report.lines() {
+    rest = line.strip_prefix(prefix) else continue
+    name = names.filter(each => rest.starts_with(each)).max_by(each => each.size) else continue
+    found.push_unique(name)
+  }
+
+  found
+}
+
+test "every report lists the parties in alphabetical order" (picks: List<Pick>) with scenarios {
+  set_time_limit(120s)
+  drawn = Set.of(picks + [0, 1, 12]).keys()
+  expected = drawn.sorted().map(pick => alphabetical[pick])
+  with_book(() => {
+    var rows = "P,2026-03-02,purchase,,Roos,trolley,99\n"
+    for pick in drawn {
+      name = alphabetical[pick]
+      _ = printed("party buyer '{name}'")
+      rows.add("A{pick},2026-03-02,handover,Roos,{name},trolley,2\n")
+      rows.add("B{pick},2026-03-02,handover,{name},Snel,trolley,1\n")
+      rows.add("C{pick},2026-03-02,handover,Snel,Roos,trolley,1\n")
+    }
+
+    write_slips(rows)
+    _ = printed("load slips.csv")
+    for (command, prefix) in [
+      ("register", ""),
+      ("debts", ""),
+      ("stock", ""),
+      ("pickups", "Pickups for "),
+      ("pickups --party Roos", ""),
+      ("statement", "Rent for "),
+      ("statement --party Snel", "to "),
+      ("statement --party Roos", "from "),
+    ] {
+      expect listed(printed(command), prefix, expected) == expected
+    }
+
+    // A circle begins with the first of its parties.
+    early = expected.filter(name => name != "van Dam" and name != "Zon")
+    expect listed(printed("circles"), "1 trolley: ", expected) == early
+  })
+}
+
 test "a clerk's work matches the slow model" (steps: Steps, free_days: FewDays) with scenarios {
   set_time_limit(120s)
   scenarios.run(main, autostart: false, () => compare_with_model(steps, free_days))

@@ -197,7 +197,13 @@ pub fn Model.has_circle(self, day: Int) -> Bool {
 pub fn date(day: Int) -> Text { "2026-03-{day.zero_pad(2)}" }
 pub fn euros(cents: Int) -> Text { "{cents / 100}.{(cents % 100).zero_pad(2)}" }
 
-fn each_once(texts: [Text]) -> List<Text> { Set.of(texts).keys().sorted() }
+fn alphabetical(word: Str) -> (Text, Text) { (as_read(word).replace("é", "e"), word) }
+
+// Every name is one word. Kinds and slip numbers are each in one case, so they can sort as names
+// do.
+fn each_once(texts: [Text]) -> List<Text> {
+  Set.of(texts).keys().sorted_by(text => text.words().map(alphabetical))
+}
 
 pub fn Model.debts(self, day: Int) -> List<Text> {
   notes = @on(day).notes
@@ -217,7 +223,7 @@ fn Evening.net_holding(self, key: (Text, Text)) -> Int {
 pub fn Model.shortfalls(self, day: Int) -> List<Text> {
   evening = @on(day)
   var short = List<Note>()
-  for note in evening.notes.sorted_by(note => (note.since, note.lender[..])) {
+  for note in evening.notes.sorted_by(note => (note.since, alphabetical(note.lender))) {
     so_far = short.count(other => other.kind == note.kind and other.borrower == note.borrower)
     if evening.net_holding((note.kind, note.borrower)) + so_far < 0 { short.push(note) }
   }
@@ -247,7 +253,7 @@ pub fn Model.stock(self, day: Int) -> List<Text> {
 
     lines.push("{kind}: {purchased} purchased, {lost} lost, {purchased - lost} in use")
     lines.push("Party On hand Is owed Owes Net holding")
-    lines += rows.sorted()
+    lines += each_once(rows)
   }
 
   if lines.is_empty() { ["There's no equipment yet."] } else { lines }
@@ -261,7 +267,7 @@ fn Note.is_overdue(self, day: Int, terms: Map<Text, Terms>) -> Bool {
 pub fn Model.pickups(self, day: Int) -> List<Text> {
   var evening = @on(day), fetched = List<Note>(), lines = List<Text>()
   due = evening.notes.filter(note => note.is_overdue(day, @terms))
-  for note in due.sorted_by(note => (note.since, note.lender[..])) {
+  for note in due.sorted_by(note => (note.since, alphabetical(note.lender))) {
     edit left = evening.on_hand[(note.kind, note.borrower)]
     if left > 0 {
       left -= 1
