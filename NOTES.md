@@ -1,7 +1,7 @@
 # Notes
 
 ## Open questions
-- **Should a rename show on statements that are final already?** The ticket for `rename` has the reports show the new name "also for what was recorded earlier", and doesn't mention rule 7. The rule was kept: a final statement has the names, and so the order, of when its week was closed. Any of a party's names finds it with `--party`. Drafts and all other reports have the present names, even for a closed week's days.
+None.
 
 ## Rules that always hold
 1. No trolley or bucket appears or vanishes. What everyone has on hand adds up to what was purchased, less what was lost.
@@ -48,6 +48,8 @@
 - Where an older book has two parties whose names count as the same, that name fits both for good, even once they're renamed. Neither can take it back or change its capitals.
 - A party or a kind that has an invisible name already can still be named in every command, but not as a `rename`'s NEW.
 - `party`, `agree` and `withdraw` repeat names as they were typed. A message about a damaged book spells them as the file does, whose slips and agreements have each party's first name. Other messages give the present name.
+- In the order of names, an accent is a mark that Unicode can take off its letter. So ø, ł and æ come after z, and ß counts as ss. Names that tie go by their characters' codes, as kinds and slip numbers do.
+- A final statement has the names of when its week was closed, and any of a party's names finds it with `--party`. Drafts and all other reports have the present names, even for a closed week's days.
 - `circles` and `cancel` go by the order of the present names. A circle that's canceled already is listed in the order that it was recorded.
 - Only `rename` changes how a name is spelled. Slip numbers are stored in capitals, with plain spaces and without invisible characters, so two that read the same are one slip.
 - A closed week isn't sealed against edits by hand.

@@ -6,13 +6,20 @@ import ./circles
 import ./history { entries_through, in_order }
 import ./journal { Cancellation, Entry, EntryId, Slip, are_look_alikes, significant_digits }
 import ./ledger { Ledger }
+import ./order { Order }
 import ./refusal { refuse }
 import ./register { Kind, Name, Naming, Readings, Register, Role, Spellings }
 import ./rent { Charge, Week }
 
-// The weeks up to `through` are final. `kinds` keeps the terms that they were charged at, and
-// `naming` the names that they were made out to.
-pub data Closing { through: Date, kinds: List<Kind>, naming: Naming = Map() }
+// The weeks up to `through` are final. `kinds` keeps the terms that they were charged at,
+// `naming` the names that they were made out to, and `order` how those were sorted. An older book's
+// closings have no `order`.
+pub data Closing {
+  through: Date,
+  kinds: List<Kind>,
+  naming: Naming = Map(),
+  order: Order = :by_code,
+}
 
 pub Closing is Json { omits_defaults = true }
 
@@ -345,9 +352,10 @@ pub fn Book.close(edit self, week: Week, today: Date) {
     date <= week.sunday or @is_closed(date) == (old self).is_closed(date)
   }
 
-  // Each week keeps the terms and the names that its draft had.
+  // Each week keeps the terms, the names and the order that its draft had.
   claim every each: Week { @kinds_in(each) == (old self).kinds_in(each) }
   claim every each: Week { @naming_in(each) == (old self).naming_in(each) }
+  claim every each: Week { @order_in(each) == (old self).order_in(each) }
 
   if today <= week.sunday { refuse("the week that ends on {week.sunday} isn't over yet") }
   if @is_closed(week.sunday) { return }
@@ -355,6 +363,7 @@ pub fn Book.close(edit self, week: Week, today: Date) {
     through: week.sunday,
     kinds: @register.sorted_kinds(),
     naming: @register.naming(),
+    order: :alphabetical,
   })
 }
 
@@ -385,6 +394,13 @@ pub fn Book.naming_in(self, week: Week) -> Naming {
   closing =
     @closings.first_where(closed => week.sunday <= closed.through) else return @register.naming()
   closing.naming
+}
+
+// How this week's statements sort the parties.
+pub fn Book.order_in(self, week: Week) -> Order {
+  claim @is_closed(week.sunday) or result == :alphabetical
+
+  @closings.first_where(closed => week.sunday <= closed.through)?.order else :alphabetical
 }
 
 // The last day that a week's statements cover. A draft stops at today.
@@ -455,7 +471,7 @@ pub proof fn final_buyouts_never_change(was: Book, now: Book, week: Week, then: 
 pub proof fn final_names_never_change(was: Book, now: Book, week: Week) {
   require was.is_closed(week.sunday), now.keeps_closed_weeks_of(was)
 
-  claim now.naming_in(week) == was.naming_in(week)
+  claim now.naming_in(week) == was.naming_in(week) and now.order_in(week) == was.order_in(week)
 }
 
 // What holds for each change holds for any number of them.

@@ -1,6 +1,7 @@
 // Searches for circles of debt. It only proposes them: `Pool.cancel` checks each one.
+import ./order
 import ./pool { Circle, Pool }
-import ./register { Naming, name_in }
+import ./register { Naming }
 
 // The parties are numbered, and `owes[a][b]` is what a owes b. It's never 0.
 type Web { owes: List<Map<Int, Int>> }
@@ -13,7 +14,7 @@ pub fn find(
   naming: Naming = Map(),
   first: Text? = none,
 ) -> List<Circle> {
-  names = parties.keys().sorted_by(name => (first != name, name_in(naming, name)))
+  names = order.sorted(parties.keys(), naming).sorted_by(name => first != name)
   var web = Web.of(equipment, names), circles = List<Circle>()
   for start in 0..names.size {
     // A survey may visit every debt, so one serves for all the circles of the same size.

@@ -462,8 +462,8 @@ test "a book that was edited to charge twice, or to reopen a week, is refused" w
       "the closing of 2026-03-08 lists trolley twice",
     )
     expect_damage(
-      `0.75}]}`,
-      `0.75}]},{"through":"2026-03-01","kinds":[]}`,
+      `"alphabetical"}`,
+      `"alphabetical"},{"through":"2026-03-01","kinds":[]}`,
       "the closing of 2026-03-01 is out of order",
     )
   })

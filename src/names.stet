@@ -27,6 +27,16 @@ const dot_above: Char = '\u{307}'
 
 fn is_accent(c: Char) -> Bool { unicode.category(c) == :nonspacing_mark }
 
+// Names sort as they read, but without their accents. Those that tie go by their characters' codes.
+pub fn sort_key(name: Str) -> (Text, Text) {
+  var plain = ""
+  for c in reading(name).chars {
+    if not is_accent(c) { plain.push_char(c) }
+  }
+
+  (plain, name)
+}
+
 // The failure for a new name that nobody could see.
 pub data Invisible {}
 

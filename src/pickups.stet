@@ -1,8 +1,9 @@
 // Decides what each lender can fetch from each borrower.
 import time { DayNumber }
 import ./loans { Loan }
+import ./order
 import ./pool { Account, Pool }
-import ./register { FreeDays, Naming, name_in }
+import ./register { FreeDays, Naming }
 
 // `collect` is less than `due` if the borrower doesn't have enough on hand for every lender.
 pub data Pickup { oldest: DayNumber, due: Int = 0, collect: Int = 0 }
@@ -23,8 +24,9 @@ pub fn demands_by_borrower(
     }
   }
 
+  places = order.places(equipment.stock.keys(), naming)
   for _, edit demands in by_borrower {
-    demands.sort_by(demand => (demand.loan.since, name_in(naming, demand.lender)))
+    demands.sort_by(demand => (demand.loan.since, places[demand.lender]))
   }
 
   by_borrower

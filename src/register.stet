@@ -2,7 +2,7 @@
 // that a misspelled name is refused, and doesn't open a new account.
 import json { Json }
 import unicode
-import ./names { Index, reading, reading_of_key, require_visible }
+import ./names { Index, reading, reading_of_key, require_visible, sort_key }
 import ./refusal { refuse }
 
 pub type Name = Text where is_name(it), "must be one line of text, with no space at either end"
@@ -38,7 +38,8 @@ pub data Register {
   later_names: Map<Text, Text> = Map(),  // the party's key, for each other name that they've had
 }
 
-// Older builds can go on opening a book until someone in it is renamed.
+// Builds from before `rename` can go on opening a book until someone is renamed or a week is
+// closed.
 pub Register is Json { omits_defaults = true }
 
 // A name has only one key, so a register that keeps to this lists nothing twice.
@@ -439,7 +440,7 @@ pub fn Register.kind_name(self, typed: Str, readings: Readings) -> Text {
 }
 
 pub fn Register.sorted_parties(self) -> List<Party> {
-  @parties.values().sorted_by(party => party.present_name())
+  @parties.values().sorted_by(party => sort_key(party.present_name()))
 }
 
 pub fn Register.sorted_kinds(self) -> List<Kind> {

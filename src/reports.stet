@@ -6,6 +6,7 @@ import ./buyouts { Buyout }
 import ./circles { prospects }
 import ./journal { Cancellation, Entry, Line, Slip }
 import ./ledger { Ledger }
+import ./order { Places }
 import ./pickups
 import ./pool { Account, Circle }
 import ./refusal { refuse }
@@ -22,6 +23,20 @@ fn columns(headings: [Str], rows: [List<Text>]) -> Text {
 
 // Whether a report that may be for `only` one party shows something that concerns these parties.
 fn shows(only: Text?, parties: [Text]) -> Bool { parties.has(only else return true) }
+
+// Sorts rows by their parties' places, and then by their cells.
+fn in_order<K: Ordered>(take rows: List<(K, List<Text>)>) -> List<List<Text>> {
+  rows.sort()
+  var cells = List<List<Text>>()
+  for (_, row) in take rows { cells.push(row) }
+  cells
+}
+
+fn places_in(balances: Ledger) -> Places {
+  var parties = Set<Text>()
+  for _, equipment in balances.pools { parties.extend(equipment.stock.keys()) }
+  order.places(parties.keys(), balances.naming)
+}
 
 pub fn register(book: Book) -> Text {
   var parties = List<List<Text>>(), kinds = List<List<Text>>()
@@ -50,21 +65,22 @@ pub fn loaded(counts: Loaded) -> Text {
 }
 
 pub fn debts(balances: Ledger, only: Text?) -> Text {
-  var rows = List<List<Text>>()
+  places = places_in(balances)
+  var rows = List<((Int, Int), List<Text>)>()
   for kind, equipment in balances.pools {
     for account, debt in equipment.debts {
       if not shows(only, [account.borrower, account.lender]) { continue }
       (borrower, lender) = (balances.name(account.borrower), balances.name(account.lender))
+      place = (places[account.borrower], places[account.lender])
       for loan in debt.loans {
         since = Date.from_day_number(loan.since)
-        rows.push([borrower, lender, kind, "{since}", "{loan.count}"])
+        rows.push((place, [borrower, lender, kind, "{since}", "{loan.count}"]))
       }
     }
   }
 
   if rows.is_empty() { return "Nothing is owed.\n" }
-  rows.sort()
-  columns(["Borrower", "Lender", "Kind", "Since", ">Count"], rows)
+  columns(["Borrower", "Lender", "Kind", "Since", ">Count"], in_order(rows))
 }
 
 pub fn stock(balances: Ledger, only: Text?) -> Text {
@@ -73,35 +89,37 @@ pub fn stock(balances: Ledger, only: Text?) -> Text {
   for kind in balances.pools.keys().sorted() {
     equipment = balances.pools[kind]
     var rows = List<List<Text>>()
-    for party, held in equipment.holdings() {
+    holdings = equipment.holdings()
+    for party in order.sorted(holdings.keys(), balances.naming) {
       if not shows(only, [party]) { continue }
-      name = balances.name(party)
+      (name, held) = (balances.name(party), holdings[party])
       rows.push([name, "{held.on_hand}", "{held.lent}", "{held.borrowed}", "{held.net()}"])
     }
 
     in_use = equipment.stock.values().sum()
     title = "{kind}: {equipment.purchased} purchased, {equipment.lost} lost, {in_use} in use\n"
     headings = ["Party", ">On hand", ">Is owed", ">Owes", ">Net holding"]
-    sections.push(title + columns(headings, rows.sorted()))
+    sections.push(title + columns(headings, rows))
   }
 
   sections.join("\n")
 }
 
 pub fn shortfall_list(balances: Ledger, only: Text?) -> Text {
-  var rows = List<List<Text>>()
+  places = places_in(balances)
+  var rows = List<((Int, Int), List<Text>)>()
   for kind, equipment in balances.pools {
     for account, shortfall in shortfalls.find(equipment, balances.naming) {
       if not shows(only, [account.borrower, account.lender]) { continue }
       since = Date.from_day_number(shortfall.oldest)
       (borrower, lender) = (balances.name(account.borrower), balances.name(account.lender))
-      rows.push([borrower, lender, kind, "{since}", "{shortfall.count}"])
+      place = (places[account.borrower], places[account.lender])
+      rows.push((place, [borrower, lender, kind, "{since}", "{shortfall.count}"]))
     }
   }
 
   if rows.is_empty() { return "Nobody is short.\n" }
-  rows.sort()
-  columns(["Borrower", "Lender", "Kind", "Since", ">Short"], rows)
+  columns(["Borrower", "Lender", "Kind", "Since", ">Short"], in_order(rows))
 }
 
 fn describe_circle(kind: Str, circle: Circle, naming: Naming) -> Text {
@@ -175,23 +193,25 @@ fn describe_line(line: Line) -> Text {
 // One list for each lender.
 pub fn pickup_lists(book: Book, date: Date, only: Text?) -> Text {
   balances = book.balances(date)
-  var by_lender = Map<Text, List<List<Text>>>()
+  places = places_in(balances)
+  var by_lender = Map<Text, List<(Int, List<Text>)>>()
   for _, kind in book.register.kinds {
     equipment = balances.pools.get(kind.name) else continue
     planned = pickups.plan(equipment, date.day_number(), kind.free_days, balances.naming)
     for account, pickup in planned {
       if not shows(only, [account.lender]) { continue }
       since = Date.from_day_number(pickup.oldest)
-      (borrower, lender) = (balances.name(account.borrower), balances.name(account.lender))
-      edit rows = by_lender.get_or_insert(lender, [])
-      rows.push([borrower, kind.name, "{since}", "{pickup.due}", "{pickup.collect}"])
+      (place, borrower) = (places[account.borrower], balances.name(account.borrower))
+      edit rows = by_lender.get_or_insert(account.lender, [])
+      rows.push((place, [borrower, kind.name, "{since}", "{pickup.due}", "{pickup.collect}"]))
     }
   }
 
   if by_lender.is_empty() { return "Nothing is due on {date}.\n" }
   headings = ["From", "Kind", "Owed since", ">Due", ">Collect"]
-  lists = by_lender.keys().sorted().map(lender => {
-    "Pickups for {lender} on {date}\n" + columns(headings, by_lender[lender].sorted())
+  lists = by_lender.keys().sorted_by(lender => places[lender]).map(lender => {
+    title = "Pickups for {balances.name(lender)} on {date}\n"
+    title + columns(headings, in_order(by_lender[lender]))
   })
 
   lists.join("\n")
@@ -200,7 +220,7 @@ pub fn pickup_lists(book: Book, date: Date, only: Text?) -> Text {
 // One statement for each party who has rent or a buyout.
 pub fn statements(book: Book, week: Week, today: Date, only: Text?) -> Text {
   // Each page is laid out from the book's charges for that week and that party.
-  claim before statement(party, listed, _, _) {
+  claim before statement(party, listed, _, _, _) {
     last Book.charges(source, asked, as_of) returned charges
       and identical(source, book)
       and asked == week
@@ -209,7 +229,7 @@ pub fn statements(book: Book, week: Week, today: Date, only: Text?) -> Text {
       and listed.received == charges.filter(charge => charge.account.lender == party)
   }
 
-  claim before statement(party, _, listed, _) {
+  claim before statement(party, _, listed, _, _) {
     last Book.buyouts_in(source, asked, as_of) returned charges
       and identical(source, book)
       and asked == week
@@ -218,7 +238,7 @@ pub fn statements(book: Book, week: Week, today: Date, only: Text?) -> Text {
       and listed.received == charges.filter(charge => charge.account.lender == party)
   }
 
-  claim before statement(_, _, _, naming) { naming == book.naming_in(week) }
+  claim before statement(_, _, _, naming, _) { naming == book.naming_in(week) }
 
   through = book.charged_through(week, today)
   if through < week.monday { refuse("the week of {week.monday} hasn't begun") }
@@ -230,9 +250,17 @@ pub fn statements(book: Book, week: Week, today: Date, only: Text?) -> Text {
   parties = Set.of(rents.keys() + sales.keys())
   if parties.is_empty() { return "No rent for {period}.\n" }
   naming = book.naming_in(week)
+  everyone = book.register.parties.values().map(party => party.name)
+  places = order.places(everyone, naming, book.order_in(week))
   var pages = List<Text>()
-  for party in parties.keys().sorted_by(each => name_in(naming, each)) {
-    page = statement(party, rents.get(party) else Sides {}, sales.get(party) else Sides {}, naming)
+  for party in parties.keys().sorted_by(each => places[each]) {
+    page = statement(
+      party,
+      rents.get(party) else Sides {},
+      sales.get(party) else Sides {},
+      naming,
+      places,
+    )
     pages.push("Rent for {name_in(naming, party)}, {period}\n" + page)
   }
 
@@ -287,11 +315,15 @@ const rent_headings: [Str] = [
 
 const buyout_headings: [Str] = ["Buyout", "Kind", "Date", "Slip", ">Count", ">Price", ">EUR"]
 
-fn statement(party: Text, rents: Sides<Charge>, sales: Sides<Buyout>, naming: Naming) -> Text {
-  rent_rows = rents.paid.map(each => charge_row(to_lender(each.account, naming), each)).sorted()
-    + rents.received.map(each => charge_row(from_borrower(each.account, naming), each)).sorted()
-  buyout_rows = sales.paid.map(each => buyout_row(to_lender(each.account, naming), each)).sorted()
-    + sales.received.map(each => buyout_row(from_borrower(each.account, naming), each)).sorted()
+fn statement(
+  party: Text,
+  rents: Sides<Charge>,
+  sales: Sides<Buyout>,
+  naming: Naming,
+  places: Places,
+) -> Text {
+  rent_rows = rows_of(rents, charge => charge.account, charge_row, naming, places)
+  buyout_rows = rows_of(sales, buyout => buyout.account, buyout_row, naming, places)
   pays = buyouts.total(sales.paid, rent.total(rents.paid))
   receives = buyouts.total(sales.received, rent.total(rents.received))
   balance = if pays >= receives {
@@ -307,10 +339,25 @@ fn statement(party: Text, rents: Sides<Charge>, sales: Sides<Buyout>, naming: Na
   tables + "To pay: EUR {pays}. To receive: EUR {receives}. On balance, {name} {balance}.\n"
 }
 
-fn to_lender(account: Account, naming: Naming) -> Text { "to {name_in(naming, account.lender)}" }
+// What's paid and then what's received, each in the order of the other parties.
+fn rows_of<T, E>(
+  sides: Sides<T>,
+  account: fn(T) -> Account,
+  row: fn(Text, T) -> List<Text> fails E,
+  naming: Naming,
+  places: Places,
+) -> List<List<Text>> {
+  paid = sides.paid.map(each => {
+    lender = account(each).lender
+    (places[lender], row("to {name_in(naming, lender)}", each))
+  })
 
-fn from_borrower(account: Account, naming: Naming) -> Text {
-  "from {name_in(naming, account.borrower)}"
+  received = sides.received.map(each => {
+    borrower = account(each).borrower
+    (places[borrower], row("from {name_in(naming, borrower)}", each))
+  })
+
+  in_order(paid) + in_order(received)
 }
 
 fn charge_row(label: Text, charge: Charge) -> List<Text> {

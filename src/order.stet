@@ -1,0 +1,23 @@
+// The order in which parties are listed, and served on a tie.
+import ./names { sort_key }
+import ./register { Naming, name_in }
+
+// `by_code` puts Zon before de Jong. It's only for statements that were made final in that order.
+pub type Order = alphabetical | by_code
+
+// Sorts registered names by what those parties go by.
+pub fn sorted(parties: [Text], naming: Naming, order: Order = :alphabetical) -> List<Text> {
+  match order {
+    :alphabetical => parties.sorted_by(party => sort_key(name_in(naming, party)))
+    :by_code => parties.sorted_by(party => name_in(naming, party))
+  }
+}
+
+// Where each party comes in that order, for sorting many rows by.
+pub type Places = Map<Text, Int>
+
+pub fn places(parties: [Text], naming: Naming, order: Order = :alphabetical) -> Places {
+  var found = Map<Text, Int>()
+  for place, party in sorted(parties, naming, order) { found[party] = place }
+  found
+}
