@@ -53,3 +53,9 @@ sort debts | cmp - renamed
 trolleys statement 2025-12-28 | cmp - statements
 trolleys pickups --party p7 > pickups
 grep -q '^Pickups for q7 ' pickups
+
+# The same slips are recognized though every name in them has a zero-width space after it.
+awk -v unseen="$(printf '\342\200\213')" '{ gsub(/,p[0-9]+/, "&" unseen); print }' \
+  year.csv > respelled.csv
+test "$(trolleys load respelled.csv)" \
+  = 'Loaded 0 new slips. Skipped 506000 that the book had already.'
