@@ -358,7 +358,6 @@ fn Register.require_free(self, name: Str, key: Text, readings: Readings) {
   prove if @parties.has(exact) { @fits_party(reading(name), exact) }
   prove every other in fitting { @parties.has(other) }
   holders = [exact] + fitting
-  prove every other in fitting { holders.has(other) }
   for done, holder in holders {
     invariant every other in holders[..done] { other == key or not @parties.has(other) }
 
