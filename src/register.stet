@@ -252,12 +252,15 @@ pub fn Register.set_party(edit self, name: Name, role: Role, edit readings: Read
   claim identical(@kinds, old @kinds)
 
   key = @party_key(name, readings)
-  if not @parties.has(key) {
-    require_visible(name)
-    readings.parties.add(reading(name), key)
+  if edit @parties.get(key) is some(party) {
+    party.role = role
+    return
   }
 
-  @parties.get_or_insert(key, Party { name, role }).role = role
+  require_visible(name)
+  prove key == unicode.name_key(name) and not @later_names.has(key)
+  @parties[key] = Party { name, role }
+  readings.parties.add(reading(name), key)
   prove every read_as: Text {
     every each: Text {
       @fits_party(read_as, each)
