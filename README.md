@@ -110,11 +110,11 @@ Wherever a party or a kind is named, two names are the same if they differ only 
 - the kind or number of spaces between words
 - i, ı, I and İ, which count as one letter, so that YILMAZ finds Yılmaz.
 
-Other accents still matter, so Élan and Elan are two parties. So do hyphens and other punctuation, whether there's a space at all, and letters from another alphabet that look the same. A name is printed as it was registered. A new name with nothing visible is a wrong command line.
+Other accents still matter, so Élan and Elan are two parties. So do hyphens and other punctuation, whether there's a space at all, and letters from another alphabet that look the same. None of this changes how a name is printed. A new name with nothing visible is a wrong command line.
 
-Parties are listed in that same way, in small letters and without accents, character by character. So a space comes before any letter: Aker, de Jong, Dekker, Élan, van Dam, Zon. That order also decides ties, such as which of two lenders of the same day collects first. A statement that was made final in an earlier version's order keeps it.
+Parties are sorted by their names as they read, in small letters and without accents, character by character. So a space comes before any letter: Aker, de Jong, Dekker, Élan, van Dam, Zon. That order also decides ties, such as which of two lenders of the same day collects first. A statement that was made final in an earlier version's order keeps it.
 
-An older book may have two parties or kinds whose names are the same in this way, and it keeps both. Each is found by its own spelling, in any case. Any other spelling that fits both is refused. To tell two such parties apart, rename them.
+An older book may have two parties or kinds whose names are the same in this way, and it keeps both. Each is still found by every spelling that found it before. Any other spelling that fits both is refused. To tell two such parties apart, rename them.
 
 ## Slips
 
@@ -155,7 +155,7 @@ Proved, for every book:
 - **A slip counts once.** No two slips in a book have the same number, and no command adds a number that has a look-alike there, or that looks rounded. Loading puts each slip in the book, changes nothing if they're all there already, and alters no other entry. `void` and `uncancel` remove just the entries named.
 - **Renames.** `rename` changes that party's name, and nothing that anyone has on hand, owes or pays, nor who has agreed.
 - **Names.** No command gives a party a name that counts as another party's, or adds a kind whose name counts as another's. None takes a name away from the party who has had it. A typed name finds the party who has had that spelling, or else the only one whom it fits, and nobody otherwise. Which spellings count as the same name is only tested, and so is finding a kind.
-- **Final means final.** No command changes a closed week's entries, terms or names, or which order those are sorted in, or opens it again. So its statements always have the same charges and the same names.
+- **Final means final.** No command changes a closed week's entries, terms or names, or the rule that its names are sorted by, or opens it again. So its statements always have the same charges and the same names.
 - **Never ahead.** Whatever `--today` says, no command records a slip or a cancellation for a day after the machine's local date, or closes a week that isn't over by then. Getting that date from the clock and the time zone is only tested.
 - **Pickups.** The step that shares a number of items among loans never gives out more than that number, or more than a loan is for. That a pickup list shares out the borrower's real stock, among the right loans and in the right order, is only tested.
 
