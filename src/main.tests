@@ -1,26 +1,19 @@
-// These tests run the real main on a simulated machine.
-import server/scenarios { CommandResult, read_file, run_command, write_file }
+// The tests in scenes/ run the real main on a simulated machine. Only this file can name it.
+import server/scenarios { run_command, write_file }
 import ./model { euros }
+import ./samples { one_line }
+import ./scenes/clerk {
+  book_text, edit_book, expect_refusal, failed, friday, next_monday, printed, run_on, write_book,
+  write_priced_slips, write_slips,
+}
 import ./trial { FewDays, Steps, busy_month, compare_with_model }
 
-const friday = "2026-03-06"
-
-fn run_on(today: Str, command: Str) -> CommandResult { run_command("--today {today} {command}") }
-
-// Runs a command that has to succeed, and returns what it printed, less the last newline.
-fn printed(command: Str, today: Str = friday) -> Text {
-  outcome = run_on(today, command)
-  expect (outcome.exit_code, outcome.stderr) == (0, "")
-  outcome.stdout.trim_suffix("\n")
-}
-
-fn failed(exit_code: u8, message: Str) -> CommandResult {
-  CommandResult { exit_code, stderr: "trolleys: {message}\n" }
-}
+// Runs a scene on a machine that has no book yet.
+pub fn with_no_book(scene: fn()) { scenarios.run(main, autostart: false, scene) }
 
 // Runs a scene on a book that has parties and kinds, and no slips.
 fn with_book(scene: fn()) {
-  scenarios.run(main, autostart: false, () => {
+  with_no_book(() => {
     for command in [
       "init",
       "party grower Roos",
@@ -34,10 +27,6 @@ fn with_book(scene: fn()) {
 
     scene()
   })
-}
-
-fn write_slips(rows: Str, name: Str = "slips.csv") {
-  write_file(name, "slip,date,type,from,to,kind,count\n{rows}\n")
 }
 
 // Runs a scene on a book in which trolleys have gone round from Roos to Snel to Bloem to Roos.
@@ -57,12 +46,6 @@ fn with_slips(scene: fn()) {
     expect printed("load slips.csv") == "Loaded 6 new slips."
     scene()
   })
-}
-
-fn expect_refusal(command: Str, reason: Str, today: Str = friday) {
-  before = read_file("trolleys.json")
-  expect run_on(today, command) == failed(1, reason)
-  expect read_file("trolleys.json") == before
 }
 
 test "names match in any case, and keep their first spelling" with scenarios {
@@ -106,18 +89,18 @@ test "a book is never replaced by an empty one" with scenarios {
     expect run_command("--book other party buyer Tulp")
       == failed(2, "there's no book at other: start one with `trolleys init`")
 
-    write_file("trolleys.json", `{"register":`)
+    write_book(`{"register":`)
     outcome = run_command("party buyer Tulp")
     expect outcome.exit_code == 2 and outcome.stderr.contains("trolleys.json is damaged")
-    expect read_file("trolleys.json") == `{"register":`
+    expect book_text() == `{"register":`
   })
 }
 
 test "loading a file again changes nothing" with scenarios {
   with_slips(() => {
-    before = read_file("trolleys.json")
+    before = book_text()
     expect printed("load slips.csv") == "Loaded 0 new slips. Skipped 6 that the book had already."
-    expect read_file("trolleys.json") == before
+    expect book_text() == before
   })
 }
 
@@ -301,8 +284,6 @@ test "pickup lists have what's due, as far as it's on hand" with scenarios {
   })
 }
 
-const next_monday = "2026-03-09"
-
 test "a statement shows each day's count, and a draft stops at today" with scenarios {
   with_slips(() => {
     expect printed("statement --party Snel") == """
@@ -435,15 +416,15 @@ test "a kind that's added later leaves a final statement and the pickups alone" 
 
 // Edits the saved book, and expects the commands to turn it down and leave it as it is.
 fn expect_damage(find: Str, replacement: Str, reason: Str) {
-  sound = read_file("trolleys.json") else panic("there's a book")
-  damaged = sound.replace(find, replacement)
-  write_file("trolleys.json", damaged)
+  sound = book_text()
+  edit_book(find, replacement)
+  damaged = book_text()
   for command in ["stock", "statement {friday}", "load slips.csv"] {
     expect run_on(next_monday, command) == failed(2, "trolleys.json is damaged: {reason}")
   }
 
-  expect read_file("trolleys.json") == damaged
-  write_file("trolleys.json", sound)
+  expect book_text() == damaged
+  write_book(sound)
 }
 
 test "a book that was edited to charge twice, or to reopen a week, is refused" with scenarios {
@@ -522,8 +503,7 @@ test "a book whose register was edited away from its slips is refused" with scen
 test "a cancellation is refused if there's no number left for it" with scenarios {
   with_slips(() => {
     _ = printed("agree Roos Snel Bloem")
-    saved = read_file("trolleys.json") else panic("there's a book")
-    write_file("trolleys.json", saved.replace(`number":0`, `number":` + "{Int.max_value()}"))
+    edit_book(`number":0`, `number":` + "{Int.max_value()}")
     expect_refusal("cancel", "the circle numbers have run out")
   })
 }
@@ -532,8 +512,7 @@ test "an older book's slip numbers are matched as they read" with scenarios {
   with_slips(() => {
     expect_damage(`"H2"`, "\"H3\u{200b}\"", "it has slip H3 twice")
 
-    saved = read_file("trolleys.json") else panic("there's a book")
-    write_file("trolleys.json", saved.replace(`"L1"`, `"ë1"`))
+    edit_book(`"L1"`, `"ë1"`)
     write_slips("ë1,2026-03-06,loss,Snel,,bucket,15")
     expect printed("load slips.csv") == "Loaded 0 new slips. Skipped 1 that the book had already."
   })
@@ -563,8 +542,8 @@ fn with_saved_book(more_entries: [Text], scene: fn()) {
     + `"entries":[`
     + (entries + more_entries).join(",")
     + `],"agreed":[],"last_circle_number":0,"closings":[]}`
-  scenarios.run(main, autostart: false, () => {
-    write_file("trolleys.json", saved)
+  with_no_book(() => {
+    write_book(saved)
     scene()
   })
 }
@@ -716,13 +695,13 @@ test "a count above a million is refused, however long it is" with scenarios {
 test "a rent above 1000.00 is a wrong command line, however long it is" with scenarios {
   option = each("--rent ", "--rent=")
   with_saved_book([], () => {
-    before = read_file("trolleys.json")
+    before = book_text()
     for rate in ["1000.01", "90000000000000000", barcode, "1e400"] {
       expect run_command("kind trolley --free-days 3 {option}{rate}")
         == failed(2, "--rent: can't be more than 1000.00 (see --help)")
     }
 
-    expect read_file("trolleys.json") == before
+    expect book_text() == before
     expect printed("kind trolley --free-days 3 {option}1000.00")
       == "trolley: 3 free days, then EUR 1000.00 a day."
   })
@@ -743,8 +722,7 @@ test "a book with larger numbers opens, and they can be put right" with scenario
     ("load --replace slips.csv", "Loaded 0 new slips. Replaced 1."),
   )
   with_saved_book([saved_slip("P1", roos_buys, 8712345678906)], () => {
-    saved = read_file("trolleys.json") else panic("there's a book")
-    write_file("trolleys.json", saved.replace("0.75", "90000000000000000.00"))
+    edit_book("0.75", "90000000000000000.00")
     expect printed("register").ends_with(" 90000000000000000.00")
 
     write_slips("P1,2025-03-03,purchase,,Roos,trolley,6")
@@ -804,10 +782,6 @@ test "whatever numbers were typed, a final statement can be printed" (
 
     expect statement.contains("(final)") and statement.contains(expected)
   })
-}
-
-fn write_priced_slips(rows: Str, name: Str = "slips.csv") {
-  write_file(name, "slip;date;type;from;to;kind;count;price\n{rows}\n")
 }
 
 // Runs a scene on a book in which Bloem has lost four trolleys, and three parties have bought some
@@ -1095,8 +1069,8 @@ const book_before_renames = `{"register":{"parties":{"roos":{"name":"Roos","role
 
 // Runs a scene on that book, once Snel is De Vlugt and two more slips have come in.
 fn with_rename(scene: fn()) {
-  scenarios.run(main, autostart: false, () => {
-    write_file("trolleys.json", book_before_renames)
+  with_no_book(() => {
+    write_book(book_before_renames)
     expect printed("rename snel 'De Vlugt'") == "Renamed Snel to De Vlugt."
     write_slips("""
       6,2025-03-05,handover,Roos,SNEL,trolley,2
@@ -1150,13 +1124,13 @@ test "a party can take an earlier name back, or change its capitals" with scenar
 
 test "a rename to the present name changes nothing" with scenarios {
   with_rename(() => {
-    before = read_file("trolleys.json")
+    before = book_text()
     expect printed("rename Snel 'De Vlugt'") == "Renamed De Vlugt to De Vlugt."
-    expect read_file("trolleys.json") == before
+    expect book_text() == before
 
-    write_file("trolleys.json", book_before_renames)
+    write_book(book_before_renames)
     expect printed("rename roos Roos") == "Renamed Roos to Roos."
-    expect read_file("trolleys.json") == book_before_renames
+    expect book_text() == book_before_renames
   })
 }
 
@@ -1175,12 +1149,12 @@ test "a rename is refused for a stranger, or to a name that another party has ha
 
 test "a new name that `party` wouldn't take is a wrong command line" with scenarios {
   with_rename(() => {
-    before = read_file("trolleys.json")
+    before = book_text()
     for rest in ["''", "' Tulp'", "'Tulp '", "'a\nb'", "'a\tb'", "", "De Tulp"] {
       expect run_command("rename Roos {rest}").exit_code == 2
     }
 
-    expect read_file("trolleys.json") == before
+    expect book_text() == before
   })
 }
 
@@ -1287,8 +1261,8 @@ test "a final statement keeps the names that it was closed with" with scenarios 
 
 test "a week that an earlier version closed keeps its names too" with scenarios {
   closing = `[{"through":"2025-03-09","kinds":[{"name":"trolley","free_days":3,"daily_rent":1}]}]}`
-  scenarios.run(main, autostart: false, () => {
-    write_file("trolleys.json", book_before_renames.replace("[]}", closing))
+  with_no_book(() => {
+    write_book(book_before_renames.replace("[]}", closing))
     sent = printed("statement 2025-03-09")
     expect sent.contains("Rent for Snel, 2025-03-03 to 2025-03-09 (final)")
     _ = printed("rename Snel Anker")
@@ -1322,8 +1296,7 @@ test "a refusal gives the present names" with scenarios {
         """,
     )
 
-    saved = read_file("trolleys.json") else panic("there's a book")
-    write_file("trolleys.json", saved.replace(`"count":20`, `"count":10`))
+    edit_book(`"count":20`, `"count":10`)
     for command in ["stock", "pickups", "statement", "cancel"] {
       expect_refusal(command, "Lelie would end 2025-03-03 with -1 trolley on hand")
     }
@@ -1349,14 +1322,10 @@ test "a book that was edited to give a name to two parties, or to none, is refus
       expect_damage(find, replacement, "Snel goes by {name}, which isn't registered as their name")
     }
 
-    saved = read_file("trolleys.json") else panic("there's a book")
-    write_file("trolleys.json", saved.replace(later, `"de vlugt":"roos",` + later))
+    edit_book(later, `"de vlugt":"roos",` + later)
     expect run_command("register").exit_code == 2
   })
 }
-
-const one_line =
-  "a \" isn't closed on this line: remove the stray quote, or put the cell on one line"
 
 test "ditto marks can't make a slip vanish" with scenarios {
   with_book(() => {
@@ -1454,7 +1423,7 @@ test "a name that reads the same is the same kind" with scenarios {
 test "a new name with nothing visible is a wrong command line" with scenarios {
   name = each("\u{200b}", "\u{2060} \u{feff}", "\u{3164}")
   with_book(() => {
-    before = read_file("trolleys.json")
+    before = book_text()
     for command in [
       "party buyer Tulp '{name}'",
       "rename Roos '{name}'",
@@ -1463,7 +1432,7 @@ test "a new name with nothing visible is a wrong command line" with scenarios {
       expect run_command(command) == failed(2, "a new name needs something visible (see --help)")
     }
 
-    expect read_file("trolleys.json") == before
+    expect book_text() == before
   })
 }
 
@@ -1482,8 +1451,8 @@ fn with_namesakes(scene: fn()) {
       saved_slip("3", `{"handover":["Roos","De~Vlugt"]}`, 4),
     ].join(",")
     + `],"agreed":[],"last_circle_number":0,"closings":[]}`
-  scenarios.run(main, autostart: false, () => {
-    write_file("trolleys.json", saved.replace("~", "\u{a0}"))
+  with_no_book(() => {
+    write_book(saved.replace("~", "\u{a0}"))
     scene()
   })
 }
@@ -1556,11 +1525,8 @@ test "a namesake can be renamed, but nobody is given the shared name again" with
 
 test "an invisible name that a book has already can still be used" with scenarios {
   with_saved_book([], () => {
-    saved = read_file("trolleys.json") else panic("there's a book")
-    write_file(
-      "trolleys.json",
-      saved.replace("Snel", "\u{200b}").replace("snel", "\u{200b}").replace("trolley", "\u{2060}"),
-    )
+    for name in ["Snel", "snel"] { edit_book(name, "\u{200b}") }
+    edit_book("trolley", "\u{2060}")
     _ = printed("kind \u{2060} --free-days 0 --rent 1")
     _ = printed("party buyer \u{200b}")
     _ = printed("rename \u{200b} Snel")
@@ -1586,8 +1552,8 @@ fn with_tied_lenders(scene: fn()) {
     ].join(",")
     + `],"agreed":[],"last_circle_number":0,"closings":[{"through":"2025-03-09",`
     + `"kinds":[{"name":"trolley","free_days":3,"daily_rent":0.75}]}]}`
-  scenarios.run(main, autostart: false, () => {
-    write_file("trolleys.json", saved)
+  with_no_book(() => {
+    write_book(saved)
     write_file(
       "sound.csv",
       """
@@ -1717,10 +1683,10 @@ test "every report lists the parties in alphabetical order" (picks: List<Pick>) 
 
 test "a clerk's work matches the slow model" (steps: Steps, free_days: FewDays) with scenarios {
   set_time_limit(120s)
-  scenarios.run(main, autostart: false, () => compare_with_model(steps, free_days))
+  with_no_book(() => compare_with_model(steps, free_days))
 }
 
 test "a busy month matches the slow model" (seed: u64, free_days: FewDays) with scenarios {
   set_time_limit(120s)
-  scenarios.run(main, autostart: false, () => compare_with_model(busy_month(seed), free_days))
+  with_no_book(() => compare_with_model(busy_month(seed), free_days))
 }

@@ -29,7 +29,7 @@ test "a trolley that's returned and borrowed again on one day is charged once" {
   expect first_week(entries, free_days: 0).map(charge => charge.counts) == [[1; 7]]
 }
 
-// See the first open question in NOTES.md.
+// Slips have no serial numbers, so rent goes by the trolleys that are owed.
 test "a trolley that laps a circle is owed twice and lent once, which nets to one rent" {
   var entries: List<Entry> = [trolleys(8, 1, :purchase("A"))]
   for (from, to) in [("A", "B"), ("B", "C"), ("C", "A"), ("A", "B")] {

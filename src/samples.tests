@@ -14,3 +14,7 @@ pub fn bought_out(day: Int, count: Int, borrower: Text, lender: Text) -> Entry {
   lines: List<Line> = [Line { kind: "trolley", count, price: 85 }]
   :slip(Slip { number: "B{day}", date: march(day), movement: :buyout(borrower, lender), lines })
 }
+
+// What a slip file is told about a row that runs on past its line.
+pub const one_line =
+  "a \" isn't closed on this line: remove the stray quote, or put the cell on one line"

@@ -1,4 +1,5 @@
 import ./register { Kind }
+import ./samples { one_line }
 
 const header = "slip,date,type,from,to,kind,count\n"
 
@@ -72,9 +73,6 @@ test "an invisible character can't hide a blank number, or a space at its end" {
   expect mistakes_in("{number},2026-03-02,loss,Roos,,bucket,1")
     == ["line 2: the slip's number has an invisible character: type it again"]
 }
-
-const one_line =
-  "a \" isn't closed on this line: remove the stray quote, or put the cell on one line"
 
 test "two ditto marks don't swallow a slip" {
   text = """
