@@ -2,51 +2,21 @@
 import server/scenarios { run_command, write_file }
 import ./model { euros }
 import ./samples { one_line }
+import ./scenes/books {
+  cancel_the_circle, nothing_to_cancel, the_circle, with_book, with_buyouts, with_slips,
+}
 import ./scenes/clerk {
   book_text, edit_book, expect_refusal, failed, friday, next_monday, printed, run_on, write_book,
   write_priced_slips, write_slips,
+}
+import ./scenes/older_books {
+  OlderBook, book_before_renames, roos_buys, roos_to_snel, saved_slip, with_namesakes,
+  with_older_book, with_rename, with_saved_book, with_tied_lenders,
 }
 import ./trial { FewDays, Steps, busy_month, compare_with_model }
 
 // Runs a scene on a machine that has no book yet.
 pub fn with_no_book(scene: fn()) { scenarios.run(main, autostart: false, scene) }
-
-// Runs a scene on a book that has parties and kinds, and no slips.
-fn with_book(scene: fn()) {
-  with_no_book(() => {
-    for command in [
-      "init",
-      "party grower Roos",
-      "party hauler Snel",
-      "party buyer Bloem 'De Vaas'",
-      "kind trolley --free-days 3 --rent 0.75",
-      "kind bucket --free-days 5 --rent 0.02",
-    ] {
-      _ = printed(command)
-    }
-
-    scene()
-  })
-}
-
-// Runs a scene on a book in which trolleys have gone round from Roos to Snel to Bloem to Roos.
-// 2 March is a Monday.
-fn with_slips(scene: fn()) {
-  with_book(() => {
-    write_slips("""
-      P1,2026-03-02,purchase,,Roos,trolley,20
-      P1,2026-03-02,purchase,,Roos,bucket,300
-      H1,2026-03-02,handover,Roos,Snel,trolley,10
-      H1,2026-03-02,handover,Roos,Snel,bucket,200
-      H2,2026-03-03,handover,Snel,Bloem,trolley,8
-      H3,2026-03-05,handover,Roos,Snel,trolley,5
-      H4,2026-03-06,handover,Bloem,Roos,trolley,6
-      L1,2026-03-06,loss,Snel,,bucket,15
-      """)
-    expect printed("load slips.csv") == "Loaded 6 new slips."
-    scene()
-  })
-}
 
 test "names match in any case, and keep their first spelling" with scenarios {
   with_book(() => {
@@ -191,9 +161,6 @@ test "stock accounts for every purchase and loss" with scenarios {
   })
 }
 
-const the_circle = "6 trolley: Bloem owes Snel owes Roos owes Bloem"
-const nothing_to_cancel = "There are no circles among the parties who have agreed."
-
 test "a circle is canceled only while all of its parties agree" with scenarios {
   with_slips(() => {
     _ = printed("agree roos 'De Vaas'")
@@ -232,11 +199,6 @@ test "a party is shown their circle, though another one shares a debt with it" w
     expect printed("circles --party Roos")
       == "8 trolley: Roos owes Bloem owes Snel owes Roos (waiting for Roos)"
   })
-}
-
-fn cancel_the_circle() {
-  _ = printed("agree Roos Snel Bloem")
-  expect printed("cancel").ends_with(the_circle)
 }
 
 test "a late slip can't undermine a cancellation, but that day's slips follow it" with scenarios {
@@ -518,36 +480,6 @@ test "an older book's slip numbers are matched as they read" with scenarios {
   })
 }
 
-// One slip of 3 March 2025, as the book's file has it.
-fn saved_slip(number: Str, movement: Str, count: Int) -> Text {
-  `{"slip":{"number":"`
-    + number
-    + `","date":"2025-03-03","movement":`
-    + movement
-    + `,"lines":[{"kind":"trolley","count":`
-    + "{count}"
-    + `}]}}`
-}
-
-const roos_buys = `{"purchase":"Roos"}`
-const roos_to_snel = `{"handover":["Roos","Snel"]}`
-
-// Runs a scene on a book that an earlier version saved. Roos bought 20 trolleys on slip 0011, and
-// lent 8 to Snel on slip 0012.
-fn with_saved_book(more_entries: [Text], scene: fn()) {
-  entries: List<Text> = [saved_slip("0011", roos_buys, 20), saved_slip("0012", roos_to_snel, 8)]
-  saved = `{"register":{"parties":{"roos":{"name":"Roos","role":"grower"},`
-    + `"snel":{"name":"Snel","role":"hauler"}},`
-    + `"kinds":{"trolley":{"name":"trolley","free_days":3,"daily_rent":0.75}}},`
-    + `"entries":[`
-    + (entries + more_entries).join(",")
-    + `],"agreed":[],"last_circle_number":0,"closings":[]}`
-  with_no_book(() => {
-    write_book(saved)
-    scene()
-  })
-}
-
 fn looks_like(number: Str, other: Str) -> Text {
   "slip {number} may be the same as slip {other}: they differ only in their leading zeros"
 }
@@ -664,7 +596,7 @@ test "the other commands take any --today" with scenarios {
 
 test "a book with a slip from the future opens, and can be put right" with scenarios {
   command = each("void P1", "load --replace slips.csv")
-  with_saved_book([saved_slip("P1", roos_buys, 1).replace("2025", "2072")], () => {
+  with_saved_book([saved_slip("P1", roos_buys, 1, date: "2072-03-03")], () => {
     expect printed("journal 2072-03-03") == "slip P1, 1 trolley: purchased by Roos"
     write_slips("P1,2025-03-03,purchase,,Roos,trolley,1")
     _ = printed(command)
@@ -781,34 +713,6 @@ test "whatever numbers were typed, a final statement can be printed" (
     }
 
     expect statement.contains("(final)") and statement.contains(expected)
-  })
-}
-
-// Runs a scene on a book in which Bloem has lost four trolleys, and three parties have bought some
-// out. 3 March 2025 is a Monday.
-fn with_buyouts(scene: fn()) {
-  with_book(() => {
-    _ = printed("party buyer Tulp")
-    write_slips("""
-      1,2025-03-03,purchase,,Roos,bucket,100
-      1,2025-03-03,purchase,,Roos,trolley,20
-      2,2025-03-03,handover,Roos,Snel,trolley,8
-      3,2025-03-03,handover,Roos,Bloem,trolley,1
-      4,2025-03-04,handover,Snel,Bloem,trolley,5
-      5,2025-03-05,handover,Roos,Snel,trolley,4
-      6,2025-03-06,loss,Bloem,,trolley,4
-      """)
-    _ = printed("load slips.csv")
-    write_priced_slips("""
-      B1;2025-03-07;buyout;Bloem;Snel;trolley;2;85,00
-      B2;2025-03-08;buyout;Tulp;Roos;bucket;10;1,5
-      B2;2025-03-08;buyout;Tulp;Roos;trolley;1;90
-      7;2025-03-08;handover;Roos;Tulp;bucket;10;n.v.t.
-      7;2025-03-08;handover;Roos;Tulp;trolley;1;
-      B3;2025-03-07;buyout;Snel;Roos;trolley;1;80.00
-      """)
-    expect printed("load slips.csv") == "Loaded 4 new slips."
-    scene()
   })
 }
 
@@ -1051,36 +955,6 @@ test "shortfalls shows what borrowers couldn't return" with scenarios {
   })
 }
 
-// A book that was saved before parties could be renamed. Bloem has too few trolleys left for two
-// lenders of the same day, and Snel has agreed.
-const book_before_renames = `{"register":{"parties":{"roos":{"name":"Roos","role":"grower"},`
-  + `"snel":{"name":"Snel","role":"hauler"},"bloem":{"name":"Bloem","role":"buyer"}},`
-  + `"kinds":{"trolley":{"name":"trolley","free_days":3,"daily_rent":0.75}}},"entries":[`
-  + [
-    saved_slip("1", roos_buys, 20),
-    saved_slip("2", roos_to_snel, 8),
-    saved_slip("3", `{"handover":["Roos","Bloem"]}`, 3),
-    saved_slip("4", `{"handover":["Snel","Bloem"]}`, 3),
-    saved_slip("5", `{"loss":"Bloem"}`, 2).replace("03-03", "03-04"),
-    `{"slip":{"number":"B1","date":"2025-03-07","movement":{"buyout":["Snel","Roos"]},`
-      + `"lines":[{"kind":"trolley","count":1,"price":80.00}]}}`,
-  ].join(",")
-  + `],"agreed":["Snel"],"last_circle_number":0,"closings":[]}`
-
-// Runs a scene on that book, once Snel is De Vlugt and two more slips have come in.
-fn with_rename(scene: fn()) {
-  with_no_book(() => {
-    write_book(book_before_renames)
-    expect printed("rename snel 'De Vlugt'") == "Renamed Snel to De Vlugt."
-    write_slips("""
-      6,2025-03-05,handover,Roos,SNEL,trolley,2
-      7,2025-03-06,handover,de vlugt,Roos,trolley,1
-      """)
-    expect printed("load slips.csv") == "Loaded 2 new slips."
-    scene()
-  })
-}
-
 test "the register lists a party once, under their present name" with scenarios {
   with_rename(() => {
     expect printed("register") == """
@@ -1128,9 +1002,9 @@ test "a rename to the present name changes nothing" with scenarios {
     expect printed("rename Snel 'De Vlugt'") == "Renamed De Vlugt to De Vlugt."
     expect book_text() == before
 
-    write_book(book_before_renames)
+    write_book(book_before_renames.json())
     expect printed("rename roos Roos") == "Renamed Roos to Roos."
-    expect book_text() == book_before_renames
+    expect book_text() == book_before_renames.json()
   })
 }
 
@@ -1260,14 +1134,18 @@ test "a final statement keeps the names that it was closed with" with scenarios 
 }
 
 test "a week that an earlier version closed keeps its names too" with scenarios {
-  closing = `[{"through":"2025-03-09","kinds":[{"name":"trolley","free_days":3,"daily_rent":1}]}]}`
-  with_no_book(() => {
-    write_book(book_before_renames.replace("[]}", closing))
-    sent = printed("statement 2025-03-09")
-    expect sent.contains("Rent for Snel, 2025-03-03 to 2025-03-09 (final)")
-    _ = printed("rename Snel Anker")
-    expect printed("statement 2025-03-09") == sent
-  })
+  closed_at: List<older_books.Terms> = [
+    older_books.Terms { name: "trolley", free_days: 3, daily_rent: "1" },
+  ]
+  with_older_book(
+    OlderBook { ..book_before_renames, closed_through: "2025-03-09", closed_at },
+    () => {
+      sent = printed("statement 2025-03-09")
+      expect sent.contains("Rent for Snel, 2025-03-03 to 2025-03-09 (final)")
+      _ = printed("rename Snel Anker")
+      expect printed("statement 2025-03-09") == sent
+    },
+  )
 }
 
 test "a rename takes turns with closing a week" with scenarios {
@@ -1436,27 +1314,6 @@ test "a new name with nothing visible is a wrong command line" with scenarios {
   })
 }
 
-// Runs a scene on a book that an earlier version saved, with two parties and two kinds that read
-// the same. Roos lent 3 trolleys to the plain De Vlugt, and 4 to the other.
-fn with_namesakes(scene: fn()) {
-  saved = `{"register":{"parties":{"roos":{"name":"Roos","role":"grower"},`
-    + `"de vlugt":{"name":"De Vlugt","role":"hauler"},`
-    + `"de~vlugt":{"name":"De~Vlugt","role":"hauler"}},`
-    + `"kinds":{"trolley":{"name":"trolley","free_days":3,"daily_rent":0.75},`
-    + `"cc kar":{"name":"CC kar","free_days":1,"daily_rent":1},`
-    + `"cc~kar":{"name":"CC~kar","free_days":2,"daily_rent":2}}},"entries":[`
-    + [
-      saved_slip("1", roos_buys, 10),
-      saved_slip("2", `{"handover":["Roos","De Vlugt"]}`, 3),
-      saved_slip("3", `{"handover":["Roos","De~Vlugt"]}`, 4),
-    ].join(",")
-    + `],"agreed":[],"last_circle_number":0,"closings":[]}`
-  with_no_book(() => {
-    write_book(saved.replace("~", "\u{a0}"))
-    scene()
-  })
-}
-
 test "a book keeps its namesakes, and each is found by their own spelling" with scenarios {
   (typed, name, count) = each(("DE VLUGT", "De Vlugt", 3), ("de\u{a0}vlugt", "De\u{a0}Vlugt", 4))
   with_namesakes(() => {
@@ -1531,40 +1388,6 @@ test "an invisible name that a book has already can still be used" with scenario
     _ = printed("party buyer \u{200b}")
     _ = printed("rename \u{200b} Snel")
     expect printed("statement --party Snel").ends_with("Snel pays EUR 40.00.")
-  })
-}
-
-// Runs a scene on a book whose first week an earlier version closed. Zon, de Jong and Élan all lent
-// to Snel on its first day.
-fn with_tied_lenders(scene: fn()) {
-  saved = `{"register":{"parties":{"roos":{"name":"Roos","role":"grower"},`
-    + `"zon":{"name":"Zon","role":"grower"},"de jong":{"name":"de Jong","role":"grower"},`
-    + `"élan":{"name":"Élan","role":"grower"},"snel":{"name":"Snel","role":"hauler"},`
-    + `"yılmaz":{"name":"Yılmaz","role":"buyer"}},`
-    + `"kinds":{"trolley":{"name":"trolley","free_days":3,"daily_rent":0.75}}},"entries":[`
-    + [
-      saved_slip("P1", `{"purchase":"Zon"}`, 5),
-      saved_slip("P2", `{"purchase":"de Jong"}`, 5),
-      saved_slip("P3", `{"purchase":"Élan"}`, 2),
-      saved_slip("871234567890123", `{"handover":["Zon","Snel"]}`, 5),
-      saved_slip("H2", `{"handover":["de Jong","Snel"]}`, 5),
-      saved_slip("H3", `{"handover":["Élan","Snel"]}`, 2),
-    ].join(",")
-    + `],"agreed":[],"last_circle_number":0,"closings":[{"through":"2025-03-09",`
-    + `"kinds":[{"name":"trolley","free_days":3,"daily_rent":0.75}]}]}`
-  with_no_book(() => {
-    write_book(saved)
-    write_file(
-      "sound.csv",
-      """
-        slip,date,type,from,to,kind,count,note
-        12E4,2025-03-10,purchase,,YILMAZ,trolley,3,"roses, tulips, ""cherry"" blossom"
-        5,2025-03-10,handover,yilmaz,DE\u{a0}JONG,trolley,3,
-        6,2025-03-10,loss,Snel,,trol\u{200b}ley,6,
-        """,
-    )
-    expect printed("load sound.csv") == "Loaded 3 new slips."
-    scene()
   })
 }
 
