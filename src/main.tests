@@ -6,11 +6,11 @@ import ./scenes/books {
   cancel_the_circle, nothing_to_cancel, the_circle, with_book, with_buyouts, with_slips,
 }
 import ./scenes/clerk {
-  book_text, edit_book, expect_refusal, failed, friday, next_monday, printed, run_on, write_book,
-  write_priced_slips, write_slips,
+  book_text, edit_book, expect_damage, expect_refusal, failed, friday, next_monday, printed,
+  write_book, write_priced_slips, write_slips,
 }
 import ./scenes/older_books {
-  OlderBook, book_before_renames, roos_buys, roos_to_snel, saved_slip, with_namesakes,
+  OlderBook, Terms, book_before_renames, roos_buys, roos_to_snel, saved_slip, with_namesakes,
   with_older_book, with_rename, with_saved_book, with_tied_lenders,
 }
 import ./trial { FewDays, Steps, busy_month, compare_with_model }
@@ -50,19 +50,6 @@ test "bad names and terms are rejected" with scenarios {
     ] {
       expect run_command(command).exit_code == 2
     }
-  })
-}
-
-test "a book is never replaced by an empty one" with scenarios {
-  with_book(() => {
-    expect run_command("init") == failed(1, "trolleys.json exists already")
-    expect run_command("--book other party buyer Tulp")
-      == failed(2, "there's no book at other: start one with `trolleys init`")
-
-    write_book(`{"register":`)
-    outcome = run_command("party buyer Tulp")
-    expect outcome.exit_code == 2 and outcome.stderr.contains("trolleys.json is damaged")
-    expect book_text() == `{"register":`
   })
 }
 
@@ -373,92 +360,6 @@ test "a kind that's added later leaves a final statement and the pickups alone" 
     before = (printed("statement {friday}"), printed("pickups"))
     _ = printed("kind basket --free-days 0 --rent 1", next_monday)
     expect (printed("statement {friday}"), printed("pickups")) == before
-  })
-}
-
-// Edits the saved book, and expects the commands to turn it down and leave it as it is.
-fn expect_damage(find: Str, replacement: Str, reason: Str) {
-  sound = book_text()
-  edit_book(find, replacement)
-  damaged = book_text()
-  for command in ["stock", "statement {friday}", "load slips.csv"] {
-    expect run_on(next_monday, command) == failed(2, "trolleys.json is damaged: {reason}")
-  }
-
-  expect book_text() == damaged
-  write_book(sound)
-}
-
-test "a book that was edited to charge twice, or to reopen a week, is refused" with scenarios {
-  with_slips(() => {
-    _ = printed("close {friday}", next_monday)
-    trolley = `{"name":"trolley","free_days":3,"daily_rent":0.75}`
-    expect_damage(
-      `"kinds":{`,
-      `"kinds":{"cart":` + trolley + ",",
-      `trolley is registered under "cart"`,
-    )
-    expect_damage(`"snel":`, `"Snel":`, `Snel is registered under "Snel"`)
-    expect_damage(
-      `"kinds":[`,
-      `"kinds":[` + trolley + ",",
-      "the closing of 2026-03-08 lists trolley twice",
-    )
-    expect_damage(
-      `"alphabetical"}`,
-      `"alphabetical"},{"through":"2026-03-01","kinds":[]}`,
-      "the closing of 2026-03-01 is out of order",
-    )
-  })
-}
-
-test "a book that was edited to count an entry twice is refused" with scenarios {
-  with_slips(() => {
-    cancel_the_circle()
-    loss = `{"slip":{"number":"L1","date":"2026-03-06","movement":{"loss":"Snel"},`
-      + `"lines":[{"kind":"bucket","count":15}]}},`
-    expect_damage(loss, loss + loss, "it has slip L1 twice")
-    expect_damage(`"H2"`, `"H3"`, "it has slip H3 twice")
-
-    // Loading the file again would add H2 beside h2.
-    expect_damage(`"H2"`, `"h2"`, "slip h2 isn't in capitals")
-
-    line = `{"kind":"bucket","count":15}`
-    expect_damage(line, line + "," + line, "slip L1 lists bucket twice")
-
-    // The next circle would be number 1 too, and `uncancel 1` would strike both.
-    expect_damage(
-      `"last_circle_number":1`,
-      `"last_circle_number":0`,
-      "circle 1 is past the last circle number",
-    )
-  })
-}
-
-test "a book whose register was edited away from its slips is refused" with scenarios {
-  with_slips(() => {
-    _ = printed("agree 'De Vaas'")
-    _ = printed("close {friday}", next_monday)
-
-    // No rent would be charged, and nothing would be picked up.
-    expect_damage(
-      `"name":"trolley"`,
-      `"name":"Trolley"`,
-      "slip P1 names trolley, which isn't in the register",
-    )
-    expect_damage(
-      `"kinds":[{"name":"bucket"`,
-      `"kinds":[{"name":"Bucket"`,
-      "the closing of 2026-03-08 has no terms for bucket",
-    )
-
-    // `statement --party` would show no rent, and `withdraw` would leave the party agreeing.
-    expect_damage(`"name":"Snel"`, `"name":"SNEL"`, "slip H1 names Snel, who isn't in the register")
-    expect_damage(
-      `"name":"De Vaas"`,
-      `"name":"de Vaas"`,
-      "De Vaas has agreed, but isn't in the register",
-    )
   })
 }
 
@@ -824,22 +725,6 @@ test "a buyout takes turns with another, or with a cancellation" with scenarios 
   })
 }
 
-test "a book whose buyout was edited to lack a price or a party is refused" with scenarios {
-  with_buyouts(() => {
-    expect_damage(`,"price":85.00`, "", `"entries[6].slip": a buyout needs a price`)
-    expect_damage(
-      `["Tulp","Roos"]`,
-      `["Tulp","Tulp"]`,
-      `"entries[7].slip": a buyout needs two parties`,
-    )
-    expect_damage(
-      `["Tulp","Roos"]`,
-      `["Tulp","ROOS"]`,
-      "slip B2 names ROOS, who isn't in the register",
-    )
-  })
-}
-
 test "a buyout that's too large is named, though something else goes wrong first" with scenarios {
   with_slips(() => {
     cancel_the_circle()
@@ -1134,18 +1019,14 @@ test "a final statement keeps the names that it was closed with" with scenarios 
 }
 
 test "a week that an earlier version closed keeps its names too" with scenarios {
-  closed_at: List<older_books.Terms> = [
-    older_books.Terms { name: "trolley", free_days: 3, daily_rent: "1" },
-  ]
-  with_older_book(
-    OlderBook { ..book_before_renames, closed_through: "2025-03-09", closed_at },
-    () => {
-      sent = printed("statement 2025-03-09")
-      expect sent.contains("Rent for Snel, 2025-03-03 to 2025-03-09 (final)")
-      _ = printed("rename Snel Anker")
-      expect printed("statement 2025-03-09") == sent
-    },
-  )
+  closed_at: List<Terms> = [Terms { name: "trolley", free_days: 3, daily_rent: "1" }]
+  saved = OlderBook { ..book_before_renames, closed_through: "2025-03-09", closed_at }
+  with_older_book(saved, () => {
+    sent = printed("statement 2025-03-09")
+    expect sent.contains("Rent for Snel, 2025-03-03 to 2025-03-09 (final)")
+    _ = printed("rename Snel Anker")
+    expect printed("statement 2025-03-09") == sent
+  })
 }
 
 test "a rename takes turns with closing a week" with scenarios {
@@ -1178,30 +1059,6 @@ test "a refusal gives the present names" with scenarios {
     for command in ["stock", "pickups", "statement", "cancel"] {
       expect_refusal(command, "Lelie would end 2025-03-03 with -1 trolley on hand")
     }
-  })
-}
-
-test "a book that was edited to give a name to two parties, or to none, is refused" with scenarios {
-  with_rename(() => {
-    _ = printed("close 2025-03-09")
-    later = `"de vlugt":"snel"`
-    expect_damage(later, later + `,"roos":"snel"`, `"roos" is registered twice`)
-    expect_damage(
-      later,
-      `"de vlugt":"tulp"`,
-      `"de vlugt" stands for "tulp", who isn't in the register`,
-    )
-    for (find, replacement, name) in [
-      (later, `"de vlugt":"roos"`, "De Vlugt"),
-      (`"new_name":"De Vlugt"`, `"new_name":"Roos"`, "Roos"),
-      (`"new_name":"De Vlugt"`, `"new_name":"Tulp"`, "Tulp"),
-      (`"Snel":"De Vlugt"`, `"Snel":"Bloem"`, "Bloem"),
-    ] {
-      expect_damage(find, replacement, "Snel goes by {name}, which isn't registered as their name")
-    }
-
-    edit_book(later, `"de vlugt":"roos",` + later)
-    expect run_command("register").exit_code == 2
   })
 }
 

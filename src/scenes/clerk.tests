@@ -41,3 +41,16 @@ pub fn edit_book(find: Str, replacement: Str) {
   expect book_text().contains(find)
   write_book(book_text().replace(find, replacement))
 }
+
+// Edits the saved book, and expects the commands to turn it down and leave it as it is.
+pub fn expect_damage(find: Str, replacement: Str, reason: Str) {
+  sound = book_text()
+  edit_book(find, replacement)
+  damaged = book_text()
+  for command in ["stock", "statement {friday}", "load slips.csv"] {
+    expect run_on(next_monday, command) == failed(2, "trolleys.json is damaged: {reason}")
+  }
+
+  expect book_text() == damaged
+  write_book(sound)
+}
