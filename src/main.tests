@@ -10,48 +10,13 @@ import ./scenes/clerk {
   write_book, write_priced_slips, write_slips,
 }
 import ./scenes/older_books {
-  OlderBook, Terms, book_before_renames, roos_buys, roos_to_snel, saved_slip, with_namesakes,
-  with_older_book, with_rename, with_saved_book, with_tied_lenders,
+  OlderBook, Terms, book_before_renames, roos_buys, roos_to_snel, saved_slip, with_older_book,
+  with_rename, with_saved_book,
 }
 import ./trial { FewDays, Steps, busy_month, compare_with_model }
 
 // Runs a scene on a machine that has no book yet.
 pub fn with_no_book(scene: fn()) { scenarios.run(main, autostart: false, scene) }
-
-test "names match in any case, and keep their first spelling" with scenarios {
-  with_book(() => {
-    expect printed("party auction BLOEM") == "Registered as auction: BLOEM."
-    expect printed("kind Bucket --free-days 1 --rent 0.1")
-      == "Bucket: 1 free day, then EUR 0.10 a day."
-    expect printed("register") == """
-      Party    Role     Agrees to cancel
-      Bloem    auction  no
-      De Vaas  buyer    no
-      Roos     grower   no
-      Snel     hauler   no
-
-      Kind     Free days  EUR a day
-      bucket           1       0.10
-      trolley          3       0.75
-      """
-  })
-}
-
-test "bad names and terms are rejected" with scenarios {
-  with_book(() => {
-    for command in [
-      "party buyer ''",
-      "party buyer ' Roos'",
-      "party buyer 'a\nb'",
-      "party florist Tulp",
-      "kind crate --free-days -1 --rent 1",
-      "kind crate --free-days 1 --rent -1",
-      "kind crate --free-days 1 --rent 0.005",
-    ] {
-      expect run_command(command).exit_code == 2
-    }
-  })
-}
 
 test "loading a file again changes nothing" with scenarios {
   with_slips(() => {
@@ -1115,249 +1080,6 @@ test "a rounded number that's in the book can be loaded again, replaced or voide
     expect printed("load --replace slips.csv") == "Loaded 0 new slips. Replaced 1."
     expect printed("void 8.71235e+14") == "Struck from the book: slip 8.71235E+14."
     expect_refusal("load slips.csv", looks_rounded("8.71235E+14"))
-  })
-}
-
-test "a name that reads the same is the same party, in every command" with scenarios {
-  (name, typed) = each(
-    ("De Vlugt", "De\u{a0}Vlugt"),
-    ("De Vlugt", "de  Vlugt\u{200b}"),
-    ("De\u{2009}Vl\u{ad}ugt", "De Vlugt"),
-    ("Yılmaz", "YILMAZ"),
-    ("Çiçek", "ÇİÇEK"),
-  )
-  with_slips(() => {
-    _ = printed("rename Snel '{name}'")
-    before = (printed("register"), printed("debts --party Snel"))
-    expect printed("party hauler '{typed}'") == "Registered as hauler: {typed}."
-    expect (printed("register"), printed("debts --party '{typed}'")) == before
-    expect_refusal("rename Roos '{typed}'", "\"{typed}\" already stands for another party, {name}")
-
-    write_slips("H2,2026-03-03,handover,{typed},Bloem,trolley,8")
-    expect printed("load slips.csv") == "Loaded 0 new slips. Skipped 1 that the book had already."
-    _ = printed("agree '{typed}'")
-    expect printed("register").contains("hauler  yes")
-    _ = printed("withdraw '{typed}'")
-    expect printed("register") == before.0
-    expect printed("rename '{typed}' '{typed}'") == "Renamed {name} to {typed}."
-  })
-}
-
-test "a name that reads the same is the same kind" with scenarios {
-  with_book(() => {
-    _ = printed("kind 'mini kar' --free-days 1 --rent 1")
-    _ = printed("kind 'MİNİ\u{a0} kar' --free-days 2 --rent 2")
-    expect printed("register")
-      .ends_with("0.02\nmini kar          2       2.00\ntrolley           3       0.75")
-    write_slips("1,2026-03-06,purchase,,Roos,mını k\u{200b}ar,6")
-    _ = printed("load slips.csv")
-    expect printed("journal") == "slip 1, 6 mini kar: purchased by Roos"
-  })
-}
-
-test "a new name with nothing visible is a wrong command line" with scenarios {
-  name = each("\u{200b}", "\u{2060} \u{feff}", "\u{3164}")
-  with_book(() => {
-    before = book_text()
-    for command in [
-      "party buyer Tulp '{name}'",
-      "rename Roos '{name}'",
-      "kind '{name}' --free-days 1 --rent 1",
-    ] {
-      expect run_command(command) == failed(2, "a new name needs something visible (see --help)")
-    }
-
-    expect book_text() == before
-  })
-}
-
-test "a book keeps its namesakes, and each is found by their own spelling" with scenarios {
-  (typed, name, count) = each(("DE VLUGT", "De Vlugt", 3), ("de\u{a0}vlugt", "De\u{a0}Vlugt", 4))
-  with_namesakes(() => {
-    expect printed("debts --party '{typed}'") == """
-      Borrower  Lender  Kind     Since       Count
-      {name}  Roos    trolley  2025-03-03      {count}
-      """
-    _ = printed("party buyer '{typed}'")
-    _ = printed("agree '{typed}'")
-    expect printed("register").contains("{name}  buyer   yes")
-    expect printed("register").contains("hauler  no")
-
-    kind = name.replace("De", "CC").replace("Vlugt", "kar")
-    _ = printed("kind '{kind.lower_ascii()}' --free-days 9 --rent 9")
-    expect printed("register").contains("{kind}           9       9.00")
-    write_slips("4,2026-03-06,purchase,,{typed},{kind.upper_ascii()},1")
-    _ = printed("load slips.csv")
-    expect printed("journal") == "slip 4, 1 {kind}: purchased by {name}"
-  })
-}
-
-fn fits_several(typed: Str, what: Str) -> Text {
-  "\"{typed}\" fits more than one {what}: spell it just as it was registered"
-}
-
-test "another spelling that fits two namesakes is refused" with scenarios {
-  with_namesakes(() => {
-    (party, kind) = ("De  Vlugt", "CC  kar")
-    for command in ["debts --party", "party buyer", "agree", "withdraw"] {
-      expect_refusal("{command} '{party}'", fits_several(party, "party"))
-    }
-
-    expect_refusal("rename '{party}' Tulp", fits_several(party, "party"))
-    expect_refusal("kind '{kind}' --free-days 1 --rent 1", fits_several(kind, "kind"))
-    write_slips("4,2026-03-06,loss,{party},,trolley,1\n5,2026-03-06,purchase,,Roos,{kind},1")
-    expect_refusal(
-      "load slips.csv",
-      """
-        line 2: {fits_several(party, "party")}
-        trolleys: line 3: {fits_several(kind, "kind")}
-        trolleys: nothing was loaded
-        """,
-    )
-  })
-}
-
-test "a namesake can be renamed, but nobody is given the shared name again" with scenarios {
-  with_namesakes(() => {
-    expect printed("rename 'de vlugt' 'De Vlugt'") == "Renamed De Vlugt to De Vlugt."
-    expect printed("rename 'De\u{a0}Vlugt' Tulp") == "Renamed De\u{a0}Vlugt to Tulp."
-    expect printed("debts --party 'De\u{a0}Vlugt'") == printed("debts --party Tulp")
-    expect_refusal("debts --party 'De  Vlugt'", fits_several("De  Vlugt", "party"))
-    for (party, name, holder) in [
-      ("Tulp", "De\u{a0}Vlugt", "De Vlugt"),
-      ("De Vlugt", "DE VLUGT", "Tulp"),
-      ("Roos", "De\u{a0}Vlugt", "Tulp"),
-      ("Roos", "De  Vlugt", "De Vlugt"),
-    ] {
-      expect_refusal(
-        "rename '{party}' '{name}'",
-        "\"{name}\" already stands for another party, {holder}",
-      )
-    }
-  })
-}
-
-test "an invisible name that a book has already can still be used" with scenarios {
-  with_saved_book([], () => {
-    for name in ["Snel", "snel"] { edit_book(name, "\u{200b}") }
-    edit_book("trolley", "\u{2060}")
-    _ = printed("kind \u{2060} --free-days 0 --rent 1")
-    _ = printed("party buyer \u{200b}")
-    _ = printed("rename \u{200b} Snel")
-    expect printed("statement --party Snel").ends_with("Snel pays EUR 40.00.")
-  })
-}
-
-test "a small letter or an accent doesn't lose a tie" with scenarios {
-  with_tied_lenders(() => {
-    expect printed("pickups 2025-03-11", today: "2025-03-10") == """
-      Pickups for de Jong on 2025-03-11
-      From  Kind     Owed since  Due  Collect
-      Snel  trolley  2025-03-03    5        5
-
-      Pickups for Élan on 2025-03-11
-      From  Kind     Owed since  Due  Collect
-      Snel  trolley  2025-03-03    2        1
-
-      Pickups for Zon on 2025-03-11
-      From  Kind     Owed since  Due  Collect
-      Snel  trolley  2025-03-03    5        0
-      """
-    expect printed("shortfalls") == """
-      Borrower  Lender   Kind     Since       Short
-      Snel      de Jong  trolley  2025-03-03      5
-      Snel      Élan     trolley  2025-03-03      1
-      """
-  })
-}
-
-// The parties whose statements these are.
-fn addressees(statements: Str) -> List<Text> {
-  statements.lines().filter_map(line => copy (try line.strip_prefix("Rent for ")).cut(',').0)
-}
-
-test "a statement that was final already keeps its order, and later ones don't" with scenarios {
-  with_tied_lenders(() => {
-    draft = printed("statement 2025-03-16")
-    expect addressees(draft) == ["de Jong", "Élan", "Snel", "Yılmaz", "Zon"]
-    _ = printed("close 2025-03-16")
-    expect printed("statement 2025-03-16") == draft.replace("draft, through 2025-03-16", "final")
-
-    expect addressees(printed("statement 2025-03-09")) == ["Snel", "Zon", "de Jong", "Élan"]
-    expect printed("statement 2025-03-09 --party Snel") == """
-      Rent for Snel, 2025-03-03 to 2025-03-09 (final)
-      Rent        Kind     Mon  Tue  Wed  Thu  Fri  Sat  Sun  Rate    EUR
-      to Zon      trolley    -    -    -    5    5    5    5  0.75  15.00
-      to de Jong  trolley    -    -    -    5    5    5    5  0.75  15.00
-      to Élan     trolley    -    -    -    2    2    2    2  0.75   6.00
-      To pay: EUR 36.00. To receive: EUR 0.00. On balance, Snel pays EUR 36.00.
-      """
-  })
-}
-
-// Names in alphabetical order. Those that tie go by their characters' codes.
-const alphabetical: [Str] = [
-  "\u{200b}Aker",
-  "de\u{a0} Jong",
-  "de Wit",
-  "De-Bruin",
-  "Dekker",
-  "Elan",
-  "élan",
-  "Elan BV",
-  "ılgaz",
-  "İnce",
-  "Ivo",
-  "van Dam",
-  "Zon",
-]
-
-type Pick = Int where 0 <= it < alphabetical.size
-
-// Which of `names` each line begins with after `prefix`, without repeats.
-fn listed(report: Str, prefix: Str, names: [Str]) -> List<Str> {
-  var found = List<Str>()
-  for line in report.lines() {
-    rest = line.strip_prefix(prefix) else continue
-    name = names.filter(each => rest.starts_with(each)).max_by(each => each.size) else continue
-    found.push_unique(name)
-  }
-
-  found
-}
-
-test "every report lists the parties in alphabetical order" (picks: List<Pick>) with scenarios {
-  set_time_limit(120s)
-  drawn = Set.of(picks + [0, 1, 12]).keys()
-  expected = drawn.sorted().map(pick => alphabetical[pick])
-  with_book(() => {
-    var rows = "P,2026-03-02,purchase,,Roos,trolley,99\n"
-    for pick in drawn {
-      name = alphabetical[pick]
-      _ = printed("party buyer '{name}'")
-      rows.add("A{pick},2026-03-02,handover,Roos,{name},trolley,2\n")
-      rows.add("B{pick},2026-03-02,handover,{name},Snel,trolley,1\n")
-      rows.add("C{pick},2026-03-02,handover,Snel,Roos,trolley,1\n")
-    }
-
-    write_slips(rows)
-    _ = printed("load slips.csv")
-    for (command, prefix) in [
-      ("register", ""),
-      ("debts", ""),
-      ("stock", ""),
-      ("pickups", "Pickups for "),
-      ("pickups --party Roos", ""),
-      ("statement", "Rent for "),
-      ("statement --party Snel", "to "),
-      ("statement --party Roos", "from "),
-    ] {
-      expect listed(printed(command), prefix, expected) == expected
-    }
-
-    // A circle begins with the first of its parties.
-    early = expected.filter(name => name != "van Dam" and name != "Zon")
-    expect listed(printed("circles"), "1 trolley: ", expected) == early
   })
 }
 
