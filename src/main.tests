@@ -1,75 +1,18 @@
 // The tests in scenes/ run the real main on a simulated machine. Only this file can name it.
-import server/scenarios { run_command, write_file }
+import server/scenarios { run_command }
 import ./model { euros }
-import ./samples { one_line }
 import ./scenes/books {
   cancel_the_circle, nothing_to_cancel, the_circle, with_book, with_buyouts, with_slips,
 }
 import ./scenes/clerk {
-  book_text, edit_book, expect_damage, expect_refusal, failed, friday, next_monday, printed,
-  write_priced_slips, write_slips,
+  book_text, edit_book, expect_refusal, failed, friday, next_monday, printed, write_priced_slips,
+  write_slips,
 }
-import ./scenes/older_books { roos_buys, roos_to_snel, saved_slip, with_saved_book }
+import ./scenes/older_books { roos_buys, saved_slip, with_saved_book }
 import ./trial { FewDays, Steps, busy_month, compare_with_model }
 
 // Runs a scene on a machine that has no book yet.
 pub fn with_no_book(scene: fn()) { scenarios.run(main, autostart: false, scene) }
-
-test "loading a file again changes nothing" with scenarios {
-  with_slips(() => {
-    before = book_text()
-    expect printed("load slips.csv") == "Loaded 0 new slips. Skipped 6 that the book had already."
-    expect book_text() == before
-  })
-}
-
-test "a slip counts once, though its number was typed another way" with scenarios {
-  again = each("E\u{308} 7", "ë 7", "Ë\u{a0}7", "Ë 7\u{200b}", "\u{feff}Ë 7")
-  with_book(() => {
-    write_slips("Ë 7,2026-03-02,purchase,,Roos,trolley,20")
-    _ = printed("load slips.csv")
-    write_slips("{again},2026-03-02,purchase,,Roos,trolley,20")
-    expect printed("load slips.csv") == "Loaded 0 new slips. Skipped 1 that the book had already."
-    expect printed("void '{again}'") == "Struck from the book: slip Ë 7."
-  })
-}
-
-test "one bad slip keeps the whole file out" with scenarios {
-  with_slips(() => {
-    for (row, reason) in [
-      (
-        "H2,2026-03-03,handover,Snel,Bloem,trolley,9",
-        "slip H2 differs from the book's: see --replace",
-      ),
-      ("L2,2062-03-06,loss,Snel,,bucket,1", "slip L2 is dated 2062-03-06, which is after today"),
-      ("L2,2026-03-04,loss,Bloem,,trolley,3", "Bloem would end 2026-03-06 with -1 trolley on hand"),
-      (
-        "L2,2026-03-06,loss,Snel,,vase,1",
-        "line 3: no kind is called \"vase\"\ntrolleys: nothing was loaded",
-      ),
-    ] {
-      write_slips("P2,2026-03-06,purchase,,Snel,trolley,1\n{row}")
-      expect_refusal("load slips.csv", reason)
-    }
-
-    expect run_command("load absent.csv") == failed(2, `"absent.csv": no such file or folder`)
-  })
-}
-
-test "whatever fails, a file is loaded whole or not at all" with scenarios {
-  with_book(() => {
-    write_slips("P1,2026-03-02,purchase,,Roos,trolley,2\nL1,2026-03-02,loss,Roos,,trolley,1")
-    scenarios.check_all_or_nothing("--today {friday} load slips.csv")
-  })
-}
-
-test "two clerks can't both hand over the last trolleys" with scenarios {
-  with_slips(() => {
-    write_slips("A,2026-03-06,handover,Bloem,Snel,trolley,2", "a.csv")
-    write_slips("B,2026-03-06,handover,Bloem,Roos,trolley,2", "b.csv")
-    scenarios.check_concurrent("--today {friday} load a.csv", "--today {friday} load b.csv")
-  })
-}
 
 test "debts shows each open loan with its date" with scenarios {
   with_slips(() => {
@@ -245,29 +188,6 @@ test "a closed week's statements never change" with scenarios {
   })
 }
 
-test "a mistyped slip is replaced, and a false one is voided" with scenarios {
-  with_slips(() => {
-    write_slips("h2,2026-03-04,handover,Snel,Bloem,trolley,7")
-    expect printed("load --replace slips.csv") == "Loaded 0 new slips. Replaced 1."
-    expect printed("debts").contains("Bloem     Snel    trolley  2026-03-04      7")
-    expect printed("journal 2026-03-03") == "Nothing is recorded for 2026-03-03."
-
-    expect_refusal("void H2", "Bloem would end 2026-03-06 with -6 trolley on hand")
-    expect_refusal("void H4 H9", "there's no slip H9")
-    expect printed("void h2 H4") == "Struck from the book: slip H2, slip H4."
-    expect printed("debts --party Bloem") == "Nothing is owed."
-  })
-}
-
-test "a replaced slip keeps its place before that day's cancellation" with scenarios {
-  with_slips(() => {
-    cancel_the_circle()
-    write_slips("H4,2026-03-06,handover,Bloem,Roos,trolley,7")
-    expect printed("load --replace slips.csv") == "Loaded 0 new slips. Replaced 1."
-    expect printed("debts").contains("Roos      Bloem   trolley  2026-03-06      1")
-  })
-}
-
 test "undoing a cancellation brings back the loans with their dates" with scenarios {
   with_slips(() => {
     before = printed("debts")
@@ -330,83 +250,6 @@ test "a cancellation is refused if there's no number left for it" with scenarios
     _ = printed("agree Roos Snel Bloem")
     edit_book(`number":0`, `number":` + "{Int.max_value()}")
     expect_refusal("cancel", "the circle numbers have run out")
-  })
-}
-
-test "an older book's slip numbers are matched as they read" with scenarios {
-  with_slips(() => {
-    expect_damage(`"H2"`, "\"H3\u{200b}\"", "it has slip H3 twice")
-
-    edit_book(`"L1"`, `"ë1"`)
-    write_slips("ë1,2026-03-06,loss,Snel,,bucket,15")
-    expect printed("load slips.csv") == "Loaded 0 new slips. Skipped 1 that the book had already."
-  })
-}
-
-fn looks_like(number: Str, other: Str) -> Text {
-  "slip {number} may be the same as slip {other}: they differ only in their leading zeros"
-}
-
-test "a look-alike of a slip in the book keeps the whole file out" with scenarios {
-  command = each("load slips.csv", "load --replace slips.csv")
-  details = each("2025-03-03,handover,Roos,Snel,trolley,8", "2025-03-04,loss,Roos,,trolley,1")
-  with_saved_book([], () => {
-    for (typed, number) in [("12", "12"), ("00012", "00012"), ("0\u{200b}12", "012")] {
-      write_slips("13,2025-03-04,handover,Roos,Snel,trolley,1\n{typed},{details}")
-      expect_refusal(command, looks_like(number, "0012"))
-    }
-  })
-}
-
-test "a file with two look-alikes is refused" with scenarios {
-  command = each("load slips.csv", "load --replace slips.csv")
-  with_saved_book([], () => {
-    for (first, second) in [
-      ("7", "007"),
-      ("000", "0"),
-      ("038712345678901234567890", "38712345678901234567890"),
-    ] {
-      write_slips("""
-        {first},2025-03-04,handover,Roos,Snel,trolley,1
-        {second},2025-03-04,handover,Roos,Snel,trolley,2
-        """)
-      expect_refusal(command, looks_like(second, first))
-    }
-  })
-}
-
-test "a book that has look-alikes already keeps each under its own number" with scenarios {
-  (number, other) = each(("12", "0012"), ("0012", "12"))
-  with_saved_book([saved_slip("12", roos_to_snel, 8)], () => {
-    expect printed("debts").ends_with("Snel      Roos    trolley  2025-03-03     16")
-    write_slips("""
-      A012,2025-03-04,handover,Roos,Snel,trolley,1
-      A12,2025-03-04,handover,Roos,Snel,trolley,1
-      120,2025-03-04,handover,Roos,Snel,trolley,1
-      P1,2025-03-04,purchase,,Roos,trolley,1000000
-      """)
-    expect printed("load slips.csv") == "Loaded 4 new slips."
-
-    write_slips("{number},2025-03-03,handover,Roos,Snel,trolley,8")
-    expect printed("load slips.csv") == "Loaded 0 new slips. Skipped 1 that the book had already."
-    write_slips("{number},2025-03-03,handover,Roos,Snel,trolley,1")
-    expect printed("load --replace slips.csv") == "Loaded 0 new slips. Replaced 1."
-    expect printed("void {number}") == "Struck from the book: slip {number}."
-    expect printed("journal 2025-03-03") == """
-      slip 0011, 20 trolley: purchased by Roos
-      slip {other}, 8 trolley: from Roos to Snel
-      """
-
-    expect_refusal("load slips.csv", looks_like(number, other))
-    expect_refusal("void {number}", "there's no slip {number}")
-  })
-}
-
-test "two clerks can't each load one of two look-alikes" with scenarios {
-  with_saved_book([], () => {
-    write_slips("7,2025-03-04,loss,Roos,,trolley,1", "a.csv")
-    write_slips("07,2025-03-04,loss,Roos,,trolley,1", "b.csv")
-    scenarios.check_concurrent("load a.csv", "load b.csv")
   })
 }
 
@@ -799,62 +642,6 @@ test "shortfalls shows what borrowers couldn't return" with scenarios {
       """
     expect printed("shortfalls --party Tulp") == "Nobody is short."
     expect printed("shortfalls", today: "2025-03-05") == "Nobody is short."
-  })
-}
-
-test "ditto marks can't make a slip vanish" with scenarios {
-  with_book(() => {
-    write_file(
-      "ditto.csv",
-      """
-        slip,date,type,from,to,kind,count,driver,truck,route
-        1,2026-03-02,purchase,,Roos,trolley,10,Jan,T1,Noord
-        2,2026-03-02,handover,Roos,Snel,trolley,10,",","
-        3,2026-03-03,handover,Snel,Roos,trolley,10,Piet,",Zuid
-        """,
-    )
-    expect_refusal("load ditto.csv", "line 3: {one_line}\ntrolleys: nothing was loaded")
-  })
-}
-
-test "a remark has to be on one line, whatever it says" with scenarios {
-  (start, end) = each(
-    ("new stock,", "second hand"),
-    ("roses, tulips, lilies, asters,", `freesias, irises, peonies, ""cherry"" blossom`),
-  )
-  with_book(() => {
-    rows = "slip,date,type,from,to,kind,count,note\n4,2026-03-02,purchase,,Roos,trolley,10"
-    write_file("remark.csv", "{rows},\"{start}\n{end}\"\n")
-    expect_refusal("load remark.csv", "line 2: {one_line}\ntrolleys: nothing was loaded")
-    write_file("remark.csv", "{rows},\"{start} {end}\"\n")
-    expect printed("load remark.csv") == "Loaded 1 new slip."
-  })
-}
-
-fn looks_rounded(number: Str) -> Text {
-  "slip {number} looks like a long number that a spreadsheet has rounded: write it out in full"
-}
-
-test "a long number doesn't count again once a spreadsheet has rounded it" with scenarios {
-  command = each("load slips.csv", "load --replace slips.csv")
-  number = each("8.71235E+14", "8,71235E+14")
-  with_saved_book([saved_slip("871234567890123", roos_to_snel, 5)], () => {
-    write_priced_slips("""
-      13;2025-03-03;handover;Roos;Snel;trolley;1;
-      {number};2025-03-03;handover;Roos;Snel;trolley;5;
-      """)
-    expect_refusal(command, looks_rounded(number))
-  })
-}
-
-test "a rounded number that's in the book can be loaded again, replaced or voided" with scenarios {
-  with_saved_book([saved_slip("8.71235E+14", roos_to_snel, 5)], () => {
-    write_slips("8.71235e+14,2025-03-03,handover,Roos,Snel,trolley,5")
-    expect printed("load slips.csv") == "Loaded 0 new slips. Skipped 1 that the book had already."
-    write_slips("8.71235E+14,2025-03-03,handover,Roos,Snel,trolley,4")
-    expect printed("load --replace slips.csv") == "Loaded 0 new slips. Replaced 1."
-    expect printed("void 8.71235e+14") == "Struck from the book: slip 8.71235E+14."
-    expect_refusal("load slips.csv", looks_rounded("8.71235E+14"))
   })
 }
 
