@@ -2,6 +2,7 @@
 import server/scenarios
 import ./books { cancel_the_circle, nothing_to_cancel, the_circle, with_slips }
 import ./clerk { edit_book, expect_refusal, friday, printed, write_slips }
+import ./older_books { with_waiting_circle }
 
 test "a circle is canceled only while all of its parties agree" with scenarios {
   with_slips(() => {
@@ -92,5 +93,30 @@ test "a cancellation takes turns with a withdrawal, or with another" with scenar
   with_slips(() => {
     _ = printed("agree Roos Snel Bloem")
     scenarios.check_concurrent("--today {friday} cancel", "--today {friday} {other}")
+  })
+}
+
+test "a circle waits, is canceled, blocks a correction, and ends up on a statement" with scenarios {
+  with_waiting_circle(() => {
+    circle = "6 trolley: de Jong owes Snel owes Roos owes de Jong"
+    expect printed("circles", today: "2025-03-07") == "{circle} (waiting for de Jong)"
+    expect printed("agree 'DE JONG'") == "Agreed to cancel circles: DE JONG."
+    expect printed("cancel", today: "2025-03-07") == "Canceled circle 1, {circle}"
+
+    write_slips("5,2025-03-07,handover,de Jong,Roos,trolley,5")
+    expect_refusal(
+      "load --replace slips.csv",
+      "circle 1, of 2025-03-07, would cancel more than was owed",
+    )
+
+    expect printed("close 2025-03-05") == "The statements through 2025-03-09 are final."
+    expect printed("rename Snel Anker") == "Renamed Snel to Anker."
+    expect printed("statement 2025-03-09 --party anker") == """
+      Rent for Snel, 2025-03-03 to 2025-03-09 (final)
+      Rent          Kind     Mon  Tue  Wed  Thu  Fri  Sat  Sun  Rate    EUR
+      to Roos       trolley    -    -    -   10    4    9    9  0.75  24.00
+      from de Jong  trolley    -    -    -    -    2    2    2  0.75   4.50
+      To pay: EUR 24.00. To receive: EUR 4.50. On balance, Snel pays EUR 19.50.
+      """
   })
 }

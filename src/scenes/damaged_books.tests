@@ -4,7 +4,7 @@ import ./books { cancel_the_circle, with_book, with_buyouts, with_slips }
 import ./clerk {
   book_text, edit_book, expect_damage, failed, friday, next_monday, printed, write_book,
 }
-import ./older_books { with_rename }
+import ./older_books { with_rename, with_waiting_circle }
 
 test "a book is never replaced by an empty one" with scenarios {
   with_book(() => {
@@ -62,6 +62,13 @@ test "a book that was edited to count an entry twice is refused" with scenarios 
       `"last_circle_number":0`,
       "circle 1 is past the last circle number",
     )
+  })
+}
+
+test "an older book that has a slip's number twice is refused" with scenarios {
+  with_waiting_circle(() => {
+    edit_book(`"number":"4"`, `"number":"2"`)
+    expect run_command("debts") == failed(2, "trolleys.json is damaged: it has slip 2 twice")
   })
 }
 

@@ -176,3 +176,21 @@ pub fn with_tied_lenders(scene: fn()) {
     scene()
   })
 }
+
+// Runs a scene on a book in which trolleys have gone round from Roos to Snel to de Jong to Roos.
+// All but de Jong have agreed.
+pub fn with_waiting_circle(scene: fn()) {
+  saved = OlderBook {
+    parties: [("Roos", "grower"), ("Snel", "hauler"), ("de Jong", "buyer")],
+    entries: [
+      saved_slip("1", roos_buys, 20),
+      saved_slip("2", roos_to_snel, 10),
+      saved_slip("3", `{"handover":["Snel","de Jong"]}`, 8, date: "2025-03-04"),
+      saved_slip("4", roos_to_snel, 5, date: "2025-03-05"),
+      saved_slip("5", `{"handover":["de Jong","Roos"]}`, 6, date: "2025-03-07"),
+    ],
+    agreed: ["Roos", "Snel"],
+  }
+
+  with_older_book(saved, scene)
+}
