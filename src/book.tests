@@ -1,7 +1,7 @@
 // Compares long runs of one kind of equipment with a note for each trolley that's owed. The model
 // in model.tests covers every command, in shorter runs.
 import ./journal { Line, Movement }
-import ./samples { march }
+import ./samples { march, no_renames }
 
 type Who = a | b | c | d
 type Few = Int where 1 <= it <= 4
@@ -106,7 +106,7 @@ fn Trial.take_step(edit self, step: Step) {
 }
 
 fn Trial.compare_balances(self) {
-  equipment = Ledger.on(@book.entries, march(@day)).pools["trolley"]
+  equipment = Ledger.on(@book.entries, march(@day), no_renames).pools["trolley"]
   for party, held in equipment.holdings() {
     expect (held.on_hand, held.net()) == (@model.on_hand[party], @model.owned[party])
   }
@@ -126,7 +126,8 @@ fn Trial.compare_rent(self) {
   kind = Kind { name: "trolley", free_days: @free_days, daily_rent: 0.75 }
   var charged = List<(Int, Text, Text)>(), cents = 0
   for monday in 2..last_day by 7 {
-    for charge in rent.charges(@book.entries, [kind], Week.of(march(monday)), march(last_day)) {
+    week = Week.of(march(monday))
+    for charge in rent.charges(@book.entries, [kind], week, march(last_day), no_renames) {
       cents += charge.amount.units
       for weekday, count in charge.counts {
         charged.grow_by(count, (monday + weekday, charge.account.borrower, charge.account.lender))

@@ -11,7 +11,7 @@ type Web { owes: List<Map<Int, Int>> }
 pub fn find(
   equipment: Pool,
   parties: Set<Text>,
-  naming: Naming = Map(),
+  naming: Naming,
   first: Text? = none,
 ) -> List<Circle> {
   names = order.sorted(parties.keys(), naming).sorted_by(name => first != name)
@@ -40,7 +40,7 @@ pub data Prospects { ready: List<Circle>, waiting: List<Circle> }
 pub fn prospects(
   take equipment: Pool,
   agreed: Set<Text>,
-  naming: Naming = Map(),
+  naming: Naming,
   first: Text? = none,
 ) -> Prospects {
   ready = find(equipment, agreed, naming)

@@ -1,4 +1,5 @@
 import graph
+import ./samples { no_renames }
 
 // Each debt is a borrower, a lender and a count.
 fn pool_with(debts: [(Str, Str, Int)]) -> Pool {
@@ -12,7 +13,7 @@ fn pool_with(debts: [(Str, Str, Int)]) -> Pool {
 
 test "two circles share a debt, and those who have agreed get it first" {
   equipment = pool_with([("A", "B", 5), ("B", "C", 4), ("C", "A", 4), ("B", "D", 3), ("D", "A", 9)])
-  expect prospects(equipment, Set.of(["A", "B", "D"])) == Prospects {
+  expect prospects(equipment, Set.of(["A", "B", "D"]), no_renames) == Prospects {
     ready: [Circle { parties: ["A", "B", "D"], count: 3 }],
     waiting: [Circle { parties: ["A", "B", "C"], count: 2 }],
   }
@@ -20,7 +21,7 @@ test "two circles share a debt, and those who have agreed get it first" {
 
 test "a chain with a shortcut isn't a circle" {
   equipment = pool_with([("A", "B", 5), ("B", "C", 4), ("A", "C", 4)])
-  expect find(equipment, Set.of(["A", "B", "C"])) == []
+  expect find(equipment, Set.of(["A", "B", "C"]), no_renames) == []
 }
 
 type Who = a | b | c | d | e | f
@@ -48,7 +49,7 @@ test "every circle found is owed, agreed and as short as it can be, and none is 
   var equipment =
     pool_with(debts.map(((borrower, lender, count)) => (borrower.name, lender.name, Int(count))))
   agreed = Set.of(Who.all.filter(who => who != holdout).map(who => copy who.name))
-  for circle in find(equipment, agreed) {
+  for circle in find(equipment, agreed, no_renames) {
     expect circle.parties.all(party => agreed.has(party))
     expect shortest_way_round(equipment, circle.parties[0], agreed) == circle.parties.size
     expect equipment.cancel(circle)

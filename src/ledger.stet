@@ -14,7 +14,7 @@ pub type Ledger {
   turnover: Int = 0,
 }
 
-pub fn Ledger.new(naming: Naming = Map()) -> Ledger { Ledger { naming } }
+pub fn Ledger.new(naming: Naming) -> Ledger { Ledger { naming } }
 
 pub fn Ledger.name(self, party: Str) -> Str { name_in(@naming, party) }
 
@@ -54,7 +54,7 @@ spec fn Ledger.shows_figures(self, played: [Entry]) -> Bool {
 }
 
 // The balances at the end of a day.
-pub fn Ledger.on(entries: [Entry], date: Date, naming: Naming = Map()) -> Ledger {
+pub fn Ledger.on(entries: [Entry], date: Date, naming: Naming) -> Ledger {
   // **Conserved.** What everyone has on hand is the journal's purchases less its losses.
   claim if succeeds {
     every kind: Text {
@@ -94,7 +94,7 @@ pub fn Ledger.on(entries: [Entry], date: Date, naming: Naming = Map()) -> Ledger
 }
 
 // Refuses a journal that can't have happened.
-pub fn verify(entries: [Entry], naming: Naming = Map()) {
+pub fn verify(entries: [Entry], naming: Naming) {
   claim if succeeds {
     every entry in entries { history.is_covered(entries, entry.day()) }
   }

@@ -36,7 +36,7 @@ pub fn plan(
   equipment: Pool,
   day: DayNumber,
   free_days: FreeDays,
-  naming: Naming = Map(),
+  naming: Naming,
 ) -> Map<Account, Pickup> {
   var pickups = Map<Account, Pickup>()
   due = demands_by_borrower(equipment, naming, loan => loan.is_due(day, free_days))

@@ -99,7 +99,7 @@ pub fn charges(
   kinds: [Kind],
   week: Week,
   through: Date,
-  naming: Naming = Map(),
+  naming: Naming,
 ) -> List<Charge> {
   proved require kinds.all_distinct(kind => kind.name)
 

@@ -1,9 +1,9 @@
 import ./refusal { Refusal }
-import ./samples { march, trolleys }
+import ./samples { march, no_renames, trolleys }
 
 fn first_week(entries: [Entry], free_days: FreeDays) -> List<Charge> {
   kind = Kind { name: "trolley", free_days, daily_rent: 0.75 }
-  charges(entries, [kind], Week.of(march(2)), march(31))
+  charges(entries, [kind], Week.of(march(2)), march(31), no_renames)
 }
 
 test "rent begins after the free days, and the day of the return is free" {

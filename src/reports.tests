@@ -1,4 +1,4 @@
-import ./samples { march, trolleys }
+import ./samples { march, no_renames, trolleys }
 
 type Who = a | b | c | d | e | f
 type Few = Int where 1 <= it <= 3
@@ -28,10 +28,10 @@ test "a party is shown a waiting circle just when `cancel` would leave them in o
     }
   }
 
-  balances = Ledger.on(entries, march(2))
+  balances = Ledger.on(entries, march(2), no_renames)
   agreed = Set.of(willing.map(who => copy who.name))
   var left = copy balances.pools["trolley"]
-  ready = circles.find(left, agreed)
+  ready = circles.find(left, agreed, no_renames)
   for circle in ready { expect left.cancel(circle) }
 
   for who in Who.all {

@@ -1,6 +1,9 @@
 // Helpers that the tests share.
 import time { Date }
 import ./journal { Entry, Line, Movement, Slip }
+import ./register { Naming }
+
+pub const no_renames: Naming = Map()
 
 // 2 March is a Monday.
 pub fn march(day: Int) -> Date { Date.of(2026, 3, day) else panic("March has 31 days") }

@@ -7,7 +7,7 @@ import ./register { Naming }
 pub data Shortfall { oldest: DayNumber, count: Int = 0 }
 
 // Spreads each net holding that's below zero over that party's loans.
-pub fn find(equipment: Pool, naming: Naming = Map()) -> Map<Account, Shortfall> {
+pub fn find(equipment: Pool, naming: Naming) -> Map<Account, Shortfall> {
   holdings = equipment.holdings()
   var found = Map<Account, Shortfall>()
   for borrower, demands in pickups.demands_by_borrower(equipment, naming, _ => true) {
