@@ -25,17 +25,7 @@ pub fn reading_of_key(key: Str) -> Text {
 // In a key, İ is an i with this after it.
 const dot_above: Char = '\u{307}'
 
-fn is_accent(c: Char) -> Bool { unicode.category(c) == :nonspacing_mark }
-
-// Names sort as they read, but without their accents. Those that tie go by their characters' codes.
-pub fn sort_key(name: Str) -> (Text, Text) {
-  var plain = ""
-  for c in reading(name).chars {
-    if not is_accent(c) { plain.push_char(c) }
-  }
-
-  (plain, name)
-}
+pub fn is_accent(c: Char) -> Bool { unicode.category(c) == :nonspacing_mark }
 
 // The failure for a new name that nobody could see.
 pub data Invisible {}

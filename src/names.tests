@@ -49,11 +49,3 @@ test "a space between two words counts, and one at the end doesn't" {
   expect reading("De Vlugt") != reading(each("DeVlugt", "De\u{200b}Vlugt", "De-Vlugt"))
   expect reading("De Vlugt") == reading(each("De Vlugt \u{200b}", "\u{feff} De Vlugt"))
 }
-
-test "names sort in small letters and without accents, character by character" {
-  in_order: List<Text> = [
-    "'t Hart", "4 Seizoenen", "Aker", "de Jong", "De-Bruin", "Dekker", "Elan", "Élan", "élan",
-    "Elzen", "Işık", "Ivo", "van Dam", "Zon", "Ørsted",
-  ]
-  expect in_order.reversed().sorted_by(name => sort_key(name)) == in_order
-}

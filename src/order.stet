@@ -1,5 +1,5 @@
 // The order in which parties are listed, and served on a tie.
-import ./names { sort_key }
+import ./names { is_accent, reading }
 import ./register { Naming, name_in }
 
 // `by_code` puts Zon before de Jong. It's only for statements that were made final in that order.
@@ -11,6 +11,16 @@ pub fn sorted(parties: [Text], naming: Naming, order: Order = :alphabetical) -> 
     :alphabetical => parties.sorted_by(party => sort_key(name_in(naming, party)))
     :by_code => parties.sorted_by(party => name_in(naming, party))
   }
+}
+
+// Names sort as they read, but without their accents. Those that tie go by their characters' codes.
+fn sort_key(name: Str) -> (Text, Text) {
+  var plain = ""
+  for c in reading(name).chars {
+    if not is_accent(c) { plain.push_char(c) }
+  }
+
+  (plain, name)
 }
 
 // Where each party comes in that order, for sorting many rows by.

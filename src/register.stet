@@ -2,7 +2,7 @@
 // that a misspelled name is refused, and doesn't open a new account.
 import json { Json }
 import unicode
-import ./names { Index, reading, reading_of_key, require_visible, sort_key }
+import ./names { Index, reading, reading_of_key, require_visible }
 import ./refusal { refuse }
 
 pub type Name = Text where is_name(it), "must be one line of text, with no space at either end"
@@ -432,17 +432,14 @@ pub fn Register.party_name(self, typed: Str, readings: Readings) -> Text {
   @parties.get(@party_key(typed, readings))?.name else refuse(no_party(typed))
 }
 
-// What a party goes by, from the name that slips store.
-pub fn Register.present_name(self, party: Str) -> Name {
-  @parties[unicode.name_key(party)].present_name()
+pub fn Register.first_names(self) -> List<Text> { @parties.values().map(party => party.name) }
+
+pub fn Register.party(self, first_name: Str) -> read Party {
+  @parties[unicode.name_key(first_name)]
 }
 
 pub fn Register.kind_name(self, typed: Str, readings: Readings) -> Text {
   @kinds.get(@kind_key(typed, readings))?.name else refuse("no kind is called \"{typed}\"")
-}
-
-pub fn Register.sorted_parties(self) -> List<Party> {
-  @parties.values().sorted_by(party => sort_key(party.present_name()))
 }
 
 pub fn Register.sorted_kinds(self) -> List<Kind> {

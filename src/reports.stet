@@ -40,8 +40,9 @@ fn places_in(balances: Ledger) -> Places {
 
 pub fn register(book: Book) -> Text {
   var parties = List<List<Text>>(), kinds = List<List<Text>>()
-  for party in book.register.sorted_parties() {
-    has_agreed = book.agreed.has(party.name)
+  for first_name in order.sorted(book.register.first_names(), book.register.naming()) {
+    party = book.register.party(first_name)
+    has_agreed = book.agreed.has(first_name)
     parties.push([party.present_name(), party.role.name, if has_agreed { "yes" } else { "no" }])
   }
 
@@ -250,8 +251,7 @@ pub fn statements(book: Book, week: Week, today: Date, only: Text?) -> Text {
   parties = Set.of(rents.keys() + sales.keys())
   if parties.is_empty() { return "No rent for {period}.\n" }
   naming = book.naming_in(week)
-  everyone = book.register.parties.values().map(party => party.name)
-  places = order.places(everyone, naming, book.order_in(week))
+  places = order.places(book.register.first_names(), naming, book.order_in(week))
   var pages = List<Text>()
   for party in parties.keys().sorted_by(each => places[each]) {
     page = statement(

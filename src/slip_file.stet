@@ -171,7 +171,7 @@ fn Row.movement(self, book: Book) -> Movement {
     (:handover, some(from), some(to)) => {
       (giver, taker) = (book.party_name(from), book.party_name(to))
       if giver == taker {
-        refuse("{book.register.present_name(giver)} can't hand over to themselves")
+        refuse("{book.register.party(giver).present_name()} can't hand over to themselves")
       }
 
       :handover(giver, taker)
@@ -181,7 +181,7 @@ fn Row.movement(self, book: Book) -> Movement {
     (:buyout, some(from), some(to)) => {
       (borrower, lender) = (book.party_name(from), book.party_name(to))
       if borrower == lender {
-        refuse("{book.register.present_name(borrower)} can't buy out from themselves")
+        refuse("{book.register.party(borrower).present_name()} can't buy out from themselves")
       }
 
       :buyout(borrower, lender)
