@@ -6,9 +6,10 @@ import ./circles
 import ./history { entries_through, in_order }
 import ./journal { Cancellation, Entry, EntryId, Slip, are_look_alikes, significant_digits }
 import ./ledger { Ledger }
+import ./names { Name, Naming }
 import ./order { Order }
 import ./refusal { refuse }
-import ./register { Kind, Name, Naming, Readings, Register, Role, Spellings }
+import ./register { Kind, Readings, Register, Role, StoredNames }
 import ./rent { Charge, Week }
 
 // The weeks up to `through` are final. `kinds` keeps the terms that they were charged at,
@@ -186,7 +187,7 @@ fn check_entries(entries: [Entry], known: Register, last_circle_number: Int) {
     }
   }
 
-  names = known.spellings()
+  names = known.stored_names()
   for entry in entries {
     match entry {
       :slip(slip) => check_slip(slip, names)
@@ -199,7 +200,7 @@ fn check_entries(entries: [Entry], known: Register, last_circle_number: Int) {
   if first_repeat(entries, entry => entry.id()) is some(id) { refuse("it has {id} twice") }
 }
 
-fn check_slip(slip: Slip, names: Spellings) {
+fn check_slip(slip: Slip, names: StoredNames) {
   claim every known: Register {
     if names.are_of(known) {
       succeeds == (slip.is_unambiguous() and is_registered(:slip(slip), known))
@@ -222,7 +223,7 @@ fn check_slip(slip: Slip, names: Spellings) {
   }
 }
 
-fn check_party(slip: Slip, party: Text, names: Spellings) {
+fn check_party(slip: Slip, party: Text, names: StoredNames) {
   if not names.parties.has(party) {
     refuse("slip {slip.number} names {party}, who isn't in the register")
   }
@@ -231,7 +232,7 @@ fn check_party(slip: Slip, party: Text, names: Spellings) {
 fn check_agreed(agreed: Set<Text>, known: Register) {
   claim succeeds == every party in agreed { known.has_party(party) }
 
-  names = known.spellings()
+  names = known.stored_names()
   for party in agreed {
     if not names.parties.has(party) { refuse("{party} has agreed, but isn't in the register") }
   }
@@ -320,7 +321,7 @@ pub fn Book.set_party(edit self, name: Name, role: Role) {
 pub fn Book.set_kind(edit self, kind: Kind) { @register.set_kind(kind, edit @readings) }
 
 // The names that slips store, from those that were typed.
-pub fn Book.party_name(self, typed: Str) -> Text { @register.party_name(typed, @readings) }
+pub fn Book.first_name_of(self, typed: Str) -> Text { @register.first_name_of(typed, @readings) }
 pub fn Book.kind_name(self, typed: Str) -> Text { @register.kind_name(typed, @readings) }
 
 // Returns the name that the party had until now.
@@ -522,7 +523,7 @@ pub fn Book.load(edit self, slips: [Slip], today: Date, may_replace: Bool) -> Lo
     every slip in slips { slip.date <= today }
   }
 
-  names = @register.spellings()
+  names = @register.stored_names()
   var positions = slip_positions(@entries), numbers = numbers_by_digits(@entries)
   var loaded = Loaded {}
   for done, slip in slips {
@@ -655,7 +656,7 @@ pub fn Book.agree(edit self, typed: Str) {
     @agreed.has(party) == ((old @agreed).has(party) or @register.finds(typed, party))
   }
 
-  _ = @agreed.add(@party_name(typed))
+  _ = @agreed.add(@first_name_of(typed))
 }
 
 // The circles that have been canceled already stay so.
@@ -665,7 +666,7 @@ pub fn Book.withdraw(edit self, typed: Str) {
     @agreed.has(party) == ((old @agreed).has(party) and not @register.finds(typed, party))
   }
 
-  _ = @agreed.swap_remove(@party_name(typed))
+  _ = @agreed.swap_remove(@first_name_of(typed))
 }
 
 // Cancels every circle whose parties have all agreed.

@@ -1,7 +1,7 @@
 // Searches for circles of debt. It only proposes them: `Pool.cancel` checks each one.
+import ./names { Naming }
 import ./order
 import ./pool { Circle, Pool }
-import ./register { Naming }
 
 // The parties are numbered, and `owes[a][b]` is what a owes b. It's never 0.
 type Web { owes: List<Map<Int, Int>> }

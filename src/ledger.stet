@@ -2,9 +2,9 @@
 import time { Date, DayNumber }
 import ./history { Figure, first_day, in_order, last_day }
 import ./journal { Cancellation, Entry, Line, Slip }
+import ./names { Naming, name_in }
 import ./pool { Account, Pool }
 import ./refusal { Refusal, refuse }
-import ./register { Naming, name_in }
 
 pub type Ledger {
   pub readonly pools: Map<Text, Pool> = Map(),  // by kind
@@ -16,7 +16,7 @@ pub type Ledger {
 
 pub fn Ledger.new(naming: Naming) -> Ledger { Ledger { naming } }
 
-pub fn Ledger.name(self, party: Str) -> Str { name_in(@naming, party) }
+pub fn Ledger.present_name(self, party: Str) -> Str { name_in(@naming, party) }
 
 pub spec fn Ledger.pool(self, kind: Text) -> Pool { @pools.get(kind) else Pool() }
 
@@ -321,7 +321,7 @@ fn Ledger.apply_line(edit self, slip: Slip, line: Line) {
         owed = equipment.owed(account)
         refuse(
           "slip {slip.number}, of {slip.date}, would buy out {line.count} {line.kind} "
-            + "when {@name(borrower)} owes {@name(lender)} {owed}"
+            + "when {@present_name(borrower)} owes {@present_name(lender)} {owed}"
         )
       }
     }
@@ -364,7 +364,7 @@ fn Ledger.check_stock(self, date: Date) {
   for kind, equipment in @pools {
     for party, count in equipment.stock {
       if count < 0 {
-        refuse("{@name(party)} would end {date} with {count} {kind} on hand")
+        refuse("{@present_name(party)} would end {date} with {count} {kind} on hand")
       }
     }
   }

@@ -6,10 +6,10 @@ import time { Date }
 import zone
 import ./book { Book }
 import ./journal { EntryId, slip_number }
-import ./names { Invisible }
+import ./names { Invisible, Name }
 import ./numerals
 import ./refusal { Refusal, refuse }
-import ./register { FreeDays, Kind, Name, Rate, Role }
+import ./register { FreeDays, Kind, Rate, Role }
 import ./rent { Week }
 import ./reports
 import ./slip_file
@@ -94,7 +94,7 @@ data Filter {
   party: Text?,  // show only this party
 }
 
-fn Filter.party_in(self, book: Book) -> Text? { book.party_name(try @party) }
+fn Filter.party_in(self, book: Book) -> Text? { book.first_name_of(try @party) }
 
 Options is cli.Cli {
   book as "--book FILE", today as "--today DATE", command as "COMMAND"

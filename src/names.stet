@@ -1,6 +1,39 @@
-// Names of parties and kinds, as people read them.
+// The names of parties and kinds. A party has two names that matter:
+// - Their *first name* is the one that they were registered under. It never changes, so it's what
+//   identifies them in slips, circles, agreements and balances. A Text called `party`, `borrower`
+//   or `lender` holds one. A kind has only this name.
+// - Their *present name* is the one that they go by, and that's printed. It's the first name until
+//   they're renamed.
+//
+// Any name can be reduced in two steps, to find whose it is:
+// - Its *key*, `unicode.name_key`, drops the case. The saved register is keyed by that, and a key
+//   belongs to one party at most.
+// - Its *reading* drops all else that a reader wouldn't notice. Names with one reading are what
+//   README.md calls the same name. The register can't be keyed by readings, since an older book may
+//   have two parties with the same one.
+//
+// Three tables are worked out from the register, each for a different question:
+// - A `Naming` says what to print for a first name. A closed week saves its own, so that a later
+//   rename doesn't show on its statements.
+// - `Readings` say whom a typed name fits, for when its key finds nobody, and for refusing a
+//   namesake.
+// - `StoredNames` say whether a slip or an agreement spells a first name exactly, without the cost
+//   of a key for each.
 import unicode
 import ./refusal { refuse }
+
+pub type Name = Text where is_name(it), "must be one line of text, with no space at either end"
+
+fn is_name(text: Str) -> Bool {
+  not text.is_empty()
+    and text == unicode.trim(text)
+    and not text.chars.any(c => c.is_unsafe_to_print() or c is '\t' | '\n')
+}
+
+// What the parties go by at some time, by their first names. Those who go by that are left out.
+pub type Naming = Map<Text, Name>
+
+pub fn name_in(naming: Naming, first_name: Str) -> Str { naming.get(first_name) else first_name }
 
 // What two names have in common if they read the same: they differ only in case, in invisible
 // characters, in the spaces between their words, or in the dot on an i.

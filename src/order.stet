@@ -1,11 +1,10 @@
 // The order in which parties are listed, and served on a tie.
-import ./names { is_accent, reading }
-import ./register { Naming, name_in }
+import ./names { Naming, is_accent, name_in, reading }
 
 // `by_code` puts Zon before de Jong. It's only for statements that were made final in that order.
 pub type Order = alphabetical | by_code
 
-// Sorts registered names by what those parties go by.
+// Sorts first names by what those parties go by.
 pub fn sorted(parties: [Text], naming: Naming, order: Order = :alphabetical) -> List<Text> {
   match order {
     :alphabetical => parties.sorted_by(party => sort_key(name_in(naming, party)))

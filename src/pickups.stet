@@ -1,9 +1,10 @@
 // Decides what each lender can fetch from each borrower.
 import time { DayNumber }
 import ./loans { Loan }
+import ./names { Naming }
 import ./order
 import ./pool { Account, Pool }
-import ./register { FreeDays, Naming }
+import ./register { FreeDays }
 
 // `collect` is less than `due` if the borrower doesn't have enough on hand for every lender.
 pub data Pickup { oldest: DayNumber, due: Int = 0, collect: Int = 0 }

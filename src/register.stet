@@ -1,29 +1,22 @@
 // The parties and the kinds of equipment that a slip may name. They're registered beforehand so
-// that a misspelled name is refused, and doesn't open a new account.
+// that a misspelled name is refused, and doesn't open a new account. names.stet explains the words
+// for names.
 import json { Json }
 import unicode
-import ./names { Index, reading, reading_of_key, require_visible }
+import ./names { Index, Name, Naming, name_in, reading, reading_of_key, require_visible }
 import ./refusal { refuse }
 
-pub type Name = Text where is_name(it), "must be one line of text, with no space at either end"
-
-fn is_name(text: Str) -> Bool {
-  not text.is_empty()
-    and text == unicode.trim(text)
-    and not text.chars.any(c => c.is_unsafe_to_print() or c is '\t' | '\n')
-}
-
-pub spec fn is_same_name(one: Str, other: Str) -> Bool {
+pub spec fn have_same_key(one: Str, other: Str) -> Bool {
   unicode.name_key(one) == unicode.name_key(other)
 }
 
 pub type Role = grower | hauler | buyer | auction
 
-// `name` is the one that a party was registered under. Slips, circles and agreements store that, so
-// it never changes. They go by `new_name` once they've been renamed.
-pub data Party { name: Name, role: Role, new_name: Name? = none }
+// `new_name` is the present name, if that isn't the first.
+pub data Party { first_name: Name, role: Role, new_name: Name? = none }
+pub Party is Json { first_name as "name" }
 
-pub fn Party.present_name(self) -> Name { @new_name else @name }
+pub fn Party.present_name(self) -> Name { @new_name else @first_name }
 
 pub type Euro = Decimal(2)
 pub type Rate = Euro where it >= 0, "can't be negative"
@@ -44,14 +37,14 @@ pub Register is Json { omits_defaults = true }
 
 // A name has only one key, so a register that keeps to this lists nothing twice.
 pub spec fn Register.is_keyed_by_name(self) -> Bool {
-  (every key, party in @parties { key == unicode.name_key(party.name) })
+  (every key, party in @parties { key == unicode.name_key(party.first_name) })
     and every key, kind in @kinds { key == unicode.name_key(kind.name) }
 }
 
 pub fn Register.check_keys(self) {
   claim succeeds == @is_keyed_by_name()
 
-  for key, party in @parties { check_key(key, party.name) }
+  for key, party in @parties { check_key(key, party.first_name) }
   for key, kind in @kinds { check_key(key, kind.name) }
 }
 
@@ -62,19 +55,19 @@ fn check_key(key: Text, name: Str) {
 // Whether this name is, or once was, that of the party who's registered as `party`.
 pub spec fn Register.stands_for(self, name: Str, party: Text) -> Bool {
   @has_party(party)
-    and (is_same_name(party, name)
+    and (have_same_key(party, name)
       or @later_names.get(unicode.name_key(name)) == unicode.name_key(party))
 }
 
 // Whether each later name belongs to just one party, and everyone goes by a name of their own.
 pub spec fn Register.has_clear_names(self) -> Bool {
   (every later, key in @later_names { not @parties.has(later) and @parties.has(key) })
-    and every _, party in @parties { @stands_for(party.present_name(), party.name) }
+    and every _, party in @parties { @stands_for(party.present_name(), party.first_name) }
 }
 
 // **One party.** A name never stands for two parties, in any case.
 pub proof fn no_name_is_shared(known: Register, name: Str, again: Str, one: Text, other: Text) {
-  require known.is_keyed_by_name(), known.has_clear_names(), is_same_name(name, again)
+  require known.is_keyed_by_name(), known.has_clear_names(), have_same_key(name, again)
 
   claim if known.stands_for(name, one) and known.stands_for(again, other) { one == other }
 }
@@ -135,7 +128,7 @@ spec fn Register.was_given(self, read_as: Text, key: Text, was: Register) -> Boo
 // Whether it has the same kinds, and the same parties in the same roles, whatever they go by.
 pub spec fn Register.is_same_but_for_names(self, was: Register) -> Bool {
   identical(@kinds, was.kinds) and every key: Text {
-    @parties.get(key)?.name == was.parties.get(key)?.name
+    @parties.get(key)?.first_name == was.parties.get(key)?.first_name
       and @parties.get(key)?.role == was.parties.get(key)?.role
   }
 }
@@ -152,60 +145,55 @@ pub fn Register.check_names(self) {
     }
   }
 
-  for _, party in @parties { @check_name(party.present_name(), party.name) }
+  for _, party in @parties { @check_name(party.present_name(), party.first_name) }
 }
 
 pub fn Register.check_name(self, name: Str, party: Text) {
-  if @parties.get(@exact_key(name))?.name != party {
+  if @parties.get(@exact_key(name))?.first_name != party {
     refuse("{party} goes by {name}, which isn't registered as their name")
   }
 }
 
 // Whether a party is registered with just this spelling.
 pub spec fn Register.has_party(self, name: Text) -> Bool {
-  any _, party in @parties { party.name == name }
+  any _, party in @parties { party.first_name == name }
 }
 
 pub spec fn Register.has_kind(self, name: Text) -> Bool {
   any _, kind in @kinds { kind.name == name }
 }
 
-// What the parties go by at some time, for each registered name that isn't that.
-pub type Naming = Map<Text, Name>
-
-pub fn name_in(naming: Naming, party: Str) -> Str { naming.get(party) else party }
-
 pub fn Register.naming(self) -> Naming {
   claim if @is_keyed_by_name() {
-    every _, party in @parties { name_in(result, party.name) == party.present_name() }
+    every _, party in @parties { name_in(result, party.first_name) == party.present_name() }
   }
 
   claim every registered, name in result {
-    any _, party in @parties { party.name == registered and party.new_name == name }
+    any _, party in @parties { party.first_name == registered and party.new_name == name }
   }
 
   var naming = Map<Text, Name>()
   for _, party in @parties {
-    if party.new_name is some(new_name) { naming[party.name] = new_name }
+    if party.new_name is some(new_name) { naming[party.first_name] = new_name }
   }
 
   naming
 }
 
-// The registered names, for checking many slips against.
-pub data Spellings { parties: Set<Text> = Set(), kinds: Set<Text> = Set() }
+// The parties' first names and the kinds' names, for checking many slips against.
+pub data StoredNames { parties: Set<Text> = Set(), kinds: Set<Text> = Set() }
 
-pub spec fn Spellings.are_of(self, known: Register) -> Bool {
+pub spec fn StoredNames.are_of(self, known: Register) -> Bool {
   every name: Text {
     @parties.has(name) == known.has_party(name) and @kinds.has(name) == known.has_kind(name)
   }
 }
 
-pub fn Register.spellings(self) -> Spellings {
+pub fn Register.stored_names(self) -> StoredNames {
   claim result.are_of(self)
 
-  var names = Spellings {}
-  for _, party in @parties { _ = names.parties.add(party.name) }
+  var names = StoredNames {}
+  for _, party in @parties { _ = names.parties.add(party.first_name) }
   for _, kind in @kinds { _ = names.kinds.add(kind.name) }
   names
 }
@@ -259,7 +247,7 @@ pub fn Register.set_party(edit self, name: Name, role: Role, edit readings: Read
 
   require_visible(name)
   prove key == unicode.name_key(name) and not @later_names.has(key)
-  @parties[key] = Party { name, role }
+  @parties[key] = Party { first_name: name, role }
   readings.parties.add(reading(name), key)
   prove every read_as: Text {
     every each: Text {
@@ -287,7 +275,7 @@ pub fn Register.rename_party(
 
   // It's only refused if the one name finds nobody, or the other is invisible or fits someone else.
   claim every key, party in old @parties {
-    if (old self).finds(typed, party.name) and (old self).is_free_for(key, new_name) {
+    if (old self).finds(typed, party.first_name) and (old self).is_free_for(key, new_name) {
       succeeds or reading(new_name) == ""
     }
   }
@@ -299,7 +287,7 @@ pub fn Register.rename_party(
   // That party goes by the new name, and the others stay as they were.
   claim if succeeds {
     every key, party in old @parties {
-      if (old self).finds(typed, party.name) {
+      if (old self).finds(typed, party.first_name) {
         result == party.present_name() and @parties[key].present_name() == new_name
       } else {
         @parties[key] == party
@@ -339,7 +327,7 @@ fn Register.give_name(edit self, key: Text, name: Name) {
   new_key = @exact_key(name)
   if new_key != key { @later_names[new_key] = key }
   edit party = @parties[key]
-  party.new_name = if name == party.name { none } else { name }
+  party.new_name = if name == party.first_name { none } else { name }
 }
 
 // Whether a name fits nobody, apart from the party who's listed under `key`.
@@ -398,7 +386,7 @@ fn Register.exact_key(self, name: Str) -> Text {
 fn Register.party_key(self, typed: Str, readings: Readings) -> Text {
   claim if @is_keyed_by_name() and @has_clear_names() and readings.are_of(self) {
     every party: Text {
-      @finds(typed, party) == (succeeds and @parties.get(result)?.name == party)
+      @finds(typed, party) == (succeeds and @parties.get(result)?.first_name == party)
     }
   }
 
@@ -423,16 +411,15 @@ fn Register.kind_key(self, typed: Str, readings: Readings) -> Text {
 
 fn no_party(typed: Str) -> Text { "no party is called \"{typed}\"" }
 
-// The name that slips store for the party whom this one finds.
-pub fn Register.party_name(self, typed: Str, readings: Readings) -> Text {
+pub fn Register.first_name_of(self, typed: Str, readings: Readings) -> Text {
   claim if @is_keyed_by_name() and @has_clear_names() and readings.are_of(self) {
     every party: Text { @finds(typed, party) == (succeeds and result == party) }
   }
 
-  @parties.get(@party_key(typed, readings))?.name else refuse(no_party(typed))
+  @parties.get(@party_key(typed, readings))?.first_name else refuse(no_party(typed))
 }
 
-pub fn Register.first_names(self) -> List<Text> { @parties.values().map(party => party.name) }
+pub fn Register.first_names(self) -> List<Text> { @parties.values().map(party => party.first_name) }
 
 pub fn Register.party(self, first_name: Str) -> read Party {
   @parties[unicode.name_key(first_name)]

@@ -4,9 +4,10 @@ import time { Date, DayNumber }
 import ./history { in_order, last_day }
 import ./journal { Entry }
 import ./ledger { Ledger }
+import ./names { Naming }
 import ./pool { Account, Pool }
 import ./refusal { refuse }
-import ./register { Euro, FreeDays, Kind, Naming, Rate }
+import ./register { Euro, FreeDays, Kind, Rate }
 import ./loans
 
 pub type Week { pub readonly monday: Date, pub readonly sunday: Date }

@@ -6,11 +6,11 @@ import ./buyouts { Buyout }
 import ./circles { prospects }
 import ./journal { Cancellation, Entry, Line, Slip }
 import ./ledger { Ledger }
+import ./names { Naming, name_in }
 import ./order { Places }
 import ./pickups
 import ./pool { Account, Circle }
 import ./refusal { refuse }
-import ./register { Naming, name_in }
 import ./rent { Charge, Week }
 import ./shortfalls
 
@@ -71,7 +71,8 @@ pub fn debts(balances: Ledger, only: Text?) -> Text {
   for kind, equipment in balances.pools {
     for account, debt in equipment.debts {
       if not shows(only, [account.borrower, account.lender]) { continue }
-      (borrower, lender) = (balances.name(account.borrower), balances.name(account.lender))
+      (borrower, lender) =
+        (balances.present_name(account.borrower), balances.present_name(account.lender))
       place = (places[account.borrower], places[account.lender])
       for loan in debt.loans {
         since = Date.from_day_number(loan.since)
@@ -93,7 +94,7 @@ pub fn stock(balances: Ledger, only: Text?) -> Text {
     holdings = equipment.holdings()
     for party in order.sorted(holdings.keys(), balances.naming) {
       if not shows(only, [party]) { continue }
-      (name, held) = (balances.name(party), holdings[party])
+      (name, held) = (balances.present_name(party), holdings[party])
       rows.push([name, "{held.on_hand}", "{held.lent}", "{held.borrowed}", "{held.net()}"])
     }
 
@@ -113,7 +114,8 @@ pub fn shortfall_list(balances: Ledger, only: Text?) -> Text {
     for account, shortfall in shortfalls.find(equipment, balances.naming) {
       if not shows(only, [account.borrower, account.lender]) { continue }
       since = Date.from_day_number(shortfall.oldest)
-      (borrower, lender) = (balances.name(account.borrower), balances.name(account.lender))
+      (borrower, lender) =
+        (balances.present_name(account.borrower), balances.present_name(account.lender))
       place = (places[account.borrower], places[account.lender])
       rows.push((place, [borrower, lender, kind, "{since}", "{shortfall.count}"]))
     }
@@ -134,8 +136,9 @@ pub fn open_circles(balances: Ledger, agreed: Set<Text>, only: Text?) -> Text {
     found = prospects(balances.pools[kind], agreed, balances.naming, first: only)
     for circle in found.ready + found.waiting {
       if not shows(only, circle.parties) { continue }
-      holdouts =
-        circle.parties.filter(party => not agreed.has(party)).map(party => balances.name(party))
+      holdouts = circle.parties
+        .filter(party => not agreed.has(party))
+        .map(party => balances.present_name(party))
       status = if holdouts.is_empty() { "ready" } else { "waiting for {holdouts.join(", ")}" }
       text.add("{describe_circle(kind, circle, balances.naming)} ({status})\n")
     }
@@ -202,7 +205,7 @@ pub fn pickup_lists(book: Book, date: Date, only: Text?) -> Text {
     for account, pickup in planned {
       if not shows(only, [account.lender]) { continue }
       since = Date.from_day_number(pickup.oldest)
-      (place, borrower) = (places[account.borrower], balances.name(account.borrower))
+      (place, borrower) = (places[account.borrower], balances.present_name(account.borrower))
       edit rows = by_lender.get_or_insert(account.lender, [])
       rows.push((place, [borrower, kind.name, "{since}", "{pickup.due}", "{pickup.collect}"]))
     }
@@ -211,7 +214,7 @@ pub fn pickup_lists(book: Book, date: Date, only: Text?) -> Text {
   if by_lender.is_empty() { return "Nothing is due on {date}.\n" }
   headings = ["From", "Kind", "Owed since", ">Due", ">Collect"]
   lists = by_lender.keys().sorted_by(lender => places[lender]).map(lender => {
-    title = "Pickups for {balances.name(lender)} on {date}\n"
+    title = "Pickups for {balances.present_name(lender)} on {date}\n"
     title + columns(headings, in_order(by_lender[lender]))
   })
 

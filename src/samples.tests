@@ -1,7 +1,7 @@
 // Helpers that the tests share.
 import time { Date }
 import ./journal { Entry, Line, Movement, Slip }
-import ./register { Naming }
+import ./names { Naming }
 
 pub const no_renames: Naming = Map()
 

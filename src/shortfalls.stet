@@ -1,8 +1,8 @@
 // Finds what borrowers couldn't return, even if they got back all that they're owed.
 import time { DayNumber }
+import ./names { Naming }
 import ./pickups
 import ./pool { Account, Pool }
-import ./register { Naming }
 
 pub data Shortfall { oldest: DayNumber, count: Int = 0 }
 

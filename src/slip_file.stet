@@ -4,9 +4,10 @@ import time { Date }
 import ./book { Book }
 import ./journal { Line, Movement, Price, Slip }
 import ./loans { Count }
+import ./names { Name }
 import ./numerals { is_digits }
 import ./refusal { Refusal, refuse }
-import ./register { Euro, Name }
+import ./register { Euro }
 
 type SlipType = handover | purchase | loss | buyout
 
@@ -169,17 +170,17 @@ fn parse_price(typed: Str) -> Price? {
 fn Row.movement(self, book: Book) -> Movement {
   match (@slip_type, @from, @to) {
     (:handover, some(from), some(to)) => {
-      (giver, taker) = (book.party_name(from), book.party_name(to))
+      (giver, taker) = (book.first_name_of(from), book.first_name_of(to))
       if giver == taker {
         refuse("{book.register.party(giver).present_name()} can't hand over to themselves")
       }
 
       :handover(giver, taker)
     }
-    (:purchase, none, some(buyer)) => :purchase(book.party_name(buyer))
-    (:loss, some(loser), none) => :loss(book.party_name(loser))
+    (:purchase, none, some(buyer)) => :purchase(book.first_name_of(buyer))
+    (:loss, some(loser), none) => :loss(book.first_name_of(loser))
     (:buyout, some(from), some(to)) => {
-      (borrower, lender) = (book.party_name(from), book.party_name(to))
+      (borrower, lender) = (book.first_name_of(from), book.first_name_of(to))
       if borrower == lender {
         refuse("{book.register.party(borrower).present_name()} can't buy out from themselves")
       }
