@@ -9,7 +9,7 @@ import ./ledger { Ledger }
 import ./names { Name, Naming }
 import ./order { Order }
 import ./refusal { refuse }
-import ./register { Kind, Readings, Register, Role, StoredNames }
+import ./register { Kind, Listing, Register, Role, StoredNames }
 import ./rent { Charge, Week }
 
 // The weeks up to `through` are final. `kinds` keeps the terms that they were charged at,
@@ -30,7 +30,6 @@ pub type Book {
   pub readonly agreed: Set<Text> = Set(),  // the parties whose circles may be canceled
   last_circle_number: Int = 0,
   closings: List<Closing> = [],
-  readings: Readings = Readings {},
 }
   // **Counted once.** No two slips have the same number, and nor do two cancellations.
   claim @entries.all_distinct(entry => entry.id())
@@ -39,20 +38,17 @@ pub type Book {
   claim every method { @adds_no_look_alike_to(old self) }
   // **Not rounded.** Nor does any bring in a number that a spreadsheet has rounded.
   claim every method { @adds_no_rounded_number_to(old self) }
-  // **Registered once.** No party or kind is listed twice, now or in a closed week's terms.
-  claim @register.is_keyed_by_name()
+  // **Registered once.** As in the register, no kind is listed twice in a closed week's terms.
   claim every closing in @closings { closing.kinds.all_distinct(kind => kind.name) }
-  // **One party.** Everyone goes by a name that's theirs alone, now and on final statements.
-  claim @register.has_clear_names()
-  claim every closing in @closings { are_own_names(closing.naming, @register) }
-  claim every method { @register.keeps_names_of(old @register) }
+  // **One party.** On final statements too, everyone goes by a name that's theirs alone.
+  claim every closing in @closings { are_own_names(closing.naming, @register.listing) }
+  claim every method { @register.listing.keeps_names_of(old @register.listing) }
   // **No namesakes.** No change gives a party or a kind a name that reads as another's.
-  claim every method { @register.adds_no_namesake_to(old @register) }
-  claim @readings.are_of(@register)
+  claim every method { @register.listing.adds_no_namesake_to(old @register.listing) }
   // **Known.** Slips and agreements spell each name as the register does, and a closed week has
   // terms for every kind that was in use.
-  claim every entry in @entries { is_registered(entry, @register) }
-  claim every party in @agreed { @register.has_party(party) }
+  claim every entry in @entries { is_registered(entry, @register.listing) }
+  claim every party in @agreed { @register.listing.has_party(party) }
   claim every closing in @closings { have_terms(@entries, closing.through, closing.kinds) }
   // The closings are in order, so the last of them says which weeks are closed.
   claim every later in 0..@closings.size {
@@ -103,7 +99,7 @@ pub spec fn Book.keeps_closed_weeks_of(self, was: Book) -> Bool {
 
 // Whether nothing has changed that any balance, charge or agreement is worked out from.
 pub spec fn Book.is_same_but_for_names(self, was: Book) -> Bool {
-  @register.is_same_but_for_names(was.register)
+  @register.listing.is_same_but_for_names(was.register.listing)
     and identical(@entries, was.entries)
     and identical(@agreed, was.agreed)
     and identical(@closings, was.closings)
@@ -117,7 +113,7 @@ spec fn is_sound(entry: Entry, last_circle_number: Int) -> Bool {
   }
 }
 
-spec fn is_registered(entry: Entry, known: Register) -> Bool {
+spec fn is_registered(entry: Entry, known: Listing) -> Bool {
   :slip(slip) = entry else return true
   (every line in slip.lines { known.has_kind(line.kind) }) and match slip.movement {
     :handover(from, to) | :buyout(from, to) => known.has_party(from) and known.has_party(to)
@@ -136,7 +132,7 @@ pub spec fn have_terms(entries: [Entry], through: Date, kinds: [Kind]) -> Bool {
   }
 }
 
-spec fn are_own_names(naming: Naming, known: Register) -> Bool {
+spec fn are_own_names(naming: Naming, known: Listing) -> Bool {
   every party, name in naming { known.stands_for(name, party) }
 }
 
@@ -145,11 +141,11 @@ spec fn is_agreed(entry: Entry, agreed: Set<Text>) -> Bool {
   every party in canceled.circle.parties { agreed.has(party) }
 }
 
-pub fn Book.new() -> Book { Book { register: Register {}, entries: [] } }
+pub fn Book.new() -> Book { Book { register: Register(), entries: [] } }
 
 // A book as a file has it. Someone may have edited that, so it needn't keep the rules above.
 pub data Saved {
-  register: Register,
+  register: Listing,
   entries: List<Entry>,
   agreed: Set<Text> = Set(),
   last_circle_number: Int = 0,
@@ -159,31 +155,29 @@ pub data Saved {
 pub Saved is Json { is_saved = true }
 
 pub fn Book.into_saved(take self) -> Saved {
-  Book { register, entries, agreed, last_circle_number, closings, .. } = take self
-  Saved { register, entries, agreed, last_circle_number, closings }
+  Book { register, entries, agreed, last_circle_number, closings } = take self
+  Saved { register: register.listing, entries, agreed, last_circle_number, closings }
 }
 
 // Refuses what no series of commands could have saved, if it would break a rule.
 pub fn Book.of(take saved: Saved) -> Book {
   claim if succeeds { identical(result.into_saved(), old saved) }
 
-  Saved { register, entries, agreed, last_circle_number, closings } = take saved
-  register.check_keys()
-  register.check_names()
+  Saved { register: listing, entries, agreed, last_circle_number, closings } = take saved
+  register = Register.of(listing)
   check_entries(entries, register, last_circle_number)
   check_agreed(agreed, register)
   check_closings(closings)
   check_terms(closings, entries)
   check_namings(closings, register)
-  readings = register.readings()
-  Book { register, entries, agreed, last_circle_number, closings, readings }
+  Book { register, entries, agreed, last_circle_number, closings }
 }
 
 fn check_entries(entries: [Entry], known: Register, last_circle_number: Int) {
   claim if succeeds { entries.all_distinct(entry => entry.id()) }
   claim if succeeds {
     every entry in entries {
-      is_sound(entry, last_circle_number) and is_registered(entry, known)
+      is_sound(entry, last_circle_number) and is_registered(entry, known.listing)
     }
   }
 
@@ -201,7 +195,7 @@ fn check_entries(entries: [Entry], known: Register, last_circle_number: Int) {
 }
 
 fn check_slip(slip: Slip, names: StoredNames) {
-  claim every known: Register {
+  claim every known: Listing {
     if names.are_of(known) {
       succeeds == (slip.is_unambiguous() and is_registered(:slip(slip), known))
     }
@@ -230,7 +224,7 @@ fn check_party(slip: Slip, party: Text, names: StoredNames) {
 }
 
 fn check_agreed(agreed: Set<Text>, known: Register) {
-  claim succeeds == every party in agreed { known.has_party(party) }
+  claim succeeds == every party in agreed { known.listing.has_party(party) }
 
   names = known.stored_names()
   for party in agreed {
@@ -270,14 +264,12 @@ fn check_terms(closings: [Closing], entries: [Entry]) {
 }
 
 fn check_namings(closings: [Closing], known: Register) {
-  proved require known.is_keyed_by_name() and known.has_clear_names()
-
   claim if succeeds {
-    every closing in closings { are_own_names(closing.naming, known) }
+    every closing in closings { are_own_names(closing.naming, known.listing) }
   }
 
   for closing in closings {
-    for party, name in closing.naming { known.check_name(name, party) }
+    for party, name in closing.naming { known.listing.check_name(name, party) }
   }
 }
 
@@ -314,22 +306,16 @@ fn first_repeat<T, K: Key + Copy>(items: [T], key: fn(T) -> K) -> K? {
   none
 }
 
-pub fn Book.set_party(edit self, name: Name, role: Role) {
-  @register.set_party(name, role, edit @readings)
-}
+pub fn Book.set_party(edit self, name: Name, role: Role) { @register.set_party(name, role) }
 
-pub fn Book.set_kind(edit self, kind: Kind) { @register.set_kind(kind, edit @readings) }
-
-// The names that slips store, from those that were typed.
-pub fn Book.first_name_of(self, typed: Str) -> Text { @register.first_name_of(typed, @readings) }
-pub fn Book.kind_name(self, typed: Str) -> Text { @register.kind_name(typed, @readings) }
+pub fn Book.set_kind(edit self, kind: Kind) { @register.set_kind(kind) }
 
 // Returns the name that the party had until now.
 pub fn Book.rename_party(edit self, typed: Str, new_name: Name) -> Name {
   claim @is_same_but_for_names(old self)
   claim if fails { identical(self, old self) }
 
-  @register.rename_party(typed, new_name, edit @readings)
+  @register.rename_party(typed, new_name)
 }
 
 // The balances at the end of a day, with the parties' present names.
@@ -653,20 +639,20 @@ pub fn Book.strike(edit self, ids: [EntryId]) {
 
 pub fn Book.agree(edit self, typed: Str) {
   claim every party: Text {
-    @agreed.has(party) == ((old @agreed).has(party) or @register.finds(typed, party))
+    @agreed.has(party) == ((old @agreed).has(party) or @register.listing.finds(typed, party))
   }
 
-  _ = @agreed.add(@first_name_of(typed))
+  _ = @agreed.add(@register.first_name_of(typed))
 }
 
 // The circles that have been canceled already stay so.
 pub fn Book.withdraw(edit self, typed: Str) {
   // They don't go on agreeing under another name, and nobody else is withdrawn.
   claim every party: Text {
-    @agreed.has(party) == ((old @agreed).has(party) and not @register.finds(typed, party))
+    @agreed.has(party) == ((old @agreed).has(party) and not @register.listing.finds(typed, party))
   }
 
-  _ = @agreed.swap_remove(@first_name_of(typed))
+  _ = @agreed.swap_remove(@register.first_name_of(typed))
 }
 
 // Cancels every circle whose parties have all agreed.

@@ -22,8 +22,8 @@ claim before store.encode_changed(now) {
     and now.keeps_agreement_of(was)
     and now.adds_no_look_alike_to(was)
     and now.adds_no_rounded_number_to(was)
-    and now.register.keeps_names_of(was.register)
-    and now.register.adds_no_namesake_to(was.register)
+    and now.register.listing.keeps_names_of(was.register.listing)
+    and now.register.listing.adds_no_namesake_to(was.register.listing)
 }
 
 // **Never ahead.** Whatever `--today` says, nothing is recorded for a day that hasn't really come,
@@ -94,7 +94,7 @@ data Filter {
   party: Text?,  // show only this party
 }
 
-fn Filter.party_in(self, book: Book) -> Text? { book.first_name_of(try @party) }
+fn Filter.party_in(self, book: Book) -> Text? { book.register.first_name_of(try @party) }
 
 Options is cli.Cli {
   book as "--book FILE", today as "--today DATE", command as "COMMAND"
@@ -136,7 +136,7 @@ fn run(command: Command, path: Path, today: Date) -> Text {
     :load(file, load) => {
       text = io.read_text(file.path())
       store.change(path, (edit book) => {
-        reports.loaded(book.load(slip_file.parse(text, book), today, load.replace))
+        reports.loaded(book.load(slip_file.parse(text, book.register), today, load.replace))
       })
     }
     :void(numbers) => strike(path, numbers.map(number => EntryId.slip(slip_number(number))))

@@ -15,8 +15,8 @@
 // Three tables are worked out from the register, each for a different question:
 // - A `Naming` says what to print for a first name. A closed week saves its own, so that a later
 //   rename doesn't show on its statements.
-// - `Readings` say whom a typed name fits, for when its key finds nobody, and for refusing a
-//   namesake.
+// - The register's `Readings` say whom a typed name fits, for when its key finds nobody, and for
+//   refusing a namesake.
 // - `StoredNames` say whether a slip or an agreement spells a first name exactly, without the cost
 //   of a key for each.
 import unicode

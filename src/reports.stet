@@ -199,7 +199,7 @@ pub fn pickup_lists(book: Book, date: Date, only: Text?) -> Text {
   balances = book.balances(date)
   places = places_in(balances)
   var by_lender = Map<Text, List<(Int, List<Text>)>>()
-  for _, kind in book.register.kinds {
+  for _, kind in book.register.listing.kinds {
     equipment = balances.pools.get(kind.name) else continue
     planned = pickups.plan(equipment, date.day_number(), kind.free_days, balances.naming)
     for account, pickup in planned {

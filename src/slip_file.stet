@@ -1,13 +1,12 @@
 // Reads the CSV file that a clerk loads. A slip has one row for each kind of equipment on it.
 import csv
 import time { Date }
-import ./book { Book }
 import ./journal { Line, Movement, Price, Slip }
 import ./loans { Count }
 import ./names { Name }
 import ./numerals { is_digits }
 import ./refusal { Refusal, refuse }
-import ./register { Euro }
+import ./register { Euro, Register }
 
 type SlipType = handover | purchase | loss | buyout
 
@@ -32,9 +31,9 @@ Row is csv.Csv { slip_type as "type" }
 // Lists every bad row, so that the clerk can mend them all in one go.
 pub data Mistakes { messages: List<Text> }
 
-pub fn parse(text: Str, book: Book) -> List<Slip> {
+pub fn parse(text: Str, register: Register) -> List<Slip> {
   var slips = Map<Text, Slip>(), messages = List<Text>()
-  read_rows(text, book, edit slips, edit messages) catch e {
+  read_rows(text, register, edit slips, edit messages) catch e {
     reason: Text = if e.kind == :unclosed_quote { open_quote } else { "{e.kind.message()}" }
     messages.push("line {e.line}: {reason}")
   }
@@ -44,7 +43,12 @@ pub fn parse(text: Str, book: Book) -> List<Slip> {
 }
 
 // Carries on past a row that makes no sense, but fails where the text stops being CSV.
-fn read_rows(text: Str, book: Book, edit slips: Map<Text, Slip>, edit messages: List<Text>) {
+fn read_rows(
+  text: Str,
+  register: Register,
+  edit slips: Map<Text, Slip>,
+  edit messages: List<Text>,
+) {
   separator = separator_of(text)
   var headings = csv.reader(text, separator)
   if next_row(edit headings, text) and has_line_break(headings.row) {
@@ -65,7 +69,7 @@ fn read_rows(text: Str, book: Book, edit slips: Map<Text, Slip>, edit messages: 
     }
 
     if reader.row.all(cell => cell.is_blank()) { continue }
-    add_row(edit slips, reader.decode<Row>(options), reader.get("price"), book) catch e {
+    add_row(edit slips, reader.decode<Row>(options), reader.get("price"), register) catch e {
       messages.push(match e {
         Refusal(refusal) => "line {reader.line}: {refusal.reason}"
         csv.RecordError(misfit) => "line {reader.line}: {misfit.column}: {explain(misfit, reader)}"
@@ -134,11 +138,11 @@ fn ends_in_quotes(line: Str) -> Bool {
   false
 }
 
-fn add_row(edit slips: Map<Text, Slip>, row: Row, price_cell: Str?, book: Book) {
+fn add_row(edit slips: Map<Text, Slip>, row: Row, price_cell: Str?, register: Register) {
   number = Name.of(journal.slip_number(row.slip))
     else refuse("the slip's number has an invisible character: type it again")
-  movement = row.movement(book)
-  kind = book.kind_name(row.kind)
+  movement = row.movement(register)
+  kind = register.kind_name(row.kind)
   price: Price? = if row.slip_type == :buyout { read_price(price_cell) } else { none }
   edit slip = slips.get_or_insert(number, Slip { number, date: row.date, movement, lines: [] })
   if slip.date != row.date or slip.movement != movement {
@@ -167,22 +171,22 @@ fn parse_price(typed: Str) -> Price? {
   Price.of(try Euro.read(with_point))
 }
 
-fn Row.movement(self, book: Book) -> Movement {
+fn Row.movement(self, register: Register) -> Movement {
   match (@slip_type, @from, @to) {
     (:handover, some(from), some(to)) => {
-      (giver, taker) = (book.first_name_of(from), book.first_name_of(to))
+      (giver, taker) = (register.first_name_of(from), register.first_name_of(to))
       if giver == taker {
-        refuse("{book.register.party(giver).present_name()} can't hand over to themselves")
+        refuse("{register.party(giver).present_name()} can't hand over to themselves")
       }
 
       :handover(giver, taker)
     }
-    (:purchase, none, some(buyer)) => :purchase(book.first_name_of(buyer))
-    (:loss, some(loser), none) => :loss(book.first_name_of(loser))
+    (:purchase, none, some(buyer)) => :purchase(register.first_name_of(buyer))
+    (:loss, some(loser), none) => :loss(register.first_name_of(loser))
     (:buyout, some(from), some(to)) => {
-      (borrower, lender) = (book.first_name_of(from), book.first_name_of(to))
+      (borrower, lender) = (register.first_name_of(from), register.first_name_of(to))
       if borrower == lender {
-        refuse("{book.register.party(borrower).present_name()} can't buy out from themselves")
+        refuse("{register.party(borrower).present_name()} can't buy out from themselves")
       }
 
       :buyout(borrower, lender)

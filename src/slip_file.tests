@@ -3,15 +3,15 @@ import ./samples { one_line }
 
 const header = "slip,date,type,from,to,kind,count\n"
 
-fn sample_book() -> Book {
-  var known = Book()
+fn sample_register() -> Register {
+  var known = Register()
   for name in ["Roos", "Snel"] { known.set_party(name, :grower) }
   for name in ["trolley", "bucket"] { known.set_kind(Kind { name, free_days: 0, daily_rent: 1 }) }
   known
 }
 
 fn mistakes_in(rows: Str) -> List<Text> {
-  _ = parse(header + rows, sample_book()) catch Mistakes(e) { return e.messages }
+  _ = parse(header + rows, sample_register()) catch Mistakes(e) { return e.messages }
   []
 }
 
@@ -19,7 +19,7 @@ test "a Dutch spreadsheet's rows are gathered into slips" {
   text = "\u{feff}Date;Slip;Type;From;To;Kind;Count;Note\r\n"
     + "2026-03-02;a1;handover; ROOS ;snel;Trolley;4;wet\r\n;;;;;;;\r\n"
     + "2026-03-02;A1;handover;Roos;Snel;bucket;90;\r\n"
-  [slip] = parse(text, sample_book()) else panic("expected one slip")
+  [slip] = parse(text, sample_register()) else panic("expected one slip")
   expect slip.number == "A1" and slip.movement == :handover("Roos", "Snel")
   expect slip.lines == [Line { kind: "bucket", count: 90 }, Line { kind: "trolley", count: 4 }]
 }
@@ -27,7 +27,7 @@ test "a Dutch spreadsheet's rows are gathered into slips" {
 test "commas in the remarks don't hide that a file has semicolons" {
   text = "slip;date;type;from;to;kind;count;\"notes, if any\"\n"
     + "1;2026-03-02;loss;Roos;;trolley;1;\"wet, bent, late, again\"\n"
-  expect parse(text, sample_book()).size == 1
+  expect parse(text, sample_register()).size == 1
 }
 
 test "every bad row is reported" {
@@ -61,11 +61,11 @@ test "every bad row is reported" {
 }
 
 test "a missing column is reported once" {
-  expect parse("slip,date,type,from,to\n", sample_book()) fails Mistakes {
+  expect parse("slip,date,type,from,to\n", sample_register()) fails Mistakes {
     messages: ["the header lacks kind, count"],
   }
 
-  expect parse("", sample_book()) fails Mistakes { .. }
+  expect parse("", sample_register()) fails Mistakes { .. }
 }
 
 test "an invisible character can't hide a blank number, or a space at its end" {
@@ -81,12 +81,12 @@ test "two ditto marks don't swallow a slip" {
     2,2026-03-02,handover,Roos,Snel,trolley,5,"
     3,2026-03-02,handover,Roos,Snel,trolley,6,"
     """
-  expect parse(text, sample_book()) fails Mistakes { messages: ["line 3: {one_line}"] }
+  expect parse(text, sample_register()) fails Mistakes { messages: ["line 3: {one_line}"] }
 }
 
 test "a stray quote in the header doesn't swallow a slip" {
   text = "{header.trim()},\"\n1,2026-03-02,loss,Roos,,trolley,1,pots 12\"\n"
-  expect parse(text, sample_book()) fails Mistakes { messages: ["line 1: {one_line}"] }
+  expect parse(text, sample_register()) fails Mistakes { messages: ["line 1: {one_line}"] }
 }
 
 test "a line break in a blank row is reported, and so are the mistakes after it" {
@@ -133,7 +133,7 @@ fn file_of(heading: Remark, drafts: [Draft], column: Column, separator: Str, end
 
 // A file that loads has a slip for each line under the header, and a sound one does load.
 fn expect_every_row(heading: Remark, drafts: [Draft], text: Str) {
-  slips = parse(text, sample_book()) catch _ {
+  slips = parse(text, sample_register()) catch _ {
     expect not (heading.is_sound and drafts.all(draft => draft.is_sound()))
     return
   }
@@ -176,7 +176,7 @@ test "a row that runs on is reported at its first line, whatever follows it" (
     (Remark.blank, [Draft { remarks: [:quoted, remark, :blank], flaw: none }] + later, 3),
   ] {
     text = "\u{feff}\r\n" + file_of(heading, drafts, column, separator, "\r\n")
-    _ = parse(text, sample_book()) catch Mistakes(e) {
+    _ = parse(text, sample_register()) catch Mistakes(e) {
       expect e.messages[0] == "line {line}: {one_line}"
       continue
     }
@@ -199,7 +199,7 @@ const priced_header = "slip;date;type;from;to;kind;count; Price\n"
 
 fn price_of(cell: Str, slip_type: Str = "buyout") -> Price? {
   row = "B1;2026-03-02;{slip_type};Snel;Roos;trolley;2;{cell}\n"
-  parse(priced_header + row, sample_book())[0].lines[0].price
+  parse(priced_header + row, sample_register())[0].lines[0].price
 }
 
 test "a price has at most two decimals, after a point or a comma" {
