@@ -46,6 +46,11 @@ pub fn Book.close(edit self, week: Week, today: Date) {
   })
 }
 
+// The closing that made this week final, or none while it's open.
+fn Book.closing_of(self, week: Week) -> read Closing? {
+  @closings.first_where(closing => week.sunday <= closing.through)
+}
+
 // The kinds of equipment, with the terms that apply in this week.
 pub fn Book.kinds_in(self, week: Week) -> List<Kind> {
   claim result.all_distinct(kind => kind.name)
@@ -61,25 +66,21 @@ pub fn Book.kinds_in(self, week: Week) -> List<Kind> {
     }
   }
 
-  closing = @closings.first_where(closed => week.sunday <= closed.through)
-    else return @register.sorted_kinds()
-  closing.kinds
+  @closing_of(week)?.kinds else @register.sorted_kinds()
 }
 
 // What this week's statements call the parties. No later rename shows on a final one.
 pub fn Book.naming_in(self, week: Week) -> Naming {
   claim @is_closed(week.sunday) or result == @register.naming()
 
-  closing =
-    @closings.first_where(closed => week.sunday <= closed.through) else return @register.naming()
-  closing.naming
+  @closing_of(week)?.naming else @register.naming()
 }
 
 // How this week's statements sort the parties.
 pub fn Book.order_in(self, week: Week) -> Order {
   claim @is_closed(week.sunday) or result == :alphabetical
 
-  @closings.first_where(closed => week.sunday <= closed.through)?.order else :alphabetical
+  @closing_of(week)?.order else :alphabetical
 }
 
 // The last day that a week's statements cover. A draft stops at today.
