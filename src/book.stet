@@ -1,5 +1,5 @@
 // The book, the rules that it always keeps, and the changes that a clerk can make to it.
-part book/saved, book/weeks
+part book/loading, book/saved, book/weeks
 
 import json { Json }
 import time { Date }
@@ -147,143 +147,6 @@ pub fn Book.rename_party(edit self, typed: Str, new_name: Name) -> Name {
 
 // The balances at the end of a day, with the parties' present names.
 pub fn Book.balances(self, date: Date) -> Ledger { Ledger.on(@entries, date, @register.naming()) }
-
-pub data Loaded { added: Int = 0, replaced: Int = 0, skipped: Int = 0 }
-
-// Adds the slips that the book doesn't have yet. One that differs from the book's slip of that
-// number is refused, unless it may replace it. A new one is refused if its number is rounded, or
-// has a look-alike.
-pub fn Book.load(edit self, slips: [Slip], today: Date, may_replace: Bool) -> Loaded {
-  // Each slip ends up in the book, and loading what's there already changes nothing.
-  claim if succeeds and slips.all_distinct(slip => slip.number) {
-    every slip in slips { @entries.has(:slip(slip)) }
-  }
-
-  claim if every slip in slips { (old @entries).has(:slip(slip)) } { @entries == old @entries }
-
-  // Nothing else comes in, and only a slip that's replaced goes out.
-  claim every entry in @entries {
-    (old @entries).has(entry) or (entry is :slip(slip) and slips.has(slip))
-  }
-
-  claim every at, entry in old @entries {
-    @entries.get(at) == entry
-      or (may_replace and slips.any(slip => entry.id() == :slip(slip.number)))
-  }
-
-  claim if succeeds {
-    every slip in slips { slip.date <= today }
-  }
-
-  names = @register.stored_names()
-  var positions = slip_positions(@entries), numbers = numbers_by_digits(@entries)
-  var loaded = Loaded {}
-  for done, slip in slips {
-    invariant is_index_of(positions, @entries)
-    invariant every entry in @entries { has_digits_of(numbers, entry.id()) }
-    invariant @entries.all_distinct(entry => entry.id())
-    invariant if slips.all_distinct(each => each.number) {
-      every each in slips[..done] { @entries.has(:slip(each)) }
-    }
-
-    invariant if every each in slips { (old @entries).has(:slip(each)) } {
-      @entries == old @entries
-    }
-
-    invariant every at, entry in old @entries {
-      @entries.get(at) == entry
-        or (may_replace and slips.any(each => entry.id() == :slip(each.number)))
-    }
-
-    check_slip(slip, names)
-    if slip.date > today {
-      refuse("slip {slip.number} is dated {slip.date}, which is after today")
-    }
-
-    // A slip that the book has already is found under its number.
-    prove if @entries.has(:slip(slip)) {
-      positions.get(slip.number) is some(at) and @entries[at] == :slip(slip)
-    }
-
-    match positions.get(slip.number) {
-      none => {
-        if journal.is_rounded(slip.number) {
-          refuse(
-            "slip {slip.number} looks like a long number that a spreadsheet has rounded: "
-              + "write it out in full"
-          )
-        }
-
-        if significant_digits(slip.number) is some(digits) {
-          if numbers.get(digits) is some(other) {
-            refuse(
-              "slip {slip.number} may be the same as slip {other}: "
-                + "they differ only in their leading zeros"
-            )
-          }
-
-          numbers[digits] = slip.number
-        }
-
-        prove every entry in @entries {
-          if entry is :slip(other) { not are_look_alikes(slip.number, other.number) }
-        } by {
-          if entry is :slip(other) { journal.look_alikes_share_digits(slip.number, other.number) }
-        }
-
-        @require_open(slip.date, "slip {slip.number}")
-        positions[slip.number] = @entries.size
-        @entries.push(:slip(slip))
-        loaded.added += 1
-      }
-      some(at) if @entries[at] == :slip(slip) => loaded.skipped += 1
-      some(at) if may_replace => {
-        @require_open(@entries[at].date(), "the book's slip {slip.number}")
-        @require_open(slip.date, "slip {slip.number}")
-        @entries[at] = :slip(slip)
-        loaded.replaced += 1
-      }
-      some(_) => refuse("slip {slip.number} differs from the book's: see --replace")
-    }
-  }
-
-  loaded
-}
-
-spec fn is_index_of(positions: Map<Text, Int>, entries: [Entry]) -> Bool {
-  (every number, at in positions { 0 <= at < entries.size and entries[at].id() == :slip(number) })
-    and every entry in entries {
-      if entry is :slip(slip) { positions.has(slip.number) }
-    }
-}
-
-fn slip_positions(entries: [Entry]) -> Map<Text, Int> {
-  claim is_index_of(result, entries)
-
-  var positions = Map<Text, Int>()
-  for at, entry in entries {
-    if entry is :slip(slip) { positions[slip.number] = at }
-  }
-
-  positions
-}
-
-spec fn has_digits_of(numbers: Map<Text, Text>, id: EntryId) -> Bool {
-  if id is :slip(number) and significant_digits(number) is some(digits) { numbers.has(digits) }
-}
-
-// The slip numbers that could have a look-alike, by their significant digits.
-fn numbers_by_digits(entries: [Entry]) -> Map<Text, Text> {
-  claim every entry in entries { has_digits_of(result, entry.id()) }
-
-  var numbers = Map<Text, Text>()
-  for entry in entries {
-    :slip(slip) = entry else continue
-    if significant_digits(slip.number) is some(digits) { numbers[digits] = slip.number }
-  }
-
-  numbers
-}
 
 // Takes entries out of the book, as if they had never been recorded.
 pub fn Book.strike(edit self, ids: [EntryId]) {
