@@ -60,30 +60,7 @@ pub fn Book.load(edit self, slips: [Slip], today: Date, may_replace: Bool) -> Lo
 
     match positions.get(slip.number) {
       none => {
-        if journal.is_rounded(slip.number) {
-          refuse(
-            "slip {slip.number} looks like a long number that a spreadsheet has rounded: "
-              + "write it out in full"
-          )
-        }
-
-        if significant_digits(slip.number) is some(digits) {
-          if numbers.get(digits) is some(other) {
-            refuse(
-              "slip {slip.number} may be the same as slip {other}: "
-                + "they differ only in their leading zeros"
-            )
-          }
-
-          numbers[digits] = slip.number
-        }
-
-        prove every entry in @entries {
-          if entry is :slip(other) { not are_look_alikes(slip.number, other.number) }
-        } by {
-          if entry is :slip(other) { journal.look_alikes_share_digits(slip.number, other.number) }
-        }
-
+        admit_number(edit numbers, slip.number)
         @require_open(slip.date, "slip {slip.number}")
         positions[slip.number] = @entries.size
         @entries.push(:slip(slip))
@@ -136,4 +113,33 @@ fn numbers_by_digits(entries: [Entry]) -> Map<Text, Text> {
   }
 
   numbers
+}
+
+// Refuses a new slip's number if it's rounded or has a look-alike in `numbers`, and else adds it.
+fn admit_number(edit numbers: Map<Text, Text>, number: Text) {
+  claim if succeeds {
+    not journal.is_rounded(number) and has_digits_of(numbers, :slip(number))
+  }
+
+  claim every digits, _ in old numbers { numbers.has(digits) }
+  claim if succeeds {
+    every other: Text {
+      if has_digits_of(old numbers, :slip(other)) { not are_look_alikes(number, other) }
+    }
+  } by {
+    journal.look_alikes_share_digits(number, other)
+  }
+
+  if journal.is_rounded(number) {
+    refuse(
+      "slip {number} looks like a long number that a spreadsheet has rounded: write it out in full"
+    )
+  }
+
+  digits = significant_digits(number) else return
+  if numbers.get(digits) is some(other) {
+    refuse("slip {number} may be the same as slip {other}: they differ only in their leading zeros")
+  }
+
+  numbers[digits] = number
 }
