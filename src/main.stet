@@ -12,6 +12,7 @@ import ./refusal { Refusal, refuse }
 import ./register { FreeDays, Kind, Rate, Role }
 import ./rent { Week }
 import ./reports
+import ./sheet
 import ./slip_file
 import ./store
 
@@ -226,7 +227,7 @@ fn main() -> u8 {
     return match failure {
       Refusal(refusal) => report_error(1, refusal.reason)
       Invisible(_) => cli.report(cli.invalid("trolleys", "a new name needs something visible"))
-      slip_file.Mistakes(mistakes) => {
+      sheet.Mistakes(mistakes) => {
         for message in mistakes.messages { _ = report_error(1, message) }
         report_error(1, "nothing was loaded")
       }

@@ -5,8 +5,9 @@ import ./journal { Line, Movement, Price, Slip }
 import ./loans { Count }
 import ./names { Name }
 import ./numerals { is_digits }
-import ./refusal { Refusal, refuse }
+import ./refusal { refuse }
 import ./register { Euro, Register }
+import ./sheet
 
 type SlipType = handover | purchase | loss | buyout
 
@@ -28,53 +29,18 @@ data Row {
 
 Row is csv.Csv { slip_type as "type" }
 
-// Lists every bad row, so that the clerk can mend them all in one go.
-pub data Mistakes { messages: List<Text> }
-
 pub fn parse(text: Str, register: Register) -> List<Slip> {
-  var slips = Map<Text, Slip>(), messages = List<Text>()
-  read_rows(text, register, edit slips, edit messages) catch e {
-    reason: Text = if e.kind == :unclosed_quote { open_quote } else { "{e.kind.message()}" }
-    messages.push("line {e.line}: {reason}")
-  }
+  var slips = Map<Text, Slip>()
+  sheet.each_row(text, csv.column_names<Row>(), reader => {
+    add_row(edit slips, decode(reader), reader.get("price"), register)
+  })
 
-  if not messages.is_empty() { fail Mistakes { messages } }
   slips.values()
 }
 
-// Carries on past a row that makes no sense, but fails where the text stops being CSV.
-fn read_rows(
-  text: Str,
-  register: Register,
-  edit slips: Map<Text, Slip>,
-  edit messages: List<Text>,
-) {
-  separator = separator_of(text)
-  var headings = csv.reader(text, separator)
-  if next_row(edit headings, text) and has_line_break(headings.row) {
-    return messages.push("line {headings.line}: {open_quote}")
-  }
-
-  var reader = read_header(text, separator)
-  missing = missing_columns(reader)
-  if not missing.is_empty() {
-    return messages.push("the header lacks {missing.join(", ")}")
-  }
-
-  options = csv.RecordOptions { trim_cells: true }
-  while next_row(edit reader, text) {
-    if has_line_break(reader.row) {
-      messages.push("line {reader.line}: {open_quote}")
-      continue
-    }
-
-    if reader.row.all(cell => cell.is_blank()) { continue }
-    add_row(edit slips, reader.decode<Row>(options), reader.get("price"), register) catch e {
-      messages.push(match e {
-        Refusal(refusal) => "line {reader.line}: {refusal.reason}"
-        csv.RecordError(misfit) => "line {reader.line}: {misfit.column}: {explain(misfit, reader)}"
-      })
-    }
+fn decode(reader: csv.Reader) -> Row {
+  reader.decode<Row>(csv.RecordOptions { trim_cells: true }) catch misfit {
+    refuse("{misfit.column}: {explain(misfit, reader)}")
   }
 }
 
@@ -84,58 +50,6 @@ fn explain(misfit: csv.RecordError, reader: csv.Reader) -> Text {
     and reader.get("count") is some(cell)
     and numerals.is_above(cell.trim(), max_count)
   if is_too_large { "can't be more than {max_count.with_commas()}" } else { "{misfit.message}" }
-}
-
-fn read_header(text: Str, separator: csv.Separator) -> csv.Reader {
-  var reader = csv.named_reader(text, separator)
-  reader.rename_columns(name => name.trim().lower_ascii())
-  reader
-}
-
-fn missing_columns(reader: csv.Reader) -> List<Text> {
-  csv.column_names<Row>().filter(column => not reader.names.has(column))
-}
-
-const separators: [csv.Separator] = [',', ';']
-
-// A sound header settles it. A guess can be misled by the punctuation in other columns.
-fn separator_of(text: Str) -> csv.Separator {
-  for separator in separators {
-    reader = read_header(text, separator) catch _ { continue }
-    if missing_columns(reader).is_empty() { return separator }
-  }
-
-  csv.guess_separator(text)
-}
-
-// CSV takes all that's between two stray quotes, such as ditto marks, for one cell. Nobody can tell
-// the rows in such a cell from a remark, so every row has to be one line.
-fn has_line_break(cells: [Text]) -> Bool { cells.any(cell => cell.has('\n') or cell.has('\r')) }
-
-const open_quote =
-  "a \" isn't closed on this line: remove the stray quote, or put the cell on one line"
-
-// A row that runs on may only stop being CSV some lines later, but the fault is where it begins.
-fn next_row(edit reader: csv.Reader, text: Str) -> Bool {
-  reader.next() catch e {
-    (first_line, _) = text.lines()[reader.line - 1].cut('\r')
-    fail if ends_in_quotes(first_line) {
-      csv.ParseError { line: reader.line, kind: :unclosed_quote }
-    } else {
-      e
-    }
-  }
-}
-
-// This tries each separator, since a header with a stray quote can't settle which one it has.
-fn ends_in_quotes(line: Str) -> Bool {
-  for separator in separators {
-    _ = csv.rows(line, separator) catch e {
-      if e.kind == :unclosed_quote { return true }
-    }
-  }
-
-  false
 }
 
 fn add_row(edit slips: Map<Text, Slip>, row: Row, price_cell: Str?, register: Register) {

@@ -1,5 +1,6 @@
 import ./register { Kind }
 import ./samples { one_line }
+import ./sheet { Mistakes }
 
 const header = "slip,date,type,from,to,kind,count\n"
 
