@@ -6,10 +6,10 @@ import time { Date }
 import zone
 import ./book { Book }
 import ./journal { EntryId, slip_number }
+import ./limits { NewRate }
 import ./names { Invisible, Name }
-import ./numerals
 import ./refusal { Refusal, refuse }
-import ./register { FreeDays, Kind, Rate, Role }
+import ./register { FreeDays, Kind, Role }
 import ./rent { Week }
 import ./reports
 import ./sheet
@@ -85,11 +85,6 @@ data Terms {
   free_days: FreeDays,  // days without rent, counting the day of the loan
   rent: NewRate,        // euros a day for each item after that
 }
-
-const max_rent = 1000
-
-// Rate itself has no limit, since an older book may have a larger one.
-type NewRate = Rate where it <= max_rent, "can't be more than 1000.00"
 
 data Filter {
   party: Text?,  // show only this party
@@ -207,13 +202,15 @@ fn Options.day(self) -> Date {
   chosen
 }
 
-// cli takes a rent that's too long for a Euro to be no number at all, and wouldn't give the limit.
-fn explain(take wrong: cli.Error) -> cli.Error {
-  is_too_large = "{wrong.name}" == "--rent"
-    and wrong.position is some(at)
-    and numerals.is_above(Env.args()[at].trim_prefix("--rent="), max_rent)
-  if not is_too_large { return wrong }
-  cli.invalid("trolleys", "--rent: can't be more than {max_rent}.00")
+fn report_usage(wrong: cli.Error) -> u8 {
+  option = "{wrong.name}"
+  if wrong.position is some(at)
+      and Env.args().get(at) is some(argument)
+      and limits.too_large(option, argument.trim_prefix("{option}=")) is some(message) {
+    return cli.report(cli.invalid("trolleys", system.unquoted_line(message)))
+  }
+
+  cli.report(wrong)
 }
 
 fn report_error(exit_code: u8, message: Str) -> u8 {
@@ -221,7 +218,7 @@ fn report_error(exit_code: u8, message: Str) -> u8 {
 }
 
 fn main() -> u8 {
-  options = cli.read<Options>("trolleys") catch e { return cli.report(explain(e)) }
+  options = cli.read<Options>("trolleys") catch e { return report_usage(e) }
   path: Path = options.book?.path() else "trolleys.json"
   output = run(options.command, path, options.day()) catch failure {
     return match failure {

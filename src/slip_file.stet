@@ -2,7 +2,7 @@
 import csv
 import time { Date }
 import ./journal { Line, Movement, Price, Slip }
-import ./loans { Count }
+import ./limits { RowCount }
 import ./names { Name }
 import ./numerals { is_digits }
 import ./refusal { refuse }
@@ -10,11 +10,6 @@ import ./register { Euro, Register }
 import ./sheet
 
 type SlipType = handover | purchase | loss | buyout
-
-const max_count = 1_000_000
-
-// Only a row is limited. Debts and circles add rows up, and an older book may have larger counts.
-type RowCount = Count where it <= max_count, "can't be more than 1,000,000"
 
 // The columns that every file has. Only a buyout reads `price`.
 data Row {
@@ -40,16 +35,13 @@ pub fn parse(text: Str, register: Register) -> List<Slip> {
 
 fn decode(reader: csv.Reader) -> Row {
   reader.decode<Row>(csv.RecordOptions { trim_cells: true }) catch misfit {
-    refuse("{misfit.column}: {explain(misfit, reader)}")
-  }
-}
+    if reader.get(misfit.column) is some(cell)
+        and limits.too_large(misfit.column, cell.trim()) is some(message) {
+      refuse(message)
+    }
 
-// csv takes a count that's too long for an Int to be no number at all, and wouldn't give the limit.
-fn explain(misfit: csv.RecordError, reader: csv.Reader) -> Text {
-  is_too_large = misfit.column == "count"
-    and reader.get("count") is some(cell)
-    and numerals.is_above(cell.trim(), max_count)
-  if is_too_large { "can't be more than {max_count.with_commas()}" } else { "{misfit.message}" }
+    refuse("{misfit.column}: {misfit.message}")
+  }
 }
 
 fn add_row(edit slips: Map<Text, Slip>, row: Row, price_cell: Str?, register: Register) {
