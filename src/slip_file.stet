@@ -78,27 +78,34 @@ fn parse_price(typed: Str) -> Price? {
 }
 
 fn Row.movement(self, register: Register) -> Movement {
-  match (@slip_type, @from, @to) {
-    (:handover, some(from), some(to)) => {
-      (giver, taker) = (register.first_name_of(from), register.first_name_of(to))
-      if giver == taker {
-        refuse("{register.party(giver).present_name()} can't hand over to themselves")
-      }
-
+  match @slip_type {
+    :handover => {
+      (giver, taker) = @two_parties(register, "hand over to")
       :handover(giver, taker)
     }
-    (:purchase, none, some(buyer)) => :purchase(register.first_name_of(buyer))
-    (:loss, some(loser), none) => :loss(register.first_name_of(loser))
-    (:buyout, some(from), some(to)) => {
-      (borrower, lender) = (register.first_name_of(from), register.first_name_of(to))
-      if borrower == lender {
-        refuse("{register.party(borrower).present_name()} can't buy out from themselves")
-      }
-
+    :buyout => {
+      (borrower, lender) = @two_parties(register, "buy out from")
       :buyout(borrower, lender)
     }
-    (:handover | :buyout, _, _) => refuse("a {@slip_type.name} needs both `from` and `to`")
-    (:purchase, _, _) => refuse("a purchase needs `to`, and no `from`")
-    (:loss, _, _) => refuse("a loss needs `from`, and no `to`")
+    :purchase => {
+      (none, some(buyer)) = (@from, @to) else refuse("a purchase needs `to`, and no `from`")
+      :purchase(register.first_name_of(buyer))
+    }
+    :loss => {
+      (some(loser), none) = (@from, @to) else refuse("a loss needs `from`, and no `to`")
+      :loss(register.first_name_of(loser))
+    }
   }
+}
+
+// The first names in `from` and `to`. `deed` is what the one can't do to themselves.
+fn Row.two_parties(self, register: Register, deed: Str) -> (Text, Text) {
+  (some(from), some(to)) =
+    (@from, @to) else refuse("a {@slip_type.name} needs both `from` and `to`")
+  (one, other) = (register.first_name_of(from), register.first_name_of(to))
+  if one == other {
+    refuse("{register.party(one).present_name()} can't {deed} themselves")
+  }
+
+  (one, other)
 }
