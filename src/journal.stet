@@ -25,6 +25,19 @@ pub data Slip { number: Text, date: Date, movement: Movement, lines: List<Line> 
     movement is not :buyout(_, _) or lines.all(line => line.price is not none),
     "a buyout needs a price"
 
+// The lines go in order of kind, so that a slip that's loaded again compares equal even if its rows
+// were reordered.
+pub fn Slip.add_line(edit self, take line: Line) {
+  require @movement is not :buyout(_, _) or line.price is not none
+
+  if @lines.any(other => other.kind == line.kind) {
+    refuse("slip {@number} lists {line.kind} twice")
+  }
+
+  at = @lines.partition_point(other => other.kind < line.kind)
+  @lines.insert(at, line)
+}
+
 // A slip's number as it's stored. Numbers that read the same, such as a17 and A17, are one slip.
 pub fn slip_number(typed: Str) -> Text {
   if typed.is_ascii() { return typed.upper_ascii() }

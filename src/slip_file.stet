@@ -55,11 +55,7 @@ fn add_row(edit slips: Map<Text, Slip>, row: Row, price_cell: Str?, register: Re
     refuse("slip {number} has another date, type or party on an earlier line")
   }
 
-  if slip.lines.any(line => line.kind == kind) { refuse("slip {number} lists {kind} twice") }
-  slip.lines.push(Line { kind, count: row.count, price })
-
-  // A slip that's loaded again has to compare equal, even if its rows were reordered.
-  slip.lines.sort_by(line => line.kind[..])
+  slip.add_line(Line { kind, count: row.count, price })
 }
 
 fn read_price(cell: Str?) -> Price {
