@@ -1,6 +1,5 @@
 // Lays out what the commands print.
 import time { Date }
-import unicode { Align }
 import ./book { Book, Loaded }
 import ./buyouts { Buyout }
 import ./circles { prospects }
@@ -13,24 +12,10 @@ import ./pool { Account, Circle }
 import ./refusal { refuse }
 import ./rent { Charge, Week }
 import ./shortfalls
-
-// A column whose heading begins with > is aligned to the right.
-fn columns(headings: [Str], rows: [List<Text>]) -> Text {
-  alignments = headings.map(heading => if heading.starts_with(">") { Align.right } else { :left })
-  header = headings.map(heading => copy heading.trim_prefix(">"))
-  unicode.format_table([header] + rows, alignments)
-}
+import ./tables { AccountRow, columns, sorted_cells }
 
 // Whether a report that may be for `only` one party shows something that concerns these parties.
 fn shows(only: Text?, parties: [Text]) -> Bool { parties.has(only else return true) }
-
-// Sorts rows by their parties' places, and then by their cells.
-fn in_order<K: Ordered>(take rows: List<(K, List<Text>)>) -> List<List<Text>> {
-  rows.sort()
-  var cells = List<List<Text>>()
-  for (_, row) in take rows { cells.push(row) }
-  cells
-}
 
 fn places_in(balances: Ledger) -> Places {
   var parties = Set<Text>()
@@ -67,22 +52,21 @@ pub fn loaded(counts: Loaded) -> Text {
 
 pub fn debts(balances: Ledger, only: Text?) -> Text {
   places = places_in(balances)
-  var rows = List<((Int, Int), List<Text>)>()
+  var rows = List<AccountRow>()
   for kind, equipment in balances.pools {
     for account, debt in equipment.debts {
       if not shows(only, [account.borrower, account.lender]) { continue }
       (borrower, lender) =
         (balances.present_name(account.borrower), balances.present_name(account.lender))
-      place = (places[account.borrower], places[account.lender])
       for loan in debt.loans {
         since = Date.from_day_number(loan.since)
-        rows.push((place, [borrower, lender, kind, "{since}", "{loan.count}"]))
+        rows.push(AccountRow(account, places, [borrower, lender, kind, "{since}", "{loan.count}"]))
       }
     }
   }
 
   if rows.is_empty() { return "Nothing is owed.\n" }
-  columns(["Borrower", "Lender", "Kind", "Since", ">Count"], in_order(rows))
+  columns(["Borrower", "Lender", "Kind", "Since", ">Count"], sorted_cells(rows))
 }
 
 pub fn stock(balances: Ledger, only: Text?) -> Text {
@@ -109,20 +93,25 @@ pub fn stock(balances: Ledger, only: Text?) -> Text {
 
 pub fn shortfall_list(balances: Ledger, only: Text?) -> Text {
   places = places_in(balances)
-  var rows = List<((Int, Int), List<Text>)>()
+  var rows = List<AccountRow>()
   for kind, equipment in balances.pools {
     for account, shortfall in shortfalls.find(equipment, balances.naming) {
       if not shows(only, [account.borrower, account.lender]) { continue }
       since = Date.from_day_number(shortfall.oldest)
       (borrower, lender) =
         (balances.present_name(account.borrower), balances.present_name(account.lender))
-      place = (places[account.borrower], places[account.lender])
-      rows.push((place, [borrower, lender, kind, "{since}", "{shortfall.count}"]))
+      rows.push(AccountRow(account, places, [
+        borrower,
+        lender,
+        kind,
+        "{since}",
+        "{shortfall.count}",
+      ]))
     }
   }
 
   if rows.is_empty() { return "Nobody is short.\n" }
-  columns(["Borrower", "Lender", "Kind", "Since", ">Short"], in_order(rows))
+  columns(["Borrower", "Lender", "Kind", "Since", ">Short"], sorted_cells(rows))
 }
 
 fn describe_circle(kind: Str, circle: Circle, naming: Naming) -> Text {
@@ -198,16 +187,16 @@ fn describe_line(line: Line) -> Text {
 pub fn pickup_lists(book: Book, date: Date, only: Text?) -> Text {
   balances = book.balances(date)
   places = places_in(balances)
-  var by_lender = Map<Text, List<(Int, List<Text>)>>()
+  var by_lender = Map<Text, List<AccountRow>>()
   for _, kind in book.register.listing.kinds {
     equipment = balances.pools.get(kind.name) else continue
     planned = pickups.plan(equipment, date.day_number(), kind.free_days, balances.naming)
     for account, pickup in planned {
       if not shows(only, [account.lender]) { continue }
       since = Date.from_day_number(pickup.oldest)
-      (place, borrower) = (places[account.borrower], balances.present_name(account.borrower))
-      edit rows = by_lender.get_or_insert(account.lender, [])
-      rows.push((place, [borrower, kind.name, "{since}", "{pickup.due}", "{pickup.collect}"]))
+      borrower = balances.present_name(account.borrower)
+      cells: List<Text> = [borrower, kind.name, "{since}", "{pickup.due}", "{pickup.collect}"]
+      by_lender.get_or_insert(account.lender, []).push(AccountRow(account, places, cells))
     }
   }
 
@@ -215,7 +204,7 @@ pub fn pickup_lists(book: Book, date: Date, only: Text?) -> Text {
   headings = ["From", "Kind", "Owed since", ">Due", ">Collect"]
   lists = by_lender.keys().sorted_by(lender => places[lender]).map(lender => {
     title = "Pickups for {balances.present_name(lender)} on {date}\n"
-    title + columns(headings, in_order(by_lender[lender]))
+    title + columns(headings, sorted_cells(by_lender[lender]))
   })
 
   lists.join("\n")
@@ -335,11 +324,11 @@ fn statement(
     "receives EUR {receives - pays}"
   }
 
-  var tables = ""
-  if not rent_rows.is_empty() { tables.add(columns(rent_headings, rent_rows)) }
-  if not buyout_rows.is_empty() { tables.add(columns(buyout_headings, buyout_rows)) }
+  var text = ""
+  if not rent_rows.is_empty() { text.add(columns(rent_headings, rent_rows)) }
+  if not buyout_rows.is_empty() { text.add(columns(buyout_headings, buyout_rows)) }
   name = name_in(naming, party)
-  tables + "To pay: EUR {pays}. To receive: EUR {receives}. On balance, {name} {balance}.\n"
+  text + "To pay: EUR {pays}. To receive: EUR {receives}. On balance, {name} {balance}.\n"
 }
 
 // What's paid and then what's received, each in the order of the other parties.
@@ -351,16 +340,16 @@ fn rows_of<T, E>(
   places: Places,
 ) -> List<List<Text>> {
   paid = sides.paid.map(each => {
-    lender = account(each).lender
-    (places[lender], row("to {name_in(naming, lender)}", each))
+    owing = account(each)
+    AccountRow(owing, places, row("to {name_in(naming, owing.lender)}", each))
   })
 
   received = sides.received.map(each => {
-    borrower = account(each).borrower
-    (places[borrower], row("from {name_in(naming, borrower)}", each))
+    owing = account(each)
+    AccountRow(owing, places, row("from {name_in(naming, owing.borrower)}", each))
   })
 
-  in_order(paid) + in_order(received)
+  sorted_cells(paid) + sorted_cells(received)
 }
 
 fn charge_row(label: Text, charge: Charge) -> List<Text> {
