@@ -1,5 +1,5 @@
 // Lays out what the commands print.
-import time { Date }
+import time { Date, DayNumber }
 import ./book { Book, Loaded }
 import ./buyouts { Buyout }
 import ./circles { prospects }
@@ -50,23 +50,46 @@ pub fn loaded(counts: Loaded) -> Text {
   text + "\n"
 }
 
+// A list of counts on accounts, each with the day since when it's been owed.
+type OwedList { balances: read Ledger, only: Text?, places: Places, rows: List<AccountRow> = [] }
+
+fn OwedList.new(balances: Ledger, only: Text?) -> OwedList {
+  OwedList { balances, only, places: places_in(balances) }
+}
+
+fn OwedList.add(edit self, account: Account, kind: Text, since: DayNumber, count: Int) {
+  if not shows(@only, [account.borrower, account.lender]) { return }
+  borrower = @balances.present_name(account.borrower)
+  lender = @balances.present_name(account.lender)
+  cells: List<Text> = [borrower, lender, kind, "{Date.from_day_number(since)}", "{count}"]
+  @rows.push(AccountRow(account, @places, cells))
+}
+
+fn OwedList.into_text(take self, count_heading: Str, if_empty: Text) -> Text {
+  if @rows.is_empty() { return if_empty }
+  columns(["Borrower", "Lender", "Kind", "Since", count_heading], sorted_cells(take @rows))
+}
+
 pub fn debts(balances: Ledger, only: Text?) -> Text {
-  places = places_in(balances)
-  var rows = List<AccountRow>()
+  var list = OwedList(balances, only)
   for kind, equipment in balances.pools {
     for account, debt in equipment.debts {
-      if not shows(only, [account.borrower, account.lender]) { continue }
-      (borrower, lender) =
-        (balances.present_name(account.borrower), balances.present_name(account.lender))
-      for loan in debt.loans {
-        since = Date.from_day_number(loan.since)
-        rows.push(AccountRow(account, places, [borrower, lender, kind, "{since}", "{loan.count}"]))
-      }
+      for loan in debt.loans { list.add(account, kind, loan.since, loan.count) }
     }
   }
 
-  if rows.is_empty() { return "Nothing is owed.\n" }
-  columns(["Borrower", "Lender", "Kind", "Since", ">Count"], sorted_cells(rows))
+  list.into_text(">Count", if_empty: "Nothing is owed.\n")
+}
+
+pub fn shortfall_list(balances: Ledger, only: Text?) -> Text {
+  var list = OwedList(balances, only)
+  for kind, equipment in balances.pools {
+    for account, shortfall in shortfalls.find(equipment, balances.naming) {
+      list.add(account, kind, shortfall.oldest, shortfall.count)
+    }
+  }
+
+  list.into_text(">Short", if_empty: "Nobody is short.\n")
 }
 
 pub fn stock(balances: Ledger, only: Text?) -> Text {
@@ -89,29 +112,6 @@ pub fn stock(balances: Ledger, only: Text?) -> Text {
   }
 
   sections.join("\n")
-}
-
-pub fn shortfall_list(balances: Ledger, only: Text?) -> Text {
-  places = places_in(balances)
-  var rows = List<AccountRow>()
-  for kind, equipment in balances.pools {
-    for account, shortfall in shortfalls.find(equipment, balances.naming) {
-      if not shows(only, [account.borrower, account.lender]) { continue }
-      since = Date.from_day_number(shortfall.oldest)
-      (borrower, lender) =
-        (balances.present_name(account.borrower), balances.present_name(account.lender))
-      rows.push(AccountRow(account, places, [
-        borrower,
-        lender,
-        kind,
-        "{since}",
-        "{shortfall.count}",
-      ]))
-    }
-  }
-
-  if rows.is_empty() { return "Nobody is short.\n" }
-  columns(["Borrower", "Lender", "Kind", "Since", ">Short"], sorted_cells(rows))
 }
 
 fn describe_circle(kind: Str, circle: Circle, naming: Naming) -> Text {
