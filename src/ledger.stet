@@ -108,37 +108,13 @@ pub fn verify(entries: [Entry], naming: Naming) {
   }
 
   proof history.quiet_days_add_nothing(entries, last.day(), last_day)
-  _ = Ledger.on(entries, last.date(), naming) catch Refusal(first) {
-    // Voiding a loan that was lost and bought out goes wrong at the loss, before the buyout.
-    if oversized_buyout(entries, naming) is some(also) and also != first {
-      refuse("{first.reason}, and {also.reason}")
-    }
-
-    fail first
-  }
-}
-
-// The refusal of the first buyout that doesn't fit, whatever else is wrong with the journal.
-fn oversized_buyout(entries: [Entry], naming: Naming) -> Refusal? {
-  if not entries.any(entry => entry.is_buyout()) { return none }
-  positions = positions_by_day(entries, first_day - 1, last_day)
   var ledger = Ledger(naming)
-  for day in positions.keys().sorted() {
-    for at in in_turn(entries, positions[day]) {
-      match entries[at] {
-        :slip(slip) => ledger.apply_slip(slip)
-        :cancellation(canceled) => ledger.apply_cancellation(canceled)
-      } catch Refusal(refusal) {
-        if entries[at].is_buyout() { return refusal }
-      }
-    }
-  }
-
-  none
+  ledger.advance(entries, last.date(), seeks_buyout: entries.any(entry => entry.is_buyout()))
 }
 
-// Plays the days up to `through` that haven't been played yet.
-pub fn Ledger.advance(edit self, entries: [Entry], through: Date) {
+// Plays the days up to `through` that haven't been played yet. It fails if anything is refused, but
+// with `seeks_buyout` it first plays on, to name the first buyout that doesn't fit as well.
+pub fn Ledger.advance(edit self, entries: [Entry], through: Date, seeks_buyout: Bool = false) {
   proved require @shows(in_order(entries, @played_through))
 
   // **Played once.** No entry is skipped, played twice or played out of turn.
@@ -159,27 +135,41 @@ pub fn Ledger.advance(edit self, entries: [Entry], through: Date) {
   if last <= @played_through { return }
   positions = positions_by_day(entries, @played_through, last)
   days = positions.keys().sorted()
+  var trouble = Trouble { seeks_buyout }
   for done, day in days {
     invariant @played_through == if done == 0 { old @played_through } else { days[done - 1] }
-    invariant @shows(in_order(entries, @played_through))
-    invariant every checked in days[..done] { history.is_covered(entries, checked) }
+    invariant if trouble.first is none { @shows(in_order(entries, @played_through)) }
+    invariant if trouble.first is none {
+      every checked in days[..done] { history.is_covered(entries, checked) }
+    }
 
     prove @played_through < day
     prove every other in days { other <= @played_through or other >= day }
     proof history.quiet_days_add_nothing(entries, @played_through, day - 1)
     spec var played = in_order(entries, day - 1)
+    spec was_sound = trouble.first is none
     turns = in_turn(entries, positions[day])
     for step, at in turns {
       invariant played == in_order(entries, day - 1) + turns[..step].map(each => entries[each])
-      invariant @shows(played)
+      invariant if trouble.first is none { was_sound and @shows(played) }
 
-      @apply(entries[at], proof_only(played))
+      @apply(entries[at], proof_only(played)) catch refusal {
+        trouble.note(refusal, entries[at].is_buyout())
+      }
+
       spec played = played + [entries[at]]
     }
 
-    @check_stock(Date.from_day_number(day))
+    if trouble.first is none {
+      @check_stock(Date.from_day_number(day)) catch refusal {
+        trouble.note(refusal, is_buyout: false)
+      }
+    }
+
     prove every kind: Text {
-      every party: Text { history.total(entries, day, kind, :on_hand(party)) >= 0 }
+      every party: Text {
+        if trouble.first is none { history.total(entries, day, kind, :on_hand(party)) >= 0 }
+      }
     } by {
       history.order_keeps_total(entries, day, kind, :on_hand(party))
     }
@@ -187,9 +177,29 @@ pub fn Ledger.advance(edit self, entries: [Entry], through: Date) {
     @played_through = day
   }
 
+  if trouble.first is some(refusal) { fail refusal }
   prove every other in days { other <= @played_through }
   proof history.quiet_days_add_nothing(entries, @played_through, last)
   @played_through = last
+}
+
+// The first refusal, held back while the play goes on in search of a buyout that doesn't fit.
+// Voiding a loan that was lost and bought out goes wrong at the loss, and the clerk needs to hear
+// of the buyout too.
+//
+// The balances still serve for that search, since a buyout only depends on the debts. Those don't
+// depend on what anyone has on hand, and a refused cancellation changes nothing, so it counts as
+// undone. Only counts that are too large to add up leave out a slip's lines.
+type Trouble { seeks_buyout: Bool, first: Refusal? = none }
+
+// Fails if the play should end here.
+fn Trouble.note(edit self, refusal: Refusal, is_buyout: Bool) {
+  if @first is some(first) {
+    if is_buyout { refuse("{first.reason}, and {refusal.reason}") }
+  } else {
+    if is_buyout or not @seeks_buyout { fail refusal }
+    @first = refusal
+  }
 }
 
 // Where the entries are for each day that's later than `after`, up to `last`.
@@ -244,9 +254,7 @@ fn in_turn(entries: [Entry], positions: [Int]) -> List<Int> {
 }
 
 fn Ledger.apply(edit self, entry: Entry, played: ProofOnly<List<Entry>>) {
-  proved require @shows(played)
-
-  claim if succeeds { @shows(played + [entry]) }
+  claim if succeeds and (old self).shows(played) { @shows(played + [entry]) }
   claim @played_through == old @played_through
 
   match entry {
