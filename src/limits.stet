@@ -6,8 +6,10 @@ import ./register { Rate }
 const max_count = 1_000_000
 const max_rent = 1000
 
-pub type RowCount = Count where it <= max_count
-pub type NewRate = Rate where it <= max_rent
+// The clerk gets `too_large`'s message in place of these. Without one, cli would add the rule to
+// --help.
+pub type RowCount = Count where it <= max_count, "is too large"
+pub type NewRate = Rate where it <= max_rent, "is too large"
 
 // The message for a column or an option that couldn't be read, if it's because of its limit. This
 // goes by the text, since csv and cli take a number that's too long for its type to be no number.

@@ -42,6 +42,12 @@ test "a rent above 1000.00 is a wrong command line, however long it is" with sce
   })
 }
 
+test "the help for --rent has only its own words" with scenarios {
+  with_book(() => {
+    expect printed("kind --help").contains("euros a day for each item after that (required)\n")
+  })
+}
+
 test "a rent that's wrong in another way isn't called too large" with scenarios {
   with_book(() => {
     for rate in ["-1", "0.005", "0,75", ""] {
