@@ -25,16 +25,16 @@
 - "The same trolley" means one trolley owed, since slips have no serial numbers. One that comes round to the same borrower again is owed twice.
 - Whoever loses equipment still owes it, and its rent runs on, until they buy it out.
 - A borrower needn't be short to buy a debt out. What they've bought out is theirs, even if the buyout was loaded late, so handing it to the lender on a later day is a return or a new loan like any other.
-- The borrower pays rent to the lender, in whole cents. Terms go by the kind of equipment, and a party's role is only a label.
+- Rent is in whole cents. Terms go by the kind of equipment, and a party's role is only a label.
 - Free days are calendar days, and the day of the loan is the first. A later day is charged if the item is still owed when it ends, so the day of a return or a cancellation is free.
-- A week runs from Monday to Sunday, and can be closed from the next Monday on. New terms apply to every week that isn't closed, even to loans that are already out.
+- A week can be closed from the next Monday on. New terms apply to every week that isn't closed, even to loans that are already out.
 - A loan is on the pickup list from the first day after its free days. A borrower with too few on hand serves the oldest loans first, and a shortfall falls on the oldest loans too. A tie goes by the lenders' present names, so a rename can change who collects, or whose loan is short.
 - `shortfalls` takes everything that a party is owed as coming back, even from a borrower who is short too.
 
 ### Slips
 - A line break in a cell is a line feed or a carriage return. Other characters can't end a row, so a remark may have them.
 - A price has no sign or exponent, and has a digit on each side of its point or comma. In a file with commas, a price with a comma needs quotes.
-- The limits on a count and a rent are for what's typed or loaded. A debt or a circle can be larger. Larger numbers that a book has already are still used, and don't stop a week from being closed.
+- The limits on a count and a rent are for what's typed or loaded. A debt or a circle can be larger.
 - Slip numbers are stored in capitals, with plain spaces and without invisible characters, so two that read the same are one slip.
 - A slip can't be dated after today. One that turns up after its week was closed has to be given a date in an open week.
 - `load`, `cancel` and `close` need the machine's time zone even with `--today`, and exit with 2 if it's unknown.
@@ -46,14 +46,12 @@
 ### Circles
 - A circle has one kind of equipment. `cancel` leaves no circle among those who have agreed. Where circles overlap, it goes by the order of the present names, and doesn't look for the choice that cancels the most. A circle that's been canceled is always listed in the order that it was recorded.
 - `circles` lists what `cancel` would cancel now, and then the waiting circles among the debts that would be left. Where those overlap, it shows one choice, and with `--party` that party's circles come first.
-- Agreement is general and undated, and stands until it's withdrawn. Nobody has agreed to begin with, and withdrawing doesn't undo earlier cancellations.
+- Agreement is general and undated. Nobody has agreed to begin with, and withdrawing doesn't undo earlier cancellations.
 - A clerk who's catching up may cancel with an earlier `--today`, but not with one before the book's latest entry.
 
 ### Names
 - A name is spelled as it was registered, until a `rename`. Reports and messages give the present name, even for a closed week's days, except that a final statement has the names of when its week was closed, `party`, `agree` and `withdraw` repeat what was typed, and a message about a damaged book spells names as the file does. The file's slips and agreements have each party's first name.
 - A party keeps every name that they've had, for good, so a mistyped one can't be given to anyone else. If both names in a `rename` are at fault, the message gives OLD.
-- Where an older book has two parties whose names count as the same, that name fits both for good, even once they're renamed. Neither can take it back or change its capitals.
-- A party or a kind that has an invisible name already can still be named in every command, but not as a `rename`'s NEW.
 - In the order of names, an accent is a mark that Unicode can take off its letter. So ø, ł and æ come after z, and ß counts as ss. Names that tie go by their characters' codes, as kinds and slip numbers do.
 
 ### Edits by hand
