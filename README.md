@@ -222,7 +222,7 @@ The balances and charges are proved against [src/history.stet](src/history.stet)
 
 ### Checked on every run
 
-These rules hold because the program checks them each time, and stops if they're broken. It's proved that no save skips the first two.
+These rules hold because the program checks them each time, and stops if they're broken. It's proved that no save skips the checks on agreement, on what's on hand and on buyouts.
 
 - A circle is only canceled if all its parties have agreed and really owe that much.
 - No change is saved that leaves anyone ending a day with less than nothing, or a buyout for more than was then owed.
