@@ -1,7 +1,7 @@
 // The names of parties and kinds. A party has two names that matter:
 // - Their *first name* is the one that they were registered under. It never changes, so it's what
-//   identifies them in slips, circles, agreements and balances. A Text called `party`, `borrower`
-//   or `lender` holds one. A kind has only this name.
+//   identifies them in slips, circles, agreements and balances. There, a Text called `party`,
+//   `borrower` or `lender` holds one. A kind has only this name.
 // - Their *present name* is the one that they go by, and that's printed. It's the first name until
 //   they're renamed.
 //
